@@ -1,0 +1,41 @@
+import ./histories { failing, minute, passing, rework, tested }
+
+test "the first attempt is the earliest at that stage, wherever its row is" {
+  drive = tested([passing(9, 1), passing(1, 0), failing(5, 1)])
+  expect drive.first_attempt(1) == failing(5, 1)
+  expect drive.first_attempt(2) is none
+}
+
+test "a pass and a failure at the same time count as a failure" {
+  drive = tested(each([passing(1), failing(1)], [failing(1), passing(1)]))
+  expect drive.first_attempt(0) == failing(1)
+  expect drive.outcome(1) == :in_progress
+}
+
+test "a drive has passed once it has cleared every stage" {
+  expect Drive {}.outcome(2) == :in_progress
+  expect tested([passing(1, 0)]).outcome(2) == :in_progress
+  expect tested([passing(1, 1)]).outcome(2) == :in_progress
+  expect tested([failing(1, 0), passing(2, 0), passing(3, 1)]).outcome(2) == :passed
+}
+
+test "a later failure undoes a pass" {
+  expect tested([passing(1), failing(2)]).outcome(1) == :in_progress
+}
+
+test "a rework undoes the passes from its stage on" {
+  var drive = tested([passing(1, 0), passing(2, 1), passing(3, 2)])
+  drive.reworks.push(rework(4, back_to: 1))
+  expect [drive.has_cleared(0), drive.has_cleared(1), drive.has_cleared(2)] == [true, false, false]
+
+  drive.attempts.extend([passing(5, 1), passing(6, 2)])
+  expect drive.outcome(3) == :passed
+}
+
+test "a scrapped drive stays scrapped, but keeps the stages that it had cleared" {
+  drive = Drive { attempts: [passing(1, 0), failing(2, 1), passing(4, 1)], scrapped_at: minute(3) }
+  expect drive.outcome(2) == :scrapped
+  expect drive.outcome_at(0) == :passed
+  expect drive.outcome_at(1) == :scrapped
+  expect drive.outcome_at(2) is none
+}

@@ -1,0 +1,16 @@
+// Short ways to write a drive's history in a test. Times are in minutes.
+import ./drives { Attempt, Drive, Place, Rework, Stage }
+
+pub fn minute(number: Int) -> Moment { Moment.epoch() + 1m * number }
+
+pub fn passing(at: Int, stage: Stage = 0, slot: Str = "1") -> Attempt {
+  Attempt { time: minute(at), stage, place: Place { station: "T1", slot }, failure_code: none }
+}
+
+pub fn failing(at: Int, stage: Stage = 0, slot: Str = "1", code: Str = "E1") -> Attempt {
+  Attempt { ..passing(at, stage, slot), failure_code: code }
+}
+
+pub fn rework(at: Int, back_to: Stage = 0) -> Rework { Rework { time: minute(at), back_to } }
+
+pub fn tested(attempts: [Attempt]) -> Drive { Drive { attempts: copy attempts } }
