@@ -25,6 +25,11 @@ pub type Outcome = passed | scrapped | in_progress
 
 pub fn Attempt.is_pass(self) -> Bool { @failure_code is none }
 
+spec fn may_precede(attempt: Attempt, other: Attempt) -> Bool {
+  attempt.time < other.time
+    or (attempt.time == other.time and (other.is_pass() or not attempt.is_pass()))
+}
+
 // If attempts share a time, a failure comes first, so that a tie can't flatter the yield. The rest
 // of the key only keeps the choice from depending on the order of the rows.
 pub fn Attempt.is_before(self, other: Attempt) -> Bool {
@@ -35,9 +40,32 @@ pub fn Attempt.is_before(self, other: Attempt) -> Bool {
     < (other.place.station[..], other.place.slot[..], other.failure_code else "")
 }
 
+pub spec fn Drive.was_tested(self, stage: Stage) -> Bool {
+  any attempt in @attempts { attempt.stage == stage }
+}
+
+// The drive has a pass at this stage that's earlier than all of its failures there.
+pub spec fn Drive.passed_before_failing(self, stage: Stage) -> Bool {
+  any pass in @attempts {
+    pass.stage == stage and pass.failure_code is none and every other in @attempts {
+      if other.stage == stage and other.failure_code is not none { pass.time < other.time }
+    }
+  }
+}
+
 pub fn Drive.first_attempt(self, stage: Stage) -> read Attempt? {
+  claim (result is not none) == @was_tested(stage)
+  claim (result is some(first) and first.failure_code is none) == @passed_before_failing(stage)
+
   var first: Size? = none
   for at, attempt in @attempts {
+    invariant if first is some(earliest) { earliest < at and @attempts[earliest].stage == stage }
+    invariant every other in @attempts[..at] {
+      if other.stage == stage {
+        first is some(earliest) and may_precede(@attempts[earliest], other)
+      }
+    }
+
     if attempt.stage != stage { continue }
     if first is some(earliest) and not attempt.is_before(@attempts[earliest]) { continue }
     first = at
@@ -46,13 +74,32 @@ pub fn Drive.first_attempt(self, stage: Stage) -> read Attempt? {
   @attempts[try first]
 }
 
-// Whether the drive has a pass at this stage that no failure or rework has undone, and that it got
-// before it was scrapped.
-pub fn Drive.has_cleared(self, stage: Stage) -> Bool {
+// The drive has a pass at this stage that no failure or rework has undone, and that didn't come
+// after it was scrapped.
+pub spec fn Drive.holds_pass(self, stage: Stage) -> Bool {
+  any pass in @attempts {
+    pass.stage == stage
+      and pass.failure_code is none
+      and (if @scrapped_at is some(scrapped_at) { pass.time <= scrapped_at })
+      and (every other in @attempts {
+        if other.stage == stage and other.failure_code is not none { other.time < pass.time }
+      })
+      and (every rework in @reworks {
+        if rework.back_to <= stage { rework.time < pass.time }
+      })
+  }
+}
+
+fn Drive.is_after_scrap(self, time: Moment) -> Bool {
+  @scrapped_at is some(scrapped_at) and time > scrapped_at
+}
+
+fn Drive.has_cleared(self, stage: Stage) -> Bool {
+  claim result == @holds_pass(stage)
+
   var latest: Moment? = none
   for attempt in @attempts {
-    if attempt.stage != stage or not attempt.is_pass() { continue }
-    if @scrapped_at is some(scrapped_at) and attempt.time > scrapped_at { continue }
+    if attempt.stage != stage or not attempt.is_pass() or @is_after_scrap(attempt.time) { continue }
     latest = max(latest else attempt.time, attempt.time)
   }
 
@@ -63,12 +110,21 @@ pub fn Drive.has_cleared(self, stage: Stage) -> Bool {
 
 // Returns none if the drive hasn't been tested at this stage.
 pub fn Drive.outcome_at(self, stage: Stage) -> Outcome? {
+  claim (result is not none) == @was_tested(stage)
+  claim (result is some(:passed)) == @holds_pass(stage)
+  claim if result is some(:scrapped) { @scrapped_at is not none }
+  claim if result is some(:in_progress) { @scrapped_at is none }
+
   if not @attempts.any(attempt => attempt.stage == stage) { return none }
   if @has_cleared(stage) { return :passed }
   if @scrapped_at is none { :in_progress } else { :scrapped }
 }
 
 pub fn Drive.outcome(self, stage_count: Size) -> Outcome {
+  claim (result is :scrapped) == (@scrapped_at is not none)
+  claim (result is :passed)
+    == (@scrapped_at is none and every stage in 0..stage_count { @holds_pass(stage) })
+
   if @scrapped_at is not none { return :scrapped }
   for stage in 0..stage_count {
     if not @has_cleared(stage) { return :in_progress }
