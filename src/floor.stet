@@ -1,0 +1,108 @@
+// Reads the test floor's CSV exports into one history for each drive.
+import csv
+import unicode
+import ./drives { Attempt, Drive, Place, Rework, Stage }
+import ./times
+
+pub data BadRow { line: Int, problem: Text }
+
+// The drives are keyed by serial number, so however many rows name one, it's one drive.
+pub type Floor { stages: List<Text>, by_serial: Map<Text, Drive> = Map() }
+
+type Action = pass | fail | rework | scrap
+
+const log_columns: [Str] = ["time", "serial", "stage", "station", "slot", "result", "failure_code"]
+
+pub fn Floor.new(stages: [Text]) -> Floor { Floor { stages: copy stages } }
+
+pub fn Floor.into_drives(take self) -> List<Drive> {
+  var all = List<Drive>()
+  for (_, drive) in take (take @by_serial).into_list() { all.push(drive) }
+  all
+}
+
+pub fn Floor.read_log(edit self, text: Str) {
+  each_row(text, log_columns, row => @add_log_row(row))
+}
+
+fn Floor.add_log_row(edit self, row: csv.Reader) {
+  time = time_in(row, "time")
+  action = Action.from_name(cell(row, "result").lower_ascii())
+    else fail unexpected(row, "result", "pass, fail, rework or scrap")
+
+  serial = required(row, "serial")
+  match action {
+    :pass => {
+      if not cell(row, "failure_code").is_empty() {
+        fail unexpected(row, "failure_code", "empty for a pass")
+      }
+
+      @add_attempt(serial, row, time, none)
+    }
+    :fail => @add_attempt(serial, row, time, cell(row, "failure_code"))
+    :rework => {
+      back_to = @stage_in(row)
+      @by_serial.get_or_insert(serial, Drive {}).reworks.push(Rework { time, back_to })
+    }
+    :scrap => {
+      edit drive = @by_serial.get_or_insert(serial, Drive {})
+      drive.scrapped_at = min(drive.scrapped_at else time, time)
+    }
+  }
+}
+
+fn Floor.add_attempt(edit self, serial: Str, row: csv.Reader, time: Moment, failure_code: Str?) {
+  stage = @stage_in(row)
+  place = Place { station: required(row, "station"), slot: required(row, "slot") }
+  edit drive = @by_serial.get_or_insert(serial, Drive {})
+  drive.attempts.push(Attempt { time, stage, place, failure_code })
+}
+
+fn Floor.stage_in(self, row: csv.Reader) -> Stage {
+  name = cell(row, "stage")
+  @stages.find_where(stage => stage == name)
+    else fail unexpected(row, "stage", "one of --stages ({@stages.join(", ")})")
+}
+
+fn each_row(text: Str, columns: [Str], handle: fn(csv.Reader) fails BadRow) {
+  {
+    var rows = csv.named_reader(text, ',')
+    rows.rename_columns(name => name.trim().lower_ascii())
+    if columns.first_where(column => not rows.names.any(name => name == column)) is some(missing) {
+      fail BadRow { line: rows.line, problem: "there's no column named {missing}" }
+    }
+
+    while rows.next() {
+      // Spreadsheets save rows of nothing but commas.
+      if not rows.row.all(value => value.is_blank()) { handle(rows) }
+    }
+  } catch csv.ParseError { line, kind } {
+    fail BadRow { line, problem: "{kind.message()}" }
+  }
+}
+
+// An optional column that the file lacks reads as empty.
+fn cell(row: csv.Reader, column: Str) -> Str {
+  from row
+
+  unicode.trim(row.get(column) else "")
+}
+
+fn required(row: csv.Reader, column: Str) -> Str {
+  from row
+
+  value = cell(row, column)
+  if value.is_empty() { fail BadRow { line: row.line, problem: "{column} is empty" } }
+  value
+}
+
+fn time_in(row: csv.Reader, column: Str) -> Moment {
+  times.parse(cell(row, column)) else fail unexpected(row, column, times.expected)
+}
+
+fn unexpected(row: csv.Reader, column: Str, expected: Str) -> BadRow {
+  BadRow {
+    line: row.line,
+    problem: "{column} is \"{cell(row, column)}\", but has to be {expected}",
+  }
+}

@@ -1,0 +1,51 @@
+import ./histories { failing, minute, passing, rework }
+
+const header = "time,serial,stage,station,slot,result,failure_code\n"
+
+fn read_drives(log: Str) -> List<Drive> {
+  var floor = Floor.new(["servo", "final"])
+  floor.read_log(log)
+  floor.into_drives()
+}
+
+fn problem_in(log: Str) -> Text {
+  _ = read_drives(log) catch bad { return "{bad.line}: {bad.problem}" }
+  "no problem"
+}
+
+test "a drive's rows are gathered by its serial number" {
+  rows = """
+    1970-01-01T00:01:00Z,A,final,T1,1,fail,E1
+    1970-01-01T00:01:00Z,B,servo,T1,2,pass,
+    1970-01-01T00:02:00Z,A,servo,,,rework,
+    1970-01-01T00:04:00Z,A,,,,scrap,
+    1970-01-01T00:03:00Z,A,,,,scrap,
+    """
+  expect read_drives(header + rows) == [
+    Drive { attempts: [failing(1, 1)], reworks: [rework(2)], scrapped_at: minute(3) },
+    Drive { attempts: [passing(1, 0, "2")] },
+  ]
+}
+
+test "a spreadsheet's export is read" {
+  log = "\u{feff}Serial, Operator,Time,Stage,Station,Slot,Result,Failure_Code\r\n"
+    + " A ,\"สมชาย, กะดึก\",1970-01-01 07:01:00,servo,T1,1,FAIL,\r\n,,,,,,,\r\n"
+  expect read_drives(log) == [Drive { attempts: [failing(1, code: "")] }]
+}
+
+test "a row that can't be understood is refused" {
+  at = header + "2027-01-06 08:00:00"
+  expect problem_in("") == "1: there's no column named time"
+  expect problem_in("time,serial,stage\n") == "1: there's no column named station"
+  expect problem_in("{at},,servo,T1,1,pass,") == "2: serial is empty"
+  expect problem_in("{at},A,servo,,1,pass,") == "2: station is empty"
+  expect problem_in("{at},A,servo,T1,,fail,E1") == "2: slot is empty"
+  expect problem_in("{at},A,burn,T1,1,pass,")
+    == `2: stage is "burn", but has to be one of --stages (servo, final)`
+  expect problem_in("{at},A,servo,T1,1,ok,")
+    == `2: result is "ok", but has to be pass, fail, rework or scrap`
+  expect problem_in("{at},A,servo,T1,1,pass,E1")
+    == `2: failure_code is "E1", but has to be empty for a pass`
+  expect problem_in("{header}soon,A,servo,T1,1,pass,").starts_with(`2: time is "soon", but`)
+  expect problem_in("{at},A,servo") == "2: a row has a different number of cells than the header"
+}

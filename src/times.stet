@@ -1,0 +1,33 @@
+// Times as the factory writes them.
+import time
+
+// Thailand has no daylight saving.
+const thai_offset = 7h
+
+// Thai software often writes 2027 as 2570. One such row among the others would turn a first attempt
+// into a retest, so a year that can only be Buddhist Era is refused.
+const first_refused_year = 2400
+
+pub const expected = "a time such as 2027-01-06 14:30:00 or 2027-01-06T14:30:00+07:00, with a "
+  + "Western year"
+
+// Reads an RFC 3339 timestamp, or a date and a time of day with no offset, which is Thai time.
+pub fn parse(text: Str) -> Moment? {
+  moment = try (time.parse(text) else parse_thai_time(text))
+  if time.date(moment).year < first_refused_year { moment } else { none }
+}
+
+fn parse_thai_time(text: Str) -> Moment? {
+  (date, time_of_day) = text.cut(if text.has('T') { 'T' } else { ' ' })
+  (try time.Date.parse(date)).at(try time.TimeOfDay.parse(try time_of_day)) - thai_offset
+}
+
+test parse {
+  "2027-01-06 07:30:00"       => time.parse("2027-01-06T00:30:00Z")
+  "2027-01-06T06:59"          => time.parse("2027-01-05T23:59:00Z")
+  "2027-01-06T09:00:00+09:00" => time.parse("2027-01-06T00:00:00Z")
+  "2570-01-06 07:30:00"       => none
+  "2027-02-30 07:30:00"       => none
+  "06/01/2027 07:30:00"       => none
+  "2027-01-06"                => none
+}
