@@ -8,8 +8,8 @@ const thai_offset = 7h
 // into a retest, so a year that can only be Buddhist Era is refused.
 const first_refused_year = 2400
 
-pub const expected = "a time such as 2027-01-06 14:30:00 or 2027-01-06T14:30:00+07:00, with a "
-  + "Western year"
+pub const expected =
+  "a time such as 2027-01-06 14:30:00 or 2027-01-06T14:30:00+07:00, with a " + "Western year"
 
 // Reads an RFC 3339 timestamp, or a date and a time of day with no offset, which is Thai time.
 pub fn parse(text: Str) -> Moment? {

@@ -1,0 +1,80 @@
+// Lays out the morning report.
+import unicode { Align }
+import ./drives { Drive }
+import ./yields { Yield }
+
+pub fn morning_report(stages: [Text], all: [Drive]) -> Text {
+  line = yields.of_line(all, stages.size)
+  [heading(line), yield_section(stages, all, line)].join("\n")
+}
+
+fn heading(line: Yield) -> Text {
+  outcomes = line.outcomes
+  "DRIVE TEST YIELD REPORT\n"
+    + "{counted(outcomes.total(), "drive")}: {outcomes.passed.with_commas()} passed, "
+    + "{outcomes.scrapped.with_commas()} scrapped, {outcomes.in_progress.with_commas()} in progress\n"
+}
+
+fn yield_section(stages: [Text], all: [Drive], line: Yield) -> Text {
+  var rows = List<List<Text>>()
+  for stage, name in stages { rows.push(yield_row(name, yields.at_stage(all, stage))) }
+  rows.push(yield_row("Whole line", line))
+
+  "YIELD\n"
+    + columns(
+      ["Stage", "Drives", "First attempt", "Passed", "Scrapped", "In progress", "Final"],
+      rows,
+      names: 1,
+    )
+    + "Final yield leaves out the drives in progress.\n"
+}
+
+fn yield_row(name: Str, counts: Yield) -> List<Text> {
+  first = counts.first
+  outcomes = counts.outcomes
+  [
+    name,
+    outcomes.total().with_commas(),
+    fraction(first.passed, first.passed + first.failed),
+    outcomes.passed.with_commas(),
+    outcomes.scrapped.with_commas(),
+    outcomes.in_progress.with_commas(),
+    percent(outcomes.passed, outcomes.passed + outcomes.scrapped),
+  ]
+}
+
+// The first `names` columns hold names and are aligned left. The rest hold numbers.
+fn columns(titles: [Str], rows: [List<Text>], names: Int) -> Text {
+  var lines: List<List<Text>> = [titles.map(title => "{title}")]
+  lines.extend(rows)
+  alignments = List.filled_by(titles.size, at => if at < names { Align.left } else { Align.right })
+  unicode.format_table(lines, alignments)
+}
+
+fn counted(count: Int, noun: Str) -> Text {
+  "{count.with_commas()} {noun}{if count == 1 { "" } else { "s" }}"
+}
+
+fn fraction(share: Int, whole: Int) -> Text {
+  "{share.with_commas()}/{whole.with_commas()} {percent(share, whole).pad_start(6)}"
+}
+
+// Only none is shown as 0.0%, and only all as 100.0%.
+fn percent(share: Int, whole: Int) -> Text {
+  require 0 <= share <= whole
+
+  if whole == 0 { return "-" }
+  tenths = share.mul_div(1000, whole, :half_up) else panic("a share is at most the whole")
+  if tenths == 0 and share > 0 { return "<0.1%" }
+  if tenths == 1000 and share < whole { return ">99.9%" }
+  "{tenths / 10}.{tenths % 10}%"
+}
+
+test percent {
+  0, 0          => "-"
+  0, 5          => "0.0%"
+  2, 3          => "66.7%"
+  5, 5          => "100.0%"
+  1, 10_000     => "<0.1%"
+  9_999, 10_000 => ">99.9%"
+}
