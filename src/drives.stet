@@ -132,3 +132,8 @@ pub fn Drive.outcome(self, stage_count: Size) -> Outcome {
 
   :passed
 }
+
+// Whether the drive was worked on between these times, both included.
+pub fn Drive.was_changed(self, since: Moment, until: Moment) -> Bool {
+  @reworks.any(rework => since <= rework.time <= until)
+}

@@ -1,0 +1,34 @@
+import ./drives { Place }
+import ./histories { failing, passing, rework, tested }
+
+fn finding_of(drive: Drive) -> Finding { at_stage([drive], 0)[0].finding }
+
+test "a drive has one trial at each stage that has tested it" {
+  all = [tested([failing(1), failing(2), passing(3)]), tested([passing(1, 1)])]
+  expect at_stage(all, 0).map(trial => trial.attempt.time) == [failing(1).time]
+}
+
+test "the first retest in another slot decides" {
+  expect finding_of(tested([passing(1), failing(2, slot: "2")])) == :passed
+  expect finding_of(tested([failing(1), passing(2, slot: "2")])) == :passed_elsewhere
+  expect finding_of(tested([failing(1), failing(2), passing(3, slot: "2")])) == :passed_elsewhere
+  expect finding_of(tested([passing(3, slot: "3"), failing(2, slot: "2"), failing(1)]))
+    == :failed_elsewhere
+}
+
+test "the same slot number in another tester is another slot" {
+  retest = Attempt { ..passing(2), place: Place { station: "T2", slot: "1" } }
+  expect finding_of(tested([failing(1), retest])) == :passed_elsewhere
+}
+
+test "a pass in the same slot, or at another stage, is no second opinion" {
+  expect finding_of(tested([failing(1)])) == :unconfirmed
+  expect finding_of(tested([failing(1), passing(2), passing(3, slot: "2")])) == :unconfirmed
+  expect finding_of(tested([failing(1), passing(2, 1, slot: "2")])) == :unconfirmed
+}
+
+test "a retest after a rework says nothing about the slot" {
+  moved = tested([failing(2), passing(4, slot: "2")])
+  expect finding_of(Drive { ..moved, reworks: [rework(each(2, 3, 4))] }) == :unconfirmed
+  expect finding_of(Drive { ..moved, reworks: [rework(1), rework(5)] }) == :passed_elsewhere
+}
