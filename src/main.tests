@@ -35,6 +35,11 @@ test "a drive's history may span several logs, in any order and overlapping" wit
     Whole line       4     1/3  33.3%       2         1            1   66.7%
     Final yield leaves out the drives in progress.
 
+    FAILURE CAUSES AT FIRST ATTEMPT
+    Code      Stage  Drives  Share  Passed elsewhere  Failed elsewhere  Scrapped
+    SRV-SEEK  servo       1  50.0%                 1                 0         0
+    HEAD-AMP  final       1  50.0%                 0                 1         1
+
     """
   logs = each("monday tuesday", "tuesday monday tuesday")
   with_tool(() => {

@@ -1,11 +1,20 @@
 // Lays out the morning report.
 import unicode { Align }
+import ./causes { Cause }
 import ./drives { Drive }
+import ./trials { Trial }
 import ./yields { Yield }
 
 pub fn morning_report(stages: [Text], all: [Drive]) -> Text {
   line = yields.of_line(all, stages.size)
-  [heading(line), yield_section(stages, all, line)].join("\n")
+  var first_attempts = List<Trial>()
+  for stage in 0..stages.size { first_attempts.append(trials.at_stage(all, stage)) }
+
+  [
+    heading(line),
+    yield_section(stages, all, line),
+    cause_section(stages, causes.ranked(first_attempts)),
+  ].join("\n")
 }
 
 fn heading(line: Yield) -> Text {
@@ -41,6 +50,28 @@ fn yield_row(name: Str, counts: Yield) -> List<Text> {
     outcomes.in_progress.with_commas(),
     percent(outcomes.passed, outcomes.passed + outcomes.scrapped),
   ]
+}
+
+fn cause_section(stages: [Text], ranked: [Cause]) -> Text {
+  title = "FAILURE CAUSES AT FIRST ATTEMPT\n"
+  if ranked.is_empty() { return title + "None.\n" }
+
+  failures = ranked.sum(cause => cause.drives)
+  rows: List<List<Text>> = ranked.map(cause => [
+    if cause.code.is_empty() { "(no code)" } else { cause.code },
+    stages[cause.stage],
+    cause.drives.with_commas(),
+    percent(cause.drives, failures),
+    cause.passed_elsewhere.with_commas(),
+    cause.failed_elsewhere.with_commas(),
+    cause.scrapped.with_commas(),
+  ])
+
+  title + columns(
+    ["Code", "Stage", "Drives", "Share", "Passed elsewhere", "Failed elsewhere", "Scrapped"],
+    rows,
+    names: 2,
+  )
 }
 
 // The first `names` columns hold names and are aligned left. The rest hold numbers.
