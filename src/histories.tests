@@ -1,5 +1,6 @@
 // Short ways to write a drive's history in a test. Times are in minutes.
 import ./drives { Attempt, Drive, Place, Rework, Stage }
+import ./trials { Finding }
 
 pub fn minute(number: Int) -> Moment { Moment.epoch() + 1m * number }
 
@@ -14,3 +15,15 @@ pub fn failing(at: Int, stage: Stage = 0, slot: Str = "1", code: Str = "E1") -> 
 pub fn rework(at: Int, back_to: Stage = 0) -> Rework { Rework { time: minute(at), back_to } }
 
 pub fn tested(attempts: [Attempt]) -> Drive { Drive { attempts: copy attempts } }
+
+// Drives whose first attempt at stage 0 was in this slot, and had this finding.
+pub fn batch(count: Size, finding: Finding, station: Str = "T1", slot: Str = "1") -> List<Drive> {
+  place = Place { station, slot }
+  reject = Attempt { ..failing(1), place }
+  List.filled(count, match finding {
+    :passed => tested([Attempt { ..passing(1), place }])
+    :passed_elsewhere => tested([reject, passing(2, slot: "retest")])
+    :failed_elsewhere => tested([reject, failing(2, slot: "retest")])
+    :unconfirmed => tested([reject])
+  })
+}

@@ -5,11 +5,14 @@ import system
 import unicode
 import ./floor { BadRow, Floor }
 import ./report
+import ./verdicts { Minimum, Minimums }
 
 // Prints the morning yield report for a hard drive test line.
 data Options {
   logs: Files,  // CSV with the columns time, serial, stage, station, slot, result, failure_code
   stages: StageList,  // the line's stages in order, with commas between them
+  min_drives: Minimum = 30,  // the fewest drives in a suspect lot, or in a comparison group
+  min_retests: Minimum = 5,  // the fewest rejects of a suspect slot that were retested elsewhere
 }
 
 Options is cli.Cli { logs as "LOG", stages as "--stages NAMES" }
@@ -37,7 +40,9 @@ fn make_report(options: Options) -> Text {
   stages = stage_names(options.stages)
   var records = Floor.new(stages)
   for file in options.logs { read_file(file, text => records.read_log(text)) }
-  report.morning_report(stages, records.into_drives())
+
+  minimums = Minimums { drives: options.min_drives, retests: options.min_retests }
+  report.morning_report(stages, records.into_drives(), minimums)
 }
 
 fn report_error(exit_code: u8, message: Str) -> u8 {

@@ -40,10 +40,40 @@ test "a drive's history may span several logs, in any order and overlapping" wit
     SRV-SEEK  servo       1  50.0%                 1                 0         0
     HEAD-AMP  final       1  50.0%                 0                 1         1
 
+    SUSPECT SLOTS: their rejects usually pass somewhere else
+    None.
+    Verdicts: 0 suspect, 0 not suspect, 6 below the minimum sample, 0 without a comparison group.
+    Minimum: 5 rejects retested elsewhere, and 30 drives in the stage's other slots.
+
     """
   logs = each("monday tuesday", "tuesday monday tuesday")
   with_tool(() => {
     expect run_command("--stages servo,final {logs}") == CommandResult { stdout: expected }
+  })
+}
+
+// Slot 1 rejects four good drives, and slot 2 passes all of its 40.
+fn log_with_bad_slot() -> Text {
+  var log = "{header}"
+  for drive in 0..4 {
+    log.add("2027-01-06 08:00:00,R{drive},final,F1,1,fail,LINK\n")
+    log.add("2027-01-06 09:00:00,R{drive},final,F1,2,pass,\n")
+  }
+
+  for drive in 0..40 { log.add("2027-01-06 08:00:00,G{drive},final,F1,2,pass,\n") }
+  log
+}
+
+test "the options set the minimums for naming a slot" with scenarios {
+  row = "\nF1       1     final  4/4 100.0%        4/4 100.0%         100.0%         0.0%\n"
+  with_tool(() => {
+    write_file("log", log_with_bad_slot())
+    expect run_command("--stages final log --min-retests 4").stdout.contains(row)
+    expect not run_command("--stages final log").stdout.contains("F1")
+    expect not run_command("--stages final log --min-retests 4 --min-drives 41").stdout
+      .contains("F1")
+    expect run_command("--stages final log --min-retests 0").exit_code == 2
+    expect run_command("--stages final log --min-drives 0").exit_code == 2
   })
 }
 

@@ -2,10 +2,12 @@
 import unicode { Align }
 import ./causes { Cause }
 import ./drives { Drive }
+import ./slots { SlotReview }
 import ./trials { Trial }
+import ./verdicts { Minimums, Verdict }
 import ./yields { Yield }
 
-pub fn morning_report(stages: [Text], all: [Drive]) -> Text {
+pub fn morning_report(stages: [Text], all: [Drive], minimums: Minimums) -> Text {
   line = yields.of_line(all, stages.size)
   var first_attempts = List<Trial>()
   for stage in 0..stages.size { first_attempts.append(trials.at_stage(all, stage)) }
@@ -14,6 +16,7 @@ pub fn morning_report(stages: [Text], all: [Drive]) -> Text {
     heading(line),
     yield_section(stages, all, line),
     cause_section(stages, causes.ranked(first_attempts)),
+    slot_section(stages, slots.review(first_attempts, minimums), minimums),
   ].join("\n")
 }
 
@@ -53,9 +56,6 @@ fn yield_row(name: Str, counts: Yield) -> List<Text> {
 }
 
 fn cause_section(stages: [Text], ranked: [Cause]) -> Text {
-  title = "FAILURE CAUSES AT FIRST ATTEMPT\n"
-  if ranked.is_empty() { return title + "None.\n" }
-
   failures = ranked.sum(cause => cause.drives)
   rows: List<List<Text>> = ranked.map(cause => [
     if cause.code.is_empty() { "(no code)" } else { cause.code },
@@ -67,15 +67,52 @@ fn cause_section(stages: [Text], ranked: [Cause]) -> Text {
     cause.scrapped.with_commas(),
   ])
 
-  title + columns(
+  "FAILURE CAUSES AT FIRST ATTEMPT\n" + columns(
     ["Code", "Stage", "Drives", "Share", "Passed elsewhere", "Failed elsewhere", "Scrapped"],
     rows,
     names: 2,
   )
 }
 
+fn slot_section(stages: [Text], reviews: [SlotReview], minimums: Minimums) -> Text {
+  var suspects = reviews.filter(slot => slot.verdict is :suspect)
+  suspects.sort_by(slot => {
+    (-slot.own.passed_elsewhere, slot.stage, slot.place.station[..], slot.place.slot[..])
+  })
+
+  rows: List<List<Text>> = suspects.map(slot => [
+    slot.place.station,
+    slot.place.slot,
+    stages[slot.stage],
+    fraction(slot.own.rejected(), slot.own.tested),
+    fraction(slot.own.passed_elsewhere, slot.own.retested()),
+    percent(slot.own.passed_elsewhere, slot.own.tested),
+    percent(slot.others.likely_good_rejects(), slot.others.tested),
+  ])
+
+  titles = [
+    "Station", "Slot", "Stage", "Rejected", "Passed elsewhere", "False rejects", "Other slots",
+  ]
+  "SUSPECT SLOTS: their rejects usually pass somewhere else\n"
+    + columns(titles, rows, names: 3)
+    + verdict_counts(reviews.map(slot => slot.verdict))
+    + "Minimum: {counted(minimums.retests, "reject")} retested elsewhere, and "
+    + "{counted(minimums.drives, "drive")} in the stage's other slots.\n"
+}
+
+// Without this, an empty list of suspects could pass for a clean bill of health.
+fn verdict_counts(given: [Verdict]) -> Text {
+  counts = Verdict.all.map(verdict => {
+    "{given.count(other => other == verdict).with_commas()} {verdict.label}"
+  })
+
+  "Verdicts: {counts.join(", ")}.\n"
+}
+
 // The first `names` columns hold names and are aligned left. The rest hold numbers.
 fn columns(titles: [Str], rows: [List<Text>], names: Int) -> Text {
+  if rows.is_empty() { return "None.\n" }
+
   var lines: List<List<Text>> = [titles.map(title => "{title}")]
   lines.extend(rows)
   alignments = List.filled_by(titles.size, at => if at < names { Align.left } else { Align.right })

@@ -1,0 +1,83 @@
+// Finds the slots that reject good drives.
+import ./chance { Matched, Sample }
+import ./drives { Place, Stage }
+import ./trials { Trial }
+import ./verdicts { Minimums, Verdict }
+
+// Counts first attempts, by what the retests showed.
+pub data Tally { tested: Size, passed_elsewhere: Size, failed_elsewhere: Size, unconfirmed: Size }
+
+// `others` is the comparison group: the first attempts in all the other slots of the same stage.
+pub data SlotReview { stage: Stage, place: Place, own: Tally, others: Tally, verdict: Verdict }
+
+pub fn Tally.retested(self) -> Int { @passed_elsewhere + @failed_elsewhere }
+pub fn Tally.rejected(self) -> Int { @retested() + @unconfirmed }
+
+// Operators retest the rejects of a slot that they distrust, and often no others. So in a
+// comparison group, rejects with no second opinion are taken to be good as often as the retested
+// ones were, and all to be good if none was retested.
+pub fn Tally.likely_good_rejects(self) -> Int {
+  if @retested() == 0 { return @unconfirmed }
+  @passed_elsewhere + (@unconfirmed * @passed_elsewhere).ceil_div(@retested())
+}
+
+// Reviews every slot that ran a first attempt, at each stage that it ran.
+pub fn review(all: [Trial], minimums: Minimums) -> List<SlotReview> {
+  var by_stage = Map<Stage, Tally>()
+  by_slot = all.group_by(trial => (trial.attempt.stage, trial.attempt.place))
+  var reviews = List<SlotReview>()
+  for (stage, place), group in by_slot {
+    whole = by_stage.get_or_insert_by(stage, () => {
+      tally(all.filter(trial => trial.attempt.stage == stage))
+    })
+
+    own = tally(group)
+    others = whole.minus(own)
+    reviews.push(SlotReview {
+      stage,
+      place,
+      own,
+      others,
+      verdict: judge(own, others, minimums, by_slot.size),
+    })
+  }
+
+  reviews
+}
+
+fn judge(own: Tally, others: Tally, minimums: Minimums, slot_count: Size) -> Verdict {
+  verdicts.decide(
+    has_sample: own.retested() >= minimums.retests,
+    has_comparison: others.tested >= minimums.drives,
+    stands_out: own.passed_elsewhere > own.failed_elsewhere
+      and rejects_more_good_drives(own, others, slot_count),
+  )
+}
+
+// On a stage with a flaky test, every slot's rejects pass elsewhere, and no one slot is at fault.
+fn rejects_more_good_drives(own: Tally, others: Tally, slot_count: Size) -> Bool {
+  rates = Matched {
+    subject: Sample { drives: own.tested, failed: own.passed_elsewhere },
+    others: Sample { drives: others.tested, failed: others.likely_good_rejects() },
+  }
+
+  verdicts.is_beyond_luck(chance.of_so_many_failures([rates]), slot_count)
+}
+
+fn tally(group: [Trial]) -> Tally {
+  Tally {
+    tested: group.size,
+    passed_elsewhere: group.count(trial => trial.finding is :passed_elsewhere),
+    failed_elsewhere: group.count(trial => trial.finding is :failed_elsewhere),
+    unconfirmed: group.count(trial => trial.finding is :unconfirmed),
+  }
+}
+
+fn Tally.minus(self, other: Tally) -> Tally {
+  Tally {
+    tested: @tested - other.tested,
+    passed_elsewhere: @passed_elsewhere - other.passed_elsewhere,
+    failed_elsewhere: @failed_elsewhere - other.failed_elsewhere,
+    unconfirmed: @unconfirmed - other.unconfirmed,
+  }
+}
