@@ -15,10 +15,17 @@ pub data Attempt { time: Moment, stage: Stage, place: Place, failure_code: Text?
 // After a rework, the drive has to pass the stage `back_to` and all later ones again.
 pub data Rework { time: Moment, back_to: Stage }
 
+// Two components' suppliers may use the same lot number, so it takes both names to identify a lot.
+pub data Lot { component: Text, name: Text }
+
+// `swapped_in` is none for a part that the drive was built with.
+pub data Part { lot: Lot, swapped_in: Moment? }
+
 pub data Drive {
   attempts: List<Attempt> = [],
   reworks: List<Rework> = [],
   scrapped_at: Moment? = none,
+  parts: List<Part> = [],
 }
 
 pub type Outcome = passed | scrapped | in_progress
@@ -136,4 +143,29 @@ pub fn Drive.outcome(self, stage_count: Size) -> Outcome {
 // Whether the drive was worked on between these times, both included.
 pub fn Drive.was_changed(self, since: Moment, until: Moment) -> Bool {
   @reworks.any(rework => since <= rework.time <= until)
+    or @parts.any(part => part.swapped_in is some(time) and since <= time <= until)
+}
+
+// A swap replaces all of the drive's earlier parts of that component. One that's logged at the time
+// of an attempt is taken to follow it, as a rework is.
+fn Drive.is_fitted(self, part: Part, time: Moment) -> Bool {
+  if part.swapped_in is some(swapped_in) and swapped_in >= time { return false }
+
+  not @parts.any(other => {
+    other.swapped_in is some(later)
+      and later < time
+      and other.lot.component == part.lot.component
+      and (part.swapped_in is none or (part.swapped_in is some(own) and own < later))
+  })
+}
+
+// Each lot that was in the drive at this time, once. A drive may hold several lots of a component,
+// such as its disks.
+pub fn Drive.lots_at(self, time: Moment) -> List<read Lot> {
+  var lots = List<read Lot>()
+  for part in @parts {
+    if @is_fitted(part, time) and not lots.any(lot => lot == part.lot) { lots.push(part.lot) }
+  }
+
+  lots
 }

@@ -1,4 +1,4 @@
-import ./histories { failing, minute, passing, rework, tested }
+import ./histories { failing, minute, part_from, passing, rework, tested }
 
 test "the first attempt is the earliest at that stage, wherever its row is" {
   drive = tested([passing(9, 1), passing(1, 0), failing(5, 1)])
@@ -38,4 +38,21 @@ test "a scrapped drive stays scrapped, but keeps the stages that it had cleared"
   expect drive.outcome_at(0) == :passed
   expect drive.outcome_at(1) == :scrapped
   expect drive.outcome_at(2) is none
+}
+
+test "a swap replaces the lots of its own component, from then on" {
+  drive = Drive {
+    parts: [
+      part_from("H3", swapped_in: 8),
+      part_from("H1"),
+      part_from("H2", swapped_in: 4),
+      part_from("M1", "media"),
+      part_from("M2", "media"),
+      part_from("M1", "media"),
+    ],
+  }
+
+  expect drive.lots_at(minute(4)).map(lot => lot.name) == ["H1", "M1", "M2"]
+  expect drive.lots_at(minute(5)).map(lot => lot.name) == ["H2", "M1", "M2"]
+  expect drive.lots_at(minute(9)).map(lot => lot.name) == ["H3", "M1", "M2"]
 }

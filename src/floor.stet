@@ -1,7 +1,7 @@
 // Reads the test floor's CSV exports into one history for each drive.
 import csv
 import unicode
-import ./drives { Attempt, Drive, Place, Rework, Stage }
+import ./drives { Attempt, Drive, Lot, Part, Place, Rework, Stage }
 import ./times
 
 pub data BadRow { line: Int, problem: Text }
@@ -12,6 +12,7 @@ pub type Floor { stages: List<Text>, by_serial: Map<Text, Drive> = Map() }
 type Action = pass | fail | rework | scrap
 
 const log_columns: [Str] = ["time", "serial", "stage", "station", "slot", "result", "failure_code"]
+const lot_columns: [Str] = ["serial", "component", "lot"]
 
 pub fn Floor.new(stages: [Text]) -> Floor { Floor { stages: copy stages } }
 
@@ -23,6 +24,15 @@ pub fn Floor.into_drives(take self) -> List<Drive> {
 
 pub fn Floor.read_log(edit self, text: Str) {
   each_row(text, log_columns, row => @add_log_row(row))
+}
+
+// A drive that's listed here has been built, so it counts even before its first test.
+pub fn Floor.read_lots(edit self, text: Str) {
+  each_row(text, lot_columns, row => {
+    lot = Lot { component: required(row, "component"), name: required(row, "lot") }
+    swapped_in = if cell(row, "swapped_in").is_empty() { none } else { time_in(row, "swapped_in") }
+    @by_serial.get_or_insert(required(row, "serial"), Drive {}).parts.push(Part { lot, swapped_in })
+  })
 }
 
 fn Floor.add_log_row(edit self, row: csv.Reader) {

@@ -1,4 +1,4 @@
-import ./histories { failing, minute, passing, rework }
+import ./histories { failing, minute, part_from, passing, rework }
 
 const header = "time,serial,stage,station,slot,result,failure_code\n"
 
@@ -48,4 +48,21 @@ test "a row that can't be understood is refused" {
     == `2: failure_code is "E1", but has to be empty for a pass`
   expect problem_in("{header}soon,A,servo,T1,1,pass,").starts_with(`2: time is "soon", but`)
   expect problem_in("{at},A,servo") == "2: a row has a different number of cells than the header"
+}
+
+test "lots are joined to the log by serial number, and may have swap times" {
+  var floor = Floor.new(["servo"])
+  floor.read_log("{header}1970-01-01T00:01:00Z,A,servo,T1,1,pass,")
+  floor.read_lots("serial,component,lot\nB,heads,H1\n")
+  floor.read_lots("serial,component,lot,swapped_in\nA,heads,H1,\nA,heads,H2,1970-01-01T00:02:00Z")
+  expect floor.into_drives() == [
+    Drive { attempts: [passing(1)], parts: [part_from("H1"), part_from("H2", swapped_in: 2)] },
+    Drive { parts: [part_from("H1")] },
+  ]
+}
+
+test "a bad row of lots is refused" {
+  var floor = Floor.new(["servo"])
+  row = each(",heads,H1,", "A,,H1,", "A,heads,,", "A,heads,H1,soon")
+  expect floor.read_lots("serial,component,lot,swapped_in\n{row}") fails BadRow { line: 2, .. }
 }

@@ -1,5 +1,5 @@
 // Short ways to write a drive's history in a test. Times are in minutes.
-import ./drives { Attempt, Drive, Place, Rework, Stage }
+import ./drives { Attempt, Drive, Lot, Part, Place, Rework, Stage }
 import ./trials { Finding }
 
 pub fn minute(number: Int) -> Moment { Moment.epoch() + 1m * number }
@@ -13,6 +13,10 @@ pub fn failing(at: Int, stage: Stage = 0, slot: Str = "1", code: Str = "E1") -> 
 }
 
 pub fn rework(at: Int, back_to: Stage = 0) -> Rework { Rework { time: minute(at), back_to } }
+
+pub fn part_from(lot: Str, component: Str = "heads", swapped_in: Int? = none) -> Part {
+  Part { lot: Lot { component, name: lot }, swapped_in: swapped_in.map(at => minute(at)) }
+}
 
 pub fn tested(attempts: [Attempt]) -> Drive { Drive { attempts: copy attempts } }
 

@@ -10,6 +10,7 @@ import ./verdicts { Minimum, Minimums }
 // Prints the morning yield report for a hard drive test line.
 data Options {
   logs: Files,  // CSV with the columns time, serial, stage, station, slot, result, failure_code
+  lots: List<cli.File>,  // CSV with the columns serial, component, lot, and perhaps swapped_in
   stages: StageList,  // the line's stages in order, with commas between them
   min_drives: Minimum = 30,  // the fewest drives in a suspect lot, or in a comparison group
   min_retests: Minimum = 5,  // the fewest rejects of a suspect slot that were retested elsewhere
@@ -40,6 +41,7 @@ fn make_report(options: Options) -> Text {
   stages = stage_names(options.stages)
   var records = Floor.new(stages)
   for file in options.logs { read_file(file, text => records.read_log(text)) }
+  for file in options.lots { read_file(file, text => records.read_lots(text)) }
 
   minimums = Minimums { drives: options.min_drives, retests: options.min_retests }
   report.morning_report(stages, records.into_drives(), minimums)

@@ -77,6 +77,14 @@ test "the options set the minimums for naming a slot" with scenarios {
   })
 }
 
+test "a drive that's built but not yet tested is in progress" with scenarios {
+  with_tool(() => {
+    write_file("lots", "serial,component,lot\nA,heads,H1\nE,heads,H1\nE,media,M1\n")
+    expect run_command("--stages servo,final --lots lots monday tuesday").stdout
+      .contains("\n5 drives: 2 passed, 1 scrapped, 2 in progress\n")
+  })
+}
+
 test "a log with no rows gives a report with no drives" with scenarios {
   with_tool(() => {
     write_file("empty", header)

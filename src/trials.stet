@@ -31,6 +31,9 @@ fn follow_up(drive: Drive, first: Attempt) -> Finding {
         and retest.place != first.place
         and retest.time > first.time
         and every rework in drive.reworks { not (first.time <= rework.time <= retest.time) }
+        and every part in drive.parts {
+          not (part.swapped_in is some(time) and first.time <= time <= retest.time)
+        }
     }
   }
 

@@ -1,5 +1,5 @@
 import ./drives { Place }
-import ./histories { failing, passing, rework, tested }
+import ./histories { failing, part_from, passing, rework, tested }
 
 fn finding_of(drive: Drive) -> Finding { at_stage([drive], 0)[0].finding }
 
@@ -30,5 +30,6 @@ test "a pass in the same slot, or at another stage, is no second opinion" {
 test "a retest after a rework says nothing about the slot" {
   moved = tested([failing(2), passing(4, slot: "2")])
   expect finding_of(Drive { ..moved, reworks: [rework(each(2, 3, 4))] }) == :unconfirmed
+  expect finding_of(Drive { ..moved, parts: [part_from("H2", swapped_in: 3)] }) == :unconfirmed
   expect finding_of(Drive { ..moved, reworks: [rework(1), rework(5)] }) == :passed_elsewhere
 }
