@@ -5,6 +5,15 @@
 
 pub data Sample { drives: Size = 0, failed: Size = 0 } where failed <= drives
 
+pub fn Sample.add(edit self, has_failed: Bool) {
+  @drives += 1
+  if has_failed { @failed += 1 }
+}
+
+pub fn Sample.minus(self, subset: Sample) -> Sample {
+  Sample { drives: @drives - subset.drives, failed: @failed - subset.failed }
+}
+
 // Drives that were tested under the same conditions: those under suspicion, and the others.
 pub data Matched { subject: Sample, others: Sample }
 

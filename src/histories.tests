@@ -31,3 +31,7 @@ pub fn batch(count: Size, finding: Finding, station: Str = "T1", slot: Str = "1"
     :unconfirmed => tested([reject])
   })
 }
+
+pub fn built_with(lot: Str, all: [Drive], component: Str = "heads") -> List<Drive> {
+  all.map(drive => Drive { ..drive, parts: drive.parts + [part_from(lot, component)] })
+}

@@ -1,0 +1,64 @@
+import ./drives { Drive }
+import ./histories { batch, built_with, part_from }
+
+fn review_of(lot: Str, all: [Drive]) -> LotReview {
+  reviews = review(trials.at_stage(all, 0), Minimums { drives: 30, retests: 5 })
+  reviews.first_where(each_lot => each_lot.lot.name == lot) else panic("the lot was tested")
+}
+
+// Drives with this lot of heads, of which `bad` failed in two slots.
+fn run_of(lot: Str, drives: Size, bad: Size, station: Str = "T1") -> List<Drive> {
+  built_with(lot, batch(bad, :failed_elsewhere, station) + batch(drives - bad, :passed, station))
+}
+
+test "a lot is named at the minimums, and not just below either" {
+  expect review_of("H1", run_of("H1", 30, 20) + run_of("H2", 30, 0)).verdict == :suspect
+  expect review_of("H2", run_of("H1", 30, 20) + run_of("H2", 30, 0)).verdict == :not_suspect
+  expect review_of("H1", run_of("H1", 29, 29) + run_of("H2", 99, 0)).verdict == :too_few
+  expect review_of("H1", run_of("H1", 99, 99) + run_of("H2", 29, 0)).verdict == :no_comparison
+}
+
+test "lots in other testers are no comparison group" {
+  apart = run_of("H1", 99, 50) + run_of("H2", 99, 0, "T2")
+  expect review_of("H1", apart).verdict == :no_comparison
+  expect review_of("H1", apart + run_of("H1", 29, 29, "T2")).verdict == :no_comparison
+}
+
+test "drives with no recorded lot of that component are no comparison group" {
+  unknown = batch(99, :passed) + built_with("M1", batch(99, :passed), "media")
+  expect review_of("H1", run_of("H1", 99, 50) + unknown).verdict == :no_comparison
+}
+
+test "a lot isn't blamed for running mostly on a harsh tester" {
+  harsh = run_of("H1", 400, 120) + run_of("H2", 50, 15)
+  mild = run_of("H1", 50, 1, "T2") + run_of("H2", 400, 8, "T2")
+  found = review_of("H1", harsh + mild)
+  expect found.verdict == :not_suspect
+  expect found.comparison.expected == 121.0
+}
+
+test "a bad lot can't hide by running mostly on a mild tester" {
+  harsh = run_of("H1", 30, 15) + run_of("H2", 400, 120)
+  mild = run_of("H1", 400, 60, "T2") + run_of("H2", 200, 2, "T2")
+  expect review_of("H1", harsh + mild).verdict == :suspect
+}
+
+test "a reject that passed elsewhere doesn't count against its lot" {
+  good = run_of("H2", 50, 0)
+  expect review_of("H1", built_with("H1", batch(50, :passed_elsewhere)) + good).verdict
+    == :not_suspect
+  expect review_of("H1", built_with("H1", batch(50, :unconfirmed)) + good).verdict == :suspect
+}
+
+test "a drive with two lots of a component is in neither's comparison group, and once in a third's" {
+  all = built_with("H3", run_of("H1", 40, 4)) + run_of("H2", 30, 1)
+  expect review_of("H1", all).comparison.others == Sample { drives: 30, failed: 1 }
+  expect review_of("H2", all).comparison.others == Sample { drives: 40, failed: 4 }
+}
+
+test "a failure belongs to the lot that was in the drive, and not to its replacement" {
+  var all = run_of("H1", 40, 20) + run_of("H2", 40, 0)
+  for edit drive in all[..20] { drive.parts.push(part_from("H2", swapped_in: 5)) }
+  expect review_of("H1", all).verdict == :suspect
+  expect review_of("H2", all).comparison.own == Sample { drives: 40, failed: 0 }
+}
