@@ -14,6 +14,7 @@ data Options {
   stages: StageList,  // the line's stages in order, with commas between them
   min_drives: Minimum = 30,  // the fewest drives in a suspect lot, or in a comparison group
   min_retests: Minimum = 5,  // the fewest rejects of a suspect slot that were retested elsewhere
+  all_lots: Bool,  // list every lot's comparison, and not only the suspects'
 }
 
 Options is cli.Cli { logs as "LOG", stages as "--stages NAMES" }
@@ -44,7 +45,7 @@ fn make_report(options: Options) -> Text {
   for file in options.lots { read_file(file, text => records.read_lots(text)) }
 
   minimums = Minimums { drives: options.min_drives, retests: options.min_retests }
-  report.morning_report(stages, records.into_drives(), minimums)
+  report.morning_report(stages, records.into_drives(), minimums, options.all_lots)
 }
 
 fn report_error(exit_code: u8, message: Str) -> u8 {

@@ -45,6 +45,11 @@ test "a drive's history may span several logs, in any order and overlapping" wit
     Verdicts: 0 suspect, 0 not suspect, 6 below the minimum sample, 0 without a comparison group.
     Minimum: 5 rejects retested elsewhere, and 30 drives in the stage's other slots.
 
+    SUSPECT LOTS: compared with other lots in the same testers
+    None.
+    Verdicts: 0 suspect, 0 not suspect, 0 below the minimum sample, 0 without a comparison group.
+    Minimum: 30 drives of the lot, and as many of other lots, in testers that ran both.
+
     """
   logs = each("monday tuesday", "tuesday monday tuesday")
   with_tool(() => {
@@ -74,6 +79,53 @@ test "the options set the minimums for naming a slot" with scenarios {
       .contains("F1")
     expect run_command("--stages final log --min-retests 0").exit_code == 2
     expect run_command("--stages final log --min-drives 0").exit_code == 2
+  })
+}
+
+// Lot H1 fails wherever it's retested. Lot H2 is good, but 30 of its drives met a bad slot, and
+// only six of those have been retested so far.
+fn write_bad_lot_and_bad_slot() {
+  var log = "{header}", lots = "serial,component,lot\n"
+  for drive in 0..600 {
+    lots.add("D{drive},heads,H{drive / 200 + 1}\n")
+    slot = if 200 <= drive < 230 { 9 } else { drive % 4 }
+    result = if drive < 20 { "fail,HEAD-AMP" } else if slot == 9 { "fail,LINK" } else { "pass," }
+    log.add("2027-01-06 08:00:00,D{drive},final,F1,{slot},{result}\n")
+    if drive < 20 {
+      log.add("2027-01-06 09:00:00,D{drive},final,F2,1,fail,HEAD-AMP\n")
+    }
+
+    if 200 <= drive < 206 { log.add("2027-01-06 09:00:00,D{drive},final,F2,1,pass,\n") }
+  }
+
+  write_file("log", log)
+  write_file("lots", lots)
+}
+
+test "retests tell a bad lot from a bad slot" with scenarios {
+  expected = """
+    SUSPECT SLOTS: their rejects usually pass somewhere else
+    Station  Slot  Stage      Rejected  Passed elsewhere  False rejects  Other slots
+    F1       9     final  30/30 100.0%        6/6 100.0%          20.0%         0.0%
+    Verdicts: 1 suspect, 4 not suspect, 0 below the minimum sample, 0 without a comparison group.
+    Minimum: 5 rejects retested elsewhere, and 30 drives in the stage's other slots.
+
+    ALL LOTS: compared with other lots in the same testers
+    Component  Lot  Stage  Verdict             Failed     Other lots  Expected
+    heads      H1   final  suspect      20/200  10.0%   0/370   0.0%       0.0
+    heads      H2   final  not suspect   0/170   0.0%  20/400   5.0%       8.5
+    heads      H3   final  not suspect   0/200   0.0%  20/370   5.4%      10.8
+    Verdicts: 1 suspect, 2 not suspect, 0 below the minimum sample, 0 without a comparison group.
+    Minimum: 30 drives of the lot, and as many of other lots, in testers that ran both.
+    Left out: 30 first attempts in suspect slots.
+
+    """
+  with_tool(() => {
+    write_bad_lot_and_bad_slot()
+    expect run_command("--stages final --lots lots log --all-lots").stdout.ends_with(expected)
+
+    short = run_command("--stages final --lots lots log").stdout
+    expect short.contains("H1") and not short.contains("H2")
   })
 }
 

@@ -2,21 +2,31 @@
 import unicode { Align }
 import ./causes { Cause }
 import ./drives { Drive }
+import ./lots { LotReview }
 import ./slots { SlotReview }
 import ./trials { Trial }
 import ./verdicts { Minimums, Verdict }
 import ./yields { Yield }
 
-pub fn morning_report(stages: [Text], all: [Drive], minimums: Minimums) -> Text {
+pub fn morning_report(
+  stages: [Text],
+  all: [Drive],
+  minimums: Minimums,
+  lists_all_lots: Bool,
+) -> Text {
   line = yields.of_line(all, stages.size)
   var first_attempts = List<Trial>()
   for stage in 0..stages.size { first_attempts.append(trials.at_stage(all, stage)) }
+  slot_reviews = slots.review(first_attempts, minimums)
+  trusted = slots.trusted_trials(first_attempts, slot_reviews)
 
   [
     heading(line),
     yield_section(stages, all, line),
     cause_section(stages, causes.ranked(first_attempts)),
-    slot_section(stages, slots.review(first_attempts, minimums), minimums),
+    slot_section(stages, slot_reviews, minimums),
+    lot_section(stages, lots.review(trusted, minimums), minimums, lists_all_lots)
+      + left_out_note(first_attempts.size - trusted.size),
   ].join("\n")
 }
 
@@ -98,6 +108,42 @@ fn slot_section(stages: [Text], reviews: [SlotReview], minimums: Minimums) -> Te
     + verdict_counts(reviews.map(slot => slot.verdict))
     + "Minimum: {counted(minimums.retests, "reject")} retested elsewhere, and "
     + "{counted(minimums.drives, "drive")} in the stage's other slots.\n"
+}
+
+fn lot_section(stages: [Text], reviews: [LotReview], minimums: Minimums, lists_all: Bool) -> Text {
+  var listed = reviews.filter(review => lists_all or review.verdict is :suspect)
+  listed.sort_by(review => {
+    lot = review.lot
+    (
+      Int(review.verdict),
+      -review.comparison.excess(),
+      review.stage,
+      lot.component[..],
+      lot.name[..],
+    )
+  })
+
+  rows: List<List<Text>> = listed.map(review => [
+    review.lot.component,
+    review.lot.name,
+    stages[review.stage],
+    review.verdict.label,
+    fraction(review.comparison.own.failed, review.comparison.own.drives),
+    fraction(review.comparison.others.failed, review.comparison.others.drives),
+    review.comparison.expected.to_fixed(1),
+  ])
+
+  titles = ["Component", "Lot", "Stage", "Verdict", "Failed", "Other lots", "Expected"]
+  "{if lists_all { "ALL" } else { "SUSPECT" }} LOTS: compared with other lots in the same testers\n"
+    + columns(titles, rows, names: 4)
+    + verdict_counts(reviews.map(review => review.verdict))
+    + "Minimum: {counted(minimums.drives, "drive")} of the lot, and as many of other lots, in testers "
+    + "that ran both.\n"
+}
+
+fn left_out_note(count: Int) -> Text {
+  if count == 0 { return "" }
+  "Left out: {counted(count, "first attempt")} in suspect slots.\n"
 }
 
 // Without this, an empty list of suspects could pass for a clean bill of health.

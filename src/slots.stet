@@ -45,6 +45,14 @@ pub fn review(all: [Trial], minimums: Minimums) -> List<SlotReview> {
   reviews
 }
 
+// The trials that lots are judged on. A suspect slot's passes are left out along with its rejects,
+// or the lots that ran there would look better than they are.
+pub fn trusted_trials(all: [Trial], reviews: [SlotReview]) -> List<Trial> {
+  distrusted =
+    Set.of(reviews.filter(slot => slot.verdict is :suspect).map(slot => (slot.stage, slot.place)))
+  all.filter(trial => not distrusted.has((trial.attempt.stage, trial.attempt.place)))
+}
+
 fn judge(own: Tally, others: Tally, minimums: Minimums, slot_count: Size) -> Verdict {
   verdicts.decide(
     has_sample: own.retested() >= minimums.retests,
