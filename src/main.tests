@@ -117,7 +117,7 @@ test "retests tell a bad lot from a bad slot" with scenarios {
     heads      H3   final  not suspect   0/200   0.0%  20/370   5.4%      10.8
     Verdicts: 1 suspect, 2 not suspect, 0 below the minimum sample, 0 without a comparison group.
     Minimum: 30 drives of the lot, and as many of other lots, in testers that ran both.
-    Left out: 30 first attempts in suspect slots.
+    Left out: 30 first attempts in suspect slots, or in slots whose many rejects need retests.
 
     """
   with_tool(() => {
@@ -126,6 +126,10 @@ test "retests tell a bad lot from a bad slot" with scenarios {
 
     short = run_command("--stages final --lots lots log").stdout
     expect short.contains("H1") and not short.contains("H2")
+
+    // With too few retests to name the slot, its rejects still don't fall on H2.
+    early = run_command("--stages final --lots lots log --min-retests 7").stdout
+    expect early.contains("H1") and not early.contains("H2") and not early.contains("F1")
   })
 }
 

@@ -143,7 +143,7 @@ fn lot_section(stages: [Text], reviews: [LotReview], minimums: Minimums, lists_a
 
 fn left_out_note(count: Int) -> Text {
   if count == 0 { return "" }
-  "Left out: {counted(count, "first attempt")} in suspect slots.\n"
+  "Left out: {counted(count, "first attempt")} in suspect slots, or in slots whose many rejects need retests.\n"
 }
 
 // Without this, an empty list of suspects could pass for a clean bill of health.

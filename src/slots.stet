@@ -45,12 +45,37 @@ pub fn review(all: [Trial], minimums: Minimums) -> List<SlotReview> {
   reviews
 }
 
-// The trials that lots are judged on. A suspect slot's passes are left out along with its rejects,
-// or the lots that ran there would look better than they are.
+// The trials that lots are judged on. A distrusted slot's passes are left out along with its
+// rejects, or the lots that ran there would look better than they are.
 pub fn trusted_trials(all: [Trial], reviews: [SlotReview]) -> List<Trial> {
-  distrusted =
-    Set.of(reviews.filter(slot => slot.verdict is :suspect).map(slot => (slot.stage, slot.place)))
+  var distrusted = Set<(Stage, Place)>()
+  for _, tester in reviews.group_by(slot => (slot.stage, slot.place.station)) {
+    whole = Sample {
+      drives: tester.sum(slot => slot.own.tested),
+      failed: tester.sum(slot => slot.own.rejected()),
+    }
+
+    for slot in tester {
+      if slot.verdict is :suspect or awaits_retests(slot.own, whole, reviews.size) {
+        distrusted.add((slot.stage, slot.place))
+      }
+    }
+  }
+
   all.filter(trial => not distrusted.has((trial.attempt.stage, trial.attempt.place)))
+}
+
+// A slot that broke overnight has far more rejects than the rest of its tester, and too few retests
+// to be named. Whichever lot was being loaded mustn't take the blame meanwhile.
+fn awaits_retests(own: Tally, tester: Sample, slot_count: Size) -> Bool {
+  if own.failed_elsewhere > own.passed_elsewhere { return false }
+
+  rates = Matched {
+    subject: Sample { drives: own.tested, failed: own.passed_elsewhere + own.unconfirmed },
+    others: tester.minus(Sample { drives: own.tested, failed: own.rejected() }),
+  }
+
+  verdicts.is_beyond_luck(chance.of_so_many_failures([rates]), slot_count)
 }
 
 fn judge(own: Tally, others: Tally, minimums: Minimums, slot_count: Size) -> Verdict {

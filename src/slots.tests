@@ -48,3 +48,19 @@ test "what stands out between two slots can be luck among a thousand" {
   many_slots = List.filled_by(1000, at => tested([passing(1, slot: "x{at}")]))
   expect verdict_on_slot_1(own + many_slots) == :not_suspect
 }
+
+fn trusted_count(all: [Drive]) -> Int {
+  first_attempts = trials.at_stage(all, 0)
+  trusted_trials(first_attempts, review(first_attempts, Minimums { drives: 30, retests: 5 })).size
+}
+
+test "a pile of rejects in one slot counts against lots only once retests bear it out" {
+  pile = batch(20, :unconfirmed) + good_slot(100)
+  expect trusted_count(pile) == 100
+  expect trusted_count(pile + batch(3, :failed_elsewhere)) == 123
+}
+
+test "rejects that are spread over a tester's slots count against lots without retests" {
+  spread = batch(20, :unconfirmed) + batch(100, :passed) + batch(20, :unconfirmed, slot: "2")
+  expect trusted_count(spread + good_slot(100) + batch(900, :passed, "T2")) == 1140
+}
