@@ -48,6 +48,52 @@ pub fn review(all: [Trial], minimums: Minimums) -> List<LotReview> {
   reviews
 }
 
+// Lots of different components go into the same drives, so a bad one makes its companions look bad.
+// This takes the suspect that shares the most failed drives with this one, and compares again among
+// the drives that hold it and among those that don't. It returns that lot if this one then no
+// longer stands out. Two lots that always go together each explain the other.
+pub fn explained_by(suspect: LotReview, reviews: [LotReview], all: [Trial]) -> Lot? {
+  rival = try closest_rival(suspect, reviews, all)
+  var groups = Map<(Text, Bool), Matched>()
+  for trial in all {
+    if trial.attempt.stage != suspect.stage { continue }
+    held = trial.drive.lots_at(trial.attempt.time)
+    if not held.any(lot => lot.component == suspect.lot.component) { continue }
+
+    edit group = groups.get_or_insert(
+      (trial.attempt.place.station, held.any(lot => lot == rival)),
+      Matched { subject: Sample {}, others: Sample {} },
+    )
+    edit side = if held.any(lot => lot == suspect.lot) { group.subject } else { group.others }
+    side.add(counts_against_lots(trial))
+  }
+
+  if compare(groups.values()).stands_out(reviews.size) { none } else { rival }
+}
+
+fn closest_rival(suspect: LotReview, reviews: [LotReview], all: [Trial]) -> Lot? {
+  var shared_failures = Map<Lot, Int>()
+  for trial in all {
+    if not counts_against_lots(trial) or trial.attempt.stage != suspect.stage { continue }
+    held = trial.drive.lots_at(trial.attempt.time)
+    if not held.any(lot => lot == suspect.lot) { continue }
+    for lot in held { shared_failures.increment(lot) }
+  }
+
+  rivals = reviews.filter(other => {
+    other.verdict is :suspect
+      and other.stage == suspect.stage
+      and other.lot != suspect.lot
+      and shared_failures.has(other.lot)
+  })
+
+  closest = try rivals.min_by(other => {
+    (-(shared_failures.get(other.lot) else 0), other.lot.component[..], other.lot.name[..])
+  })
+
+  closest.lot
+}
+
 fn count_in(edit stations: ByStation, trial: Trial) {
   stations.get_or_insert(trial.attempt.place.station, Sample {}).add(counts_against_lots(trial))
 }

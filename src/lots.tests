@@ -62,3 +62,31 @@ test "a failure belongs to the lot that was in the drive, and not to its replace
   expect review_of("H1", all).verdict == :suspect
   expect review_of("H2", all).comparison.own == Sample { drives: 40, failed: 0 }
 }
+
+fn explanation_of(lot: Str, all: [Drive]) -> Text? {
+  first_attempts = trials.at_stage(all, 0)
+  reviews = review(first_attempts, Minimums { drives: 30, retests: 5 })
+  expect review_of(lot, all).verdict == :suspect
+  explained_by(review_of(lot, all), reviews, first_attempts)?.name
+}
+
+fn with_media(lot: Str, all: [Drive]) -> List<Drive> { built_with(lot, all, "media") }
+
+test "a lot that only fails beside a bad lot is explained by it, and not the other way round" {
+  all = with_media("M1", run_of("H1", 100, 40) + run_of("H2", 100, 1))
+    + with_media("M2", run_of("H2", 200, 2))
+  expect explanation_of("M1", all) == "H1"
+  expect explanation_of("H1", all) is none
+}
+
+test "lots that always go together can't be told apart" {
+  all = with_media("M1", run_of("H1", 100, 40)) + with_media("M2", run_of("H2", 100, 1))
+  expect explanation_of("M1", all) == "H1"
+  expect explanation_of("H1", all) == "M1"
+}
+
+test "two lots that are each bad both stand" {
+  all = with_media("M1", run_of("H1", 100, 50) + run_of("H2", 100, 30))
+    + with_media("M2", run_of("H1", 100, 30) + run_of("H2", 100, 1))
+  expect explanation_of(each("M1", "H1"), all) is none
+}

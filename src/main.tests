@@ -133,6 +133,17 @@ test "retests tell a bad lot from a bad slot" with scenarios {
   })
 }
 
+test "a suspect that another may explain gets a caution" with scenarios {
+  media = List.filled_by(600, drive => "D{drive},media,M{drive / 400 + 1}\n")
+  with_tool(() => {
+    write_bad_lot_and_bad_slot()
+    write_file("media", "serial,component,lot\n{media.join("")}")
+    lines = run_command("--stages final --lots lots --lots media log").stdout
+    expect lines.lines().filter(line => line.starts_with("Caution"))
+      == ["Caution: at final, media M1 may only look bad because it shares drives with heads H1."]
+  })
+}
+
 test "a drive that's built but not yet tested is in progress" with scenarios {
   with_tool(() => {
     write_file("lots", "serial,component,lot\nA,heads,H1\nE,heads,H1\nE,media,M1\n")

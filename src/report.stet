@@ -1,4 +1,5 @@
 // Lays out the morning report.
+import printf
 import unicode { Align }
 import ./causes { Cause }
 import ./drives { Drive }
@@ -25,7 +26,7 @@ pub fn morning_report(
     yield_section(stages, all, line),
     cause_section(stages, causes.ranked(first_attempts)),
     slot_section(stages, slot_reviews, minimums),
-    lot_section(stages, lots.review(trusted, minimums), minimums, lists_all_lots)
+    lot_section(stages, trusted, minimums, lists_all_lots)
       + left_out_note(first_attempts.size - trusted.size),
   ].join("\n")
 }
@@ -110,7 +111,8 @@ fn slot_section(stages: [Text], reviews: [SlotReview], minimums: Minimums) -> Te
     + "{counted(minimums.drives, "drive")} in the stage's other slots.\n"
 }
 
-fn lot_section(stages: [Text], reviews: [LotReview], minimums: Minimums, lists_all: Bool) -> Text {
+fn lot_section(stages: [Text], trusted: [Trial], minimums: Minimums, lists_all: Bool) -> Text {
+  reviews = lots.review(trusted, minimums)
   var listed = reviews.filter(review => lists_all or review.verdict is :suspect)
   listed.sort_by(review => {
     lot = review.lot
@@ -136,9 +138,20 @@ fn lot_section(stages: [Text], reviews: [LotReview], minimums: Minimums, lists_a
   titles = ["Component", "Lot", "Stage", "Verdict", "Failed", "Other lots", "Expected"]
   "{if lists_all { "ALL" } else { "SUSPECT" }} LOTS: compared with other lots in the same testers\n"
     + columns(titles, rows, names: 4)
+    + listed.filter_map(review => caution(stages, review, reviews, trusted)).join("")
     + verdict_counts(reviews.map(review => review.verdict))
     + "Minimum: {counted(minimums.drives, "drive")} of the lot, and as many of other lots, in testers "
     + "that ran both.\n"
+}
+
+fn caution(stages: [Text], review: LotReview, reviews: [LotReview], trusted: [Trial]) -> Text? {
+  if review.verdict is not :suspect { return none }
+
+  rival = try lots.explained_by(review, reviews, trusted)
+  sentence =
+    "Caution: at {stages[review.stage]}, {review.lot.component} {review.lot.name} may only "
+      + "look bad because it shares drives with {rival.component} {rival.name}."
+  "{printf.replace_control_chars(sentence)}\n"
 }
 
 fn left_out_note(count: Int) -> Text {
