@@ -22,6 +22,7 @@ pub data Lot { component: Text, name: Text }
 pub data Part { lot: Lot, swapped_in: Moment? }
 
 pub data Drive {
+  serial: Text = "",
   attempts: List<Attempt> = [],
   reworks: List<Rework> = [],
   scrapped_at: Moment? = none,
@@ -97,7 +98,7 @@ pub spec fn Drive.holds_pass(self, stage: Stage) -> Bool {
   }
 }
 
-fn Drive.is_after_scrap(self, time: Moment) -> Bool {
+pub fn Drive.is_after_scrap(self, time: Moment) -> Bool {
   @scrapped_at is some(scrapped_at) and time > scrapped_at
 }
 

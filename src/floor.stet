@@ -31,7 +31,7 @@ pub fn Floor.read_lots(edit self, text: Str) {
   each_row(text, lot_columns, row => {
     lot = Lot { component: required(row, "component"), name: required(row, "lot") }
     swapped_in = if cell(row, "swapped_in").is_empty() { none } else { time_in(row, "swapped_in") }
-    @by_serial.get_or_insert(required(row, "serial"), Drive {}).parts.push(Part { lot, swapped_in })
+    @drive(required(row, "serial")).parts.push(Part { lot, swapped_in })
   })
 }
 
@@ -52,10 +52,10 @@ fn Floor.add_log_row(edit self, row: csv.Reader) {
     :fail => @add_attempt(serial, row, time, cell(row, "failure_code"))
     :rework => {
       back_to = @stage_in(row)
-      @by_serial.get_or_insert(serial, Drive {}).reworks.push(Rework { time, back_to })
+      @drive(serial).reworks.push(Rework { time, back_to })
     }
     :scrap => {
-      edit drive = @by_serial.get_or_insert(serial, Drive {})
+      edit drive = @drive(serial)
       drive.scrapped_at = min(drive.scrapped_at else time, time)
     }
   }
@@ -64,8 +64,12 @@ fn Floor.add_log_row(edit self, row: csv.Reader) {
 fn Floor.add_attempt(edit self, serial: Str, row: csv.Reader, time: Moment, failure_code: Str?) {
   stage = @stage_in(row)
   place = Place { station: required(row, "station"), slot: required(row, "slot") }
-  edit drive = @by_serial.get_or_insert(serial, Drive {})
+  edit drive = @drive(serial)
   drive.attempts.push(Attempt { time, stage, place, failure_code })
+}
+
+fn Floor.drive(edit self, serial: Str) -> edit Drive {
+  @by_serial.get_or_insert_by(serial, () => Drive { serial })
 }
 
 fn Floor.stage_in(self, row: csv.Reader) -> Stage {

@@ -22,15 +22,15 @@ test "a drive's rows are gathered by its serial number" {
     1970-01-01T00:03:00Z,A,,,,scrap,
     """
   expect read_drives(header + rows) == [
-    Drive { attempts: [failing(1, 1)], reworks: [rework(2)], scrapped_at: minute(3) },
-    Drive { attempts: [passing(1, 0, "2")] },
+    Drive { serial: "A", attempts: [failing(1, 1)], reworks: [rework(2)], scrapped_at: minute(3) },
+    Drive { serial: "B", attempts: [passing(1, 0, "2")] },
   ]
 }
 
 test "a spreadsheet's export is read" {
   log = "\u{feff}Serial, Operator,Time,Stage,Station,Slot,Result,Failure_Code\r\n"
     + " A ,\"สมชาย, กะดึก\",1970-01-01 07:01:00,servo,T1,1,FAIL,\r\n,,,,,,,\r\n"
-  expect read_drives(log) == [Drive { attempts: [failing(1, code: "")] }]
+  expect read_drives(log) == [Drive { serial: "A", attempts: [failing(1, code: "")] }]
 }
 
 test "a row that can't be understood is refused" {
@@ -56,8 +56,12 @@ test "lots are joined to the log by serial number, and may have swap times" {
   floor.read_lots("serial,component,lot\nB,heads,H1\n")
   floor.read_lots("serial,component,lot,swapped_in\nA,heads,H1,\nA,heads,H2,1970-01-01T00:02:00Z")
   expect floor.into_drives() == [
-    Drive { attempts: [passing(1)], parts: [part_from("H1"), part_from("H2", swapped_in: 2)] },
-    Drive { parts: [part_from("H1")] },
+    Drive {
+      serial: "A",
+      attempts: [passing(1)],
+      parts: [part_from("H1"), part_from("H2", swapped_in: 2)],
+    },
+    Drive { serial: "B", parts: [part_from("H1")] },
   ]
 }
 

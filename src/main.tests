@@ -50,6 +50,10 @@ test "a drive's history may span several logs, in any order and overlapping" wit
     Verdicts: 0 suspect, 0 not suspect, 0 below the minimum sample, 0 without a comparison group.
     Minimum: 30 drives of the lot, and as many of other lots, in testers that ran both.
 
+    RECORDS TO CHECK
+    Problem           For example  Drives
+    No lots recorded  A, B, C           4
+
     """
   logs = each("monday tuesday", "tuesday monday tuesday")
   with_tool(() => {
@@ -118,6 +122,9 @@ test "retests tell a bad lot from a bad slot" with scenarios {
     Verdicts: 1 suspect, 2 not suspect, 0 below the minimum sample, 0 without a comparison group.
     Minimum: 30 drives of the lot, and as many of other lots, in testers that ran both.
     Left out: 30 first attempts in suspect slots, or in slots whose many rejects need retests.
+
+    RECORDS TO CHECK
+    None.
 
     """
   with_tool(() => {

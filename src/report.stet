@@ -4,6 +4,7 @@ import unicode { Align }
 import ./causes { Cause }
 import ./drives { Drive }
 import ./lots { LotReview }
+import ./oddities { Oddity }
 import ./slots { SlotReview }
 import ./trials { Trial }
 import ./verdicts { Minimums, Verdict }
@@ -28,6 +29,7 @@ pub fn morning_report(
     slot_section(stages, slot_reviews, minimums),
     lot_section(stages, trusted, minimums, lists_all_lots)
       + left_out_note(first_attempts.size - trusted.size),
+    oddity_section(all),
   ].join("\n")
 }
 
@@ -157,6 +159,21 @@ fn caution(stages: [Text], review: LotReview, reviews: [LotReview], trusted: [Tr
 fn left_out_note(count: Int) -> Text {
   if count == 0 { return "" }
   "Left out: {counted(count, "first attempt")} in suspect slots, or in slots whose many rejects need retests.\n"
+}
+
+fn oddity_section(all: [Drive]) -> Text {
+  var rows = List<List<Text>>()
+  for oddity in Oddity.all {
+    serials = all.filter_map(drive => if oddity.is_in(drive) { drive.serial } else { none })
+    if serials.is_empty() { continue }
+    rows.push([
+      oddity.label,
+      serials.sorted().first_items(3).join(", "),
+      serials.size.with_commas(),
+    ])
+  }
+
+  "RECORDS TO CHECK\n" + columns(["Problem", "For example", "Drives"], rows, names: 2)
 }
 
 // Without this, an empty list of suspects could pass for a clean bill of health.
