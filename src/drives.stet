@@ -141,6 +141,13 @@ pub fn Drive.outcome(self, stage_count: Size) -> Outcome {
   :passed
 }
 
+// A drive that's only been built has no times, and so never started before anything.
+pub fn Drive.started_before(self, time: Moment) -> Bool {
+  @attempts.any(attempt => attempt.time < time)
+    or @reworks.any(rework => rework.time < time)
+    or (@scrapped_at is some(scrapped_at) and scrapped_at < time)
+}
+
 // Whether the drive was worked on between these times, both included.
 pub fn Drive.was_changed(self, since: Moment, until: Moment) -> Bool {
   @reworks.any(rework => since <= rework.time <= until)

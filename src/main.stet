@@ -5,6 +5,7 @@ import system
 import unicode
 import ./floor { BadRow, Floor }
 import ./report
+import ./times
 import ./verdicts { Minimum, Minimums }
 
 // Prints the morning yield report for a hard drive test line.
@@ -12,15 +13,19 @@ data Options {
   logs: Files,  // CSV with the columns time, serial, stage, station, slot, result, failure_code
   lots: List<cli.File>,  // CSV with the columns serial, component, lot, and perhaps swapped_in
   stages: StageList,  // the line's stages in order, with commas between them
+  since: Since?,  // only the drives that started at this time or later, as in "2027-01-06 06:00"
   min_drives: Minimum = 30,  // the fewest drives in a suspect lot, or in a comparison group
   min_retests: Minimum = 5,  // the fewest rejects of a suspect slot that were retested elsewhere
   all_lots: Bool,  // list every lot's comparison, and not only the suspects'
 }
 
-Options is cli.Cli { logs as "LOG", stages as "--stages NAMES" }
+Options is cli.Cli {
+  logs as "LOG", stages as "--stages NAMES", since as "--since TIME"
+}
 
 type Files = List<cli.File> where it.size > 0
 type StageList = Text where is_stage_list(it), "has a name that's empty or repeated"
+type Since = Text where times.parse(it) is not none, "has to be a time such as 2027-01-06T06:00"
 
 type Failure = unreadable(Text) | bad_data(Text)
 
@@ -44,8 +49,17 @@ fn make_report(options: Options) -> Text {
   for file in options.logs { read_file(file, text => records.read_log(text)) }
   for file in options.lots { read_file(file, text => records.read_lots(text)) }
 
+  // Whole drives are left out, and not rows, or a retest could become a first attempt.
+  var all = records.into_drives(), scope = ""
+  if options.since is some(since) {
+    start = times.parse(since) else panic("the option's type checked it")
+    total = all.size
+    all.retain(drive => not drive.started_before(start))
+    scope = report.scope_note(since, left_out: total - all.size)
+  }
+
   minimums = Minimums { drives: options.min_drives, retests: options.min_retests }
-  report.morning_report(stages, records.into_drives(), minimums, options.all_lots)
+  report.morning_report(stages, all, minimums, options.all_lots, scope)
 }
 
 fn report_error(exit_code: u8, message: Str) -> u8 {

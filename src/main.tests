@@ -159,6 +159,17 @@ test "a drive that's built but not yet tested is in progress" with scenarios {
   })
 }
 
+test "--since leaves out whole drives, so their retests don't become first attempts"
+    with scenarios {
+  with_tool(() => {
+    write_file("new", "{header}2027-01-05 08:00:00,E,servo,S1,2,fail,SRV-SEEK")
+    lines = run_command("--stages servo,final --since 2027-01-05T08:00 monday tuesday new").stdout
+    expect lines.contains("\n1 drive: 0 passed, 0 scrapped, 1 in progress\n")
+    expect lines.contains("\nLeft out: 4 drives that started before 2027-01-05T08:00.\n")
+    expect run_command("--stages servo,final --since yesterday monday").exit_code == 2
+  })
+}
+
 test "a log with no rows gives a report with no drives" with scenarios {
   with_tool(() => {
     write_file("empty", header)

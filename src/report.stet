@@ -15,6 +15,7 @@ pub fn morning_report(
   all: [Drive],
   minimums: Minimums,
   lists_all_lots: Bool,
+  scope: Str,
 ) -> Text {
   line = yields.of_line(all, stages.size)
   var first_attempts = List<Trial>()
@@ -23,7 +24,7 @@ pub fn morning_report(
   trusted = slots.trusted_trials(first_attempts, slot_reviews)
 
   [
-    heading(line),
+    heading(line) + scope,
     yield_section(stages, all, line),
     cause_section(stages, causes.ranked(first_attempts)),
     slot_section(stages, slot_reviews, minimums),
@@ -31,6 +32,10 @@ pub fn morning_report(
       + left_out_note(first_attempts.size - trusted.size),
     oddity_section(all),
   ].join("\n")
+}
+
+pub fn scope_note(since: Str, left_out: Int) -> Text {
+  "Left out: {counted(left_out, "drive")} that started before {since}.\n"
 }
 
 fn heading(line: Yield) -> Text {
