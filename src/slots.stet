@@ -23,26 +23,48 @@ pub fn Tally.likely_good_rejects(self) -> Int {
 
 // Reviews every slot that ran a first attempt, at each stage that it ran.
 pub fn review(all: [Trial], minimums: Minimums) -> List<SlotReview> {
-  var by_stage = Map<Stage, Tally>()
-  by_slot = all.group_by(trial => (trial.attempt.stage, trial.attempt.place))
-  var reviews = List<SlotReview>()
-  for (stage, place), group in by_slot {
-    whole = by_stage.get_or_insert_by(stage, () => {
-      tally(all.filter(trial => trial.attempt.stage == stage))
-    })
+  by_stage = tallies(all, trial => trial.attempt.stage)
+  by_tester = tallies(all, trial => (trial.attempt.stage, trial.attempt.place.station))
+  by_slot = tallies(all, trial => (trial.attempt.stage, trial.attempt.place))
 
-    own = tally(group)
+  var reviews = List<SlotReview>()
+  for (stage, place), own in by_slot {
+    whole = by_stage.get(stage) else panic("a slot's stage was tallied")
+    tester = by_tester.get((stage, place.station)) else panic("a slot's tester was tallied")
     others = whole.minus(own)
-    reviews.push(SlotReview {
-      stage,
-      place,
-      own,
-      others,
-      verdict: judge(own, others, minimums, by_slot.size),
-    })
+    verdict = verdicts.decide(
+      has_sample: own.retested() >= minimums.retests,
+      has_comparison: others.tested >= minimums.drives,
+      stands_out: own.usually_passes_elsewhere()
+        and rejects_more_good_drives(own, others, by_slot.size)
+        and not is_like_its_harsh_tester(own, tester, whole, by_slot.size),
+    )
+
+    reviews.push(SlotReview { stage, place, own, others, verdict })
   }
 
   reviews
+}
+
+fn Tally.usually_passes_elsewhere(self) -> Bool { @passed_elsewhere > @failed_elsewhere }
+
+// On a stage with a flaky test, every slot's rejects pass elsewhere, and no one slot is at fault.
+fn rejects_more_good_drives(own: Tally, others: Tally, slot_count: Size) -> Bool {
+  rates = Matched {
+    subject: Sample { drives: own.tested, failed: own.passed_elsewhere },
+    others: Sample { drives: others.tested, failed: others.likely_good_rejects() },
+  }
+
+  verdicts.is_beyond_luck(chance.of_so_many_failures([rates]), slot_count)
+}
+
+// On a tester that's a little harsh throughout, luck gives a few slots a run of good rejects.
+// That's no excuse if the rejects of the tester's other slots usually pass elsewhere too.
+fn is_like_its_harsh_tester(own: Tally, tester: Tally, stage: Tally, slot_count: Size) -> Bool {
+  neighbors = tester.minus(own)
+  not neighbors.usually_passes_elsewhere()
+    and rejects_more_good_drives(neighbors, stage.minus(tester), slot_count)
+    and not rejects_more_good_drives(own, neighbors, slot_count)
 }
 
 // The trials that lots are judged on. A distrusted slot's passes are left out along with its
@@ -78,23 +100,10 @@ fn awaits_retests(own: Tally, tester: Sample, slot_count: Size) -> Bool {
   verdicts.is_beyond_luck(chance.of_so_many_failures([rates]), slot_count)
 }
 
-fn judge(own: Tally, others: Tally, minimums: Minimums, slot_count: Size) -> Verdict {
-  verdicts.decide(
-    has_sample: own.retested() >= minimums.retests,
-    has_comparison: others.tested >= minimums.drives,
-    stands_out: own.passed_elsewhere > own.failed_elsewhere
-      and rejects_more_good_drives(own, others, slot_count),
-  )
-}
-
-// On a stage with a flaky test, every slot's rejects pass elsewhere, and no one slot is at fault.
-fn rejects_more_good_drives(own: Tally, others: Tally, slot_count: Size) -> Bool {
-  rates = Matched {
-    subject: Sample { drives: own.tested, failed: own.passed_elsewhere },
-    others: Sample { drives: others.tested, failed: others.likely_good_rejects() },
-  }
-
-  verdicts.is_beyond_luck(chance.of_so_many_failures([rates]), slot_count)
+fn tallies<K: Key + Copy>(all: [Trial], key: fn(Trial) -> K) -> Map<K, Tally> {
+  var by_key = Map<K, Tally>()
+  for shared_key, group in all.group_by(key) { by_key[shared_key] = tally(group) }
+  by_key
 }
 
 fn tally(group: [Trial]) -> Tally {

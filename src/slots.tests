@@ -49,6 +49,25 @@ test "what stands out between two slots can be luck among a thousand" {
   expect verdict_on_slot_1(own + many_slots) == :not_suspect
 }
 
+// The other slots of tester T1 reject 2% of its good drives, and tester T2 rejects none.
+fn harsh_tester(bad_drives: Size) -> List<Drive> {
+  batch(40, :passed_elsewhere, slot: "2")
+    + batch(bad_drives, :failed_elsewhere, slot: "2")
+    + good_slot(1900)
+    + batch(9000, :passed, "T2", slot: "2")
+}
+
+test "a slot on a harsh tester has to be worse than its neighbors" {
+  rest = batch(2, :failed_elsewhere) + batch(90, :passed) + harsh_tester(60)
+  expect verdict_on_slot_1(batch(4, :passed_elsewhere) + rest) == :not_suspect
+  expect verdict_on_slot_1(batch(15, :passed_elsewhere) + rest) == :suspect
+}
+
+test "a slot isn't excused by neighbors whose rejects usually pass elsewhere too" {
+  own = batch(4, :passed_elsewhere) + batch(2, :failed_elsewhere) + batch(90, :passed)
+  expect verdict_on_slot_1(own + harsh_tester(10)) == :suspect
+}
+
 fn trusted_count(all: [Drive]) -> Int {
   first_attempts = trials.at_stage(all, 0)
   trusted_trials(first_attempts, review(first_attempts, Minimums { drives: 30, retests: 5 })).size
