@@ -98,6 +98,16 @@ fn count_in(edit stations: ByStation, trial: Trial) {
   stations.get_or_insert(trial.attempt.place.station, Sample {}).add(counts_against_lots(trial))
 }
 
+// The lot's drives in testers that also ran another lot.
+spec fn compared_drives(groups: [Matched]) -> Int {
+  groups.sum(group => if group.others.drives > 0 { group.subject.drives } else { 0 })
+}
+
+// The other lots' drives in testers that also ran this lot.
+spec fn comparison_drives(groups: [Matched]) -> Int {
+  groups.sum(group => if group.subject.drives > 0 { group.others.drives } else { 0 })
+}
+
 // There's one group for each tester that ran the lot.
 fn judge(
   stage: Stage,
@@ -106,6 +116,10 @@ fn judge(
   minimums: Minimums,
   lot_count: Size,
 ) -> LotReview {
+  claim if result.verdict is :suspect {
+    compared_drives(groups) >= minimums.drives and comparison_drives(groups) >= minimums.drives
+  }
+
   drives = groups.sum(group => group.subject.drives)
   comparison = compare(groups)
   verdict = verdicts.decide(
@@ -122,6 +136,9 @@ fn Comparison.stands_out(self, lot_count: Size) -> Bool {
 }
 
 fn compare(groups: [Matched]) -> Comparison {
+  claim result.own.drives == compared_drives(groups)
+  claim result.others.drives == comparison_drives(groups)
+
   // Sorting keeps the rounding of floats from depending on the order of the rows.
   shared = groups
     .filter(group => group.subject.drives > 0 and group.others.drives > 0)

@@ -1,7 +1,7 @@
 // Finds the slots that reject good drives.
 import ./chance { Matched, Sample }
 import ./drives { Place, Stage }
-import ./trials { Trial }
+import ./trials { Finding, Trial }
 import ./verdicts { Minimums, Verdict }
 
 // Counts first attempts, by what the retests showed.
@@ -21,17 +21,46 @@ pub fn Tally.likely_good_rejects(self) -> Int {
   @passed_elsewhere + (@unconfirmed * @passed_elsewhere).ceil_div(@retested())
 }
 
+spec fn found_in(all: [Trial], stage: Stage, place: Place, finding: Finding) -> Int {
+  all.count(trial => {
+    trial.attempt.stage == stage and trial.attempt.place == place and trial.finding == finding
+  })
+}
+
+spec fn has_evidence(all: [Trial], stage: Stage, place: Place, minimums: Minimums) -> Bool {
+  passed = found_in(all, stage, place, :passed_elsewhere)
+  retested = passed + found_in(all, stage, place, :failed_elsewhere)
+  compared = all.count(trial => trial.attempt.stage == stage and trial.attempt.place != place)
+  retested >= minimums.retests and 2 * passed > retested and compared >= minimums.drives
+}
+
 // Reviews every slot that ran a first attempt, at each stage that it ran.
 pub fn review(all: [Trial], minimums: Minimums) -> List<SlotReview> {
+  claim every slot in result {
+    if slot.verdict is :suspect { has_evidence(all, slot.stage, slot.place, minimums) }
+  }
+
   by_stage = tallies(all, trial => trial.attempt.stage)
   by_tester = tallies(all, trial => (trial.attempt.stage, trial.attempt.place.station))
   by_slot = tallies(all, trial => (trial.attempt.stage, trial.attempt.place))
 
   var reviews = List<SlotReview>()
   for (stage, place), own in by_slot {
+    invariant every slot in reviews {
+      if slot.verdict is :suspect { has_evidence(all, slot.stage, slot.place, minimums) }
+    }
+
     whole = by_stage.get(stage) else panic("a slot's stage was tallied")
     tester = by_tester.get((stage, place.station)) else panic("a slot's tester was tallied")
     others = whole.minus(own)
+    prove own.passed_elsewhere == found_in(all, stage, place, :passed_elsewhere)
+    prove own.failed_elsewhere == found_in(all, stage, place, :failed_elsewhere)
+    prove own.tested
+      == all.count(trial => trial.attempt.stage == stage and trial.attempt.place == place)
+    prove whole.tested == all.count(trial => trial.attempt.stage == stage)
+    prove others.tested
+      == all.count(trial => trial.attempt.stage == stage and trial.attempt.place != place)
+
     verdict = verdicts.decide(
       has_sample: own.retested() >= minimums.retests,
       has_comparison: others.tested >= minimums.drives,
@@ -101,6 +130,14 @@ fn awaits_retests(own: Tally, tester: Sample, slot_count: Size) -> Bool {
 }
 
 fn tallies<K: Key + Copy>(all: [Trial], key: fn(Trial) -> K) -> Map<K, Tally> {
+  claim every shared_key, counts in result {
+    counts.tested == all.count(trial => key(trial) == shared_key)
+      and counts.passed_elsewhere
+        == all.count(trial => key(trial) == shared_key and trial.finding is :passed_elsewhere)
+      and counts.failed_elsewhere
+        == all.count(trial => key(trial) == shared_key and trial.finding is :failed_elsewhere)
+  }
+
   var by_key = Map<K, Tally>()
   for shared_key, group in all.group_by(key) { by_key[shared_key] = tally(group) }
   by_key
