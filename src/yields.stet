@@ -117,7 +117,6 @@ pub proof fn retests_leave_first_attempt_yield_alone(
 
   spec was = before[retested]
   spec now = after[retested]
-  prove every other: Stage { now.was_tested(other) == was.was_tested(other) }
   prove every other: Stage {
     now.passed_before_failing(other) == was.passed_before_failing(other)
   }
@@ -125,6 +124,4 @@ pub proof fn retests_leave_first_attempt_yield_alone(
   prove never_missed(now, stage_count) == never_missed(was, stage_count)
   prove missed_somewhere(now, stage_count) == missed_somewhere(was, stage_count)
   prove after == before.with_item_at(retested, now)
-  count_with(before, retested, now, drive => never_missed(drive, stage_count))
-  count_with(before, retested, now, drive => missed_somewhere(drive, stage_count))
 }
