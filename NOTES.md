@@ -22,3 +22,27 @@ SPEC.md is a brief, so these were decided here. The owner may want them otherwis
 5. A lot isn't blamed for the testers that it ran on, or for a bad slot's rejects.
 6. A slot isn't blamed unless most of its retested rejects passed in another slot with no rework.
 7. The order of the rows, or a row that was exported twice, never changes the report.
+
+## Other rules
+- Names are compared exactly, apart from spaces around them, so slot `07` isn't slot `7`. Headers and
+  results may be in either case.
+- A failure with no code is ranked as "(no code)". A pass with a code is a bad row.
+- A failure, rework or swap that's logged at the same time as a pass never helps the drive. The failure
+  is the first attempt, and the failure or the rework undoes the pass.
+- Scrap is final. A later pass doesn't count, and the drive is listed under "Records to check".
+- A scrapped drive counts as scrapped at each stage that tested it and that it holds no pass for, so
+  the stages' scrap counts needn't add up to the line's.
+- A drive that's only in the lots file is in progress, whatever `--since` says. One that skipped a
+  stage is in progress too.
+- Causes count first attempts only. The same code at two stages is two causes, and a slot or a lot gets
+  a verdict for each stage.
+- A reject that passes in its own slot is no evidence against the slot, and still counts against its lots.
+- In a slot's comparison group, rejects that weren't retested elsewhere are taken to be good as often
+  as the retested ones were, or all to be good if none was retested.
+- A slot that's no worse than the rest of a harsh tester isn't named, unless the rejects of the rest
+  usually pass elsewhere too.
+- A slot with far more rejects than the rest of its tester is left out of the lots' comparison, even if
+  it can't be named yet, until most of its retested rejects fail elsewhere.
+- A lot's comparison group is the drives that have a recorded lot of the same component, and none of
+  this lot. A lot with no first attempt in a trusted slot gets no verdict.
+- A report never shows 0.0% unless it's none, or 100.0% unless it's all.

@@ -205,3 +205,15 @@ test "a reader that goes away ends the tool with 141" with scenarios {
     expect process.wait_for_exit(1m) == 141
   })
 }
+
+const sample_log: [u8] = embed "../sample/log.csv"
+const sample_lots: [u8] = embed "../sample/lots.csv"
+const sample_report: [u8] = embed "../sample/report.txt"
+
+test "the README's sample gives the report that's kept beside it" with scenarios {
+  with_tool(() => {
+    write_file("log", sample_log)
+    write_file("lots", sample_lots)
+    expect run_command("--stages servo,final --lots lots log").stdout.bytes == sample_report
+  })
+}
