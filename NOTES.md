@@ -27,8 +27,8 @@ SPEC.md is a brief, so these were decided here. The owner may want them otherwis
 - Names are compared exactly, apart from spaces around them, so slot `07` isn't slot `7`. Headers and
   results may be in either case.
 - A failure with no code is ranked as "(no code)". A pass with a code is a bad row.
-- A failure, rework or swap that's logged at the same time as a pass never helps the drive. The failure
-  is the first attempt, and the failure or the rework undoes the pass.
+- If a pass and a failure at one stage have the same time, the failure is the first attempt, and the pass
+  doesn't count. A rework or a swap at the time of an attempt is taken to follow it.
 - Scrap is final. A later pass doesn't count, and the drive is listed under "Records to check".
 - A scrapped drive counts as scrapped at each stage that tested it and that it holds no pass for, so
   the stages' scrap counts needn't add up to the line's.

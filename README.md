@@ -28,6 +28,7 @@ option or a file that it can't read, and 3 if it couldn't write the report.
 Both files are UTF-8 CSV with a header. Columns may be in any order, and extra ones are ignored.
 
     time,serial,stage,station,slot,result,failure_code
+    2027-01-06 06:00:00,TH001,servo,S1,4,pass,
     2027-01-06 08:00:00,TH001,final,F1,3,fail,HEAD-AMPLITUDE
     2027-01-06 10:00:00,TH001,servo,,,rework,
     2027-01-06 12:00:00,TH001,servo,S2,1,pass,
@@ -72,7 +73,8 @@ Proved, for any drive histories:
 - A reject only counts as having passed elsewhere if it later passed that stage in another slot, with
   no rework or swap between.
 - A slot is only a suspect if the minimum of its rejects were retested elsewhere, more than half of
-  those passed, and the stage's other slots ran the minimum of first attempts.
+  those passed, and the stage's other slots ran the minimum of first attempts. Collecting those first
+  attempts, and finding which rejects failed elsewhere, is only tested.
 - A lot is only a suspect if it and the other lots each have the minimum of drives in testers that ran
   both. Sorting the drives into lots and testers is only tested.
 
