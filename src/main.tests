@@ -151,6 +151,79 @@ test "a suspect that another may explain gets a caution" with scenarios {
   })
 }
 
+// Forty drives of one lot of heads, spread over a tester's ten slots. The first few are rejects,
+// which `passes` and `failures` count by how their retests went.
+data Run {
+  day: Int,
+  lot: Text,
+  tester: Text,
+  retested_in: Text = "F2",
+  passes: Size = 0,
+  failures: Size = 0,
+  waiting: Size = 0,
+}
+
+fn write_runs(runs: [Run]) {
+  var log = "{header}", lots = "serial,component,lot\n"
+  for number, run in runs {
+    retests = run.passes + run.failures
+    for drive in 0..40 {
+      serial = "D{number}-{drive}"
+      lots.add("{serial},heads,{run.lot}\n")
+      first = if drive < retests + run.waiting { "fail,LINK" } else { "pass," }
+      log.add("2027-01-0{run.day} 08:00,{serial},final,{run.tester},{drive % 10 + 1},{first}\n")
+      if drive >= retests { continue }
+
+      place = "{run.retested_in},{(drive + 1) % 10 + 1}"
+      retest = if drive < run.passes { "pass," } else { "fail,LINK" }
+      log.add("2027-01-0{run.day} 14:00,{serial},final,{place},{retest}\n")
+    }
+  }
+
+  write_file("log", log)
+  write_file("lots", lots)
+}
+
+fn h1_in(tester: Str) -> Run { Run { day: 6, lot: "H1", tester } }
+fn h2_in(tester: Str) -> Run { Run { day: 7, lot: "H2", tester } }
+
+test "a good lot isn't blamed when a whole tester goes bad" with scenarios {
+  expected = """
+    DRIVE TEST YIELD REPORT
+    160 drives: 152 passed, 0 scrapped, 8 in progress
+
+    YIELD
+    Stage       Drives   First attempt  Passed  Scrapped  In progress   Final
+    final          160  140/160  87.5%     152         0            8  100.0%
+    Whole line     160  140/160  87.5%     152         0            8  100.0%
+    Final yield leaves out the drives in progress.
+
+    FAILURE CAUSES AT FIRST ATTEMPT
+    Code  Stage  Drives   Share  Passed elsewhere  Failed elsewhere  Scrapped
+    LINK  final      20  100.0%                12                 0         0
+
+    SUSPECT SLOTS: their rejects usually pass somewhere else
+    None.
+    Verdicts: 0 suspect, 0 not suspect, 20 below the minimum sample, 0 without a comparison group.
+    Minimum: 5 rejects retested elsewhere, and 30 drives in the stage's other slots.
+
+    SUSPECT LOTS: compared with other lots in the same testers
+    None.
+    Held back: at final, heads H2 isn't a suspect without tester F1.
+    Verdicts: 0 suspect, 2 not suspect, 0 below the minimum sample, 0 without a comparison group.
+    Minimum: 30 drives of the lot, and as many of other lots, in testers that ran both.
+
+    RECORDS TO CHECK
+    None.
+
+    """
+  with_tool(() => {
+    gone_bad = Run { ..h2_in("F1"), passes: 12, waiting: 8 }
+    write_runs([h1_in("F1"), h1_in("F2"), gone_bad, h2_in("F2")])
+    expect run_command("--stages final --lots lots log") == CommandResult { stdout: expected }
+  })
+}
+
 test "a drive that's built but not yet tested is in progress" with scenarios {
   with_tool(() => {
     write_file("lots", "serial,component,lot\nA,heads,H1\nE,heads,H1\nE,media,M1\n")
