@@ -1,0 +1,150 @@
+// Generated floors of three lots and three testers, from CSV text to the lots that are named.
+import ./chance { Matched, Sample }
+import ./floor { Floor }
+import ./report
+import ./verdicts { Minimums }
+
+type Tester = t1 | t2 | t3
+type Heads = h1 | h2 | h3
+type Count = Int where 0 <= it <= 12
+type SmallMinimum = Int where 1 <= it <= 20
+
+// The drives of one lot in one tester. Each reject is waiting, or was retested once.
+data Load { passed: Count, waiting: Count = 0, retests: Retests = [] }
+data Retest { tester: Tester, has_failed: Bool, drives: Count }
+type Retests = List<Retest> where it.size <= 2
+
+data Day { by_lot_and_tester: [[Load; 3]; 3], minimum: SmallMinimum }
+
+fn Day.load(self, lot: Heads, tester: Tester) -> edit Load {
+  @by_lot_and_tester[Int(lot)][Int(tester)]
+}
+
+// Every drive gets a slot to itself, so that no slot stands out and all first attempts are used.
+fn Day.report(self) -> Text {
+  var log = "time,serial,stage,station,slot,result,failure_code\n", lots = "serial,component,lot\n"
+  for lot in Heads.all {
+    for tester in Tester.all {
+      load = @load(lot, tester)
+      var retests = List<Retest?>()
+      retests.grow_by(load.passed + load.waiting, none)
+      for retest in load.retests { retests.grow_by(retest.drives, retest) }
+
+      for at, retest in retests {
+        serial = "{lot.name}-{tester.name}-{at}"
+        lots.add("{serial},heads,{lot.name}\n")
+        log.add(row("08:00", serial, tester, has_failed: at >= load.passed))
+        if retest is some(second) {
+          log.add(row("09:00", serial, second.tester, second.has_failed))
+        }
+      }
+    }
+  }
+
+  var records = Floor.new(["final"])
+  records.read_log(log)
+  records.read_lots(lots)
+  minimums = Minimums { drives: @minimum, retests: 5 }
+  report.morning_report(["final"], records.into_drives(), minimums, false, "")
+}
+
+fn row(time: Str, serial: Str, tester: Tester, has_failed: Bool) -> Text {
+  result = if has_failed { "fail" } else { "pass" }
+  "2027-01-06 {time},{serial},final,{tester.name},{serial} at {time},{result},\n"
+}
+
+fn named_in(text: Str) -> List<Heads> {
+  Heads.all.filter(lot => text.contains("\nheads      {lot.name}   final  suspect"))
+}
+
+fn Load.drives(self) -> Int { @passed + @waiting + @retests.sum(retest => retest.drives) }
+
+fn Load.failures(self) -> Int {
+  @waiting + @retests.filter(retest => retest.has_failed).sum(retest => retest.drives)
+}
+
+fn Day.has_several_testers(self) -> Bool {
+  Tester.all.count(tester => Heads.all.any(lot => {
+    @load(lot, tester).drives() > 0 or Tester.all.any(first => {
+      @load(lot, first).retests.any(retest => retest.tester == tester and retest.drives > 0)
+    })
+  })) > 1
+}
+
+test "good drives get no lot named, whatever one of several testers does to them" (
+  drawn: Day,
+  bad: Tester,
+) {
+  var day = drawn
+  for lot in Heads.all {
+    for tester in Tester.all {
+      edit load = day.load(lot, tester)
+      if tester != bad { load = Load { passed: load.passed } }
+      load.retests.retain(retest => retest.tester == bad or not retest.has_failed)
+    }
+  }
+
+  if day.has_several_testers() { expect named_in(day.report()) == [] }
+}
+
+// The model compares a lot afresh in just these testers.
+fn Day.stands_out(self, lot: Heads, testers: [Tester]) -> Bool {
+  var groups = List<Matched>()
+  for tester in testers {
+    own = @load(lot, tester)
+    rest = Heads.all.filter(other => other != lot).map(other => copy @load(other, tester))
+    others = Sample {
+      drives: rest.sum(load => load.drives()),
+      failed: rest.sum(load => load.failures()),
+    }
+
+    if own.drives() == 0 or others.drives == 0 { continue }
+    groups.push(Matched {
+      subject: Sample { drives: own.drives(), failed: own.failures() },
+      others,
+    })
+  }
+
+  // A chance can be exactly at the threshold, so it has to be rounded as the program rounds it.
+  groups.sort_by(group => {
+    (group.subject.drives, group.subject.failed, group.others.drives, group.others.failed)
+  })
+
+  lot_count =
+    Heads.all.count(any_lot => Tester.all.any(tester => @load(any_lot, tester).drives() > 0))
+  groups.sum(group => group.subject.drives) >= @minimum
+    and groups.sum(group => group.others.drives) >= @minimum
+    and chance.of_so_many_failures(groups) * F64(lot_count) <= 0.05
+}
+
+fn Day.is_borne_out(self, lot: Heads, tester: Tester) -> Bool {
+  elsewhere = @load(lot, tester).retests.filter(retest => retest.tester != tester)
+  failed = elsewhere.filter(retest => retest.has_failed)
+  2 * failed.sum(retest => retest.drives) > elsewhere.sum(retest => retest.drives)
+}
+
+test "a lot is named exactly if it stands out without each tester that isn't borne out" (day: Day) {
+  var named = List<Heads>(), held_back = List<Text>()
+  for lot in Heads.all {
+    if not day.stands_out(lot, Tester.all) { continue }
+
+    needed = Tester.all.filter(tester => {
+      day.has_several_testers()
+        and not day.is_borne_out(lot, tester)
+        and not day.stands_out(lot, Tester.all.filter(other => other != tester))
+    })
+
+    if needed.min_by(tester => (-day.load(lot, tester).failures(), Int(tester))) is some(tester) {
+      held_back.push(
+        "Held back: at final, heads {lot.name} isn't a suspect without tester {tester.name}."
+      )
+    } else {
+      named.push(lot)
+    }
+  }
+
+  text = day.report()
+  expect named_in(text) == named
+  expect text.lines().filter(line => line.starts_with("Held back")).join("\n")
+    == held_back.join("\n")
+}
