@@ -12,6 +12,10 @@ pub fn failing(at: Int, stage: Stage = 0, slot: Str = "1", code: Str = "E1") -> 
   Attempt { ..passing(at, stage, slot), failure_code: code }
 }
 
+pub fn in_tester(station: Str, attempt: Attempt) -> Attempt {
+  Attempt { ..attempt, place: Place { ..attempt.place, station } }
+}
+
 pub fn rework(at: Int, back_to: Stage = 0) -> Rework { Rework { time: minute(at), back_to } }
 
 pub fn part_from(lot: Str, component: Str = "heads", swapped_in: Int? = none) -> Part {

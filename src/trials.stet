@@ -9,22 +9,27 @@ pub type Finding =
   | failed_elsewhere  // It failed, and then failed in another slot too.
   | unconfirmed       // It failed, and no other slot has given a second opinion on it as it was.
 
-pub data Trial { drive: read Drive, attempt: read Attempt, finding: Finding }
+pub data Trial {
+  drive: read Drive,
+  attempt: read Attempt,
+  finding: Finding,
+  is_decided_in_other_tester: Bool = false,  // It passed or failed elsewhere, in another tester.
+}
 
 pub fn at_stage(all: [Drive], stage: Stage) -> List<Trial> {
   var trials = List<Trial>()
   for drive in all {
     attempt = drive.first_attempt(stage) else continue
-    trials.push(Trial { drive, attempt, finding: follow_up(drive, attempt) })
+    trials.push(follow_up(drive, attempt))
   }
 
   trials
 }
 
 // A reject is followed until it's first tested in another slot, or passes in its own.
-fn follow_up(drive: Drive, first: Attempt) -> Finding {
+fn follow_up(drive: Drive, first: Attempt) -> Trial {
   // A slot gets no blame for a drive that only passed after a repair.
-  claim if result is :passed_elsewhere {
+  claim if result.finding is :passed_elsewhere {
     first.failure_code is not none and any retest in drive.attempts {
       retest.failure_code is none
         and retest.stage == first.stage
@@ -37,7 +42,8 @@ fn follow_up(drive: Drive, first: Attempt) -> Finding {
     }
   }
 
-  if first.is_pass() { return :passed }
+  undecided = Trial { drive, attempt: first, finding: :unconfirmed }
+  if first.is_pass() { return Trial { ..undecided, finding: :passed } }
 
   var telling: Attempt? = none
   for retest in drive.attempts {
@@ -51,10 +57,12 @@ fn follow_up(drive: Drive, first: Attempt) -> Finding {
     telling = retest
   }
 
-  retest = telling else return :unconfirmed
-  if retest.place == first.place or drive.was_changed(first.time, retest.time) {
-    return :unconfirmed
-  }
+  retest = telling else return undecided
+  if retest.place == first.place or drive.was_changed(first.time, retest.time) { return undecided }
 
-  if retest.is_pass() { :passed_elsewhere } else { :failed_elsewhere }
+  Trial {
+    ..undecided,
+    finding: if retest.is_pass() { :passed_elsewhere } else { :failed_elsewhere },
+    is_decided_in_other_tester: retest.place.station != first.place.station,
+  }
 }

@@ -1,5 +1,5 @@
 import ./drives { Place }
-import ./histories { failing, part_from, passing, rework, tested }
+import ./histories { failing, in_tester, part_from, passing, rework, tested }
 
 fn finding_of(drive: Drive) -> Finding { at_stage([drive], 0)[0].finding }
 
@@ -32,4 +32,21 @@ test "a retest after a rework says nothing about the slot" {
   expect finding_of(Drive { ..moved, reworks: [rework(each(2, 3, 4))] }) == :unconfirmed
   expect finding_of(Drive { ..moved, parts: [part_from("H2", swapped_in: 3)] }) == :unconfirmed
   expect finding_of(Drive { ..moved, reworks: [rework(1), rework(5)] }) == :passed_elsewhere
+}
+
+fn is_decided_in_other_tester(drive: Drive) -> Bool {
+  at_stage([drive], 0)[0].is_decided_in_other_tester
+}
+
+test "a trial is decided in another tester only if its deciding retest ran there" {
+  moved = in_tester("T2", each(passing(3), failing(3)))
+  expect is_decided_in_other_tester(tested([failing(1), moved]))
+  expect is_decided_in_other_tester(tested([failing(1), failing(2), moved]))
+  expect not is_decided_in_other_tester(tested([failing(1), failing(2, slot: "2"), moved]))
+  expect not is_decided_in_other_tester(tested([failing(1), passing(2), moved]))
+  expect not is_decided_in_other_tester(tested([passing(1), moved]))
+  expect not is_decided_in_other_tester(Drive {
+    ..tested([failing(1), moved]),
+    reworks: [rework(2)],
+  })
 }
