@@ -22,6 +22,9 @@ SPEC.md is a brief, so these were decided here. The owner may want them otherwis
 5. A lot isn't blamed for the testers that it ran on, or for a bad slot's rejects.
 6. A slot isn't blamed unless most of its retested rejects passed in another slot with no rework.
 7. The order of the rows, or a row that was exported twice, never changes the report.
+8. Where a stage has several testers, no lot is a suspect on the strength of one tester's rejects that
+   aren't borne out.
+9. A lot that stands out whichever tester is left out is still named.
 
 ## Other rules
 - Names are compared exactly, apart from spaces around them, so slot `07` isn't slot `7`. Headers and

@@ -177,3 +177,16 @@ pub fn Drive.lots_at(self, time: Moment) -> List<read Lot> {
 
   lots
 }
+
+// The stages where more than one tester ran attempts, retests included.
+pub fn multi_tester_stages(all: [Drive]) -> Set<Stage> {
+  var first_seen = Map<Stage, Str>(), stages = Set<Stage>()
+  for drive in all {
+    for attempt in drive.attempts {
+      station = attempt.place.station
+      if first_seen.get_or_insert(attempt.stage, station) != station { stages.add(attempt.stage) }
+    }
+  }
+
+  stages
+}

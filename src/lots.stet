@@ -8,10 +8,21 @@ import ./verdicts { Minimums, Verdict }
 // component. `expected` is how many of `own` would have failed at the others' rate in each tester.
 pub data Comparison { own: Sample, others: Sample, expected: F64, chance: F64 }
 
-// `drives` counts the lot's drives in all testers.
-pub data LotReview { stage: Stage, lot: Lot, drives: Int, comparison: Comparison, verdict: Verdict }
+pub data LotReview {
+  stage: Stage,
+  lot: Lot,
+  drives: Int,  // The lot's drives in all testers.
+  comparison: Comparison,
+  verdict: Verdict,
+  held_back_by: Text? = none,  // The tester without which a would-be suspect isn't one.
+}
 
-type ByStation = Map<Text, Sample>
+// A tester's first attempts, and how the rejects did whose deciding retest ran in another tester.
+data Tally { sample: Sample = Sample {}, retests: Sample = Sample {} }
+type ByStation = Map<Text, Tally>
+
+// What one tester shows of one lot. `retests` are those of the lot's rejects in other testers.
+data Evidence { station: Text, group: Matched, retests: Sample }
 
 pub fn Comparison.excess(self) -> F64 { F64(@own.failed) - @expected }
 
@@ -19,7 +30,11 @@ pub fn Comparison.excess(self) -> F64 { F64(@own.failed) - @expected }
 fn counts_against_lots(trial: Trial) -> Bool { trial.finding is :failed_elsewhere | :unconfirmed }
 
 // Reviews each lot at each stage that tested it. Leave the trials of bad slots out of `all`.
-pub fn review(all: [Trial], minimums: Minimums) -> List<LotReview> {
+pub fn review(
+  all: [Trial],
+  minimums: Minimums,
+  multi_tester_stages: Set<Stage>,
+) -> List<LotReview> {
   var by_lot = Map<(Stage, Lot), ByStation>(), by_component = Map<(Stage, Text), ByStation>()
   for trial in all {
     stage = trial.attempt.stage
@@ -37,12 +52,20 @@ pub fn review(all: [Trial], minimums: Minimums) -> List<LotReview> {
   var reviews = List<LotReview>()
   for (stage, lot), stations in by_lot {
     totals = by_component.get((stage, lot.component)) else panic("a lot's component was counted")
-    groups = stations.map((station, own) => {
+    testers = stations.map((station, own) => {
       total = totals.get(station) else panic("a lot's tester was counted")
-      Matched { subject: own, others: total.minus(own) }
+      group = Matched { subject: own.sample, others: total.sample.minus(own.sample) }
+      Evidence { station, group, retests: own.retests }
     })
 
-    reviews.push(judge(stage, lot, groups, minimums, by_lot.size))
+    found = judge(stage, lot, testers.map(tester => tester.group), minimums, by_lot.size)
+    reviews.push(
+      if multi_tester_stages.has(stage) {
+        cross_check(found, testers, minimums, by_lot.size)
+      } else {
+        found
+      }
+    )
   }
 
   reviews
@@ -95,7 +118,9 @@ fn closest_rival(suspect: LotReview, reviews: [LotReview], all: [Trial]) -> Lot?
 }
 
 fn count_in(edit stations: ByStation, trial: Trial) {
-  stations.get_or_insert(trial.attempt.place.station, Sample {}).add(counts_against_lots(trial))
+  edit tally = stations.get_or_insert(trial.attempt.place.station, Tally {})
+  tally.sample.add(counts_against_lots(trial))
+  if trial.is_decided_in_other_tester { tally.retests.add(trial.finding is :failed_elsewhere) }
 }
 
 // The lot's drives in testers that also ran another lot.
@@ -129,6 +154,34 @@ fn judge(
   )
 
   LotReview { stage, lot, drives, comparison, verdict }
+}
+
+// A tester that goes bad as a new lot arrives looks just like a bad lot, until another tester has
+// retested its rejects. So a suspect has to remain one without each tester that isn't borne out.
+fn cross_check(
+  take found: LotReview,
+  testers: [Evidence],
+  minimums: Minimums,
+  lot_count: Size,
+) -> LotReview {
+  if found.verdict is not :suspect { return found }
+
+  for tester in testers.sorted_by(tester => (-tester.group.subject.failed, tester.station[..])) {
+    if tester.is_borne_out() { continue }
+    again =
+      judge(found.stage, found.lot, groups_without(testers, tester.station), minimums, lot_count)
+    if again.verdict is not :suspect {
+      return LotReview { ..found, verdict: :not_suspect, held_back_by: tester.station }
+    }
+  }
+
+  found
+}
+
+fn Evidence.is_borne_out(self) -> Bool { 2 * @retests.failed > @retests.drives }
+
+fn groups_without(testers: [Evidence], station: Str) -> List<Matched> {
+  testers.filter(tester => tester.station != station).map(tester => tester.group)
 }
 
 fn Comparison.stands_out(self, lot_count: Size) -> Bool {

@@ -1,9 +1,13 @@
 import ./drives { Drive }
 import ./histories { batch, built_with, part_from }
 
+fn reviews_of(all: [Drive]) -> List<LotReview> {
+  minimums = Minimums { drives: 30, retests: 5 }
+  review(trials.at_stage(all, 0), minimums, drives.multi_tester_stages(all))
+}
+
 fn review_of(lot: Str, all: [Drive]) -> LotReview {
-  reviews = review(trials.at_stage(all, 0), Minimums { drives: 30, retests: 5 })
-  reviews.first_where(each_lot => each_lot.lot.name == lot) else panic("the lot was tested")
+  reviews_of(all).first_where(each_lot => each_lot.lot.name == lot) else panic("the lot was tested")
 }
 
 // Drives with this lot of heads, of which `bad` failed in two slots.
@@ -64,10 +68,8 @@ test "a failure belongs to the lot that was in the drive, and not to its replace
 }
 
 fn explanation_of(lot: Str, all: [Drive]) -> Text? {
-  first_attempts = trials.at_stage(all, 0)
-  reviews = review(first_attempts, Minimums { drives: 30, retests: 5 })
   expect review_of(lot, all).verdict == :suspect
-  explained_by(review_of(lot, all), reviews, first_attempts)?.name
+  explained_by(review_of(lot, all), reviews_of(all), trials.at_stage(all, 0))?.name
 }
 
 fn with_media(lot: Str, all: [Drive]) -> List<Drive> { built_with(lot, all, "media") }

@@ -22,13 +22,14 @@ pub fn morning_report(
   for stage in 0..stages.size { first_attempts.append(trials.at_stage(all, stage)) }
   slot_reviews = slots.review(first_attempts, minimums)
   trusted = slots.trusted_trials(first_attempts, slot_reviews)
+  lot_reviews = lots.review(trusted, minimums, drives.multi_tester_stages(all))
 
   [
     heading(line) + scope,
     yield_section(stages, all, line),
     cause_section(stages, causes.ranked(first_attempts)),
     slot_section(stages, slot_reviews, minimums),
-    lot_section(stages, trusted, minimums, lists_all_lots)
+    lot_section(stages, lot_reviews, trusted, minimums, lists_all_lots)
       + left_out_note(first_attempts.size - trusted.size),
     oddity_section(all),
   ].join("\n")
@@ -118,8 +119,13 @@ fn slot_section(stages: [Text], reviews: [SlotReview], minimums: Minimums) -> Te
     + "{counted(minimums.drives, "drive")} in the stage's other slots.\n"
 }
 
-fn lot_section(stages: [Text], trusted: [Trial], minimums: Minimums, lists_all: Bool) -> Text {
-  reviews = lots.review(trusted, minimums)
+fn lot_section(
+  stages: [Text],
+  reviews: [LotReview],
+  trusted: [Trial],
+  minimums: Minimums,
+  lists_all: Bool,
+) -> Text {
   var listed = reviews.filter(review => lists_all or review.verdict is :suspect)
   listed.sort_by(review => {
     lot = review.lot
@@ -146,6 +152,7 @@ fn lot_section(stages: [Text], trusted: [Trial], minimums: Minimums, lists_all: 
   "{if lists_all { "ALL" } else { "SUSPECT" }} LOTS: compared with other lots in the same testers\n"
     + columns(titles, rows, names: 4)
     + listed.filter_map(review => caution(stages, review, reviews, trusted)).join("")
+    + held_back_notes(stages, reviews)
     + verdict_counts(reviews.map(review => review.verdict))
     + "Minimum: {counted(minimums.drives, "drive")} of the lot, and as many of other lots, in testers "
     + "that ran both.\n"
@@ -159,6 +166,21 @@ fn caution(stages: [Text], review: LotReview, reviews: [LotReview], trusted: [Tr
     "Caution: at {stages[review.stage]}, {review.lot.component} {review.lot.name} may only "
       + "look bad because it shares drives with {rival.component} {rival.name}."
   "{printf.replace_control_chars(sentence)}\n"
+}
+
+fn held_back_notes(stages: [Text], reviews: [LotReview]) -> Text {
+  var notes = ""
+  for review in reviews.sorted_by(
+    review => (review.stage, review.lot.component[..], review.lot.name[..])
+  ) {
+    station = review.held_back_by else continue
+    sentence =
+      "Held back: at {stages[review.stage]}, {review.lot.component} {review.lot.name} isn't a "
+        + "suspect without tester {station}."
+    notes.add("{printf.replace_control_chars(sentence)}\n")
+  }
+
+  notes
 }
 
 fn left_out_note(count: Int) -> Text {
