@@ -224,6 +224,84 @@ test "a good lot isn't blamed when a whole tester goes bad" with scenarios {
   })
 }
 
+// The lot section, from below its title as far as its verdict counts.
+fn lots_found(runs: [Run], options: Str = "") -> Text {
+  write_runs(runs)
+  report = run_command("--stages final --lots lots log {options}").stdout
+  section = report.cut_text("in the same testers\n").1 else panic("there's a lot section")
+  section.cut_text(", 0 below the minimum sample, 0 without a comparison group.\n").0
+}
+
+fn h2_held_back_by(tester: Str) -> Text {
+  "None.\nHeld back: at final, heads H2 isn't a suspect without tester {tester}.\n"
+    + "Verdicts: 0 suspect, 2 not suspect"
+}
+
+fn h2_named(figures: Str) -> Text {
+  "Component  Lot  Stage  Verdict        Failed   Other lots  Expected\n"
+    + "heads      H2   final  suspect  {figures}       0.0\n"
+    + "Verdicts: 1 suspect, 1 not suspect"
+}
+
+fn two_days(f1: Run, f2: Run = h2_in("F2")) -> List<Run> { [h1_in("F1"), h1_in("F2"), f1, f2] }
+
+test "rejects are borne out if more than half fail in another tester, and not at half"
+    with scenarios {
+  same_figures = """
+    Component  Lot  Stage  Verdict            Failed    Other lots  Expected
+    heads      H2   final  not suspect  14/80  17.5%   0/80   0.0%       0.0
+    heads      H1   final  not suspect   0/80   0.0%  14/80  17.5%      14.0
+    Held back: at final, heads H2 isn't a suspect without tester F1.
+    Verdicts: 0 suspect, 2 not suspect
+    """
+  with_tool(() => {
+    half = Run { ..h2_in("F1"), passes: 6, failures: 6, waiting: 8 }
+    expect lots_found(two_days(half), "--all-lots") == same_figures
+    expect lots_found(two_days(Run { ..half, passes: 5, failures: 7 }))
+      == h2_named("15/80  18.8%  0/80   0.0%")
+  })
+}
+
+test "a tester can't bear out its own rejects" with scenarios {
+  with_tool(() => {
+    expect lots_found(two_days(Run { ..h2_in("F1"), retested_in: "F1", failures: 12, waiting: 8 }))
+      == h2_held_back_by("F1")
+  })
+}
+
+test "a lot that stands out whichever tester is left out is named, with no retests" with scenarios {
+  with_tool(() => {
+    runs = two_days(Run { ..h2_in("F1"), waiting: 20 }, Run { ..h2_in("F2"), waiting: 10 })
+    expect lots_found(runs) == h2_named("30/80  37.5%  0/80   0.0%")
+  })
+}
+
+test "a lot that ran in one tester is held back, unless the stage used no other" with scenarios {
+  with_tool(() => {
+    runs: List<Run> = [h1_in("F1"), Run { ..h2_in("F1"), waiting: 20 }]
+    expect lots_found(runs) == h2_named("20/40  50.0%  0/40   0.0%")
+    expect lots_found(runs + [h1_in("F2")]) == h2_held_back_by("F1")
+
+    // A tester that only ran drives which aren't reported doesn't count.
+    earlier = Run { ..h1_in("F2"), day: 5 }
+    expect lots_found(runs + [earlier], "--since 2027-01-06T00:00")
+      == h2_named("20/40  50.0%  0/40   0.0%")
+  })
+}
+
+test "the tester given has the most failures, and then comes first by name" with scenarios {
+  with_tool(() => {
+    in_f1 = Run { ..h2_in("F1"), waiting: 4 }
+    in_f2 = Run { ..h2_in("F2"), waiting: 5 }
+    expect lots_found(two_days(in_f1, in_f2)) == h2_held_back_by("F2")
+    expect lots_found([Run { ..in_f2, waiting: 4 }] + [h1_in("F2"), h1_in("F1"), in_f1])
+      == h2_held_back_by("F1")
+
+    // Rejects that passed elsewhere aren't failures.
+    expect lots_found(two_days(Run { ..in_f1, passes: 6 }, in_f2)) == h2_held_back_by("F2")
+  })
+}
+
 test "a drive that's built but not yet tested is in progress" with scenarios {
   with_tool(() => {
     write_file("lots", "serial,component,lot\nA,heads,H1\nE,heads,H1\nE,media,M1\n")
