@@ -1,6 +1,7 @@
 // Generated floors, from CSV text to the finished report.
 import random
 import ./floor { Floor }
+import ./histories { batch, built_with, failing, in_tester, passing, tested }
 
 type Serial = a | b | c
 type StageName = servo | final
@@ -97,4 +98,63 @@ test "shuffled and repeated rows give the same report, even if times tie" (rows:
   rng.shuffle(edit mixed_log)
   rng.shuffle(edit mixed_lots)
   expect report_of(mixed_log, mixed_lots) == report_of(log, lot_rows)
+}
+
+fn lot_notes(all: [Drive]) -> List<Text> {
+  report = morning_report(stages, all, Minimums { drives: 30, retests: 5 }, false, "")
+  notes =
+    report.lines().filter(line => line.starts_with("Caution") or line.starts_with("Held back"))
+  notes.map(line => "{line}")
+}
+
+fn with_parts(heads: Str, media: Str, all: [Drive]) -> List<Drive> {
+  built_with(heads, built_with(media, all, "media"))
+}
+
+test "a held-back lot neither gets nor causes a caution, and comes after those of others" {
+  // Heads H1 and media M1 fail in both testers. Motor X1 is in their drives, but only in T1.
+  bad = with_parts("H1", "M1", built_with("X1", batch(40, :unconfirmed), "motor"))
+    + with_parts("H1", "M1", batch(40, :unconfirmed, "T2"))
+  good = built_with("X2", batch(40, :passed) + batch(40, :passed, "T2"), "motor")
+  held_back = "Held back: at servo, motor X1 isn't a suspect without tester T1."
+  expect lot_notes(bad + with_parts("H2", "M2", good)) == [
+    "Caution: at servo, heads H1 may only look bad because it shares drives with media M1.",
+    "Caution: at servo, media M1 may only look bad because it shares drives with heads H1.",
+    held_back,
+  ]
+
+  // Here X1 is all that could explain H1.
+  expect lot_notes(bad + built_with("H2", good)) == [held_back]
+}
+
+test "held-back lots come in the line's order of stages, and then by component and lot" {
+  good = List.filled(99, tested([passing(1), passing(2, 1)]))
+  late = List.filled(30, tested([passing(1), failing(2, 1)]))
+  all = built_with("A1", late)
+    + built_with("A2", batch(30, :unconfirmed), "media")
+    + built_with("H2", batch(40, :unconfirmed))
+    + built_with("H1", batch(30, :unconfirmed))
+    + with_parts("H9", "M9", good)
+    + [tested([in_tester("T2", passing(1)), in_tester("T2", passing(2, 1))])]
+  expect lot_notes(all) == [
+    "Held back: at servo, heads H1 isn't a suspect without tester T1.",
+    "Held back: at servo, heads H2 isn't a suspect without tester T1.",
+    "Held back: at servo, media A2 isn't a suspect without tester T1.",
+    "Held back: at final, heads A1 isn't a suspect without tester T1.",
+  ]
+}
+
+test "the retests of a suspect slot's rejects don't count toward bearing out its tester" {
+  confirmed = List.filled(10, tested([failing(1), in_tester("T2", failing(2))]))
+  from_bad_slot = List.filled(20, tested([failing(1, slot: "9"), in_tester("T2", passing(2))]))
+  good = built_with("H2", batch(99, :passed))
+  all = built_with("H1", confirmed + batch(30, :passed) + from_bad_slot) + good
+  report = morning_report(stages, all, Minimums { drives: 30, retests: 5 }, false, "")
+  expect report.contains("\nheads      H1   servo  suspect  10/40 ")
+}
+
+test "a name can't add a line to a held-back note" {
+  all = built_with("H\n1", batch(30, :unconfirmed, "T\n1"))
+    + built_with("H2", batch(30, :passed, "T\n1") + batch(1, :passed, "T2"))
+  expect lot_notes(all).map(line => line.ends_with("1.")) == [true]
 }
