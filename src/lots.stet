@@ -145,6 +145,10 @@ fn judge(
     compared_drives(groups) >= minimums.drives and comparison_drives(groups) >= minimums.drives
   }
 
+  claim if result.verdict is :suspect {
+    any group in groups { group.subject.failed > 0 }
+  }
+
   drives = groups.sum(group => group.subject.drives)
   comparison = compare(groups)
   verdict = verdicts.decide(
@@ -156,6 +160,8 @@ fn judge(
   LotReview { stage, lot, drives, comparison, verdict }
 }
 
+spec fn mostly_failed(retests: Sample) -> Bool { retests.failed > retests.drives - retests.failed }
+
 // A tester that goes bad as a new lot arrives looks just like a bad lot, until another tester has
 // retested its rejects. So a suspect has to remain one without each tester that isn't borne out.
 fn cross_check(
@@ -164,6 +170,29 @@ fn cross_check(
   minimums: Minimums,
   lot_count: Size,
 ) -> LotReview {
+  claim (result.verdict is :suspect)
+    == (old found.verdict is :suspect and every tester in testers {
+      mostly_failed(tester.retests)
+        or judge(
+          old found.stage,
+          old found.lot,
+          groups_without(testers, tester.station),
+          minimums,
+          lot_count,
+        ).verdict is :suspect
+    })
+
+  // One doubtful tester's rejects are never all that there is against a suspect.
+  claim if result.verdict is :suspect {
+    every tester in testers {
+      mostly_failed(tester.retests) or any other in testers {
+        other.station != tester.station and other.group.subject.failed > 0
+      }
+    }
+  }
+
+  claim result.drives == old found.drives and identical(result.comparison, old found.comparison)
+
   if found.verdict is not :suspect { return found }
 
   for tester in testers.sorted_by(tester => (-tester.group.subject.failed, tester.station[..])) {
@@ -191,6 +220,8 @@ fn Comparison.stands_out(self, lot_count: Size) -> Bool {
 fn compare(groups: [Matched]) -> Comparison {
   claim result.own.drives == compared_drives(groups)
   claim result.others.drives == comparison_drives(groups)
+  claim result.expected >= 0.0
+  claim result.own.failed == 0 or any group in groups { group.subject.failed > 0 }
 
   // Sorting keeps the rounding of floats from depending on the order of the rows.
   shared = groups
@@ -198,6 +229,10 @@ fn compare(groups: [Matched]) -> Comparison {
     .sorted_by(group => {
       (group.subject.drives, group.subject.failed, group.others.drives, group.others.failed)
     })
+
+  prove every group in shared {
+    F64(group.subject.drives) * F64(group.others.failed) / F64(group.others.drives) >= 0.0
+  }
 
   Comparison {
     own: Sample {

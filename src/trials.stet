@@ -42,6 +42,16 @@ fn follow_up(drive: Drive, first: Attempt) -> Trial {
     }
   }
 
+  // No tester bears out its own rejects.
+  claim if result.is_decided_in_other_tester {
+    first.failure_code is not none and any retest in drive.attempts {
+      retest.stage == first.stage
+        and retest.place.station != first.place.station
+        and retest.time > first.time
+        and (retest.failure_code is not none) == (result.finding is :failed_elsewhere)
+    }
+  }
+
   undecided = Trial { drive, attempt: first, finding: :unconfirmed }
   if first.is_pass() { return Trial { ..undecided, finding: :passed } }
 
