@@ -1,18 +1,9 @@
 # Notes
 
 ## Open questions
-SPEC.md is a brief, so these were decided here. The owner may want them otherwise.
-
-- **What do the factory's exports look like?** The spec gives no format. The program reads CSV with
-  columns of its own, and is told the line's stages on the command line.
-- **What is the minimum sample?** It's 30 drives for a lot, 5 rejects retested elsewhere for a slot,
-  and 30 drives for either's comparison group. Options change both numbers.
-- **Do drives in progress count against final yield?** No. It's passed / (passed + scrapped), and the
-  drives in progress are shown beside it. It reads high while many rejects wait for a decision.
-- **What does a rework undo?** Its row names the stage that the drive goes back to. The drive has to
-  pass that stage and all later ones again. Its first attempts stay as they were.
-- **Should a slot be judged on the retests that it runs?** It's judged on first attempts only, since
-  drives that have failed before aren't a fair sample. So a slot that only runs retests is never named.
+- **Should a lot be judged again without a tester that rejected none of it?** It is, since with no
+  retests a tester's rejects aren't borne out. So a lot whose rejects in F1 are all borne out is still
+  held back if it needs F2's passes to reach a minimum, and then more drives settle it, and not retests.
 
 ## Rules that must always hold
 1. Every drive counts once, as passed, scrapped or still in progress.
@@ -32,6 +23,8 @@ SPEC.md is a brief, so these were decided here. The owner may want them otherwis
 - A failure with no code is ranked as "(no code)". A pass with a code is a bad row.
 - If a pass and a failure at one stage have the same time, the failure is the first attempt, and the pass
   doesn't count. A rework or a swap at the time of an attempt is taken to follow it.
+- After a rework, a drive has to pass the stage that it goes back to, and all later ones, again. Its
+  first attempts stay as they were.
 - Scrap is final. A later pass doesn't count, and the drive is listed under "Records to check".
 - A scrapped drive counts as scrapped at each stage that tested it and that it holds no pass for, so
   the stages' scrap counts needn't add up to the line's.
@@ -39,6 +32,7 @@ SPEC.md is a brief, so these were decided here. The owner may want them otherwis
   stage is in progress too.
 - Causes count first attempts only. The same code at two stages is two causes, and a slot or a lot gets
   a verdict for each stage.
+- A slot is judged on first attempts only, so one that only runs retests is never named.
 - A reject that passes in its own slot is no evidence against the slot, and still counts against its lots.
 - In a slot's comparison group, rejects that weren't retested elsewhere are taken to be good as often
   as the retested ones were, or all to be good if none was retested.
@@ -48,4 +42,10 @@ SPEC.md is a brief, so these were decided here. The owner may want them otherwis
   it can't be named yet, until most of its retested rejects fail elsewhere.
 - A lot's comparison group is the drives that have a recorded lot of the same component, and none of
   this lot. A lot with no first attempt in a trusted slot gets no verdict.
+- What ran in a slot that's left out of the lots' comparison doesn't count toward bearing out its tester.
+- Judging a lot without a tester drops only that tester's first attempts. The retests that it ran for
+  others still count, and the same slots are left out.
+- If several testers each hold a lot back, the report gives the one with the most failures counted
+  against the lot, and then the first by name.
+- "Held back" lines follow the cautions, in the line's order of stages, and then by component and lot.
 - A report never shows 0.0% unless it's none, or 100.0% unless it's all.

@@ -62,6 +62,24 @@ replaced all of the drive's parts of that component.
 - Either has to be beyond luck, by Fisher's exact test at 5%, shared among all the slots or all the
   lots. So on a healthy floor, up to about one report in twenty still names a lot, and likewise a slot.
 
+### Held-back lots
+A tester that goes bad as a new lot arrives makes that lot look bad. So a would-be suspect is judged
+again without each tester, one at a time, whose rejects of it aren't *borne out*, with the same
+minimums and threshold for luck. They're borne out if, of those whose deciding retest ran in another
+tester, more than half failed it. With no such retests, they aren't. If any of those judgments doesn't
+find a suspect, the lot is "not suspect", keeps its figures, and neither gets nor causes a caution:
+
+    Held back: at final, heads H2 isn't a suspect without tester F1.
+
+- **Retests in another tester settle a held-back lot.** If F1's rejects mostly fail there too, F1 no
+  longer holds the lot back. If they pass, they stop counting against the lot, and F1 needs a look.
+  Send them straight there, since a reject's *deciding retest* is its first in another slot, with no
+  rework, swap or pass before it. If F1 rejected none of the lot, it takes more drives instead.
+- **A stage with one tester has no such check.** Where one tester ran every attempt of the reported
+  drives, retests included, a lot can still be named for that tester's fault.
+- **Testers that go bad together can still get a lot named,** since only one is left out at a time, and
+  they can bear out each other's rejects.
+
 ## What's proved, and what's tested
 Proved, for any drive histories:
 - The line's passed, scrapped and in-progress counts add up to the number of drives, and each stage's
@@ -77,9 +95,15 @@ Proved, for any drive histories:
   attempts, and finding which rejects failed elsewhere, is only tested.
 - A lot is only a suspect if it and the other lots each have the minimum of drives in testers that ran
   both. Sorting the drives into lots and testers is only tested.
+- At a stage with several testers, a would-be suspect lot stays one exactly if it's also one without
+  each tester that isn't borne out. So a suspect's failures are never all in one such tester. A lot's
+  figures are the same either way. A retest only counts toward bearing out a tester if it ran later, at
+  that stage, in another tester. Telling which stages have several testers, adding up the retests, and
+  choosing which tester to report are only tested.
 
 Only tested: reading the files and gathering rows by serial number, laying out the report, the ranking
 of causes, the statistics, keeping a slot's rejects off the lots, that real faults do get named, and
 that the order or repetition of rows doesn't matter. One test runs a simulated day of 300,000 drives.
-A million drives took 4 seconds and 750 MB, or 14 seconds with 150 suspect lots. It hasn't seen data
-from a real factory.
+A million drives took 4 seconds and 750 MB, or 14 seconds with 150 suspect lots. Judging those again
+grows with the square of a stage's testers: with no retests at all, it added 3 seconds for 100
+testers, and 155 for 1,000. It hasn't seen data from a real factory.
