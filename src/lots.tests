@@ -132,3 +132,16 @@ test "any attempt makes a stage's second tester, and one at another stage doesn'
   next_stage = tested([failing(1, 1), in_tester("T2", passing(2, 1))])
   expect review_of("H1", all + [next_stage]).verdict == :suspect
 }
+
+test "a lot that's beyond luck, but fails no more than expected, isn't named or held back" {
+  all = run_of("H1", 8, 8)
+    + run_of("H2", 9, 2)
+    + run_of("H1", 8, 0, "T2")
+    + run_of("H2", 1, 1, "T2")
+    + run_of("H1", 4, 4, "T3")
+    + run_of("H2", 3, 2, "T3")
+  minimums = Minimums { drives: 1, retests: 5 }
+  found = review(trials.at_stage(all, 0), minimums, drives.multi_tester_stages(all))[0]
+  expect found.lot.name == "H1" and verdicts.is_beyond_luck(found.comparison.chance, 2)
+  expect found.verdict == :not_suspect and found.held_back_by is none
+}
