@@ -39,3 +39,10 @@ pub fn batch(count: Size, finding: Finding, station: Str = "T1", slot: Str = "1"
 pub fn built_with(lot: Str, all: [Drive], component: Str = "heads") -> List<Drive> {
   all.map(drive => Drive { ..drive, parts: drive.parts + [part_from(lot, component)] })
 }
+
+// The same drives, with all of their attempts at stage 1.
+pub fn at_final(all: [Drive]) -> List<Drive> {
+  all.map(drive => {
+    Drive { ..drive, attempts: drive.attempts.map(attempt => Attempt { ..attempt, stage: 1 }) }
+  })
+}

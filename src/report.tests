@@ -153,6 +153,16 @@ test "the retests of a suspect slot's rejects don't count toward bearing out its
   expect report.contains("\nheads      H1   servo  suspect  10/40 ")
 }
 
+test "a lot isn't blamed for a suspect slot's waiting rejects, even if it's its tester's only slot" {
+  in_bad_slot = batch(20, :passed_elsewhere) + batch(20, :unconfirmed)
+  all = built_with("H1", in_bad_slot + batch(40, :passed, "T2"))
+    + built_with("H2", batch(40, :passed) + batch(40, :passed, "T2"))
+  report = morning_report(stages, all, Minimums { drives: 30, retests: 5 }, false, "")
+  expect report.contains("\nT1       1     servo  40/80 ")
+  expect report.contains("in the same testers\nNone.\nVerdicts: 0 suspect, 2 not suspect,")
+  expect report.contains("\nLeft out: 80 first attempts in suspect slots,")
+}
+
 test "a name can't add a line to a held-back note" {
   all = built_with("H\n1", batch(30, :unconfirmed, "T\n1"))
     + built_with("H2", batch(30, :passed, "T\n1") + batch(1, :passed, "T2"))

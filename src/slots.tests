@@ -1,5 +1,5 @@
 import ./drives { Drive }
-import ./histories { batch, passing, tested }
+import ./histories { batch, passing, tested, at_final }
 
 fn verdict_on_slot_1(all: [Drive]) -> Verdict {
   first_attempts = trials.at_stage(all, 0) + trials.at_stage(all, 1)
@@ -69,7 +69,7 @@ test "a slot isn't excused by neighbors whose rejects usually pass elsewhere too
 }
 
 fn trusted_count(all: [Drive]) -> Int {
-  first_attempts = trials.at_stage(all, 0)
+  first_attempts = trials.at_stage(all, 0) + trials.at_stage(all, 1)
   trusted_trials(first_attempts, review(first_attempts, Minimums { drives: 30, retests: 5 })).size
 }
 
@@ -82,4 +82,40 @@ test "a pile of rejects in one slot counts against lots only once retests bear i
 test "rejects that are spread over a tester's slots count against lots without retests" {
   spread = batch(20, :unconfirmed) + batch(100, :passed) + batch(20, :unconfirmed, slot: "2")
   expect trusted_count(spread + good_slot(100) + batch(900, :passed, "T2")) == 1140
+}
+
+test "a suspect slot is left out of the lots' comparison, even if it's no worse than its tester" {
+  own = batch(6, :passed_elsewhere) + batch(4, :unconfirmed) + batch(10, :passed)
+  neighbor = batch(10, :failed_elsewhere, slot: "2") + good_slot(10)
+  all = own + neighbor + batch(100, :passed, "T2", slot: "2")
+  expect verdict_on_slot_1(all) == :suspect
+  expect trusted_count(all) == 120
+}
+
+test "a slot is only left out at the stage where it's distrusted, and only in its own tester" {
+  bad = batch(20, each(:passed_elsewhere, :unconfirmed)) + good_slot(100)
+  good = batch(7, :passed) + good_slot(100)
+  expect trusted_count(bad + at_final(good)) == 207
+  expect trusted_count(at_final(bad) + good) == 207
+  expect trusted_count(bad + batch(7, :passed, "T2")) == 107
+}
+
+test "a pile of rejects is still left out while only half of its retests have failed" {
+  pile = batch(20, :unconfirmed) + batch(2, :passed_elsewhere) + good_slot(100)
+  expect trusted_count(pile + batch(2, :failed_elsewhere)) == 100
+  expect trusted_count(pile + batch(3, :failed_elsewhere)) == 125
+}
+
+test "a pile is made of the rejects that passed elsewhere or are waiting, and not of bad drives" {
+  rest = batch(2, :passed_elsewhere) + batch(40, :passed) + good_slot(40)
+  expect trusted_count(batch(5, :unconfirmed) + rest) == 40
+  expect trusted_count(batch(3, :unconfirmed) + batch(2, :failed_elsewhere) + rest) == 87
+}
+
+test "a pile that stands out between two slots can be luck among a hundred" {
+  tester = batch(7, :unconfirmed) + batch(40, :passed) + good_slot(40)
+  expect trusted_count(tester) == 40
+
+  many_slots = List.filled_by(100, at => batch(1, :passed, "T2", slot: "{at}")[0])
+  expect trusted_count(tester + many_slots) == 187
 }
