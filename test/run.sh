@@ -34,3 +34,8 @@ expect_text err 'no such file or folder'
 
 expect_exit 0 "$PROGRAM" --help
 expect_text out usage
+
+# Standard output is open only for reading, so the report can't be written.
+print_to_unwritable() { "$@" 1< log.csv; }
+expect_exit 3 print_to_unwritable "$PROGRAM" --stages final log.csv
+expect_text err 'the report is incomplete'
