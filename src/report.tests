@@ -1,7 +1,7 @@
 // Generated floors, from CSV text to the finished report.
 import random
 import ./floor { Floor }
-import ./histories { batch, built_with, failing, in_tester, passing, tested }
+import ./histories { at_final, batch, built_with, failing, in_tester, passing, tested }
 
 type Serial = a | b | c
 type StageName = servo | final
@@ -167,4 +167,38 @@ test "a name can't add a line to a held-back note" {
   all = built_with("H\n1", batch(30, :unconfirmed, "T\n1"))
     + built_with("H2", batch(30, :passed, "T\n1") + batch(1, :passed, "T2"))
   expect lot_notes(all).map(line => line.ends_with("1.")) == [true]
+}
+
+// The first three cells of each row in this section's table.
+fn listed_under(title: Str, all: [Drive]) -> List<Text> {
+  report = morning_report(stages, all, Minimums { drives: 30, retests: 5 }, true, "")
+  section = report.cut_text(title).1 else panic("the section is there")
+  section.cut_text("\nVerdicts").0.lines()[2..].map(row => row.words().list()[..3].join(" "))
+}
+
+test "suspect slots are ranked by false rejects, and then by stage, station and slot" {
+  healthy = batch(500, :passed, "T3")
+  all = at_final(batch(6, :passed_elsewhere, "T1", "1") + healthy)
+    + batch(6, :passed_elsewhere, "T2", "1")
+    + batch(6, :passed_elsewhere, "T1", "3")
+    + batch(6, :passed_elsewhere, "T1", "2")
+    + at_final(batch(7, :passed_elsewhere, "T2", "9"))
+    + healthy
+  expect listed_under("SUSPECT SLOTS", each(all, all.reversed()))
+    == ["T2 9 final", "T1 2 servo", "T1 3 servo", "T2 1 servo", "T1 1 final"]
+}
+
+test "lots are ranked by verdict and by excess failures, and then by stage, component and lot" {
+  all = at_final(built_with("A1", batch(30, :passed)) + built_with("A2", batch(30, :passed)))
+    + built_with("A4", batch(30, :passed), "media")
+    + built_with("A3", batch(30, :passed), "media")
+    + built_with("H0", batch(3, :unconfirmed), "motor")
+    + built_with("H4", batch(30, :passed), "board")
+    + built_with("H5", batch(29, :passed) + batch(1, :unconfirmed), "board")
+    + built_with("H2", batch(30, :passed))
+    + built_with("H1", batch(30, :passed))
+  expect listed_under("ALL LOTS", each(all, all.reversed())) == [
+    "board H5 servo", "heads H1 servo", "heads H2 servo", "media A3 servo", "media A4 servo",
+    "heads A1 final", "heads A2 final", "board H4 servo", "motor H0 servo",
+  ]
 }
