@@ -1,0 +1,237 @@
+// A slow, plain version of the rules for slots and lots, written from README.md and NOTES.md. Of
+// the program's logic it shares only Fisher's test, which chance.tests checks by brute force.
+import ./busy_floors { draw_floor, export, minimums, stages }
+import ./chance { Matched, Sample }
+import ./drives { Attempt, Drive, Lot, Place, Stage }
+
+// A drive's first attempt at a stage. `retest` is the deciding retest of a reject.
+data First { stage: Stage, place: Place, is_reject: Bool, retest: Attempt?, lots: List<Lot> }
+
+fn First.passed_elsewhere(self) -> Bool { @retest is some(retest) and retest.failure_code is none }
+fn First.failed_elsewhere(self) -> Bool { @retest is not none and not @passed_elsewhere() }
+fn First.is_failure(self) -> Bool { @is_reject and not @passed_elsewhere() }
+
+fn first_of(drive: Drive, stage: Stage) -> First? {
+  in_order = drive.attempts.filter(attempt => attempt.stage == stage).sorted_by(attempt => {
+    (attempt.time, attempt.failure_code is none, attempt.place.station[..], attempt.place.slot[..])
+  })
+
+  first = try in_order.first()
+  is_reject = first.failure_code is not none
+  repairs =
+    drive.reworks.map(rework => rework.time) + drive.parts.filter_map(part => part.swapped_in)
+  var retest: Attempt? = none
+  for later in in_order.filter(attempt => is_reject and attempt.time > first.time) {
+    if repairs.any(time => first.time <= time <= later.time) { break }
+    if later.place != first.place { retest = later }
+    if retest is not none or later.failure_code is none { break }
+  }
+
+  First { stage, place: first.place, is_reject, retest, lots: lots_in(drive, first.time) }
+}
+
+// Builds the drive, and makes each earlier swap in turn.
+fn lots_in(drive: Drive, time: Moment) -> List<Lot> {
+  var lots = drive.parts.filter(part => part.swapped_in is none).map(part => part.lot)
+  for swap in drive.parts.filter_map(part => part.swapped_in).sorted() {
+    if swap >= time { break }
+    fitted = drive.parts.filter(part => part.swapped_in == swap).map(part => part.lot)
+    lots.retain(lot => fitted.all(new => new.component != lot.component))
+    lots.extend(fitted)
+  }
+
+  Set.of(lots).keys()
+}
+
+fn sample(all: [First], has_failed: fn(First) -> Bool) -> Sample {
+  Sample { drives: all.size, failed: all.count(has_failed) }
+}
+
+fn is_beyond_luck(groups: [Matched], candidates: Int) -> Bool {
+  chance.of_so_many_failures(groups) * F64(candidates) <= 0.05
+}
+
+fn mostly_pass_elsewhere(all: [First]) -> Bool {
+  2 * all.count(first => first.passed_elsewhere()) > all.count(first => first.retest is not none)
+}
+
+fn rejects_more_good_drives(own: [First], others: [First], slot_count: Int) -> Bool {
+  rejects = others.count(first => first.is_reject)
+  retested = others.count(first => first.retest is not none)
+  passed = others.count(first => first.passed_elsewhere())
+  good = if retested == 0 { rejects } else { (rejects * passed).ceil_div(retested) }
+  rates = Matched {
+    subject: sample(own, first => first.passed_elsewhere()),
+    others: Sample { drives: others.size, failed: good },
+  }
+
+  is_beyond_luck([rates], slot_count)
+}
+
+// The rows of the table of suspect slots, and the first attempts that the lots are judged on.
+fn judge_slots(all: [First]) -> (List<Text>, List<First>) {
+  by_slot = all.group_by(first => (first.stage, first.place))
+  var rows = List<Text>(), trusted = List<First>()
+  for (stage, place), own in by_slot {
+    others = all.filter(first => first.stage == stage and first.place != place)
+    neighbors = others.filter(first => first.place.station == place.station)
+    other_testers = others.filter(first => first.place.station != place.station)
+    passed = own.count(first => first.passed_elsewhere())
+    retested = own.count(first => first.retest is not none)
+
+    is_excused = rejects_more_good_drives(neighbors, other_testers, by_slot.size)
+      and not rejects_more_good_drives(own, neighbors, by_slot.size)
+      and not mostly_pass_elsewhere(neighbors)
+    is_suspect = retested >= minimums.retests
+      and others.size >= minimums.drives
+      and mostly_pass_elsewhere(own)
+      and rejects_more_good_drives(own, others, by_slot.size)
+      and not is_excused
+    pile = Matched {
+      subject: sample(own, first => first.is_reject and not first.failed_elsewhere()),
+      others: sample(neighbors, first => first.is_reject),
+    }
+
+    if is_suspect {
+      rejected = "{own.count(first => first.is_reject)}/{own.size}"
+      rows.push("{place.station} {place.slot} {stages[stage]} {rejected} {passed}/{retested}")
+    } else if 2 * passed < retested or not is_beyond_luck([pile], by_slot.size) {
+      trusted.extend(own)
+    }
+  }
+
+  (rows, trusted)
+}
+
+// One group for each tester that ran both this lot and another. A rival splits each group in two.
+fn matched(all: [First], lot: Lot, rival: Lot? = none) -> List<Matched> {
+  recorded = all.filter(first => first.lots.any(other => other.component == lot.component))
+  by_tester =
+    recorded.group_by(first => (first.place.station, first.lots.any(held => held == rival)))
+  groups = by_tester.map((_, firsts) => Matched {
+    subject: sample(firsts.filter(first => first.lots.has(lot)), first => first.is_failure()),
+    others: sample(firsts.filter(first => not first.lots.has(lot)), first => first.is_failure()),
+  })
+
+  // A chance can be exactly at the threshold, so it has to be rounded as the program rounds it.
+  groups.filter(group => group.subject.drives > 0 and group.others.drives > 0).sorted_by(group => {
+    (group.subject.drives, group.subject.failed, group.others.drives, group.others.failed)
+  })
+}
+
+fn expected_failures(groups: [Matched]) -> F64 {
+  groups.sum(group => F64(group.subject.drives * group.others.failed) / F64(group.others.drives))
+}
+
+fn stands_out(groups: [Matched], lot_count: Int) -> Bool {
+  F64(groups.sum(group => group.subject.failed)) > expected_failures(groups)
+    and is_beyond_luck(groups, lot_count)
+}
+
+fn verdict_on(all: [First], lot: Lot, lot_count: Int) -> Text {
+  groups = matched(all, lot)
+  compared =
+    min(groups.sum(group => group.subject.drives), groups.sum(group => group.others.drives))
+  if all.count(first => first.lots.has(lot)) < minimums.drives { return "below the minimum sample" }
+  if compared < minimums.drives { return "without a comparison group" }
+  if stands_out(groups, lot_count) { "suspect" } else { "not suspect" }
+}
+
+fn holding_tester(all: [First], lot: Lot, testers: [Text], lot_count: Int) -> Text? {
+  if testers.size == 1 or verdict_on(all, lot, lot_count) != "suspect" { return none }
+
+  own = all.filter(first => first.lots.has(lot))
+  needed = testers.filter(tester => {
+    moved = own.filter(first => {
+      first.place.station == tester
+        and first.retest is some(retest)
+        and retest.place.station != tester
+    })
+
+    2 * moved.count(first => first.failed_elsewhere()) <= moved.size
+      and verdict_on(all.filter(first => first.place.station != tester), lot, lot_count)
+        != "suspect"
+  })
+
+  needed.min_by(tester => {
+    (-own.count(first => first.place.station == tester and first.is_failure()), tester[..])
+  })
+}
+
+fn shared_failures(all: [First], lot: Lot, other: Lot) -> Int {
+  all.count(first => first.is_failure() and first.lots.has(lot) and first.lots.has(other))
+}
+
+fn named(lot: Lot) -> Text { "{lot.component} {lot.name}" }
+
+// The rows of one stage's lots, with their cautions and held-back lines.
+fn judge_lots(all: [First], stage: Str, testers: [Text], lot_count: Int) -> List<Text> {
+  var lines = List<Text>(), suspects = List<Lot>()
+  for lot in Set.of(all.flat_map(first => copy first.lots)) {
+    var verdict = verdict_on(all, lot, lot_count)
+    if holding_tester(all, lot, testers, lot_count) is some(tester) {
+      verdict = "not suspect"
+      lines.push("Held back: at {stage}, {named(lot)} isn't a suspect without tester {tester}.")
+    }
+
+    if verdict == "suspect" { suspects.push(lot) }
+    groups = matched(all, lot)
+    own = "{groups.sum(group => group.subject.failed)}/{groups.sum(group => group.subject.drives)}"
+    others = "{groups.sum(group => group.others.failed)}/{groups.sum(group => group.others.drives)}"
+    expected = expected_failures(groups).to_fixed(1)
+    lines.push("{named(lot)} {stage} {verdict} {own} {others} {expected}")
+  }
+
+  for lot in suspects {
+    rivals = suspects.filter(other => other != lot and shared_failures(all, lot, other) > 0)
+    rival = rivals.min_by(other => (-shared_failures(all, lot, other), named(other))) else continue
+    if stands_out(matched(all, lot, rival), lot_count) { continue }
+    lines.push(
+      "Caution: at {stage}, {named(lot)} may only look bad because it shares drives with {named(rival)}."
+    )
+  }
+
+  lines
+}
+
+// A section's lines from below its column titles as far as its verdict counts, with no percentages.
+fn lines_under(title: Str, report: Str) -> List<Text> {
+  section = report.cut_text(title).1 else panic("the section is there")
+  lines = section.cut_text("\nVerdicts").0.lines()[2..].map(line => {
+    line.words().filter(word => word != "-" and not word.ends_with("%")).join(" ")
+  })
+
+  lines.sorted()
+}
+
+fn check_against_model(seed: u32) {
+  floor = draw_floor(seed)
+  var all = List<First>()
+  for stage in 0..stages.size {
+    all.append(floor.filter_map(drive => first_of(drive, stage)))
+  }
+
+  (slot_rows, trusted) = judge_slots(all)
+
+  lot_count = Set.of(trusted.flat_map(first => first.lots.map(lot => (first.stage, lot)))).size
+  attempts = floor.flat_map(drive => copy drive.attempts)
+  var lot_lines = List<Text>()
+  for stage, name in stages {
+    stations =
+      attempts.filter(attempt => attempt.stage == stage).map(attempt => attempt.place.station)
+    firsts = trusted.filter(first => first.stage == stage)
+    lot_lines.append(judge_lots(firsts, name, Set.of(stations).keys(), lot_count))
+  }
+
+  report = export(floor).report()
+  expect lines_under("SUSPECT SLOTS", report) == slot_rows.sorted()
+  expect lines_under("ALL LOTS", report) == lot_lines.sorted()
+}
+
+test "a busy floor's slots, lots, cautions and held-back lots are the model's" (seed: u32) {
+  check_against_model(seed)
+}
+
+test "they're the model's on the same hundred floors in every run" {
+  for seed in 0..100 { check_against_model(u32(seed)) }
+}
