@@ -33,6 +33,16 @@ test "a spreadsheet's export is read" {
   expect read_drives(log) == [Drive { serial: "A", attempts: [failing(1, code: "")] }]
 }
 
+test "names are compared exactly, apart from the spaces around them" {
+  rows = "1970-01-01T00:01:00Z,A,servo,T1,7,pass,\n"
+    + "1970-01-01T00:02:00Z,\u{a0}A\u{3000},servo,T1,07,pass,\n"
+    + "1970-01-01T00:03:00Z,a,servo,T1,7,pass,\n"
+  expect read_drives(header + rows) == [
+    Drive { serial: "A", attempts: [passing(1, slot: "7"), passing(2, slot: "07")] },
+    Drive { serial: "a", attempts: [passing(3, slot: "7")] },
+  ]
+}
+
 test "a row that can't be understood is refused" {
   at = header + "2027-01-06 08:00:00"
   expect problem_in("") == "1: there's no column named time"

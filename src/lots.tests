@@ -93,6 +93,21 @@ test "two lots that are each bad both stand" {
   expect explanation_of(each("M1", "H1"), all) is none
 }
 
+test "a suspect that shares no failed drive with a lot doesn't explain it" {
+  all = run_of("H1", 40, 30)
+    + with_media("M1", run_of("H2", 100, 20))
+    + with_media("M3", batch(900, :passed))
+  expect explanation_of(each("H1", "M1"), all) is none
+}
+
+test "a lot doesn't lose its caution by running mostly on a harsh tester" {
+  harsh = with_media("M1", run_of("H1", 100, 90) + run_of("H2", 400, 120))
+    + with_media("M2", run_of("H2", 50, 15))
+  mild = with_media("M1", run_of("H1", 100, 60, "T2") + run_of("H2", 50, 1, "T2"))
+    + with_media("M2", run_of("H2", 400, 8, "T2"))
+  expect explanation_of("M1", harsh + mild) == "H1"
+}
+
 // Rejects of tester T1 that failed again in T2.
 fn borne_out(lot: Str, count: Size) -> List<Drive> {
   built_with(lot, List.filled(count, tested([failing(1), in_tester("T2", failing(2))])))

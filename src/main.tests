@@ -321,6 +321,29 @@ test "--since leaves out whole drives, so their retests don't become first attem
   })
 }
 
+test "--since goes by a drive's reworks and scrap too, and keeps one that's only built"
+    with scenarios {
+  with_tool(() => {
+    write_file("lots", "serial,component,lot\nBUILT,heads,H1\n")
+    write_file(
+      "log",
+      header + """
+        2027-01-04 23:59:00,EARLY1,servo,,,rework,
+        2027-01-05 08:00:00,EARLY1,servo,S1,1,pass,
+        2027-01-04 23:59:00,EARLY2,,,,scrap,
+        2027-01-05 00:00:00,ON-TIME1,servo,,,rework,
+        2027-01-05 00:00:00,ON-TIME2,,,,scrap,
+        """,
+    )
+    expect run_command("--stages servo --since 2027-01-05T00:00 --lots lots log").stdout
+      .contains("\n3 drives: 0 passed, 1 scrapped, 2 in progress\nLeft out: 2 drives ")
+  })
+}
+
+test "spaces around the names in --stages are ignored" {
+  expect stage_names(" servo ,\u{a0}final") == ["servo", "final"]
+}
+
 test "a log with no rows gives a report with no drives" with scenarios {
   with_tool(() => {
     write_file("empty", header)

@@ -10,6 +10,11 @@ test "an ordinary history has no oddities" {
     == []
 }
 
+test "a shared time is only odd for a pass and a failure at one stage" {
+  expect oddities_of(tested([passing(1, 0), failing(1, 1)])) == []
+  expect oddities_of(Drive { attempts: [failing(1)], reworks: [rework(1)] }) == []
+}
+
 test "each oddity is noticed" {
   expect oddities_of(Drive {}) == [:never_tested]
   expect oddities_of(tested([passing(1, 0), passing(2, 2)])) == [:missing_attempts]

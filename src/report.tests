@@ -169,6 +169,16 @@ test "a name can't add a line to a held-back note" {
   expect lot_notes(all).map(line => line.ends_with("1.")) == [true]
 }
 
+test "a name can't add a line to a caution" {
+  all = with_parts("H\n1", "M\n1", batch(30, :unconfirmed))
+    + with_parts("H2", "M2", batch(30, :passed))
+  expect lot_notes(all).map(line => line.ends_with("1.")) == [true, true]
+}
+
+test "a failure with no code is ranked under a name" {
+  expect report_of(["2027-01-06 08:00,a,servo,T1,1,fail,"], []).contains("\n(no code)  servo  ")
+}
+
 // The first three cells of each row in this section's table.
 fn listed_under(title: Str, all: [Drive]) -> List<Text> {
   report = morning_report(stages, all, Minimums { drives: 30, retests: 5 }, true, "")
