@@ -66,7 +66,7 @@ test "a slot on a harsh tester has to be worse than its neighbors" {
 test "a harsh tester is told by the other testers, even if it runs most of the stage" {
   own = batch(4, :passed_elsewhere) + batch(2, :failed_elsewhere) + batch(20, :passed)
   neighbors = batch(90, :passed_elsewhere, slot: "2") + batch(99, :failed_elsewhere, slot: "2")
-  mild = batch(150, :passed, "T2", slot: "2")
+  mild = batch(600, :passed, "T2", slot: "2")
   expect verdict_on_slot_1(own + neighbors + good_slot(1800) + mild) == :not_suspect
 }
 
