@@ -33,7 +33,7 @@ pub type Outcome = passed | scrapped | in_progress
 
 pub fn Attempt.is_pass(self) -> Bool { @failure_code is none }
 
-spec fn may_precede(attempt: Attempt, other: Attempt) -> Bool {
+pub spec fn may_precede(attempt: Attempt, other: Attempt) -> Bool {
   attempt.time < other.time
     or (attempt.time == other.time and (other.is_pass() or not attempt.is_pass()))
 }
@@ -61,7 +61,14 @@ pub spec fn Drive.passed_before_failing(self, stage: Stage) -> Bool {
   }
 }
 
+pub spec fn Drive.began_stage_with(self, first: Attempt) -> Bool {
+  @attempts.has(first) and every other in @attempts {
+    if other.stage == first.stage { may_precede(first, other) }
+  }
+}
+
 pub fn Drive.first_attempt(self, stage: Stage) -> read Attempt? {
+  claim if result is some(first) { first.stage == stage and @began_stage_with(first) }
   claim (result is not none) == @was_tested(stage)
   claim (result is some(first) and first.failure_code is none) == @passed_before_failing(stage)
 

@@ -16,9 +16,61 @@ pub data Trial {
   is_decided_in_other_tester: Bool = false,  // It passed or failed elsewhere, in another tester.
 }
 
+// A later attempt at the same stage that ends the wait: any in another slot, or a pass in its own.
+spec fn is_telling(retest: Attempt, first: Attempt) -> Bool {
+  retest.stage == first.stage
+    and retest.time > first.time
+    and (retest.place != first.place or retest.failure_code is none)
+}
+
+spec fn is_first_telling(drive: Drive, retest: Attempt, first: Attempt) -> Bool {
+  is_telling(retest, first) and every other in drive.attempts {
+    if is_telling(other, first) { drives.may_precede(retest, other) }
+  }
+}
+
+spec fn is_second_opinion(drive: Drive, retest: Attempt, first: Attempt) -> Bool {
+  retest.place != first.place
+    and (every rework in drive.reworks { not (first.time <= rework.time <= retest.time) })
+    and every part in drive.parts {
+      not (part.swapped_in is some(time) and first.time <= time <= retest.time)
+    }
+}
+
+// The finding is the one that the drive's history gives for this attempt.
+spec fn Trial.has_right_finding(self) -> Bool {
+  (@finding is :passed) == (@attempt.failure_code is none) and match @finding {
+    :passed => not @is_decided_in_other_tester
+    :passed_elsewhere | :failed_elsewhere => any retest in @drive.attempts {
+      is_first_telling(@drive, retest, @attempt)
+        and is_second_opinion(@drive, retest, @attempt)
+        and (retest.failure_code is none) == (@finding is :passed_elsewhere)
+        and (retest.place.station != @attempt.place.station) == @is_decided_in_other_tester
+    }
+    :unconfirmed => not @is_decided_in_other_tester
+      and ((every retest in @drive.attempts { not is_telling(retest, @attempt) })
+        or any retest in @drive.attempts {
+          is_first_telling(@drive, retest, @attempt)
+            and not is_second_opinion(@drive, retest, @attempt)
+        })
+  }
+}
+
+pub spec fn Trial.is_true_to_drive(self) -> Bool {
+  opaque
+  @drive.began_stage_with(@attempt) and @has_right_finding()
+}
+
 pub fn at_stage(all: [Drive], stage: Stage) -> List<Trial> {
+  // Each drive that the stage tested is there once, however often it was retested.
+  claim result.map(trial => trial.drive) == all.filter(drive => drive.was_tested(stage))
+  claim every trial in result { trial.attempt.stage == stage and trial.is_true_to_drive() }
+
   var trials = List<Trial>()
-  for drive in all {
+  for at, drive in all {
+    invariant trials.map(trial => trial.drive) == all[..at].filter(done => done.was_tested(stage))
+    invariant every trial in trials { trial.attempt.stage == stage and trial.is_true_to_drive() }
+
     attempt = drive.first_attempt(stage) else continue
     trials.push(follow_up(drive, attempt))
   }
@@ -28,6 +80,8 @@ pub fn at_stage(all: [Drive], stage: Stage) -> List<Trial> {
 
 // A reject is followed until it's first tested in another slot, or passes in its own.
 fn follow_up(drive: Drive, first: Attempt) -> Trial {
+  claim result.drive == drive and result.attempt == first and result.has_right_finding()
+
   // A slot gets no blame for a drive that only passed after a repair.
   claim if result.finding is :passed_elsewhere {
     first.failure_code is not none and any retest in drive.attempts {
@@ -56,9 +110,15 @@ fn follow_up(drive: Drive, first: Attempt) -> Trial {
   if first.is_pass() { return Trial { ..undecided, finding: :passed } }
 
   var telling: Attempt? = none
-  for retest in drive.attempts {
+  for at, retest in drive.attempts {
     invariant if telling is some(earliest) {
-      drive.attempts.has(earliest) and earliest.stage == first.stage and earliest.time > first.time
+      drive.attempts.has(earliest) and is_telling(earliest, first)
+    }
+
+    invariant every other in drive.attempts[..at] {
+      if is_telling(other, first) {
+        telling is some(earliest) and drives.may_precede(earliest, other)
+      }
     }
 
     if retest.stage != first.stage or retest.time <= first.time { continue }
