@@ -174,22 +174,89 @@ fn Drive.is_fitted(self, part: Part, time: Moment) -> Bool {
   })
 }
 
+// A part of this lot had gone in before this time, and no swap of its component had come since.
+pub spec fn Drive.held(self, lot: Lot, time: Moment) -> Bool {
+  opaque
+  any part in @parts {
+    part.lot == lot and (if part.swapped_in is some(own) { own < time }) and every other in @parts {
+      if other.lot.component == lot.component and other.swapped_in is some(swap) and swap < time {
+        part.swapped_in is some(own) and swap <= own
+      }
+    }
+  }
+}
+
 // Each lot that was in the drive at this time, once. A drive may hold several lots of a component,
 // such as its disks.
 pub fn Drive.lots_at(self, time: Moment) -> List<read Lot> {
+  claim every lot: Lot { result.has(lot) == @held(lot, time) }
+  claim every i in 0..result.size {
+    every j in 0..i { result[j] != result[i] }
+  }
+
   var lots = List<read Lot>()
-  for part in @parts {
+  for at, part in @parts {
+    invariant every lot in lots { @held(lot, time) }
+    invariant every done in @parts[..at] {
+      if @is_fitted(done, time) {
+        any lot in lots { lot == done.lot }
+      }
+    }
+
+    invariant every i in 0..lots.size {
+      every j in 0..i { lots[j] != lots[i] }
+    }
+
     if @is_fitted(part, time) and not lots.any(lot => lot == part.lot) { lots.push(part.lot) }
   }
 
   lots
 }
 
+spec fn ran_in(attempts: [Attempt], stage: Stage, station: Str) -> Bool {
+  any attempt in attempts { attempt.stage == stage and attempt.place.station == station }
+}
+
+spec fn is_noted(attempts: [Attempt], first_seen: Map<Stage, Str>, stages: Set<Stage>) -> Bool {
+  every attempt in attempts {
+    stages.has(attempt.stage) or first_seen.get(attempt.stage) == attempt.place.station
+  }
+}
+
+pub spec fn has_several_testers(all: [Drive], stage: Stage) -> Bool {
+  any drive in all {
+    any attempt in drive.attempts {
+      attempt.stage == stage and any other in all {
+        any second in other.attempts {
+          second.stage == stage and second.place.station != attempt.place.station
+        }
+      }
+    }
+  }
+}
+
 // The stages where more than one tester ran attempts, retests included.
 pub fn multi_tester_stages(all: [Drive]) -> Set<Stage> {
+  claim every stage: Stage { result.has(stage) == has_several_testers(all, stage) }
+
   var first_seen = Map<Stage, Str>(), stages = Set<Stage>()
-  for drive in all {
-    for attempt in drive.attempts {
+  for at, drive in all {
+    invariant every stage in stages { has_several_testers(all, stage) }
+    invariant every stage, station in first_seen {
+      any seen in all { ran_in(seen.attempts, stage, station) }
+    }
+
+    invariant every done in all[..at] { is_noted(done.attempts, first_seen, stages) }
+
+    for next, attempt in drive.attempts {
+      invariant every stage in stages { has_several_testers(all, stage) }
+      invariant every stage, station in first_seen {
+        any seen in all { ran_in(seen.attempts, stage, station) }
+      }
+
+      invariant every done in all[..at] { is_noted(done.attempts, first_seen, stages) }
+      invariant is_noted(drive.attempts[..next], first_seen, stages)
+
       station = attempt.place.station
       if first_seen.get_or_insert(attempt.stage, station) != station { stages.add(attempt.stage) }
     }
