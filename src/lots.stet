@@ -1,6 +1,7 @@
 // Finds the component lots whose drives fail more than other lots' do in the same testers.
 import ./chance { Matched, Sample }
 import ./drives { Lot, Stage }
+import ./lot_counts { Counts, Evidence, counts_against_lots }
 import ./trials { Trial }
 import ./verdicts { Minimums, Verdict }
 
@@ -17,17 +18,7 @@ pub data LotReview {
   held_back_by: Text? = none,  // The tester without which a would-be suspect isn't one.
 }
 
-// A tester's first attempts, and how the rejects did whose deciding retest ran in another tester.
-data Tally { sample: Sample = Sample {}, retests: Sample = Sample {} }
-type ByStation = Map<Text, Tally>
-
-// What one tester shows of one lot. `retests` are those of the lot's rejects in other testers.
-data Evidence { station: Text, group: Matched, retests: Sample }
-
 pub fn Comparison.excess(self) -> F64 { F64(@own.failed) - @expected }
-
-// A reject that passed unchanged in another slot was a good drive.
-fn counts_against_lots(trial: Trial) -> Bool { trial.finding is :failed_elsewhere | :unconfirmed }
 
 // Reviews each lot at each stage that tested it. Leave the trials of bad slots out of `all`.
 pub fn review(
@@ -35,33 +26,15 @@ pub fn review(
   minimums: Minimums,
   multi_tester_stages: Set<Stage>,
 ) -> List<LotReview> {
-  var by_lot = Map<(Stage, Lot), ByStation>(), by_component = Map<(Stage, Text), ByStation>()
-  for trial in all {
-    stage = trial.attempt.stage
-    held = trial.drive.lots_at(trial.attempt.time)
-    for at, lot in held {
-      count_in(edit by_lot.get_or_insert((stage, lot), Map()), trial)
-
-      // A drive with two lots of disks is still one drive.
-      if held[..at].all(earlier => earlier.component != lot.component) {
-        count_in(edit by_component.get_or_insert((stage, lot.component), Map()), trial)
-      }
-    }
-  }
-
+  counts = Counts.of(all)
+  tested = counts.lots()
   var reviews = List<LotReview>()
-  for (stage, lot), stations in by_lot {
-    totals = by_component.get((stage, lot.component)) else panic("a lot's component was counted")
-    testers = stations.map((station, own) => {
-      total = totals.get(station) else panic("a lot's tester was counted")
-      group = Matched { subject: own.sample, others: total.sample.minus(own.sample) }
-      Evidence { station, group, retests: own.retests }
-    })
-
-    found = judge(stage, lot, testers.map(tester => tester.group), minimums, by_lot.size)
+  for (stage, lot) in tested {
+    testers = counts.evidence_on(stage, lot, proof_only(all))
+    found = judge(stage, lot, testers.map(tester => tester.group), minimums, tested.size)
     reviews.push(
       if multi_tester_stages.has(stage) {
-        cross_check(found, testers, minimums, by_lot.size)
+        cross_check(found, testers, minimums, tested.size)
       } else {
         found
       }
@@ -115,12 +88,6 @@ fn closest_rival(suspect: LotReview, reviews: [LotReview], all: [Trial]) -> Lot?
   })
 
   closest.lot
-}
-
-fn count_in(edit stations: ByStation, trial: Trial) {
-  edit tally = stations.get_or_insert(trial.attempt.place.station, Tally {})
-  tally.sample.add(counts_against_lots(trial))
-  if trial.is_decided_in_other_tester { tally.retests.add(trial.finding is :failed_elsewhere) }
 }
 
 // The lot's drives in testers that also ran another lot.
@@ -196,7 +163,7 @@ fn cross_check(
   if found.verdict is not :suspect { return found }
 
   for tester in testers.sorted_by(tester => (-tester.group.subject.failed, tester.station[..])) {
-    if tester.is_borne_out() { continue }
+    if is_borne_out(tester) { continue }
     again =
       judge(found.stage, found.lot, groups_without(testers, tester.station), minimums, lot_count)
     if again.verdict is not :suspect {
@@ -207,7 +174,7 @@ fn cross_check(
   found
 }
 
-fn Evidence.is_borne_out(self) -> Bool { 2 * @retests.failed > @retests.drives }
+fn is_borne_out(tester: Evidence) -> Bool { 2 * tester.retests.failed > tester.retests.drives }
 
 fn groups_without(testers: [Evidence], station: Str) -> List<Matched> {
   testers.filter(tester => tester.station != station).map(tester => tester.group)
