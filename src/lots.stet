@@ -1,9 +1,14 @@
 // Finds the component lots whose drives fail more than other lots' do in the same testers.
 import ./chance { Matched, Sample }
 import ./drives { Lot, Stage }
-import ./lot_counts { Counts, Evidence, counts_against_lots }
+import ./lot_counts {
+  Counts, Evidence, counts_against_lots, describes, holds, holds_another, is_failure, is_sample_of,
+  ran_in,
+}
 import ./trials { Trial }
 import ./verdicts { Minimums, Verdict }
+
+part proofs/lots
 
 // `own` and `others` only count drives in testers that ran both this lot and another of the same
 // component. `expected` is how many of `own` would have failed at the others' rate in each tester.
@@ -20,25 +25,98 @@ pub data LotReview {
 
 pub fn Comparison.excess(self) -> F64 { F64(@own.failed) - @expected }
 
+// The first attempt of one of the lot's drives, in a tester that also ran another lot.
+spec fn is_compared(trial: Trial, all: [Trial], stage: Stage, lot: Lot) -> Bool {
+  holds(trial, stage, lot) and any other in all {
+    holds_another(other, stage, lot) and ran_in(other, trial.attempt.place.station)
+  }
+}
+
+// The first attempt of another lot's drive, in a tester that also ran this lot.
+spec fn is_comparison(trial: Trial, all: [Trial], stage: Stage, lot: Lot) -> Bool {
+  holds_another(trial, stage, lot) and any own in all {
+    holds(own, stage, lot) and ran_in(own, trial.attempt.place.station)
+  }
+}
+
+spec fn has_evidence(all: [Trial], stage: Stage, lot: Lot, minimums: Minimums) -> Bool {
+  opaque
+  all.count(trial => is_compared(trial, all, stage, lot)) >= minimums.drives
+    and all.count(trial => is_comparison(trial, all, stage, lot)) >= minimums.drives
+    and any trial in all { holds(trial, stage, lot) and is_failure(trial) }
+}
+
+// One of the lot's rejects in this tester, whose deciding retest ran in another.
+spec fn was_moved(trial: Trial, stage: Stage, lot: Lot, station: Text) -> Bool {
+  holds(trial, stage, lot) and ran_in(trial, station) and trial.is_decided_in_other_tester
+}
+
+spec fn was_borne_out(all: [Trial], stage: Stage, lot: Lot, station: Text) -> Bool {
+  opaque
+  2 * all.count(
+    trial => was_moved(trial, stage, lot, station) and trial.finding is :failed_elsewhere
+  ) > all.count(trial => was_moved(trial, stage, lot, station))
+}
+
+// A suspect has its minimums and a failure, even without any one tester that isn't borne out.
+pub spec fn LotReview.is_fair(
+  self,
+  all: [Trial],
+  minimums: Minimums,
+  has_several_testers: Bool,
+) -> Bool {
+  if @verdict is :suspect {
+    has_evidence(all, @stage, @lot, minimums) and every station: Text {
+      not has_several_testers
+        or was_borne_out(all, @stage, @lot, station)
+        or has_evidence(all.filter(trial => not ran_in(trial, station)), @stage, @lot, minimums)
+    }
+  }
+}
+
+pub spec fn LotReview.has_figures_of(self, all: [Trial]) -> Bool {
+  opaque
+  is_sample_of(@comparison.own, all, trial => is_compared(trial, all, @stage, @lot))
+    and is_sample_of(@comparison.others, all, trial => is_comparison(trial, all, @stage, @lot))
+}
+
 // Reviews each lot at each stage that tested it. Leave the trials of bad slots out of `all`.
 pub fn review(
   all: [Trial],
   minimums: Minimums,
   multi_tester_stages: Set<Stage>,
 ) -> List<LotReview> {
+  claim every found in result {
+    found.is_fair(all, minimums, multi_tester_stages.has(found.stage)) and found.has_figures_of(all)
+  }
+
+  // Each lot gets a verdict at each stage that tested it, and only there.
+  claim every stage: Stage, lot: Lot {
+    result.map(found => (found.stage, found.lot)).has((stage, lot))
+      == any trial in all { holds(trial, stage, lot) }
+  }
+
   counts = Counts.of(all)
   tested = counts.lots()
   var reviews = List<LotReview>()
-  for (stage, lot) in tested {
+  for at, (stage, lot) in tested {
+    invariant reviews.map(found => (found.stage, found.lot)) == tested[..at]
+    invariant every found in reviews {
+      found.is_fair(all, minimums, multi_tester_stages.has(found.stage))
+        and found.has_figures_of(all)
+    }
+
     testers = counts.evidence_on(stage, lot, proof_only(all))
+    has_several_testers = multi_tester_stages.has(stage)
     found = judge(stage, lot, testers.map(tester => tester.group), minimums, tested.size)
-    reviews.push(
-      if multi_tester_stages.has(stage) {
-        cross_check(found, testers, minimums, tested.size)
-      } else {
-        found
-      }
-    )
+    checked = if has_several_testers {
+      cross_check(found, testers, minimums, tested.size)
+    } else {
+      found
+    }
+
+    proof review_is_fair(checked, testers, all, minimums, has_several_testers)
+    reviews.push(checked)
   }
 
   reviews
@@ -100,6 +178,15 @@ spec fn comparison_drives(groups: [Matched]) -> Int {
   groups.sum(group => if group.subject.drives > 0 { group.others.drives } else { 0 })
 }
 
+spec fn are_totals(comparison: Comparison, groups: [Matched]) -> Bool {
+  comparison.own.drives == compared_drives(groups)
+    and comparison.others.drives == comparison_drives(groups)
+    and comparison.own.failed
+      == groups.sum(group => if group.others.drives > 0 { group.subject.failed } else { 0 })
+    and comparison.others.failed
+      == groups.sum(group => if group.subject.drives > 0 { group.others.failed } else { 0 })
+}
+
 // There's one group for each tester that ran the lot.
 fn judge(
   stage: Stage,
@@ -115,6 +202,8 @@ fn judge(
   claim if result.verdict is :suspect {
     any group in groups { group.subject.failed > 0 }
   }
+
+  claim result.stage == stage and result.lot == lot and are_totals(result.comparison, groups)
 
   drives = groups.sum(group => group.subject.drives)
   comparison = compare(groups)
@@ -149,6 +238,12 @@ fn cross_check(
         ).verdict is :suspect
     })
 
+  claim if result.verdict is :suspect {
+    every tester in testers {
+      mostly_failed(tester.retests) or suffice_without(testers, tester.station, minimums)
+    }
+  }
+
   // One doubtful tester's rejects are never all that there is against a suspect.
   claim if result.verdict is :suspect {
     every tester in testers {
@@ -158,6 +253,7 @@ fn cross_check(
     }
   }
 
+  claim result.stage == old found.stage and result.lot == old found.lot
   claim result.drives == old found.drives and identical(result.comparison, old found.comparison)
 
   if found.verdict is not :suspect { return found }
@@ -185,8 +281,7 @@ fn Comparison.stands_out(self, lot_count: Size) -> Bool {
 }
 
 fn compare(groups: [Matched]) -> Comparison {
-  claim result.own.drives == compared_drives(groups)
-  claim result.others.drives == comparison_drives(groups)
+  claim are_totals(result, groups)
   claim result.expected >= 0.0
   claim result.own.failed == 0 or any group in groups { group.subject.failed > 0 }
 
