@@ -60,6 +60,7 @@ pub spec fn has_no_repeats(testers: [Evidence]) -> Bool {
 
 // Each tester that ran the lot is there once, with the counts of its own first attempts.
 pub spec fn describes(testers: [Evidence], all: [Trial], stage: Stage, lot: Lot) -> Bool {
+  opaque
   has_no_repeats(testers)
     and (every tester in testers { tester.is_of(all, stage, lot) })
     and every trial in all {

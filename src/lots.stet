@@ -65,6 +65,7 @@ pub spec fn LotReview.is_fair(
   minimums: Minimums,
   has_several_testers: Bool,
 ) -> Bool {
+  opaque
   if @verdict is :suspect {
     has_evidence(all, @stage, @lot, minimums) and every station: Text {
       not has_several_testers
@@ -80,6 +81,48 @@ pub spec fn LotReview.has_figures_of(self, all: [Trial]) -> Bool {
     and is_sample_of(@comparison.others, all, trial => is_comparison(trial, all, @stage, @lot))
 }
 
+spec fn groups_in(testers: [Evidence]) -> [Matched] { testers.map(tester => tester.group) }
+
+spec fn groups_apart_from(testers: [Evidence], station: Str) -> [Matched] {
+  groups_in(testers.filter(tester => tester.station != station))
+}
+
+// The lot has its minimums in these groups, and fails more than luck would explain.
+spec fn is_convincing(groups: [Matched], minimums: Minimums, lot_count: Size) -> Bool {
+  opaque
+  min(compared_drives(groups), comparison_drives(groups)) >= minimums.drives
+    and compare(groups).stands_out(lot_count)
+}
+
+spec fn is_due(
+  testers: [Evidence],
+  minimums: Minimums,
+  has_several_testers: Bool,
+  lot_count: Size,
+) -> Bool {
+  opaque
+  is_convincing(groups_in(testers), minimums, lot_count) and every tester in testers {
+    not has_several_testers
+      or mostly_failed(tester.retests)
+      or is_convincing(groups_apart_from(testers, tester.station), minimums, lot_count)
+  }
+}
+
+// The lot is a suspect exactly if the true counts in its testers call for that.
+spec fn LotReview.has_due_verdict(
+  self,
+  all: [Trial],
+  minimums: Minimums,
+  has_several_testers: Bool,
+  lot_count: Size,
+) -> Bool {
+  opaque
+  any testers: List<Evidence> {
+    describes(testers, all, @stage, @lot)
+      and (@verdict is :suspect) == is_due(testers, minimums, has_several_testers, lot_count)
+  }
+}
+
 // Reviews each lot at each stage that tested it. Leave the trials of bad slots out of `all`.
 pub fn review(
   all: [Trial],
@@ -88,6 +131,13 @@ pub fn review(
 ) -> List<LotReview> {
   claim every found in result {
     found.is_fair(all, minimums, multi_tester_stages.has(found.stage)) and found.has_figures_of(all)
+  }
+
+  // A lot that stands out whichever tester is left out is named.
+  claim every found in result, lot_count: Size {
+    if lot_count == result.size {
+      found.has_due_verdict(all, minimums, multi_tester_stages.has(found.stage), lot_count)
+    }
   }
 
   // Each lot gets a verdict at each stage that tested it, and only there.
@@ -106,20 +156,46 @@ pub fn review(
         and found.has_figures_of(all)
     }
 
-    testers = counts.evidence_on(stage, lot, proof_only(all))
-    has_several_testers = multi_tester_stages.has(stage)
-    found = judge(stage, lot, testers.map(tester => tester.group), minimums, tested.size)
-    checked = if has_several_testers {
-      cross_check(found, testers, minimums, tested.size)
-    } else {
-      found
+    invariant every found in reviews, lot_count: Size {
+      if lot_count == tested.size {
+        found.has_due_verdict(all, minimums, multi_tester_stages.has(found.stage), lot_count)
+      }
     }
 
-    proof review_is_fair(checked, testers, all, minimums, has_several_testers)
-    reviews.push(checked)
+    testers = counts.evidence_on(stage, lot, proof_only(all))
+    has_several_testers = multi_tester_stages.has(stage)
+    found = review_lot(stage, lot, testers, minimums, has_several_testers, tested.size)
+    proof review_is_fair(found, testers, all, minimums, has_several_testers)
+    proof verdict_is_due(found, testers, all, minimums, has_several_testers, tested.size)
+    reviews.push(found)
   }
 
   reviews
+}
+
+fn review_lot(
+  stage: Stage,
+  lot: Lot,
+  testers: [Evidence],
+  minimums: Minimums,
+  has_several_testers: Bool,
+  lot_count: Size,
+) -> LotReview {
+  claim result.stage == stage
+    and result.lot == lot
+    and are_totals(result.comparison, groups_in(testers))
+  claim (result.verdict is :suspect) == is_due(testers, minimums, has_several_testers, lot_count)
+  claim if result.verdict is :suspect {
+    suffice(groups_in(testers), minimums) and every tester in testers {
+      not has_several_testers
+        or mostly_failed(tester.retests)
+        or suffice_without(testers, tester.station, minimums)
+    }
+  }
+
+  found = judge(stage, lot, testers.map(tester => tester.group), minimums, lot_count)
+  prove (found.verdict is :suspect) == is_convincing(groups_in(testers), minimums, lot_count)
+  if has_several_testers { cross_check(found, testers, minimums, lot_count) } else { found }
 }
 
 // Lots of different components go into the same drives, so a bad one makes its companions look bad.
@@ -203,6 +279,7 @@ fn judge(
     any group in groups { group.subject.failed > 0 }
   }
 
+  claim (result.verdict is :suspect) == is_convincing(groups, minimums, lot_count)
   claim result.stage == stage and result.lot == lot and are_totals(result.comparison, groups)
 
   drives = groups.sum(group => group.subject.drives)
@@ -229,13 +306,7 @@ fn cross_check(
   claim (result.verdict is :suspect)
     == (old found.verdict is :suspect and every tester in testers {
       mostly_failed(tester.retests)
-        or judge(
-          old found.stage,
-          old found.lot,
-          groups_without(testers, tester.station),
-          minimums,
-          lot_count,
-        ).verdict is :suspect
+        or is_convincing(groups_apart_from(testers, tester.station), minimums, lot_count)
     })
 
   claim if result.verdict is :suspect {
@@ -267,12 +338,22 @@ fn cross_check(
     }
   }
 
+  prove every tester in testers {
+    mostly_failed(tester.retests) or any other in testers {
+      other.station != tester.station and other.group.subject.failed > 0
+    }
+  } by {
+    failures_remain(testers, tester.station, minimums)
+  }
+
   found
 }
 
 fn is_borne_out(tester: Evidence) -> Bool { 2 * tester.retests.failed > tester.retests.drives }
 
 fn groups_without(testers: [Evidence], station: Str) -> List<Matched> {
+  claim identical(result, groups_apart_from(testers, station))
+
   testers.filter(tester => tester.station != station).map(tester => tester.group)
 }
 

@@ -1,8 +1,6 @@
 // Carries what's proved of a lot's counts in each tester back to the first attempts.
 part of lots
 
-spec fn groups_in(testers: [Evidence]) -> [Matched] { testers.map(tester => tester.group) }
-
 spec fn suffice(groups: [Matched], minimums: Minimums) -> Bool {
   compared_drives(groups) >= minimums.drives
     and comparison_drives(groups) >= minimums.drives
@@ -10,7 +8,7 @@ spec fn suffice(groups: [Matched], minimums: Minimums) -> Bool {
 }
 
 spec fn suffice_without(testers: [Evidence], station: Text, minimums: Minimums) -> Bool {
-  suffice(groups_in(testers.filter(tester => tester.station != station)), minimums)
+  suffice(groups_apart_from(testers, station), minimums)
 }
 
 // No trial is in two testers, so counts for each tester add up to one count.
@@ -199,6 +197,29 @@ proof fn review_is_fair(
         )
     } by {
       holds_without(testers, all, found.stage, found.lot, minimums, station)
+    }
+  }
+}
+
+proof fn failures_remain(testers: [Evidence], station: Text, minimums: Minimums) {
+  claim if suffice_without(testers, station, minimums) {
+    any other in testers { other.station != station and other.group.subject.failed > 0 }
+  }
+}
+
+proof fn verdict_is_due(
+  found: LotReview,
+  testers: List<Evidence>,
+  all: [Trial],
+  minimums: Minimums,
+  has_several_testers: Bool,
+  lot_count: Size,
+) {
+  require testers.size <= Size.max_items(), describes(testers, all, found.stage, found.lot)
+  require (found.verdict is :suspect) == is_due(testers, minimums, has_several_testers, lot_count)
+  claim every same: Size {
+    if same == lot_count {
+      found.has_due_verdict(all, minimums, has_several_testers, same)
     }
   }
 }
