@@ -27,7 +27,7 @@ spec fn found_in(all: [Trial], stage: Stage, place: Place, finding: Finding) -> 
   })
 }
 
-spec fn has_evidence(all: [Trial], stage: Stage, place: Place, minimums: Minimums) -> Bool {
+pub spec fn has_evidence(all: [Trial], stage: Stage, place: Place, minimums: Minimums) -> Bool {
   passed = found_in(all, stage, place, :passed_elsewhere)
   retested = passed + found_in(all, stage, place, :failed_elsewhere)
   compared = all.count(trial => trial.attempt.stage == stage and trial.attempt.place != place)
@@ -40,6 +40,12 @@ pub fn review(all: [Trial], minimums: Minimums) -> List<SlotReview> {
     if slot.verdict is :suspect { has_evidence(all, slot.stage, slot.place, minimums) }
   }
 
+  claim every trial in all {
+    any slot in result {
+      slot.stage == trial.attempt.stage and slot.place == trial.attempt.place
+    }
+  }
+
   by_stage = tallies(all, trial => trial.attempt.stage)
   by_tester = tallies(all, trial => (trial.attempt.stage, trial.attempt.place.station))
   by_slot = tallies(all, trial => (trial.attempt.stage, trial.attempt.place))
@@ -48,6 +54,10 @@ pub fn review(all: [Trial], minimums: Minimums) -> List<SlotReview> {
   for (stage, place), own in by_slot {
     invariant every slot in reviews {
       if slot.verdict is :suspect { has_evidence(all, slot.stage, slot.place, minimums) }
+    }
+
+    invariant every done, _ in by_slot {
+      _rest.has(done) or any slot in reviews { done == (slot.stage, slot.place) }
     }
 
     whole = by_stage.get(stage) else panic("a slot's stage was tallied")
@@ -99,7 +109,39 @@ fn is_like_its_harsh_tester(own: Tally, tester: Tally, stage: Tally, slot_count:
 // The trials that lots are judged on. A distrusted slot's passes are left out along with its
 // rejects, or the lots that ran there would look better than they are.
 pub fn trusted_trials(all: [Trial], reviews: [SlotReview]) -> List<Trial> {
+  // No lot is judged on what a suspect slot did.
+  claim every trial in result, slot in reviews {
+    if slot.verdict is :suspect {
+      trial.attempt.stage != slot.stage or trial.attempt.place != slot.place
+    }
+  }
+
+  claim result == all.filter(trial => {
+    not distrusted_slots(reviews).has((trial.attempt.stage, trial.attempt.place))
+  })
+
+  distrusted = distrusted_slots(reviews)
+  all.filter(trial => not distrusted.has((trial.attempt.stage, trial.attempt.place)))
+}
+
+pub fn distrusted_slots(reviews: [SlotReview]) -> Set<(Stage, Place)> {
+  claim every slot in reviews {
+    if slot.verdict is :suspect { result.has((slot.stage, slot.place)) }
+  }
+
+  // Once most of its retested rejects have failed elsewhere, only being named keeps a slot out.
+  claim every key in result {
+    any slot in reviews {
+      key == (slot.stage, slot.place)
+        and (slot.verdict is :suspect or slot.own.failed_elsewhere <= slot.own.passed_elsewhere)
+    }
+  }
+
   var distrusted = Set<(Stage, Place)>()
+  for slot in reviews {
+    if slot.verdict is :suspect { distrusted.add((slot.stage, slot.place)) }
+  }
+
   for _, tester in reviews.group_by(slot => (slot.stage, slot.place.station)) {
     whole = Sample {
       drives: tester.sum(slot => slot.own.tested),
@@ -107,13 +149,11 @@ pub fn trusted_trials(all: [Trial], reviews: [SlotReview]) -> List<Trial> {
     }
 
     for slot in tester {
-      if slot.verdict is :suspect or awaits_retests(slot.own, whole, reviews.size) {
-        distrusted.add((slot.stage, slot.place))
-      }
+      if awaits_retests(slot.own, whole, reviews.size) { distrusted.add((slot.stage, slot.place)) }
     }
   }
 
-  all.filter(trial => not distrusted.has((trial.attempt.stage, trial.attempt.place)))
+  distrusted
 }
 
 // A slot that broke overnight has far more rejects than the rest of its tester, and too few retests
@@ -138,8 +178,16 @@ fn tallies<K: Key + Copy>(all: [Trial], key: fn(Trial) -> K) -> Map<K, Tally> {
         == all.count(trial => key(trial) == shared_key and trial.finding is :failed_elsewhere)
   }
 
+  claim every trial in all { result.has(key(trial)) }
+
   var by_key = Map<K, Tally>()
-  for shared_key, group in all.group_by(key) { by_key[shared_key] = tally(group) }
+  groups = all.group_by(key)
+  for shared_key, group in groups {
+    invariant every done, _ in groups { _rest.has(done) or by_key.has(done) }
+
+    by_key[shared_key] = tally(group)
+  }
+
   by_key
 }
 
