@@ -109,7 +109,7 @@ spec fn is_due(
 }
 
 // The lot is a suspect exactly if the true counts in its testers call for that.
-spec fn LotReview.has_due_verdict(
+pub spec fn LotReview.has_due_verdict(
   self,
   all: [Trial],
   minimums: Minimums,

@@ -6,6 +6,7 @@ import ./drives { Drive }
 import ./lots { LotReview }
 import ./oddities { Oddity }
 import ./slots { SlotReview }
+import ./suspects
 import ./trials { Trial }
 import ./verdicts { Minimums, Verdict }
 import ./yields { Yield }
@@ -18,19 +19,15 @@ pub fn morning_report(
   scope: Str,
 ) -> Text {
   line = yields.of_line(all, stages.size)
-  var first_attempts = List<Trial>()
-  for stage in 0..stages.size { first_attempts.append(trials.at_stage(all, stage)) }
-  slot_reviews = slots.review(first_attempts, minimums)
-  trusted = slots.trusted_trials(first_attempts, slot_reviews)
-  lot_reviews = lots.review(trusted, minimums, drives.multi_tester_stages(all))
+  found = suspects.review(all, stages.size, minimums)
 
   [
     heading(line) + scope,
     yield_section(stages, all, line),
-    cause_section(stages, causes.ranked(first_attempts)),
-    slot_section(stages, slot_reviews, minimums),
-    lot_section(stages, lot_reviews, trusted, minimums, lists_all_lots)
-      + left_out_note(first_attempts.size - trusted.size),
+    cause_section(stages, causes.ranked(found.first_attempts)),
+    slot_section(stages, found.slots, minimums),
+    lot_section(stages, found.lots, found.trusted, minimums, lists_all_lots)
+      + left_out_note(found.first_attempts.size - found.trusted.size),
     oddity_section(all),
   ].join("\n")
 }
@@ -94,12 +91,12 @@ fn cause_section(stages: [Text], ranked: [Cause]) -> Text {
 }
 
 fn slot_section(stages: [Text], reviews: [SlotReview], minimums: Minimums) -> Text {
-  var suspects = reviews.filter(slot => slot.verdict is :suspect)
-  suspects.sort_by(slot => {
+  var named = reviews.filter(slot => slot.verdict is :suspect)
+  named.sort_by(slot => {
     (-slot.own.passed_elsewhere, slot.stage, slot.place.station[..], slot.place.slot[..])
   })
 
-  rows: List<List<Text>> = suspects.map(slot => [
+  rows: List<List<Text>> = named.map(slot => [
     slot.place.station,
     slot.place.slot,
     stages[slot.stage],

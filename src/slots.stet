@@ -108,7 +108,9 @@ fn is_like_its_harsh_tester(own: Tally, tester: Tally, stage: Tally, slot_count:
 
 // The trials that lots are judged on. A distrusted slot's passes are left out along with its
 // rejects, or the lots that ran there would look better than they are.
-pub fn trusted_trials(all: [Trial], reviews: [SlotReview]) -> List<Trial> {
+pub fn trusted_trials(take all: List<Trial>, reviews: [SlotReview]) -> List<Trial> {
+  from all
+
   // No lot is judged on what a suspect slot did.
   claim every trial in result, slot in reviews {
     if slot.verdict is :suspect {
@@ -116,12 +118,12 @@ pub fn trusted_trials(all: [Trial], reviews: [SlotReview]) -> List<Trial> {
     }
   }
 
-  claim result == all.filter(trial => {
+  claim result == (old all).filter(trial => {
     not distrusted_slots(reviews).has((trial.attempt.stage, trial.attempt.place))
   })
 
   distrusted = distrusted_slots(reviews)
-  all.filter(trial => not distrusted.has((trial.attempt.stage, trial.attempt.place)))
+  all.into_filtered(trial => not distrusted.has((trial.attempt.stage, trial.attempt.place)))
 }
 
 pub fn distrusted_slots(reviews: [SlotReview]) -> Set<(Stage, Place)> {

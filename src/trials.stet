@@ -61,6 +61,30 @@ pub spec fn Trial.is_true_to_drive(self) -> Bool {
   @drive.began_stage_with(@attempt) and @has_right_finding()
 }
 
+// At each stage, the trials are those of the drives that it tested, once each.
+pub spec fn are_first_attempts(trials: [Trial], all: [Drive], stage_count: Size) -> Bool {
+  (every trial in trials {
+    trial.attempt.stage < stage_count and trial.is_true_to_drive()
+  })
+    and every stage in 0..stage_count {
+      trials.filter(trial => trial.attempt.stage == stage).map(trial => trial.drive)
+        == all.filter(drive => drive.was_tested(stage))
+    }
+}
+
+pub fn of_line(all: [Drive], stage_count: Size) -> List<Trial> {
+  claim are_first_attempts(result, all, stage_count)
+
+  var trials = List<Trial>()
+  for stage in 0..stage_count {
+    invariant are_first_attempts(trials, all, stage)
+
+    trials.append(at_stage(all, stage))
+  }
+
+  trials
+}
+
 pub fn at_stage(all: [Drive], stage: Stage) -> List<Trial> {
   // Each drive that the stage tested is there once, however often it was retested.
   claim result.map(trial => trial.drive) == all.filter(drive => drive.was_tested(stage))

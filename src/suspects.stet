@@ -1,0 +1,67 @@
+// Takes the drives through to a verdict on every slot and lot. The claims here join up those of the
+// steps, so that none of them can be given the wrong first attempts.
+import ./drives { Drive, Lot, Stage }
+import ./lot_counts
+import ./lots { LotReview }
+import ./slots { SlotReview }
+import ./trials { Trial }
+import ./verdicts { Minimums }
+
+pub data Reviews {
+  first_attempts: List<Trial>,
+  slots: List<SlotReview>,
+  trusted: List<Trial>,  // The first attempts that the lots were judged on.
+  lots: List<LotReview>,
+}
+
+pub fn review(all: [Drive], stage_count: Size, minimums: Minimums) -> Reviews {
+  claim trials.are_first_attempts(result.first_attempts, all, stage_count)
+  claim every slot in result.slots {
+    if slot.verdict is :suspect {
+      slots.has_evidence(result.first_attempts, slot.stage, slot.place, minimums)
+    }
+  }
+
+  claim result.trusted == result.first_attempts.filter(trial => {
+    not slots.distrusted_slots(result.slots).has((trial.attempt.stage, trial.attempt.place))
+  })
+
+  claim every trial in result.trusted, slot in result.slots {
+    if slot.verdict is :suspect {
+      trial.attempt.stage != slot.stage or trial.attempt.place != slot.place
+    }
+  }
+
+  claim every lot in result.lots {
+    lot.is_fair(result.trusted, minimums, drives.has_several_testers(all, lot.stage))
+      and lot.has_figures_of(result.trusted)
+  }
+
+  claim every lot in result.lots, lot_count: Size {
+    if lot_count == result.lots.size {
+      lot.has_due_verdict(
+        result.trusted,
+        minimums,
+        drives.has_several_testers(all, lot.stage),
+        lot_count,
+      )
+    }
+  }
+
+  claim every trial in result.first_attempts {
+    any slot in result.slots {
+      slot.stage == trial.attempt.stage and slot.place == trial.attempt.place
+    }
+  }
+
+  claim every stage: Stage, lot: Lot {
+    result.lots.map(found => (found.stage, found.lot)).has((stage, lot))
+      == any trial in result.trusted { lot_counts.holds(trial, stage, lot) }
+  }
+
+  first_attempts = trials.of_line(all, stage_count)
+  slot_reviews = slots.review(first_attempts, minimums)
+  trusted = slots.trusted_trials(first_attempts, slot_reviews)
+  lot_reviews = lots.review(trusted, minimums, drives.multi_tester_stages(all))
+  Reviews { first_attempts, slots: slot_reviews, trusted, lots: lot_reviews }
+}
