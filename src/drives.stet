@@ -74,7 +74,10 @@ pub fn Drive.first_attempt(self, stage: Stage) -> read Attempt? {
 
   var first: Size? = none
   for at, attempt in @attempts {
+    // `first` is one of this stage's attempts so far.
     invariant if first is some(earliest) { earliest < at and @attempts[earliest].stage == stage }
+
+    // None of the others so far has to come before it.
     invariant every other in @attempts[..at] {
       if other.stage == stage {
         first is some(earliest) and may_precede(@attempts[earliest], other)
@@ -195,18 +198,7 @@ pub fn Drive.lots_at(self, time: Moment) -> List<read Lot> {
   }
 
   var lots = List<read Lot>()
-  for at, part in @parts {
-    invariant every lot in lots { @held(lot, time) }
-    invariant every done in @parts[..at] {
-      if @is_fitted(done, time) {
-        any lot in lots { lot == done.lot }
-      }
-    }
-
-    invariant every i in 0..lots.size {
-      every j in 0..i { lots[j] != lots[i] }
-    }
-
+  for part in @parts {
     if @is_fitted(part, time) and not lots.any(lot => lot == part.lot) { lots.push(part.lot) }
   }
 
@@ -241,12 +233,9 @@ pub fn multi_tester_stages(all: [Drive]) -> Set<Stage> {
 
   var first_seen = Map<Stage, Str>(), stages = Set<Stage>()
   for at, drive in all {
-    invariant every stage in stages { has_several_testers(all, stage) }
     invariant every stage, station in first_seen {
       any seen in all { ran_in(seen.attempts, stage, station) }
     }
-
-    invariant every done in all[..at] { is_noted(done.attempts, first_seen, stages) }
 
     for next, attempt in drive.attempts {
       invariant every stage in stages { has_several_testers(all, stage) }

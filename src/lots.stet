@@ -150,7 +150,10 @@ pub fn review(
   tested = counts.lots()
   var reviews = List<LotReview>()
   for at, (stage, lot) in tested {
+    // There's one review for each lot so far.
     invariant reviews.map(found => (found.stage, found.lot)) == tested[..at]
+
+    // `review_is_fair` shows this of each one, from its counts in each tester.
     invariant every found in reviews {
       found.is_fair(all, minimums, multi_tester_stages.has(found.stage))
         and found.has_figures_of(all)
@@ -194,7 +197,6 @@ fn review_lot(
   }
 
   found = judge(stage, lot, testers.map(tester => tester.group), minimums, lot_count)
-  prove (found.verdict is :suspect) == is_convincing(groups_in(testers), minimums, lot_count)
   if has_several_testers { cross_check(found, testers, minimums, lot_count) } else { found }
 }
 

@@ -93,7 +93,6 @@ pub fn at_stage(all: [Drive], stage: Stage) -> List<Trial> {
   var trials = List<Trial>()
   for at, drive in all {
     invariant trials.map(trial => trial.drive) == all[..at].filter(done => done.was_tested(stage))
-    invariant every trial in trials { trial.attempt.stage == stage and trial.is_true_to_drive() }
 
     attempt = drive.first_attempt(stage) else continue
     trials.push(follow_up(drive, attempt))

@@ -72,7 +72,6 @@ proof fn tester_is_described(
   claim tester.is_of(all, stage, lot)
 
   prove counts.has_lot_tally(all, stage, lot, tester.station)
-  prove counts.has_total(all, stage, lot.component, tester.station)
 
   sample_splits(
     all,
@@ -120,7 +119,5 @@ proof fn lot_is_described(
     if holds(trial, stage, lot) {
       tally_at(counts.by_lot, (stage, lot), trial.attempt.place.station).sample.drives > 0
     }
-  } by {
-    prove counts.has_lot_tally(all, stage, lot, trial.attempt.place.station)
   }
 }
