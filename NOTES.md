@@ -4,6 +4,10 @@
 - **Should a lot be judged again without a tester that rejected none of it?** It is, since with no
   retests a tester's rejects aren't borne out. So a lot whose rejects in F1 are all borne out is still
   held back if it needs F2's passes to reach a minimum, and then more drives settle it, and not retests.
+- **Should a failed retest count if it ran in a suspect slot?** It does, since only first attempts are
+  left out. So if F1 goes bad and its rejects all go to a bad slot of F2, they're borne out and a good
+  lot can be named, which is at odds with rule 5. Not counting them would change the owner's rule for
+  "borne out", and could hold back a bad lot.
 
 ## Rules that must always hold
 1. Every drive counts once, as passed, scrapped or still in progress.
@@ -42,7 +46,11 @@
   it can't be named yet, until most of its retested rejects fail elsewhere.
 - A lot's comparison group is the drives that have a recorded lot of the same component, and none of
   this lot. A lot with no first attempt in a trusted slot gets no verdict.
-- What ran in a slot that's left out of the lots' comparison doesn't count toward bearing out its tester.
+- The first attempts in a slot that's left out of the lots' comparison don't count toward bearing out
+  its tester.
+- A slot is left out of the lots' comparison only at the stages where it's a suspect or awaits retests.
+- Suspect slots are ranked by how many rejects passed elsewhere, and then by stage, station and slot.
+  Lots go by verdict and by failures above those expected, and then by stage, component and lot.
 - Judging a lot without a tester drops only that tester's first attempts. The retests that it ran for
   others still count, and the same slots are left out.
 - If several testers each hold a lot back, the report gives the one with the most failures counted

@@ -78,7 +78,8 @@ find a suspect, the lot is "not suspect", keeps its figures, and neither gets no
 - **A stage with one tester has no such check.** Where one tester ran every attempt of the reported
   drives, retests included, a lot can still be named for that tester's fault.
 - **Testers that go bad together can still get a lot named,** since only one is left out at a time, and
-  they can bear out each other's rejects.
+  they can bear out each other's rejects. A retest in a suspect slot counts too, so don't send rejects
+  to one.
 
 ## What's proved, and what's tested
 Proved, for any drive histories:
