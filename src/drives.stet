@@ -35,7 +35,8 @@ pub fn Attempt.is_pass(self) -> Bool { @failure_code is none }
 
 pub spec fn may_precede(attempt: Attempt, other: Attempt) -> Bool {
   attempt.time < other.time
-    or (attempt.time == other.time and (other.is_pass() or not attempt.is_pass()))
+    or (attempt.time == other.time
+      and (other.failure_code is none or attempt.failure_code is not none))
 }
 
 // If attempts share a time, a failure comes first, so that a tie can't flatter the yield. The rest
