@@ -89,22 +89,43 @@ Proved, for any drive histories:
   failure or rework has undone. It counts as scrapped exactly if it has a scrap record.
 - A drive counts as a first-attempt pass at a stage exactly if it passed there before any failure
   there. Adding a retest changes no first-attempt count, for a stage or for the line.
-- A reject only counts as having passed elsewhere if it later passed that stage in another slot, with
-  no rework or swap between.
+- Slots and lots are judged on one first attempt for each drive and stage that tested it. A reject
+  counts as having passed or failed elsewhere exactly if it has a deciding retest with that result.
+  Which of two attempts comes first, if they have the same time and result, is only tested.
 - A slot is only a suspect if the minimum of its rejects were retested elsewhere, more than half of
-  those passed, and the stage's other slots ran the minimum of first attempts. Collecting those first
-  attempts, and finding which rejects failed elsewhere, is only tested.
-- A lot is only a suspect if it and the other lots each have the minimum of drives in testers that ran
-  both. Sorting the drives into lots and testers is only tested.
-- At a stage with several testers, a would-be suspect lot stays one exactly if it's also one without
-  each tester that isn't borne out. So a suspect's failures are never all in one such tester. A lot's
-  figures are the same either way. A retest only counts toward bearing out a tester if it ran later, at
-  that stage, in another tester. Telling which stages have several testers, adding up the retests, and
-  choosing which tester to report are only tested.
+  those passed, and the stage's other slots ran the minimum of first attempts.
+- Lots are judged on all the first attempts except those in the slots that are left out at that stage,
+  and a suspect slot is always left out. Which other slots are left out, to await retests, is only
+  tested. What follows is about the first attempts that remain.
+- A lot's *Failed* and *Other lots* counts are those of the drives that held it, or only other lots of
+  that component, at their first attempt, in testers that ran both. A reject that passed elsewhere isn't
+  a failure in either.
+- A lot is only a suspect if both of those groups have the minimum of drives, and it has a failure. At a
+  stage with several testers, that's still so without any one tester that isn't borne out. So a
+  suspect's failures are never all in one such tester.
+- A lot is a suspect exactly if it has those minimums and the statistics say that it stands out, both
+  with all testers and, at a stage with several, without each one that isn't borne out. The proof
+  covers the counts that the statistics are given, and not what they make of them.
+- Every slot that ran a first attempt gets a verdict, and so does every lot in one that remains.
 
-Only tested: reading the files and gathering rows by serial number, laying out the report, the ranking
-of causes, the statistics, keeping a slot's rejects off the lots, that real faults do get named, and
-that the order or repetition of rows doesn't matter. One test runs a simulated day of 300,000 drives.
+The proofs begin at the drives' histories, and end at the counts and verdicts. They're about runs that
+finish, and don't rule out a panic.
+
+Only tested:
+- Reading the files, gathering rows by serial number, `--since`, the exit codes, and laying out the
+  report, including the order of its rows.
+- The statistics, and so that a lot isn't blamed for a harsh tester, and that real faults get named.
+  Fisher's test is checked by brute force, and one test plants faults in a day of 300,000 drives.
+- The ranking of causes, the slots' figures, the cautions, which tester a held-back line gives, and
+  "Records to check".
+- That the order or repetition of rows doesn't matter.
+
+The rows are shuffled, and the slots, lots, cautions and held-back lines are compared with a plain model,
+on drawn floors that have bad slots, testers and lots, reworks, swaps and tied times.
+
+Checked at run time: that the options are valid, and that no count of failures or share is above its
+whole.
+
 A million drives took 4 seconds and 750 MB, or 14 seconds with 150 suspect lots. Judging those again
 grows with the square of a stage's testers: with no retests at all, it added 3 seconds for 100
 testers, and 155 for 1,000. It hasn't seen data from a real factory.
