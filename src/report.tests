@@ -1,7 +1,7 @@
 // Generated floors, from CSV text to the finished report.
 import random
 import ./floor { Floor }
-import ./histories { at_final, batch, built_with, failing, in_tester, passing, tested }
+import ./histories { at_final, batch, built_with, failing, in_tester, passing, rework, tested }
 
 type Serial = a | b | c
 type StageName = servo | final
@@ -161,6 +161,16 @@ test "a lot isn't blamed for a suspect slot's waiting rejects, even if it's its 
   expect report.contains("\nT1       1     servo  40/80 ")
   expect report.contains("in the same testers\nNone.\nVerdicts: 0 suspect, 2 not suspect,")
   expect report.contains("\nLeft out: 80 first attempts in suspect slots,")
+}
+
+test "a failed retest still counts if the drive is sent to rework in the same minute" {
+  reworked = Drive { attempts: [failing(1), in_tester("T2", failing(2))], reworks: [rework(2)] }
+  in_slot_1 = List.filled(20, reworked) + batch(5, :passed_elsewhere) + batch(15, :passed)
+  all = built_with("H1", in_slot_1 + batch(160, :passed, slot: "2"))
+    + built_with("H2", batch(200, :passed, slot: "2"))
+  report = morning_report(stages, all, Minimums { drives: 30, retests: 5 }, false, "")
+  expect report.contains("usually pass somewhere else\nNone.\n")
+  expect report.contains("\nheads      H1   servo  suspect  20/200 ")
 }
 
 test "a name can't add a line to a held-back note" {
