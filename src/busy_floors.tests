@@ -1,7 +1,7 @@
 // Draws small floors on which much goes wrong at once: bad slots, a bad tester and bad lots, with
 // reworks, swaps, scrap, gaps in the records and times that tie.
 import random
-import ./drives { Attempt, Drive, Lot, Part, Place, Stage }
+import ./drives { Attempt, Drive, Lot, Part, Place, Rework, Stage }
 import ./floor { Floor }
 import ./histories { minute, part_from, rework }
 import ./report
@@ -150,4 +150,30 @@ test "that holds on floors with suspect slots, suspect lots, cautions and held-b
   reports = List.filled_by(40, seed => check_order_is_ignored(u32(seed)))
   sign = each("False rejects", "  suspect  ", "\nCaution: ", "\nHeld back: ", "\nLeft out: ")
   expect reports.count(text => text.contains(sign)) >= 5
+}
+
+// Adds a rework or a swap at the very time of some of the attempts.
+fn add_tied_repairs(edit rng: random.Rng, edit drive: Drive) {
+  for attempt in copy drive.attempts {
+    if happens(edit rng, 10) {
+      drive.reworks.push(Rework { time: attempt.time, back_to: attempt.stage })
+    }
+
+    if happens(edit rng, 10) {
+      drive.parts.push(Part { ..part_from("L{rng.below(3)}"), swapped_in: attempt.time })
+    }
+  }
+}
+
+test "a rework or a swap at the time of an attempt reads as one a second later" (seed: u32) {
+  var rng = random.new(seed), all = draw_floor(seed)
+  for edit drive in all { add_tied_repairs(edit rng, edit drive) }
+  tied = export(all).report()
+
+  for edit drive in all {
+    for edit repair in drive.reworks { repair.time += 1s }
+    for edit part in drive.parts { part.swapped_in = part.swapped_in.map(time => time + 1s) }
+  }
+
+  expect export(all).report() == tied
 }

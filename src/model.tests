@@ -22,7 +22,7 @@ fn first_of(drive: Drive, stage: Stage) -> First? {
     drive.reworks.map(rework => rework.time) + drive.parts.filter_map(part => part.swapped_in)
   var retest: Attempt? = none
   for later in in_order.filter(attempt => is_reject and attempt.time > first.time) {
-    if repairs.any(time => first.time <= time <= later.time) { break }
+    if repairs.any(time => first.time <= time < later.time) { break }
     if later.place != first.place { retest = later }
     if retest is not none or later.failure_code is none { break }
   }

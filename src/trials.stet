@@ -31,9 +31,9 @@ spec fn is_first_telling(drive: Drive, retest: Attempt, first: Attempt) -> Bool 
 
 spec fn is_second_opinion(drive: Drive, retest: Attempt, first: Attempt) -> Bool {
   retest.place != first.place
-    and (every rework in drive.reworks { not (first.time <= rework.time <= retest.time) })
+    and (every rework in drive.reworks { not (first.time <= rework.time < retest.time) })
     and every part in drive.parts {
-      not (part.swapped_in is some(time) and first.time <= time <= retest.time)
+      not (part.swapped_in is some(time) and first.time <= time < retest.time)
     }
 }
 
@@ -112,9 +112,9 @@ fn follow_up(drive: Drive, first: Attempt) -> Trial {
         and retest.stage == first.stage
         and retest.place != first.place
         and retest.time > first.time
-        and every rework in drive.reworks { not (first.time <= rework.time <= retest.time) }
+        and every rework in drive.reworks { not (first.time <= rework.time < retest.time) }
         and every part in drive.parts {
-          not (part.swapped_in is some(time) and first.time <= time <= retest.time)
+          not (part.swapped_in is some(time) and first.time <= time < retest.time)
         }
     }
   }

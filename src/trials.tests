@@ -29,9 +29,10 @@ test "a pass in the same slot, or at another stage, is no second opinion" {
 
 test "a retest after a rework says nothing about the slot" {
   moved = tested([failing(2), passing(4, slot: "2")])
-  expect finding_of(Drive { ..moved, reworks: [rework(each(2, 3, 4))] }) == :unconfirmed
+  expect finding_of(Drive { ..moved, reworks: [rework(each(2, 3))] }) == :unconfirmed
   expect finding_of(Drive { ..moved, parts: [part_from("H2", swapped_in: 3)] }) == :unconfirmed
-  expect finding_of(Drive { ..moved, reworks: [rework(1), rework(5)] }) == :passed_elsewhere
+  expect finding_of(Drive { ..moved, reworks: [rework(1), rework(each(4, 5))] })
+    == :passed_elsewhere
 }
 
 fn is_decided_in_other_tester(drive: Drive) -> Bool {
