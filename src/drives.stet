@@ -159,10 +159,11 @@ pub fn Drive.started_before(self, time: Moment) -> Bool {
     or (@scrapped_at is some(scrapped_at) and scrapped_at < time)
 }
 
-// Whether the drive was worked on between these times, both included.
+// Whether the drive was worked on between attempts at these times. Work that's logged at the time
+// of an attempt is taken to follow it.
 pub fn Drive.was_changed(self, since: Moment, until: Moment) -> Bool {
-  @reworks.any(rework => since <= rework.time <= until)
-    or @parts.any(part => part.swapped_in is some(time) and since <= time <= until)
+  @reworks.any(rework => since <= rework.time < until)
+    or @parts.any(part => part.swapped_in is some(time) and since <= time < until)
 }
 
 // A swap replaces all of the drive's earlier parts of that component. One that's logged at the time
