@@ -80,3 +80,10 @@ test "a bad row of lots is refused" {
   row = each(",heads,H1,", "A,,H1,", "A,heads,,", "A,heads,H1,soon")
   expect floor.read_lots("serial,component,lot,swapped_in\n{row}") fails BadRow { line: 2, .. }
 }
+
+test "the second header of two lots files that were joined isn't taken for a drive" {
+  var floor = Floor.new(["servo"])
+  expect floor.read_lots(
+    "serial,component,lot\nA,heads,H1\nserial,component,lot\nB,heads,H1\n"
+  ) fails BadRow { line: 3, problem: "the header is repeated, so give each export as its own file" }
+}
