@@ -1,3 +1,4 @@
+import random
 import ./histories { failing, minute, part_from, passing, rework }
 
 const header = "time,serial,stage,station,slot,result,failure_code\n"
@@ -86,4 +87,36 @@ test "the second header of two lots files that were joined isn't taken for a dri
   expect floor.read_lots(
     "serial,component,lot\nA,heads,H1\nserial,component,lot\nB,heads,H1\n"
   ) fails BadRow { line: 3, problem: "the header is repeated, so give each export as its own file" }
+}
+
+// A header with these columns in any order, as a spreadsheet might spell them.
+fn draw_header(edit rng: random.Rng, columns: [Str]) -> Text {
+  spaces = ["", " ", "\u{a0}", "\u{3000}"]
+  var names = columns.map(column => {
+    name = if rng.below(2) == 0 { column.upper_ascii() } else { "{column}" }
+    "{spaces[rng.below(4)]}{name}{spaces[rng.below(4)]}"
+  })
+
+  rng.shuffle(edit names)
+  "{["", "\u{feff}"][rng.below(2)]}{names.join(",")}\n"
+}
+
+test "joined exports are refused at the second header, however that's written" (seed: u32) {
+  var rng = random.new(seed), floor = Floor.new(["servo"])
+  refusal = BadRow {
+    line: 3,
+    problem: "the header is repeated, so give each export as its own file",
+  }
+
+  lots = "serial,component,lot\nA,heads,H1\n" + draw_header(edit rng, lot_columns)
+  expect floor.read_lots(lots) fails refusal
+
+  log = "{header}2027-01-06 08:00,A,servo,T1,1,pass,\n" + draw_header(edit rng, log_columns)
+  expect floor.read_log(log) fails refusal
+}
+
+test "a row that only shares some words with the header is read" {
+  var floor = Floor.new(["servo"])
+  floor.read_lots("serial,component,lot\nserial,component,H1\n")
+  expect floor.into_drives() == [Drive { serial: "serial", parts: [part_from("H1", "component")] }]
 }
