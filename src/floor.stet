@@ -87,12 +87,24 @@ fn each_row(text: Str, columns: [Str], handle: fn(csv.Reader) fails BadRow) {
     }
 
     while rows.next() {
+      // The rows below a second header may have their columns in another order.
+      if columns.all(column => rows.row.any(value => is_heading(value, column))) {
+        fail BadRow {
+          line: rows.line,
+          problem: "the header is repeated, so give each export as its own file",
+        }
+      }
+
       // Spreadsheets save rows of nothing but commas.
       if not rows.row.all(value => value.is_blank()) { handle(rows) }
     }
   } catch csv.ParseError { line, kind } {
     fail BadRow { line, problem: "{kind.message()}" }
   }
+}
+
+fn is_heading(value: Str, column: Str) -> Bool {
+  unicode.trim(value.trim_prefix("\u{feff}")).equals_no_case_ascii(column)
 }
 
 // An optional column that the file lacks reads as empty.
