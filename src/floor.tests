@@ -120,3 +120,14 @@ test "a row that only shares some words with the header is read" {
   floor.read_lots("serial,component,lot\nserial,component,H1\n")
   expect floor.into_drives() == [Drive { serial: "serial", parts: [part_from("H1", "component")] }]
 }
+
+test "extra columns are ignored even if they share a name" {
+  log = "{header.trim()},{each("temp,temp", "note,Note", " , ")}\n1970-01-01T00:01:00Z,A,servo,T1,1,pass,,x,y"
+  expect read_drives(log) == [Drive { serial: "A", attempts: [passing(1)] }]
+}
+
+test "a no-break space in the header doesn't hide the swap times" {
+  var floor = Floor.new(["servo"])
+  floor.read_lots("serial,component,lot,swapped_in\u{a0}\nA,heads,H2,1970-01-01T00:02:00Z")
+  expect floor.into_drives() == [Drive { serial: "A", parts: [part_from("H2", swapped_in: 2)] }]
+}
