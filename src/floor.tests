@@ -89,14 +89,16 @@ test "the second header of two lots files that were joined isn't taken for a dri
   ) fails BadRow { line: 3, problem: "the header is repeated, so give each export as its own file" }
 }
 
-// A header with these columns in any order, as a spreadsheet might spell them.
-fn draw_header(edit rng: random.Rng, columns: [Str]) -> Text {
+// The column's name as a spreadsheet might spell it.
+fn draw_heading(edit rng: random.Rng, column: Str) -> Text {
   spaces = ["", " ", "\u{a0}", "\u{3000}"]
-  var names = columns.map(column => {
-    name = if rng.below(2) == 0 { column.upper_ascii() } else { "{column}" }
-    "{spaces[rng.below(4)]}{name}{spaces[rng.below(4)]}"
-  })
+  name = if rng.below(2) == 0 { column.upper_ascii() } else { "{column}" }
+  "{spaces[rng.below(4)]}{name}{spaces[rng.below(4)]}"
+}
 
+// A header with these columns in any order.
+fn draw_header(edit rng: random.Rng, columns: [Str]) -> Text {
+  var names = columns.map(column => draw_heading(edit rng, column))
   rng.shuffle(edit names)
   "{["", "\u{feff}"][rng.below(2)]}{names.join(",")}\n"
 }
@@ -130,4 +132,36 @@ test "a no-break space in the header doesn't hide the swap times" {
   var floor = Floor.new(["servo"])
   floor.read_lots("serial,component,lot,swapped_in\u{a0}\nA,heads,H2,1970-01-01T00:02:00Z")
   expect floor.into_drives() == [Drive { serial: "A", parts: [part_from("H2", swapped_in: 2)] }]
+}
+
+// A file of one row, with these columns in any order among some extra ones.
+fn draw_file(edit rng: random.Rng, columns: Str, row: Str) -> Text {
+  names = columns.split(',').list()
+  values = row.split(',').list()
+  var cells = List.filled_by(names.size, at => (names[at], values[at]))
+  for _ in 0..rng.below(5) { cells.push((["", "note", "lots"][rng.below(3)], "extra")) }
+  rng.shuffle(edit cells)
+  headings = cells.map(((name, _)) => draw_heading(edit rng, name))
+  "{headings.join(",")}\n{cells.map(((_, value)) => value).join(",")}\n"
+}
+
+test "a file reads the same whatever its extra columns, and however its header is written" (
+  seed: u32,
+) {
+  var rng = random.new(seed), floor = Floor.new(["servo"])
+  floor.read_log(draw_file(edit rng, header.trim(), "1970-01-01T00:01:00Z,A,servo,T1,1,fail,E1"))
+  floor.read_lots(
+    draw_file(edit rng, "serial,component,lot,swapped_in", "A,heads,H2,1970-01-01T00:02:00Z")
+  )
+  expect floor.into_drives()
+    == [Drive { serial: "A", attempts: [failing(1)], parts: [part_from("H2", swapped_in: 2)] }]
+}
+
+test "a column that's read can't be given twice" {
+  var floor = Floor.new(["servo"])
+  refusal = BadRow { line: 1, problem: "two columns have the same name" }
+  expect floor.read_log("{header.trim()},{each(log_columns).upper_ascii()}") fails refusal
+  expect floor.read_lots(
+    "serial,component,lot,swapped_in,{each("lot", "swapped_in")}"
+  ) fails refusal
 }
