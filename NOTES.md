@@ -24,7 +24,8 @@
 ## Other rules
 - Names are compared exactly, apart from spaces around them, so slot `07` isn't slot `7`. Headers and
   results may be in either case.
-- A second header inside a file is a bad row, so exports can't be joined with `cat`.
+- A second header inside a file is a bad row, so exports can't be joined with `cat`. A header that has
+  one of the program's columns twice is a bad row too.
 - A failure with no code is ranked as "(no code)". A pass with a code is a bad row.
 - If a pass and a failure at one stage have the same time, the failure is the first attempt, and the pass
   doesn't count. A rework or a swap at the time of an attempt is taken to follow it.
