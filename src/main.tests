@@ -302,6 +302,28 @@ test "the tester given has the most failures, and then comes first by name" with
   })
 }
 
+test "the newest lot gets a caution if it only stands out because its retests are still to come"
+    with scenarios {
+  caution = "\nCaution: at final, heads H2 may only look bad because some of its rejects haven't "
+    + "been retested elsewhere.\n"
+  with_tool(() => {
+    // Both testers reject a quarter of either lot, and all of H1's rejects were good.
+    h1: List<Run> = [Run { ..h1_in("F1"), passes: 10 }, Run { ..h1_in("F2"), passes: 10 }]
+    h2: List<Run> = [Run { ..h2_in("F1"), waiting: 10 }, Run { ..h2_in("F2"), waiting: 10 }]
+    expect lots_found(h1 + h2).contains(caution)
+
+    // The retests settle it, one way or the other.
+    expect lots_found(h1 + h2.map(run => Run { ..run, waiting: 0, passes: 10 }))
+      == "None.\nVerdicts: 0 suspect, 2 not suspect"
+    expect lots_found(h1 + h2.map(run => Run { ..run, waiting: 2, failures: 8 }))
+      == h2_named("20/80  25.0%  0/80   0.0%")
+
+    // A lot with far more rejects needs no retests.
+    expect lots_found(h1 + h2.map(run => Run { ..run, waiting: 30 }))
+      == h2_named("60/80  75.0%  0/80   0.0%")
+  })
+}
+
 test "a drive that's built but not yet tested is in progress" with scenarios {
   with_tool(() => {
     write_file("lots", "serial,component,lot\nA,heads,H1\nE,heads,H1\nE,media,M1\n")
