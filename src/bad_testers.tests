@@ -1,4 +1,6 @@
 // Generated floors of three lots and three testers, from CSV text to the lots that are named.
+import arrays
+import random
 import ./chance { Matched, Sample }
 import ./floor { Floor }
 import ./report
@@ -7,10 +9,11 @@ import ./verdicts { Minimums }
 type Tester = t1 | t2 | t3
 type Heads = h1 | h2 | h3
 type Count = Int where 0 <= it <= 12
+type Backlog = Int where 0 <= it <= 24
 type SmallMinimum = Int where 1 <= it <= 20
 
 // The drives of one lot in one tester. Each reject is waiting, or was retested once.
-data Load { passed: Count, waiting: Count = 0, retests: Retests = [] }
+data Load { passed: Count, waiting: Backlog = 0, retests: Retests = [] }
 data Retest { tester: Tester, has_failed: Bool, drives: Count }
 type Retests = List<Retest> where it.size <= 2
 
@@ -85,6 +88,59 @@ test "good drives get no lot named, whatever one of several testers does to them
   }
 
   if day.has_several_testers() { expect named_in(day.report()) == [] }
+}
+
+fn named_without_caution(text: Str) -> List<Heads> {
+  named_in(text).filter(lot => not text.contains("\nCaution: at final, heads {lot.name} "))
+}
+
+// What a tester does to each lot alike.
+data Habit { passed: Count, good_rejects: Count, bad_drives: Count }
+
+// Any share of each lot's rejects may have been retested, in the next tester.
+fn day_of_equal_lots(edit rng: random.Rng, habits: [Habit; 3], minimum: SmallMinimum) -> Day {
+  var day = Day { by_lot_and_tester: [[Load { passed: 0 }; 3]; 3], minimum }
+  for lot in Heads.all {
+    progress = [0, 100, rng.below(100)][rng.below(3)]
+    for tester in Tester.all {
+      habit = habits[Int(tester)]
+      next = Tester.all[(Int(tester) + 1) % 3]
+      passes = habit.good_rejects * progress / 100
+      failures = habit.bad_drives * progress / 100
+      edit load = day.load(lot, tester)
+      load = Load {
+        passed: habit.passed,
+        waiting: habit.good_rejects - passes + habit.bad_drives - failures,
+        retests: [
+          Retest { tester: next, has_failed: false, drives: passes },
+          Retest { tester: next, has_failed: true, drives: failures },
+        ],
+      }
+    }
+  }
+
+  day
+}
+
+test "equal lots are never named without a caution, whichever of them have been retested" (
+  habits: [Habit; 3],
+  minimum: SmallMinimum,
+  seed: u32,
+) {
+  var rng = random.new(seed)
+  expect named_without_caution(day_of_equal_lots(edit rng, habits, minimum).report()) == []
+}
+
+test "nor are good lots, if a tester goes bad as well" (
+  habits: [Habit; 3],
+  bad: Tester,
+  seed: u32,
+) {
+  var rng = random.new(seed)
+  all_good = arrays.map(habits, habit => Habit { ..habit, bad_drives: 0 })
+  var day = day_of_equal_lots(edit rng, all_good, minimum: 1)
+  for lot in Heads.all { day.load(lot, bad).waiting = rng.below(25) }
+  if day.has_several_testers() { expect named_without_caution(day.report()) == [] }
 }
 
 // The model compares a lot afresh in just these testers.

@@ -5,11 +5,21 @@ import ./chance { Matched, Sample }
 import ./drives { Attempt, Drive, Lot, Place, Stage }
 
 // A drive's first attempt at a stage. `retest` is the deciding retest of a reject.
-data First { stage: Stage, place: Place, is_reject: Bool, retest: Attempt?, lots: List<Lot> }
+data First {
+  stage: Stage,
+  place: Place,
+  is_reject: Bool,
+  retest: Attempt?,
+  lots: List<Lot>,
+  recounted_as_failure: Bool? = none,
+}
 
 fn First.passed_elsewhere(self) -> Bool { @retest is some(retest) and retest.failure_code is none }
 fn First.failed_elsewhere(self) -> Bool { @retest is not none and not @passed_elsewhere() }
-fn First.is_failure(self) -> Bool { @is_reject and not @passed_elsewhere() }
+
+fn First.is_failure(self) -> Bool {
+  @recounted_as_failure else (@is_reject and not @passed_elsewhere())
+}
 
 fn first_of(drive: Drive, stage: Stage) -> First? {
   in_order = drive.attempts.filter(attempt => attempt.stage == stage).sorted_by(attempt => {
@@ -158,6 +168,22 @@ fn holding_tester(all: [First], lot: Lot, testers: [Text], lot_count: Int) -> Te
   })
 }
 
+fn is_suspect(all: [First], lot: Lot, testers: [Text], lot_count: Int) -> Bool {
+  verdict_on(all, lot, lot_count) == "suspect"
+    and holding_tester(all, lot, testers, lot_count) is none
+}
+
+fn needs_retests(all: [First], lot: Lot, testers: [Text], lot_count: Int) -> Bool {
+  every_reject = all.map(first => First { ..first, recounted_as_failure: first.is_reject })
+  only_confirmed = all.map(first => {
+    if not first.lots.has(lot) { return copy first }
+    First { ..first, recounted_as_failure: first.failed_elsewhere() }
+  })
+
+  not is_suspect(every_reject, lot, testers, lot_count)
+    and not is_suspect(only_confirmed, lot, testers, lot_count)
+}
+
 fn shared_failures(all: [First], lot: Lot, other: Lot) -> Int {
   all.count(first => first.is_failure() and first.lots.has(lot) and first.lots.has(other))
 }
@@ -183,6 +209,12 @@ fn judge_lots(all: [First], stage: Str, testers: [Text], lot_count: Int) -> List
   }
 
   for lot in suspects {
+    if needs_retests(all, lot, testers, lot_count) {
+      lines.push(
+        "Caution: at {stage}, {named(lot)} may only look bad because some of its rejects haven't been retested elsewhere."
+      )
+    }
+
     rivals = suspects.filter(other => other != lot and shared_failures(all, lot, other) > 0)
     rival = rivals.min_by(other => (-shared_failures(all, lot, other), named(other))) else continue
     if stands_out(matched(all, lot, rival), lot_count) { continue }
