@@ -57,5 +57,6 @@
   others still count, and the same slots are left out.
 - If several testers each hold a lot back, the report gives the one with the most failures counted
   against the lot, and then the first by name.
+- A lot can get both cautions, and the one about retests comes second.
 - "Held back" lines follow the cautions, in the line's order of stages, and then by component and lot.
 - A report never shows 0.0% unless it's none, or 100.0% unless it's all.

@@ -59,8 +59,13 @@ replaced all of the drive's parts of that component.
   tester. *Expected* is how many would have failed at their rates. Rejects that passed elsewhere don't
   count as failures, and what ran in a suspect slot is left out. A caution follows if another suspect
   in the same drives may explain it.
+- **Don't quarantine a lot on a caution about retests. Retest its rejects first.** They count against it
+  until they pass elsewhere, so the newest lot looks worse than lots whose false rejects were already
+  cleared. It gets that caution unless it's still a suspect on only its rejects that failed elsewhere,
+  or with every lot's rejects all counted.
 - Either has to be beyond luck, by Fisher's exact test at 5%, shared among all the slots or all the
-  lots. So on a healthy floor, up to about one report in twenty still names a lot, and likewise a slot.
+  lots. So on a healthy floor, up to about one report in twenty still names a slot, and likewise a lot
+  with no caution. Where retests lag by hours, most reports may name a lot with that caution.
 
 ### Held-back lots
 A tester that goes bad as a new lot arrives makes that lot look bad. So a would-be suspect is judged

@@ -6,7 +6,13 @@ import ./trials { Trial }
 part proofs/lot_counts
 
 // A tester's first attempts, and how the rejects did whose deciding retest ran in another tester.
-data Tally { sample: Sample = Sample {}, retests: Sample = Sample {} }
+data Tally {
+  sample: Sample = Sample {},
+  retests: Sample = Sample {},
+  rejects: Sample = Sample {},    // The same drives as `sample`, with every reject as a failure.
+  confirmed: Sample = Sample {},  // The same again, with only those that failed elsewhere.
+}
+
 type ByStation = Map<Text, Tally>
 
 pub type Counts {
@@ -15,7 +21,13 @@ pub type Counts {
 }
 
 // What one tester shows of one lot. `retests` are those of the lot's rejects in other testers.
-pub data Evidence { station: Text, group: Matched, retests: Sample }
+pub data Evidence {
+  station: Text,
+  group: Matched,
+  retests: Sample,
+  every_reject: Matched,    // `group`, as it was before any retest.
+  only_confirmed: Matched,  // `group`, if all of the lot's unconfirmed rejects turned out good.
+}
 
 pub spec fn holds(trial: Trial, stage: Stage, lot: Lot) -> Bool {
   trial.attempt.stage == stage and trial.drive.held(lot, trial.attempt.time)
@@ -101,7 +113,13 @@ pub fn Counts.evidence_on(self, stage: Stage, lot: Lot, all: ProofOnly<[Trial]>)
   testers = stations.map((station, own) => {
     total = totals.get(station) else panic("a lot's tester was counted")
     group = Matched { subject: own.sample, others: total.sample.minus(own.sample) }
-    Evidence { station, group, retests: own.retests }
+    Evidence {
+      station,
+      group,
+      retests: own.retests,
+      every_reject: Matched { subject: own.rejects, others: total.rejects.minus(own.rejects) },
+      only_confirmed: Matched { ..group, subject: own.confirmed },
+    }
   })
 
   proof lot_is_described(self, testers, all, stage, lot)
@@ -168,5 +186,7 @@ fn count_under<K: Key + Copy>(edit counts: Map<K, ByStation>, key: K, trial: Tri
   edit stations = counts.get_or_insert(key, Map())
   edit tally = stations.get_or_insert(trial.attempt.place.station, Tally {})
   tally.sample.add(counts_against_lots(trial))
+  tally.rejects.add(trial.finding is not :passed)
+  tally.confirmed.add(trial.finding is :failed_elsewhere)
   if trial.is_decided_in_other_tester { tally.retests.add(trial.finding is :failed_elsewhere) }
 }

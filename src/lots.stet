@@ -20,7 +20,8 @@ pub data LotReview {
   drives: Int,  // The lot's drives in all testers.
   comparison: Comparison,
   verdict: Verdict,
-  held_back_by: Text? = none,  // The tester without which a would-be suspect isn't one.
+  held_back_by: Text? = none,   // The tester without which a would-be suspect isn't one.
+  needs_retests: Bool = false,  // A suspect that may only be one for want of retests.
 }
 
 pub fn Comparison.excess(self) -> F64 { F64(@own.failed) - @expected }
@@ -196,8 +197,44 @@ fn review_lot(
     }
   }
 
+  var found = judge_and_check(stage, lot, testers, minimums, has_several_testers, lot_count)
+  found.needs_retests = needs_retests(found, testers, minimums, has_several_testers, lot_count)
+  found
+}
+
+inline fn judge_and_check(
+  stage: Stage,
+  lot: Lot,
+  testers: [Evidence],
+  minimums: Minimums,
+  has_several_testers: Bool,
+  lot_count: Size,
+) -> LotReview {
   found = judge(stage, lot, testers.map(tester => tester.group), minimums, lot_count)
   if has_several_testers { cross_check(found, testers, minimums, lot_count) } else { found }
+}
+
+// Retests clear a lot of its false rejects, so the lot that ran last looks worse until its own have
+// been retested. That can't explain a lot that's a suspect on its confirmed rejects alone, or with
+// every lot's rejects all counted.
+fn needs_retests(
+  found: LotReview,
+  testers: [Evidence],
+  minimums: Minimums,
+  has_several_testers: Bool,
+  lot_count: Size,
+) -> Bool {
+  if found.verdict is not :suspect { return false }
+
+  recounts = [
+    testers.map(tester => Evidence { ..tester, group: tester.only_confirmed }),
+    testers.map(tester => Evidence { ..tester, group: tester.every_reject }),
+  ]
+  recounts.all(recount => {
+    again =
+      judge_and_check(found.stage, found.lot, recount, minimums, has_several_testers, lot_count)
+    again.verdict is not :suspect
+  })
 }
 
 // Lots of different components go into the same drives, so a bad one makes its companions look bad.

@@ -148,20 +148,32 @@ fn lot_section(
   titles = ["Component", "Lot", "Stage", "Verdict", "Failed", "Other lots", "Expected"]
   "{if lists_all { "ALL" } else { "SUSPECT" }} LOTS: compared with other lots in the same testers\n"
     + columns(titles, rows, names: 4)
-    + listed.filter_map(review => caution(stages, review, reviews, trusted)).join("")
+    + listed.map(review => cautions(stages, review, reviews, trusted)).join("")
     + held_back_notes(stages, reviews)
     + verdict_counts(reviews.map(review => review.verdict))
     + "Minimum: {counted(minimums.drives, "drive")} of the lot, and as many of other lots, in testers "
     + "that ran both.\n"
 }
 
-fn caution(stages: [Text], review: LotReview, reviews: [LotReview], trusted: [Trial]) -> Text? {
-  if review.verdict is not :suspect { return none }
+fn cautions(stages: [Text], review: LotReview, reviews: [LotReview], trusted: [Trial]) -> Text {
+  if review.verdict is not :suspect { return "" }
 
-  rival = try lots.explained_by(review, reviews, trusted)
+  var notes = ""
+  if lots.explained_by(review, reviews, trusted) is some(rival) {
+    notes.add(caution(stages, review, "it shares drives with {rival.component} {rival.name}"))
+  }
+
+  if review.needs_retests {
+    notes.add(caution(stages, review, "some of its rejects haven't been retested elsewhere"))
+  }
+
+  notes
+}
+
+fn caution(stages: [Text], review: LotReview, reason: Str) -> Text {
   sentence =
     "Caution: at {stages[review.stage]}, {review.lot.component} {review.lot.name} may only "
-      + "look bad because it shares drives with {rival.component} {rival.name}."
+      + "look bad because {reason}."
   "{printf.replace_control_chars(sentence)}\n"
 }
 
