@@ -54,6 +54,10 @@ pub fn at_stage(all: [Drive], stage: Stage) -> Yield {
   claim result.first.passed == all.count(drive => drive.passed_before_failing(stage))
   claim result.first.passed + result.first.failed == all.count(drive => drive.was_tested(stage))
   claim result.outcomes.passed == all.count(drive => drive.holds_pass(stage))
+  claim result.outcomes.scrapped == all.count(drive => {
+    drive.was_tested(stage) and not drive.holds_pass(stage) and drive.scrapped_at is not none
+  })
+
   claim result.outcomes.passed + result.outcomes.scrapped + result.outcomes.in_progress
     == all.count(drive => drive.was_tested(stage))
 
@@ -93,10 +97,13 @@ pub fn of_line(all: [Drive], stage_count: Size) -> Yield {
   }
 }
 
-// `after` is `before` with one more attempt, at a stage where the drive had been tested earlier.
+// `after` is `before` with one more attempt, at a stage where the drive had been tested earlier. A
+// pass may have the same time as that attempt.
 spec fn adds_retest(before: Drive, after: Drive, retest: Attempt) -> Bool {
   after.attempts == before.attempts + [retest] and any earlier in before.attempts {
-    earlier.stage == retest.stage and earlier.time < retest.time
+    earlier.stage == retest.stage
+      and (earlier.time < retest.time
+        or (earlier.time == retest.time and retest.failure_code is none))
   }
 }
 
