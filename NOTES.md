@@ -1,13 +1,28 @@
 # Notes
 
 ## Open questions
+- **Should a lot that may only look bad for want of retests be held back?** It's named, with a caution,
+  because of rule 9. Where retests lag by hours, that's a good lot on most mornings. Holding it back
+  would stop that, but a mildly bad lot would wait for its retests too.
 - **Should a lot be judged again without a tester that rejected none of it?** It is, since with no
   retests a tester's rejects aren't borne out. So a lot whose rejects in F1 are all borne out is still
   held back if it needs F2's passes to reach a minimum, and then more drives settle it, and not retests.
 - **Should a failed retest count if it ran in a suspect slot?** It does, since only first attempts are
   left out. So if F1 goes bad and its rejects all go to a bad slot of F2, they're borne out and a good
   lot can be named, which is at odds with rule 5. Not counting them would change the owner's rule for
-  "borne out", and could hold back a bad lot.
+  "borne out", and could hold back a bad lot. The lot is named even if those drives then all pass in a
+  third slot, with no rework.
+- **Is one retest enough to speak for a pile of rejects?** It is. One that fails in another tester bears
+  out 30 that are waiting, in a tester or in one slot, and their lot is named. One that fails in a slot's
+  comparison group makes all of that group's waiting rejects bad drives, so a slot that's no worse than
+  the rest can be named. Asking for `--min-retests` there would stop both, and name real faults later.
+- **Should a swap with no rework row undo a drive's passes?** It doesn't, since nothing says which stage
+  the drive goes back to. So a drive whose heads were replaced after its last test counts as passed, with
+  no warning, which is at odds with rule 2. It could be in progress, or listed under "Records to check".
+- **Should an attempt after scrap count at all?** It can be a first attempt or a deciding retest, and a
+  failure undoes that stage's pass. So testing scrapped drives moves the yields, and can get a slot named.
+- **Should a time far in the past be refused?** Only Buddhist Era years are. A retest from a tester whose
+  clock went back to 1970 becomes the first attempt, with no warning, which is at odds with rule 3.
 
 ## Rules that must always hold
 1. Every drive counts once, as passed, scrapped or still in progress.
@@ -31,7 +46,8 @@
   doesn't count. A rework or a swap at the time of an attempt is taken to follow it.
 - After a rework, a drive has to pass the stage that it goes back to, and all later ones, again. Its
   first attempts stay as they were.
-- Scrap is final. A later pass doesn't count, and the drive is listed under "Records to check".
+- Scrap is final. A later pass doesn't count toward final yield, and the drive is listed under "Records
+  to check".
 - A scrapped drive counts as scrapped at each stage that tested it and that it holds no pass for, so
   the stages' scrap counts needn't add up to the line's.
 - A drive that's only in the lots file is in progress, whatever `--since` says. One that skipped a

@@ -35,8 +35,10 @@ Both files are UTF-8 CSV with a header. Columns may be in any order, and extra o
     2027-01-06 15:00:00,TH001,,,,scrap,
 
 - `result` is `pass`, `fail`, `rework` or `scrap`. A station is one tester.
-- A rework names the stage that the drive goes back to.
-- A time with no offset is Thai time. Years are Western, and Buddhist Era ones are refused.
+- A rework names the stage that the drive goes back to. Log one for each swap of parts too, since a swap
+  alone undoes no pass.
+- A time with no offset is Thai time. Years are Western, and Buddhist Era ones are refused. Any
+  other time is believed, so a tester with a wrong clock can make a retest look like a first attempt.
 - **Give each drive's whole history.** If a log begins after a drive's failure, its retest looks like
   a first attempt. To report on one day, pass the earlier logs too, and use `--since`.
 
@@ -91,9 +93,11 @@ Proved, for any drive histories:
 - The line's passed, scrapped and in-progress counts add up to the number of drives, and each stage's
   to the number that it tested.
 - A drive counts as passed exactly if it was never scrapped and has, at every stage, a pass that no
-  failure or rework has undone. It counts as scrapped exactly if it has a scrap record.
+  failure or rework row has undone. It counts as scrapped exactly if it has a scrap record, and then
+  also at each stage that tested it and that it holds no pass for.
 - A drive counts as a first-attempt pass at a stage exactly if it passed there before any failure
-  there. Adding a retest changes no first-attempt count, for a stage or for the line.
+  there. Adding a retest changes no first-attempt count, for a stage or for the line, unless it's a
+  failure with the same time as the first attempt.
 - Slots and lots are judged on one first attempt for each drive and stage that tested it. A reject
   counts as having passed or failed elsewhere exactly if it has a deciding retest with that result.
   Which of two attempts comes first, if they have the same time and result, is only tested.
@@ -121,8 +125,10 @@ Only tested:
   report, including the order of its rows.
 - The statistics, and so that a lot isn't blamed for a harsh tester, and that real faults get named.
   Fisher's test is checked by brute force, and one test plants faults in a day of 300,000 drives.
-- The ranking of causes, the slots' figures, the cautions, which tester a held-back line gives, and
-  "Records to check".
+- That a bad slot is ever named, and which of the other three verdicts a slot or a lot gets if it isn't
+  a suspect.
+- The ranking of causes, the slots' figures, both kinds of caution, which tester a held-back line gives,
+  and "Records to check".
 - That the order or repetition of rows doesn't matter.
 
 The rows are shuffled, and the slots, lots, cautions and held-back lines are compared with a plain model,
@@ -131,6 +137,7 @@ on drawn floors that have bad slots, testers and lots, reworks, swaps and tied t
 Checked at run time: that the options are valid, and that no count of failures or share is above its
 whole.
 
-A million drives took 4 seconds and 750 MB, or 14 seconds with 150 suspect lots. Judging those again
-grows with the square of a stage's testers: with no retests at all, it added 3 seconds for 100
-testers, and 155 for 1,000. It hasn't seen data from a real factory.
+A million drives took 5 seconds and 750 MB. Each suspect lot adds time, which grows with the parts in a
+drive and with the square of a stage's testers. With no retests at all, a million drives took 46
+seconds with 150 suspects and 100 testers, and 150 seconds with 20 suspects and 1,000 testers. It
+hasn't seen data from a real factory.
