@@ -67,7 +67,8 @@ replaced all of the drive's parts of that component.
   or with every lot's rejects all counted.
 - Either has to be beyond luck, by Fisher's exact test at 5%, shared among all the slots or all the
   lots. So on a healthy floor, up to about one report in twenty still names a slot, and likewise a lot
-  with no caution. Where retests lag by hours, most reports may name a lot with that caution.
+  with no caution. Where retests lag by hours, most reports may name a lot with the caution about
+  retests.
 
 ### Held-back lots
 A tester that goes bad as a new lot arrives makes that lot look bad. So a would-be suspect is judged
