@@ -1,5 +1,4 @@
 // Generated floors of three lots and three testers, from CSV text to the lots that are named.
-import arrays
 import random
 import ./chance { Matched, Sample }
 import ./floor { Floor }
@@ -98,7 +97,7 @@ fn named_without_caution(text: Str) -> List<Heads> {
 data Habit { passed: Count, good_rejects: Count, bad_drives: Count }
 
 // Any share of each lot's rejects may have been retested, in the next tester.
-fn day_of_equal_lots(edit rng: random.Rng, habits: [Habit; 3], minimum: SmallMinimum) -> Day {
+fn day_of_equal_lots(edit rng: random.Rng, habits: [Habit], minimum: SmallMinimum) -> Day {
   var day = Day { by_lot_and_tester: [[Load { passed: 0 }; 3]; 3], minimum }
   for lot in Heads.all {
     progress = [0, 100, rng.below(100)][rng.below(3)]
@@ -137,7 +136,7 @@ test "nor are good lots, if a tester goes bad as well" (
   seed: u32,
 ) {
   var rng = random.new(seed)
-  all_good = arrays.map(habits, habit => Habit { ..habit, bad_drives: 0 })
+  all_good = habits.map(habit => Habit { ..habit, bad_drives: 0 })
   var day = day_of_equal_lots(edit rng, all_good, minimum: 1)
   for lot in Heads.all { day.load(lot, bad).waiting = rng.below(25) }
   if day.has_several_testers() { expect named_without_caution(day.report()) == [] }
