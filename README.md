@@ -65,7 +65,7 @@ replaced all of the drive's parts of that component.
   until they pass elsewhere, so the newest lot looks worse than lots whose false rejects were already
   cleared. It gets that caution unless it's still a suspect on only its rejects that failed elsewhere,
   or with every lot's rejects all counted.
-- Either has to be beyond luck, by Fisher's exact test at 5%, shared among all the slots or all the
+- A suspect has to be beyond luck, by Fisher's exact test at 5%, shared among all the slots or all the
   lots. So on a healthy floor, up to about one report in twenty still names a slot, and likewise a lot
   with no caution. Where retests lag by hours, most reports may name a lot with the caution about
   retests.
