@@ -302,15 +302,28 @@ test "the tester given has the most failures, and then comes first by name" with
   })
 }
 
-test "the newest lot gets a caution if it only stands out because its retests are still to come"
+// The same run in F1 and in F2, each of which retests the other's rejects.
+fn in_both(run: Run) -> List<Run> {
+  [Run { ..run, tester: "F1", retested_in: "F2" }, Run { ..run, tester: "F2", retested_in: "F1" }]
+}
+
+test "the newest lot is held back if it only stands out because its retests are still to come"
     with scenarios {
-  caution = "\nCaution: at final, heads H2 may only look bad because some of its rejects haven't "
-    + "been retested elsewhere.\n"
+  held_back = """
+    Held back: at final, heads H2 isn't a suspect while its rejects await retests.
+    Verdicts: 0 suspect, 2 not suspect
+    """
+  same_figures = """
+    Component  Lot  Stage  Verdict            Failed    Other lots  Expected
+    heads      H2   final  not suspect  20/80  25.0%   0/80   0.0%       0.0
+    heads      H1   final  not suspect   0/80   0.0%  20/80  25.0%      20.0
+    """
   with_tool(() => {
     // Both testers reject a quarter of either lot, and all of H1's rejects were good.
-    h1: List<Run> = [Run { ..h1_in("F1"), passes: 10 }, Run { ..h1_in("F2"), passes: 10 }]
-    h2: List<Run> = [Run { ..h2_in("F1"), waiting: 10 }, Run { ..h2_in("F2"), waiting: 10 }]
-    expect lots_found(h1 + h2).contains(caution)
+    h1 = in_both(Run { ..h1_in("F1"), passes: 10 })
+    h2 = in_both(Run { ..h2_in("F1"), waiting: 10 })
+    expect lots_found(h1 + h2) == "None.\n{held_back}"
+    expect lots_found(h1 + h2, "--all-lots") == "{same_figures}\n{held_back}"
 
     // The retests settle it, one way or the other.
     expect lots_found(h1 + h2.map(run => Run { ..run, waiting: 0, passes: 10 }))
