@@ -61,8 +61,16 @@ fn named_in(text: Str) -> List<Heads> {
 
 fn Load.drives(self) -> Int { @passed + @waiting + @retests.sum(retest => retest.drives) }
 
-fn Load.failures(self) -> Int {
-  @waiting + @retests.filter(retest => retest.has_failed).sum(retest => retest.drives)
+// Which rejects count as failures.
+type Counting = usual | only_confirmed | every_reject
+
+fn Load.failures(self, counting: Counting) -> Int {
+  confirmed = @retests.filter(retest => retest.has_failed).sum(retest => retest.drives)
+  match counting {
+    :usual => @waiting + confirmed
+    :only_confirmed => confirmed
+    :every_reject => @drives() - @passed
+  }
 }
 
 fn Day.has_several_testers(self) -> Bool {
@@ -87,10 +95,6 @@ test "good drives get no lot named, whatever one of several testers does to them
   }
 
   if day.has_several_testers() { expect named_in(day.report()) == [] }
-}
-
-fn named_without_caution(text: Str) -> List<Heads> {
-  named_in(text).filter(lot => not text.contains("\nCaution: at final, heads {lot.name} "))
 }
 
 // What a tester does to each lot alike.
@@ -121,13 +125,13 @@ fn day_of_equal_lots(edit rng: random.Rng, habits: [Habit], minimum: SmallMinimu
   day
 }
 
-test "equal lots are never named without a caution, whichever of them have been retested" (
+test "equal lots are never named, whichever of them have been retested" (
   habits: [Habit; 3],
   minimum: SmallMinimum,
   seed: u32,
 ) {
   var rng = random.new(seed)
-  expect named_without_caution(day_of_equal_lots(edit rng, habits, minimum).report()) == []
+  expect named_in(day_of_equal_lots(edit rng, habits, minimum).report()) == []
 }
 
 test "nor are good lots, if a tester goes bad as well" (
@@ -139,23 +143,24 @@ test "nor are good lots, if a tester goes bad as well" (
   all_good = habits.map(habit => Habit { ..habit, bad_drives: 0 })
   var day = day_of_equal_lots(edit rng, all_good, minimum: 1)
   for lot in Heads.all { day.load(lot, bad).waiting = rng.below(25) }
-  if day.has_several_testers() { expect named_without_caution(day.report()) == [] }
+  if day.has_several_testers() { expect named_in(day.report()) == [] }
 }
 
 // The model compares a lot afresh in just these testers.
-fn Day.stands_out(self, lot: Heads, testers: [Tester]) -> Bool {
+fn Day.stands_out(self, lot: Heads, testers: [Tester], counting: Counting) -> Bool {
+  for_others = if counting is :only_confirmed { Counting.usual } else { counting }
   var groups = List<Matched>()
   for tester in testers {
     own = @load(lot, tester)
     rest = Heads.all.filter(other => other != lot).map(other => copy @load(other, tester))
     others = Sample {
       drives: rest.sum(load => load.drives()),
-      failed: rest.sum(load => load.failures()),
+      failed: rest.sum(load => load.failures(for_others)),
     }
 
     if own.drives() == 0 or others.drives == 0 { continue }
     groups.push(Matched {
-      subject: Sample { drives: own.drives(), failed: own.failures() },
+      subject: Sample { drives: own.drives(), failed: own.failures(counting) },
       others,
     })
   }
@@ -183,23 +188,35 @@ fn Day.is_borne_out(self, lot: Heads, tester: Tester) -> Bool {
   2 * failed.sum(retest => retest.drives) > elsewhere.sum(retest => retest.drives)
 }
 
-test "a lot is named exactly if it stands out without each tester that isn't borne out" (day: Day) {
+// The testers that the lot has to do without, and can't.
+fn Day.holding_testers(self, lot: Heads, counting: Counting) -> List<Tester> {
+  Tester.all.filter(tester => {
+    @has_several_testers()
+      and not @is_borne_out(lot, tester)
+      and not @stands_out(lot, Tester.all.filter(other => other != tester), counting)
+  })
+}
+
+fn Day.passes_checks(self, lot: Heads, counting: Counting) -> Bool {
+  @stands_out(lot, Tester.all, counting) and @holding_testers(lot, counting).is_empty()
+}
+
+test "a lot is named exactly if it passes the checks as usually counted, and on a recount" (
+  day: Day,
+) {
   var named = List<Heads>(), held_back = List<Text>()
   for lot in Heads.all {
-    if not day.stands_out(lot, Tester.all) { continue }
+    if not day.stands_out(lot, Tester.all, :usual) { continue }
 
-    needed = Tester.all.filter(tester => {
-      day.has_several_testers()
-        and not day.is_borne_out(lot, tester)
-        and not day.stands_out(lot, Tester.all.filter(other => other != tester))
-    })
-
-    if needed.min_by(tester => (-day.load(lot, tester).failures(), Int(tester))) is some(tester) {
-      held_back.push(
-        "Held back: at final, heads {lot.name} isn't a suspect without tester {tester.name}."
-      )
-    } else {
+    line = "Held back: at final, heads {lot.name} isn't a suspect"
+    needed = day.holding_testers(lot, :usual)
+    if needed.min_by(tester => (-day.load(lot, tester).failures(:usual), Int(tester)))
+        is some(tester) {
+      held_back.push("{line} without tester {tester.name}.")
+    } else if day.passes_checks(lot, :only_confirmed) or day.passes_checks(lot, :every_reject) {
       named.push(lot)
+    } else {
+      held_back.push("{line} while its rejects await retests.")
     }
   }
 

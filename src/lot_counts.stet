@@ -51,6 +51,16 @@ pub spec fn is_sample_of(sample: Sample, all: [Trial], is_in: fn(Trial) -> Bool)
     and sample.failed == all.count(trial => is_in(trial) and is_failure(trial))
 }
 
+spec fn are_rejects_of(sample: Sample, all: [Trial], is_in: fn(Trial) -> Bool) -> Bool {
+  sample.drives == all.count(trial => is_in(trial))
+    and sample.failed == all.count(trial => is_in(trial) and trial.finding is not :passed)
+}
+
+spec fn are_confirmed_of(sample: Sample, all: [Trial], is_in: fn(Trial) -> Bool) -> Bool {
+  sample.drives == all.count(trial => is_in(trial))
+    and sample.failed == all.count(trial => is_in(trial) and trial.finding is :failed_elsewhere)
+}
+
 spec fn are_retests_of(sample: Sample, all: [Trial], is_in: fn(Trial) -> Bool) -> Bool {
   sample.drives == all.count(trial => is_in(trial) and trial.is_decided_in_other_tester)
     and sample.failed == all.count(trial => {
@@ -64,6 +74,20 @@ pub spec fn Evidence.is_of(self, all: [Trial], stage: Stage, lot: Lot) -> Bool {
       holds_another(trial, stage, lot) and ran_in(trial, @station)
     })
     and are_retests_of(@retests, all, trial => holds(trial, stage, lot) and ran_in(trial, @station))
+}
+
+pub spec fn Evidence.has_recounts_of(self, all: [Trial], stage: Stage, lot: Lot) -> Bool {
+  opaque
+  are_rejects_of(@every_reject.subject, all, trial => {
+    holds(trial, stage, lot) and ran_in(trial, @station)
+  })
+    and are_rejects_of(@every_reject.others, all, trial => {
+      holds_another(trial, stage, lot) and ran_in(trial, @station)
+    })
+    and are_confirmed_of(@only_confirmed.subject, all, trial => {
+      holds(trial, stage, lot) and ran_in(trial, @station)
+    })
+    and @only_confirmed.others == @group.others
 }
 
 pub spec fn has_no_repeats(testers: [Evidence]) -> Bool {
@@ -107,6 +131,7 @@ pub fn Counts.lots(self) -> List<(Stage, Lot)> { @by_lot.keys() }
 pub fn Counts.evidence_on(self, stage: Stage, lot: Lot, all: ProofOnly<[Trial]>) -> List<Evidence> {
   proved require @are_of(all)
   claim describes(result, all, stage, lot)
+  claim every tester in result { tester.has_recounts_of(all, stage, lot) }
 
   stations = @by_lot.get((stage, lot)) else panic("the lot was counted")
   totals = @by_component.get((stage, lot.component)) else panic("a lot's component was counted")

@@ -95,7 +95,8 @@ spec fn is_convincing(groups: [Matched], minimums: Minimums, lot_count: Size) ->
     and compare(groups).stands_out(lot_count)
 }
 
-spec fn is_due(
+// The lot passes the minimums, the test for luck and the check of testers.
+spec fn passes_checks(
   testers: [Evidence],
   minimums: Minimums,
   has_several_testers: Bool,
@@ -109,6 +110,21 @@ spec fn is_due(
   }
 }
 
+// It passes them as usually counted, and on one of the two recounts.
+spec fn is_due(
+  testers: [Evidence],
+  minimums: Minimums,
+  has_several_testers: Bool,
+  lot_count: Size,
+) -> Bool {
+  opaque
+  only_confirmed = testers.map(tester => Evidence { ..tester, group: tester.only_confirmed })
+  every_reject = testers.map(tester => Evidence { ..tester, group: tester.every_reject })
+  passes_checks(testers, minimums, has_several_testers, lot_count)
+    and (passes_checks(only_confirmed, minimums, has_several_testers, lot_count)
+      or passes_checks(every_reject, minimums, has_several_testers, lot_count))
+}
+
 // The lot is a suspect exactly if the true counts in its testers call for that.
 pub spec fn LotReview.has_due_verdict(
   self,
@@ -120,6 +136,7 @@ pub spec fn LotReview.has_due_verdict(
   opaque
   any testers: List<Evidence> {
     describes(testers, all, @stage, @lot)
+      and (every tester in testers { tester.has_recounts_of(all, @stage, @lot) })
       and (@verdict is :suspect) == is_due(testers, minimums, has_several_testers, lot_count)
   }
 }
@@ -134,7 +151,7 @@ pub fn review(
     found.is_fair(all, minimums, multi_tester_stages.has(found.stage)) and found.has_figures_of(all)
   }
 
-  // A lot that stands out whichever tester is left out is named.
+  // A lot is named exactly if it passes the checks as usually counted, and on a recount.
   claim every found in result, lot_count: Size {
     if lot_count == result.size {
       found.has_due_verdict(all, minimums, multi_tester_stages.has(found.stage), lot_count)

@@ -198,6 +198,11 @@ fn judge_lots(all: [First], stage: Str, testers: [Text], lot_count: Int) -> List
     if holding_tester(all, lot, testers, lot_count) is some(tester) {
       verdict = "not suspect"
       lines.push("Held back: at {stage}, {named(lot)} isn't a suspect without tester {tester}.")
+    } else if verdict == "suspect" and needs_retests(all, lot, testers, lot_count) {
+      verdict = "not suspect"
+      lines.push(
+        "Held back: at {stage}, {named(lot)} isn't a suspect while its rejects await retests."
+      )
     }
 
     if verdict == "suspect" { suspects.push(lot) }
@@ -209,12 +214,6 @@ fn judge_lots(all: [First], stage: Str, testers: [Text], lot_count: Int) -> List
   }
 
   for lot in suspects {
-    if needs_retests(all, lot, testers, lot_count) {
-      lines.push(
-        "Caution: at {stage}, {named(lot)} may only look bad because some of its rejects haven't been retested elsewhere."
-      )
-    }
-
     rivals = suspects.filter(other => other != lot and shared_failures(all, lot, other) > 0)
     rival = rivals.min_by(other => (-shared_failures(all, lot, other), named(other))) else continue
     if stands_out(matched(all, lot, rival), lot_count) { continue }

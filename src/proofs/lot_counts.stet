@@ -22,6 +22,11 @@ spec fn adds<K: Key>(
   is_retest = is_in and trial.is_decided_in_other_tester
   now.sample.drives == was.sample.drives + Int(is_in)
     and now.sample.failed == was.sample.failed + Int(is_in and is_failure(trial))
+    and now.rejects.drives == was.rejects.drives + Int(is_in)
+    and now.rejects.failed == was.rejects.failed + Int(is_in and trial.finding is not :passed)
+    and now.confirmed.drives == was.confirmed.drives + Int(is_in)
+    and now.confirmed.failed
+      == was.confirmed.failed + Int(is_in and trial.finding is :failed_elsewhere)
     and now.retests.drives == was.retests.drives + Int(is_retest)
     and now.retests.failed
       == was.retests.failed + Int(is_retest and trial.finding is :failed_elsewhere)
@@ -30,6 +35,16 @@ spec fn adds<K: Key>(
 spec fn Counts.has_lot_tally(self, all: [Trial], stage: Stage, lot: Lot, station: Text) -> Bool {
   tally = tally_at(@by_lot, (stage, lot), station)
   is_sample_of(tally.sample, all, trial => holds(trial, stage, lot) and ran_in(trial, station))
+    and are_rejects_of(
+      tally.rejects,
+      all,
+      trial => holds(trial, stage, lot) and ran_in(trial, station),
+    )
+    and are_confirmed_of(
+      tally.confirmed,
+      all,
+      trial => holds(trial, stage, lot) and ran_in(trial, station),
+    )
     and are_retests_of(
       tally.retests,
       all,
@@ -38,8 +53,17 @@ spec fn Counts.has_lot_tally(self, all: [Trial], stage: Stage, lot: Lot, station
 }
 
 spec fn Counts.has_total(self, all: [Trial], stage: Stage, component: Text, station: Text) -> Bool {
-  total = tally_at(@by_component, (stage, component), station).sample
-  is_sample_of(total, all, trial => holds_any(trial, stage, component) and ran_in(trial, station))
+  total = tally_at(@by_component, (stage, component), station)
+  is_sample_of(
+    total.sample,
+    all,
+    trial => holds_any(trial, stage, component) and ran_in(trial, station),
+  )
+    and are_rejects_of(
+      total.rejects,
+      all,
+      trial => holds_any(trial, stage, component) and ran_in(trial, station),
+    )
 }
 
 pub spec fn Counts.are_of(self, all: [Trial]) -> Bool {
@@ -52,13 +76,20 @@ pub spec fn Counts.are_of(self, all: [Trial]) -> Bool {
     }
 }
 
+spec fn splits(group: Matched, own: Sample, total: Sample) -> Bool {
+  group.subject == own
+    and group.others.drives == total.drives - own.drives
+    and group.others.failed == total.failed - own.failed
+}
+
 spec fn Counts.agree_with(self, tester: Evidence, stage: Stage, lot: Lot) -> Bool {
   own = tally_at(@by_lot, (stage, lot), tester.station)
-  total = tally_at(@by_component, (stage, lot.component), tester.station).sample
-  tester.group.subject == own.sample
+  total = tally_at(@by_component, (stage, lot.component), tester.station)
+  splits(tester.group, own.sample, total.sample)
+    and splits(tester.every_reject, own.rejects, total.rejects)
+    and tester.only_confirmed.subject == own.confirmed
+    and tester.only_confirmed.others == tester.group.others
     and tester.retests == own.retests
-    and tester.group.others.drives == total.drives - own.sample.drives
-    and tester.group.others.failed == total.failed - own.sample.failed
 }
 
 proof fn tester_is_described(
@@ -69,7 +100,7 @@ proof fn tester_is_described(
   lot: Lot,
 ) {
   require counts.are_of(all), counts.agree_with(tester, stage, lot)
-  claim tester.is_of(all, stage, lot)
+  claim tester.is_of(all, stage, lot) and tester.has_recounts_of(all, stage, lot)
 
   prove counts.has_lot_tally(all, stage, lot, tester.station)
 
@@ -93,6 +124,9 @@ proof fn sample_splits(
   claim all.count(trial => whole(trial) and is_failure(trial))
     == all.count(trial => own(trial) and is_failure(trial))
       + all.count(trial => rest(trial) and is_failure(trial))
+  claim all.count(trial => whole(trial) and trial.finding is not :passed)
+    == all.count(trial => own(trial) and trial.finding is not :passed)
+      + all.count(trial => rest(trial) and trial.finding is not :passed)
 }
 
 proof fn lot_is_described(
@@ -110,8 +144,11 @@ proof fn lot_is_described(
   }
 
   claim describes(testers, all, stage, lot)
+  claim every tester in testers { tester.has_recounts_of(all, stage, lot) }
 
-  prove every tester in testers { tester.is_of(all, stage, lot) } by {
+  prove every tester in testers {
+    tester.is_of(all, stage, lot) and tester.has_recounts_of(all, stage, lot)
+  } by {
     tester_is_described(counts, tester, all, stage, lot)
   }
 

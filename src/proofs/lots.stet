@@ -216,6 +216,7 @@ proof fn verdict_is_due(
   lot_count: Size,
 ) {
   require testers.size <= Size.max_items(), describes(testers, all, found.stage, found.lot)
+  require every tester in testers { tester.has_recounts_of(all, found.stage, found.lot) }
   require (found.verdict is :suspect) == is_due(testers, minimums, has_several_testers, lot_count)
   claim every same: Size {
     if same == lot_count {
