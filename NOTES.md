@@ -1,9 +1,6 @@
 # Notes
 
 ## Open questions
-- **Should a lot that may only look bad for want of retests be held back?** It's named, with a caution,
-  because of rule 9. Where retests lag by hours, that's a good lot on most mornings. Holding it back
-  would stop that, but a mildly bad lot would wait for its retests too.
 - **Should a lot be judged again without a tester that rejected none of it?** It is, since with no
   retests a tester's rejects aren't borne out. So a lot whose rejects in F1 are all borne out is still
   held back if it needs F2's passes to reach a minimum, and then more drives settle it, and not retests.
@@ -34,7 +31,9 @@
 7. The order of the rows, or a row that was exported twice, never changes the report.
 8. Where a stage has several testers, no lot is a suspect on the strength of one tester's rejects that
    aren't borne out.
-9. A lot that stands out whichever tester is left out is still named.
+9. A lot is a suspect exactly if it passes the minimums, the test for luck and the check of testers as
+   usually counted, and also either on only its rejects that failed elsewhere or with every lot's rejects
+   all counted.
 
 ## Other rules
 - Names are compared exactly, apart from spaces around them, so slot `07` isn't slot `7`. Headers and
@@ -73,6 +72,7 @@
   others still count, and the same slots are left out.
 - If several testers each hold a lot back, the report gives the one with the most failures counted
   against the lot, and then the first by name.
-- A lot can get both cautions, and the one about retests comes second.
+- A held-back line only gives a tester that holds the lot back as usually counted. A lot that fails both
+  recounts gets the line about retests, even if it's the check of testers that it fails there.
 - "Held back" lines follow the cautions, in the line's order of stages, and then by component and lot.
 - A report never shows 0.0% unless it's none, or 100.0% unless it's all.

@@ -61,14 +61,8 @@ replaced all of the drive's parts of that component.
   tester. *Expected* is how many would have failed at their rates. Rejects that passed elsewhere don't
   count as failures, and what ran in a suspect slot is left out. A caution follows if another suspect
   in the same drives may explain it.
-- **Don't quarantine a lot on a caution about retests. Retest its rejects first.** They count against it
-  until they pass elsewhere, so the newest lot looks worse than lots whose false rejects were already
-  cleared. It gets that caution unless it's still a suspect on only its rejects that failed elsewhere,
-  or with every lot's rejects all counted.
 - A suspect has to be beyond luck, by Fisher's exact test at 5%, shared among all the slots or all the
-  lots. So on a healthy floor, up to about one report in twenty still names a slot, and likewise a lot
-  with no caution. Where retests lag by hours, most reports may name a lot with the caution about
-  retests.
+  lots. So on a healthy floor, up to about one report in twenty still names a slot, and likewise a lot.
 
 ### Held-back lots
 A tester that goes bad as a new lot arrives makes that lot look bad. So a would-be suspect is judged
@@ -88,6 +82,15 @@ find a suspect, the lot is "not suspect", keeps its figures, and neither gets no
 - **Testers that go bad together can still get a lot named,** since only one is left out at a time, and
   they can bear out each other's rejects. A retest in a suspect slot counts too, so don't send rejects
   to one.
+
+Rejects count against a lot until they pass elsewhere, so the newest lot looks worse than lots whose
+false rejects were already cleared. So a lot that no tester holds back is *recounted* in two ways: on
+only its rejects that failed elsewhere, and with every lot's rejects all counted. Unless it passes the
+minimums, the test for luck and the check of testers on one of those, it's held back too:
+
+    Held back: at final, heads H2 isn't a suspect while its rejects await retests.
+
+**A mildly bad lot may wait for its retests too,** so retest a held-back lot's rejects soon.
 
 ## What's proved, and what's tested
 Proved, for any drive histories:
@@ -113,9 +116,10 @@ Proved, for any drive histories:
 - A lot is only a suspect if both of those groups have the minimum of drives, and it has a failure. At a
   stage with several testers, that's still so without any one tester that isn't borne out. So a
   suspect's failures are never all in one such tester.
-- A lot is a suspect exactly if it has those minimums and the statistics say that it stands out, both
-  with all testers and, at a stage with several, without each one that isn't borne out. The proof
-  covers the counts that the statistics are given, and not what they make of them.
+- A lot is a suspect exactly if it passes its checks as usually counted, and on one of the two recounts.
+  To pass, it has to have those minimums and the statistics have to say that it stands out, both with all
+  testers and, at a stage with several, without each one that isn't borne out. The proof covers the
+  counts that the statistics are given, and not what they make of them.
 - Every slot that ran a first attempt gets a verdict, and so does every lot in one that remains.
 
 The proofs begin at the drives' histories, and end at the counts and verdicts. They're about runs that
@@ -128,7 +132,7 @@ Only tested:
   Fisher's test is checked by brute force, and one test plants faults in a day of 300,000 drives.
 - That a bad slot is ever named, and which of the other three verdicts a slot or a lot gets if it isn't
   a suspect.
-- The ranking of causes, the slots' figures, both kinds of caution, which tester a held-back line gives,
+- The ranking of causes, the slots' figures, the cautions, which reason a held-back line gives,
   and "Records to check".
 - That the order or repetition of rows doesn't matter.
 

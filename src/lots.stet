@@ -14,14 +14,18 @@ part proofs/lots
 // component. `expected` is how many of `own` would have failed at the others' rate in each tester.
 pub data Comparison { own: Sample, others: Sample, expected: F64, chance: F64 }
 
+// Why a would-be suspect isn't named.
+pub type Doubt =
+  | tester(Text)     // It isn't a suspect without this tester.
+  | waiting_rejects  // It may only look bad for want of retests.
+
 pub data LotReview {
   stage: Stage,
   lot: Lot,
   drives: Int,  // The lot's drives in all testers.
   comparison: Comparison,
   verdict: Verdict,
-  held_back_by: Text? = none,   // The tester without which a would-be suspect isn't one.
-  needs_retests: Bool = false,  // A suspect that may only be one for want of retests.
+  held_back_by: Doubt? = none,
 }
 
 pub fn Comparison.excess(self) -> F64 { F64(@own.failed) - @expected }
@@ -214,9 +218,16 @@ fn review_lot(
     }
   }
 
-  var found = judge_and_check(stage, lot, testers, minimums, has_several_testers, lot_count)
-  found.needs_retests = needs_retests(found, testers, minimums, has_several_testers, lot_count)
+  found = judge_and_check(stage, lot, testers, minimums, has_several_testers, lot_count)
+  if needs_retests(found, testers, minimums, has_several_testers, lot_count) {
+    return found.held_back(:waiting_rejects)
+  }
+
   found
+}
+
+fn LotReview.held_back(take self, doubt: Doubt) -> LotReview {
+  LotReview { ..self, verdict: :not_suspect, held_back_by: doubt }
 }
 
 inline fn judge_and_check(
@@ -389,9 +400,7 @@ fn cross_check(
     if is_borne_out(tester) { continue }
     again =
       judge(found.stage, found.lot, groups_without(testers, tester.station), minimums, lot_count)
-    if again.verdict is not :suspect {
-      return LotReview { ..found, verdict: :not_suspect, held_back_by: tester.station }
-    }
+    if again.verdict is not :suspect { return found.held_back(:tester(tester.station)) }
   }
 
   prove every tester in testers {

@@ -120,29 +120,29 @@ test "without a tester, a lot needs the same minimums" {
   expect review_of(
     "H1",
     in_t1 + run_of("H1", 29, 20, "T2") + run_of("H2", 30, 0, "T2"),
-  ).held_back_by == "T1"
+  ).held_back_by == :tester("T1")
   expect review_of(
     "H1",
     in_t1 + run_of("H1", 30, 20, "T2") + run_of("H2", 29, 0, "T2"),
-  ).held_back_by == "T1"
+  ).held_back_by == :tester("T1")
 }
 
 test "a tester with no rejects of a lot isn't borne out, so the lot has to do without it" {
   rest = run_of("H2", 40, 0) + run_of("H1", 10, 0, "T2") + run_of("H2", 40, 0, "T2")
-  expect review_of("H1", borne_out("H1", 29) + rest).held_back_by == "T2"
+  expect review_of("H1", borne_out("H1", 29) + rest).held_back_by == :tester("T2")
   expect review_of("H1", borne_out("H1", 30) + rest).verdict == :suspect
 }
 
 test "retests of another lot's rejects bear out nothing" {
   all = run_of("H1", 40, 20) + run_of("H2", 40, 0) + borne_out("H2", 1)
-  expect review_of("H1", all).held_back_by == "T1"
+  expect review_of("H1", all).held_back_by == :tester("T1")
   expect review_of("H1", all + borne_out("H1", 1)).verdict == :suspect
 }
 
 test "any attempt makes a stage's second tester, and one at another stage doesn't" {
   all = run_of("H1", 40, 20) + run_of("H2", 40, 0)
   late_retest = tested([passing(1), passing(2, slot: "2"), in_tester("T2", passing(3))])
-  expect review_of("H1", all + [late_retest]).held_back_by == "T1"
+  expect review_of("H1", all + [late_retest]).held_back_by == :tester("T1")
 
   next_stage = tested([failing(1, 1), in_tester("T2", passing(2, 1))])
   expect review_of("H1", all + [next_stage]).verdict == :suspect

@@ -148,32 +148,20 @@ fn lot_section(
   titles = ["Component", "Lot", "Stage", "Verdict", "Failed", "Other lots", "Expected"]
   "{if lists_all { "ALL" } else { "SUSPECT" }} LOTS: compared with other lots in the same testers\n"
     + columns(titles, rows, names: 4)
-    + listed.map(review => cautions(stages, review, reviews, trusted)).join("")
+    + listed.map(review => caution(stages, review, reviews, trusted)).join("")
     + held_back_notes(stages, reviews)
     + verdict_counts(reviews.map(review => review.verdict))
     + "Minimum: {counted(minimums.drives, "drive")} of the lot, and as many of other lots, in testers "
     + "that ran both.\n"
 }
 
-fn cautions(stages: [Text], review: LotReview, reviews: [LotReview], trusted: [Trial]) -> Text {
+fn caution(stages: [Text], review: LotReview, reviews: [LotReview], trusted: [Trial]) -> Text {
   if review.verdict is not :suspect { return "" }
 
-  var notes = ""
-  if lots.explained_by(review, reviews, trusted) is some(rival) {
-    notes.add(caution(stages, review, "it shares drives with {rival.component} {rival.name}"))
-  }
-
-  if review.needs_retests {
-    notes.add(caution(stages, review, "some of its rejects haven't been retested elsewhere"))
-  }
-
-  notes
-}
-
-fn caution(stages: [Text], review: LotReview, reason: Str) -> Text {
+  rival = lots.explained_by(review, reviews, trusted) else return ""
   sentence =
     "Caution: at {stages[review.stage]}, {review.lot.component} {review.lot.name} may only "
-      + "look bad because {reason}."
+      + "look bad because it shares drives with {rival.component} {rival.name}."
   "{printf.replace_control_chars(sentence)}\n"
 }
 
@@ -182,10 +170,15 @@ fn held_back_notes(stages: [Text], reviews: [LotReview]) -> Text {
   for review in reviews.sorted_by(
     review => (review.stage, review.lot.component[..], review.lot.name[..])
   ) {
-    station = review.held_back_by else continue
+    doubt = review.held_back_by else continue
+    reason = match doubt {
+      :tester(station) => "without tester {station}"
+      :waiting_rejects => "while its rejects await retests"
+    }
+
     sentence =
       "Held back: at {stages[review.stage]}, {review.lot.component} {review.lot.name} isn't a "
-        + "suspect without tester {station}."
+        + "suspect {reason}."
     notes.add("{printf.replace_control_chars(sentence)}\n")
   }
 
