@@ -337,6 +337,35 @@ test "the newest lot is held back if it only stands out because its retests are 
   })
 }
 
+test "a drive whose heads were swapped has to pass the last stage again" with scenarios {
+  expected = """
+    5 drives: 3 passed, 0 scrapped, 2 in progress
+
+    YIELD
+    Stage       Drives  First attempt  Passed  Scrapped  In progress   Final
+    servo            5     5/5 100.0%       5         0            0  100.0%
+    final            5     5/5 100.0%       3         0            2  100.0%
+    Whole line       5     5/5 100.0%       3         0            2  100.0%
+    """
+  var log = "{header}2027-01-06 13:00,D3,final,F1,2,pass,\n"
+  var lots = "serial,component,lot,swapped_in\n"
+  for drive in 0..5 {
+    log.add("2027-01-06 06:00,D{drive},servo,S1,1,pass,\n")
+    log.add("2027-01-06 08:00,D{drive},final,F1,1,pass,\n")
+    lots.add("D{drive},heads,H1,\n")
+  }
+
+  for drive, time in ["11:00", "08:00", "07:00", "11:00"] {
+    lots.add("D{drive},heads,H2,2027-01-06 {time}\n")
+  }
+
+  with_tool(() => {
+    write_file("log", log)
+    write_file("lots", lots)
+    expect run_command("--stages servo,final --lots lots log").stdout.contains(expected)
+  })
+}
+
 test "a drive that's built but not yet tested is in progress" with scenarios {
   with_tool(() => {
     write_file("lots", "serial,component,lot\nA,heads,H1\nE,heads,H1\nE,media,M1\n")
