@@ -144,6 +144,17 @@ pub fn Drive.outcome(self, stage_count: Size) -> Outcome {
   claim (result is :passed)
     == (@scrapped_at is none and every stage in 0..stage_count { @holds_pass(stage) })
 
+  // No drive is called passed with a part that the last stage hasn't tested.
+  claim if result is :passed and stage_count > 0 {
+    every part in @parts {
+      if part.swapped_in is some(swapped_in) {
+        any pass in @attempts {
+          pass.stage == stage_count - 1 and pass.failure_code is none and pass.time > swapped_in
+        }
+      }
+    }
+  }
+
   if @scrapped_at is not none { return :scrapped }
   for stage in 0..stage_count {
     if not @has_cleared(stage) { return :in_progress }

@@ -1,5 +1,6 @@
 // Generated floors, from CSV text to the finished report.
 import random
+import ./busy_floors { Export }
 import ./floor { Floor }
 import ./histories { at_final, batch, built_with, failing, in_tester, passing, rework, tested }
 
@@ -10,6 +11,7 @@ type Step =
   | pass(StageName, in_other_slot: Bool)
   | fail(StageName, in_other_slot: Bool)
   | rework(StageName)
+  | swap(is_media: Bool)
   | scrap
 
 data Row { serial: Serial, step: Step }
@@ -17,21 +19,27 @@ type Rows = List<Row> where it.size <= 40
 
 const stages: List<Text> = ["servo", "final"]
 
-fn csv_line(row: Row, minute: Int) -> Text {
+// A swap goes in the lots file, and any other step in the log.
+fn add_row(edit files: Export, row: Row, minute: Int) {
+  time = "2027-01-06 08:{minute.zero_pad(2)}:00"
   cells = match row.step {
     :pass(stage, is_other) => "{stage.name},T1,{Int(is_other)},pass,"
     :fail(stage, is_other) => "{stage.name},T1,{Int(is_other)},fail,E{minute % 2}"
     :rework(stage) => "{stage.name},,,rework,"
     :scrap => ",,,scrap,"
+    :swap(is_media) => {
+      files.lots.push("{row.serial.name},{if is_media { "media" } else { "heads" }},H1,{time}")
+      return
+    }
   }
 
-  "2027-01-06 08:{minute.zero_pad(2)}:00,{row.serial.name},{cells}"
+  files.log.push("{time},{row.serial.name},{cells}")
 }
 
 fn report_of(log: [Text], lot_rows: [Text]) -> Text {
   var records = Floor.new(stages)
   records.read_log("time,serial,stage,station,slot,result,failure_code\n{log.join("\n")}")
-  records.read_lots("serial,component,lot\n{lot_rows.join("\n")}")
+  records.read_lots("serial,component,lot,swapped_in\n{lot_rows.join("\n")}")
   morning_report(stages, records.into_drives(), Minimums { drives: 1, retests: 1 }, true, "")
 }
 
@@ -53,6 +61,7 @@ fn Walk.take_step(edit self, step: Step) {
       @cleared[Int(stage)] = false
     }
     :rework(stage) => for later in Int(stage)..2 { @cleared[later] = false }
+    :swap(_) => @cleared[1] = false
     :scrap => @is_scrapped = true
   }
 }
@@ -70,7 +79,9 @@ test "the yield table agrees with walking each drive down the line" (rows: Rows)
   }
 
   walks = by_serial.values()
-  report = report_of(List.filled_by(rows.size, at => csv_line(rows[at], at)), [])
+  var files = Export {}
+  for at, row in rows { add_row(edit files, row, minute: at) }
+  report = report_of(files.log, files.lots)
 
   for stage, name in stages {
     entered = walks.filter(walk => walk.first[stage] is not none)
@@ -91,8 +102,12 @@ test "the yield table agrees with walking each drive down the line" (rows: Rows)
 
 test "shuffled and repeated rows give the same report, even if times tie" (rows: Rows, seed: u32) {
   var rng = random.new(seed)
-  log = rows.map(row => csv_line(row, rng.below(4)))
-  lot_rows: List<Text> = ["a,heads,H1", "b,heads,H2", "c,heads,H1", "c,heads,H3", "a,media,M1"]
+  var files = Export {
+    lots: ["a,heads,H1,", "b,heads,H2,", "c,heads,H1,", "c,heads,H3,", "a,media,M1,"],
+  }
+
+  for row in rows { add_row(edit files, row, minute: rng.below(4)) }
+  Export { log, lots: lot_rows } = files
 
   var mixed_log = log + log.filter(_ => rng.below(2) == 0), mixed_lots = lot_rows + lot_rows
   rng.shuffle(edit mixed_log)
