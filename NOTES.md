@@ -13,9 +13,6 @@
   out 30 that are waiting, in a tester or in one slot, and their lot is named. One that fails in a slot's
   comparison group makes all of that group's waiting rejects bad drives, so a slot that's no worse than
   the rest can be named. Asking for `--min-retests` there would stop both, and name real faults later.
-- **Should a swap with no rework row undo a drive's passes?** It doesn't, since nothing says which stage
-  the drive goes back to. So a drive whose heads were replaced after its last test counts as passed, with
-  no warning, which is at odds with rule 2. It could be in progress, or listed under "Records to check".
 - **Should an attempt after scrap count at all?** It can be a first attempt or a deciding retest, and a
   failure undoes that stage's pass. So testing scrapped drives moves the yields, and can get a slot named.
 - **Should a time far in the past be refused?** Only Buddhist Era years are. A retest from a tester whose
@@ -23,7 +20,8 @@
 
 ## Rules that must always hold
 1. Every drive counts once, as passed, scrapped or still in progress.
-2. A drive isn't called passed if it was scrapped, or still has a stage to pass.
+2. A drive isn't called passed if it was scrapped, or still has a stage to pass, or hasn't passed the last
+   stage since its latest swap.
 3. A successful retest never improves first-attempt yield.
 4. No lot or slot is named as a suspect without the minimum sample and a comparison group.
 5. A lot isn't blamed for the testers that it ran on, or for a bad slot's rejects.

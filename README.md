@@ -35,8 +35,8 @@ Both files are UTF-8 CSV with a header. Columns may be in any order, and extra o
     2027-01-06 15:00:00,TH001,,,,scrap,
 
 - `result` is `pass`, `fail`, `rework` or `scrap`. A station is one tester.
-- A rework names the stage that the drive goes back to. Log one for each swap of parts too, since a swap
-  alone undoes no pass.
+- A rework names the stage that the drive goes back to. Any swap of parts undoes a pass at the last
+  stage that's no later than the swap. Undoing earlier stages takes a rework row.
 - A time with no offset is Thai time. Years are Western, and Buddhist Era ones are refused. Any
   other time is believed, so a tester with a wrong clock can make a retest look like a first attempt.
 - **Give each drive's whole history.** If a log begins after a drive's failure, its retest looks like
@@ -97,8 +97,9 @@ Proved, for any drive histories:
 - The line's passed, scrapped and in-progress counts add up to the number of drives, and each stage's
   to the number that it tested.
 - A drive counts as passed exactly if it was never scrapped and has, at every stage, a pass that no
-  failure or rework row has undone. It counts as scrapped exactly if it has a scrap record, and then
-  also at each stage that tested it and that it holds no pass for.
+  failure, rework row or swap has undone. So it has passed the last stage since its latest swap. It
+  counts as scrapped exactly if it has a scrap record, and then also at each stage that tested it and
+  that it holds no pass for.
 - A drive counts as a first-attempt pass at a stage exactly if it passed there before any failure
   there. Adding a retest changes no first-attempt count, for a stage or for the line, unless it's a
   failure with the same time as the first attempt.

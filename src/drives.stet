@@ -93,9 +93,9 @@ pub fn Drive.first_attempt(self, stage: Stage) -> read Attempt? {
   @attempts[try first]
 }
 
-// The drive has a pass at this stage that no failure or rework has undone, and that didn't come
-// after it was scrapped.
-pub spec fn Drive.holds_pass(self, stage: Stage) -> Bool {
+// The drive has a pass at this stage that no failure, rework or swap has undone, and that didn't
+// come after it was scrapped. A swap only undoes a pass at the last stage.
+pub spec fn Drive.holds_pass(self, stage: Stage, stage_count: Size) -> Bool {
   any pass in @attempts {
     pass.stage == stage
       and pass.failure_code is none
@@ -106,6 +106,9 @@ pub spec fn Drive.holds_pass(self, stage: Stage) -> Bool {
       and (every rework in @reworks {
         if rework.back_to <= stage { rework.time < pass.time }
       })
+      and (every part in @parts {
+        if stage == stage_count - 1 and part.swapped_in is some(time) { time < pass.time }
+      })
   }
 }
 
@@ -113,8 +116,12 @@ pub fn Drive.is_after_scrap(self, time: Moment) -> Bool {
   @scrapped_at is some(scrapped_at) and time > scrapped_at
 }
 
-fn Drive.has_cleared(self, stage: Stage) -> Bool {
-  claim result == @holds_pass(stage)
+fn Drive.has_swap_since(self, since: Moment) -> Bool {
+  @parts.any(part => part.swapped_in is some(time) and time >= since)
+}
+
+fn Drive.has_cleared(self, stage: Stage, stage_count: Size) -> Bool {
+  claim result == @holds_pass(stage, stage_count)
 
   var latest: Moment? = none
   for attempt in @attempts {
@@ -123,26 +130,28 @@ fn Drive.has_cleared(self, stage: Stage) -> Bool {
   }
 
   passed_at = latest else return false
+  if stage == stage_count - 1 and @has_swap_since(passed_at) { return false }
+
   @attempts.all(other => other.stage != stage or other.is_pass() or other.time < passed_at)
     and @reworks.all(rework => rework.back_to > stage or rework.time < passed_at)
 }
 
 // Returns none if the drive hasn't been tested at this stage.
-pub fn Drive.outcome_at(self, stage: Stage) -> Outcome? {
+pub fn Drive.outcome_at(self, stage: Stage, stage_count: Size) -> Outcome? {
   claim (result is not none) == @was_tested(stage)
-  claim (result is some(:passed)) == @holds_pass(stage)
+  claim (result is some(:passed)) == @holds_pass(stage, stage_count)
   claim if result is some(:scrapped) { @scrapped_at is not none }
   claim if result is some(:in_progress) { @scrapped_at is none }
 
   if not @attempts.any(attempt => attempt.stage == stage) { return none }
-  if @has_cleared(stage) { return :passed }
+  if @has_cleared(stage, stage_count) { return :passed }
   if @scrapped_at is none { :in_progress } else { :scrapped }
 }
 
 pub fn Drive.outcome(self, stage_count: Size) -> Outcome {
   claim (result is :scrapped) == (@scrapped_at is not none)
   claim (result is :passed)
-    == (@scrapped_at is none and every stage in 0..stage_count { @holds_pass(stage) })
+    == (@scrapped_at is none and every stage in 0..stage_count { @holds_pass(stage, stage_count) })
 
   // No drive is called passed with a part that the last stage hasn't tested.
   claim if result is :passed and stage_count > 0 {
@@ -157,7 +166,7 @@ pub fn Drive.outcome(self, stage_count: Size) -> Outcome {
 
   if @scrapped_at is not none { return :scrapped }
   for stage in 0..stage_count {
-    if not @has_cleared(stage) { return :in_progress }
+    if not @has_cleared(stage, stage_count) { return :in_progress }
   }
 
   :passed

@@ -23,21 +23,35 @@ test "a later failure undoes a pass" {
   expect tested([passing(1), failing(2)]).outcome(1) == :in_progress
 }
 
+fn cleared(drive: Drive) -> List<Bool> { List.filled_by(3, stage => drive.has_cleared(stage, 3)) }
+
 test "a rework undoes the passes from its stage on" {
   var drive = tested([passing(1, 0), passing(2, 1), passing(3, 2)])
   drive.reworks.push(rework(4, back_to: 1))
-  expect [drive.has_cleared(0), drive.has_cleared(1), drive.has_cleared(2)] == [true, false, false]
+  expect cleared(drive) == [true, false, false]
 
   drive.attempts.extend([passing(5, 1), passing(6, 2)])
+  expect drive.outcome(3) == :passed
+}
+
+test "the latest swap undoes a pass at the last stage that's no later than it, and no other" {
+  var drive = tested([passing(1, 0), passing(2, 1), passing(4, 2)])
+  drive.parts = [part_from("H1"), part_from("H2", swapped_in: 3)]
+  expect cleared(drive) == [true, true, true]
+
+  drive.parts.insert(each(0, 2), part_from("M2", "media", swapped_in: each(4, 5)))
+  expect cleared(drive) == [true, true, false]
+
+  drive.attempts.push(passing(6, 2))
   expect drive.outcome(3) == :passed
 }
 
 test "a scrapped drive stays scrapped, but keeps the stages that it had cleared" {
   drive = Drive { attempts: [passing(1, 0), failing(2, 1), passing(4, 1)], scrapped_at: minute(3) }
   expect drive.outcome(2) == :scrapped
-  expect drive.outcome_at(0) == :passed
-  expect drive.outcome_at(1) == :scrapped
-  expect drive.outcome_at(2) is none
+  expect drive.outcome_at(0, 2) == :passed
+  expect drive.outcome_at(1, 2) == :scrapped
+  expect drive.outcome_at(2, 2) is none
 }
 
 test "a swap replaces the lots of its own component, from then on" {

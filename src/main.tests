@@ -404,6 +404,14 @@ test "--since goes by a drive's reworks and scrap too, and keeps one that's only
   })
 }
 
+test "--since doesn't go by a drive's swaps" with scenarios {
+  with_tool(() => {
+    write_file("lots", "serial,component,lot,swapped_in\nA,heads,H2,2027-01-01 08:00\n")
+    expect run_command("--stages servo,final --since 2027-01-04T00:00 --lots lots monday").stdout
+      .contains("\nLeft out: 0 drives ")
+  })
+}
+
 test "spaces around the names in --stages are ignored" {
   expect stage_names(" servo ,\u{a0}final") == ["servo", "final"]
 }

@@ -45,7 +45,10 @@ fn heading(line: Yield) -> Text {
 
 fn yield_section(stages: [Text], all: [Drive], line: Yield) -> Text {
   var rows = List<List<Text>>()
-  for stage, name in stages { rows.push(yield_row(name, yields.at_stage(all, stage))) }
+  for stage, name in stages {
+    rows.push(yield_row(name, yields.at_stage(all, stage, stages.size)))
+  }
+
   rows.push(yield_row("Whole line", line))
 
   "YIELD\n"

@@ -50,12 +50,14 @@ fn failed_any_first(drive: Drive, stage_count: Size) -> Bool {
 }
 
 // Counts the drives that have been tested at this stage.
-pub fn at_stage(all: [Drive], stage: Stage) -> Yield {
+pub fn at_stage(all: [Drive], stage: Stage, stage_count: Size) -> Yield {
   claim result.first.passed == all.count(drive => drive.passed_before_failing(stage))
   claim result.first.passed + result.first.failed == all.count(drive => drive.was_tested(stage))
-  claim result.outcomes.passed == all.count(drive => drive.holds_pass(stage))
+  claim result.outcomes.passed == all.count(drive => drive.holds_pass(stage, stage_count))
   claim result.outcomes.scrapped == all.count(drive => {
-    drive.was_tested(stage) and not drive.holds_pass(stage) and drive.scrapped_at is not none
+    drive.was_tested(stage)
+      and not drive.holds_pass(stage, stage_count)
+      and drive.scrapped_at is not none
   })
 
   claim result.outcomes.passed + result.outcomes.scrapped + result.outcomes.in_progress
@@ -67,9 +69,9 @@ pub fn at_stage(all: [Drive], stage: Stage) -> Yield {
       failed: all.count(drive => failed_first(drive, stage)),
     },
     outcomes: Outcomes {
-      passed: all.count(drive => drive.outcome_at(stage) is some(:passed)),
-      scrapped: all.count(drive => drive.outcome_at(stage) is some(:scrapped)),
-      in_progress: all.count(drive => drive.outcome_at(stage) is some(:in_progress)),
+      passed: all.count(drive => drive.outcome_at(stage, stage_count) is some(:passed)),
+      scrapped: all.count(drive => drive.outcome_at(stage, stage_count) is some(:scrapped)),
+      in_progress: all.count(drive => drive.outcome_at(stage, stage_count) is some(:in_progress)),
     },
   }
 }
@@ -81,7 +83,8 @@ pub fn of_line(all: [Drive], stage_count: Size) -> Yield {
   claim result.outcomes.passed + result.outcomes.scrapped + result.outcomes.in_progress == all.size
   claim result.outcomes.scrapped == all.count(drive => drive.scrapped_at is not none)
   claim result.outcomes.passed == all.count(drive => {
-    drive.scrapped_at is none and every stage in 0..stage_count { drive.holds_pass(stage) }
+    drive.scrapped_at is none
+      and every stage in 0..stage_count { drive.holds_pass(stage, stage_count) }
   })
 
   Yield {
@@ -119,7 +122,7 @@ pub proof fn retests_leave_first_attempt_yield_alone(
   require before.size == after.size, retested < before.size
   require adds_retest(before[retested], after[retested], retest)
   require every i in 0..before.size { i == retested or after[i] == before[i] }
-  claim at_stage(after, stage).first == at_stage(before, stage).first
+  claim at_stage(after, stage, stage_count).first == at_stage(before, stage, stage_count).first
   claim of_line(after, stage_count).first == of_line(before, stage_count).first
 
   spec was = before[retested]

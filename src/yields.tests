@@ -11,12 +11,12 @@ fn five_drives() -> List<Drive> {
 }
 
 test "a stage counts each drive that it tested once" {
-  expect at_stage(five_drives(), 0) == Yield {
+  expect at_stage(five_drives(), 0, 2) == Yield {
     first: FirstAttempts { passed: 3, failed: 1 },
     outcomes: Outcomes { passed: 4, scrapped: 0, in_progress: 0 },
   }
 
-  expect at_stage(five_drives(), 1) == Yield {
+  expect at_stage(five_drives(), 1, 2) == Yield {
     first: FirstAttempts { passed: 2, failed: 1 },
     outcomes: Outcomes { passed: 2, scrapped: 1, in_progress: 0 },
   }
