@@ -151,32 +151,41 @@ test "a suspect that another may explain gets a caution" with scenarios {
   })
 }
 
-// Forty drives of one lot of heads, spread over a tester's ten slots. The first few are rejects,
-// which `passes` and `failures` count by how their retests went.
+// Drives of one lot of heads, spread over a tester's ten slots unless one is given. The first few
+// are rejects, which `passes` and `failures` count by how their retests went.
 data Run {
   day: Int,
   lot: Text,
   tester: Text,
+  drives: Size = 40,
+  slot: Int? = none,
   retested_in: Text = "F2",
+  retest_slot: Int? = none,
   passes: Size = 0,
   failures: Size = 0,
   waiting: Size = 0,
+  late_passes: Size = 0,  // The `failures` that then passed in a third slot.
 }
 
 fn write_runs(runs: [Run]) {
   var log = "{header}", lots = "serial,component,lot\n"
   for number, run in runs {
     retests = run.passes + run.failures
-    for drive in 0..40 {
+    for drive in 0..run.drives {
       serial = "D{number}-{drive}"
       lots.add("{serial},heads,{run.lot}\n")
+      slot = run.slot else (drive % 10 + 1)
       first = if drive < retests + run.waiting { "fail,LINK" } else { "pass," }
-      log.add("2027-01-0{run.day} 08:00,{serial},final,{run.tester},{drive % 10 + 1},{first}\n")
+      log.add("2027-01-0{run.day} 08:00,{serial},final,{run.tester},{slot},{first}\n")
       if drive >= retests { continue }
 
-      place = "{run.retested_in},{(drive + 1) % 10 + 1}"
+      next_slot = slot % 10 + 1
+      place = "{run.retested_in},{run.retest_slot else next_slot}"
       retest = if drive < run.passes { "pass," } else { "fail,LINK" }
       log.add("2027-01-0{run.day} 14:00,{serial},final,{place},{retest}\n")
+      if drive >= retests - run.late_passes {
+        log.add("2027-01-0{run.day} 18:00,{serial},final,{run.retested_in},{next_slot},pass,\n")
+      }
     }
   }
 
@@ -334,6 +343,36 @@ test "the newest lot is held back if it only stands out because its retests are 
     // A lot with far more rejects needs no retests.
     expect lots_found(h1 + h2.map(run => Run { ..run, waiting: 30 }))
       == h2_named("60/80  75.0%  0/80   0.0%")
+  })
+}
+
+test "a suspect slot can't bear out a bad tester" with scenarios {
+  expected = """
+    Code  Stage  Drives   Share  Passed elsewhere  Failed elsewhere  Scrapped
+    LINK  final      28  100.0%                 8                20         0
+
+    SUSPECT SLOTS: their rejects usually pass somewhere else
+    Station  Slot  Stage    Rejected  Passed elsewhere  False rejects  Other slots
+    F2       11    final  8/8 100.0%        8/8 100.0%         100.0%         0.0%
+    Verdicts: 1 suspect, 0 not suspect, 20 below the minimum sample, 0 without a comparison group.
+    Minimum: 5 rejects retested elsewhere, and 30 drives in the stage's other slots.
+
+    ALL LOTS: compared with other lots in the same testers
+    Component  Lot  Stage  Verdict            Failed    Other lots  Expected
+    heads      H2   final  not suspect  16/80  20.0%   0/80   0.0%       0.0
+    heads      H1   final  not suspect   0/80   0.0%  16/80  20.0%      16.0
+    Held back: at final, heads H2 isn't a suspect without tester F1.
+    Verdicts: 0 suspect, 2 not suspect, 0 below the minimum sample, 0 without a comparison group.
+    Minimum: 30 drives of the lot, and as many of other lots, in testers that ran both.
+    Left out: 8 first attempts in suspect slots, or in slots whose many rejects need retests.
+    """
+  with_tool(() => {
+    bad_slot = Run { ..h1_in("F2"), drives: 8, slot: 11, retested_in: "F1", passes: 8 }
+    gone_bad = Run { ..h2_in("F1"), retest_slot: 11, failures: 20, late_passes: 4 }
+    write_runs(two_days(gone_bad) + [bad_slot])
+    expect run_command("--stages final --lots lots log --all-lots").stdout.contains(expected)
+    expect lots_found(two_days(Run { ..gone_bad, late_passes: 20 }) + [bad_slot])
+      == "None.\nVerdicts: 0 suspect, 2 not suspect"
   })
 }
 

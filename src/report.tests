@@ -259,13 +259,12 @@ test "lots are ranked by verdict and by excess failures, and then by stage, comp
   ]
 }
 
-// This is the open question in NOTES.md about retests in a suspect slot.
-test "a retest bears out a tester even if it ran in a suspect slot" {
+test "a failed retest doesn't bear out a tester if it ran in a suspect slot" {
   moved = List.filled(20, tested([failing(1), in_tester("T2", failing(2, slot: "9"))]))
   all = built_with("H1", moved + batch(20, :passed) + batch(40, :passed, "T2"))
     + built_with("H2", batch(40, :passed) + batch(40, :passed, "T2"))
     + batch(20, :passed_elsewhere, "T2", slot: "9")
   report = morning_report(stages, all, Minimums { drives: 30, retests: 5 }, false, "")
   expect report.contains("\nT2       9     servo  20/20 ")
-  expect report.contains("\nheads      H1   servo  suspect  20/80 ")
+  expect report.contains("\nHeld back: at servo, heads H1 isn't a suspect without tester T1.\n")
 }
