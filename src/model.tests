@@ -21,7 +21,10 @@ fn First.is_failure(self) -> Bool {
   @recounted_as_failure else (@is_reject and not @passed_elsewhere())
 }
 
-fn first_of(drive: Drive, stage: Stage) -> First? {
+type Slots = List<(Stage, Place)>
+
+// Failed retests in the `ignored` slots are taken out of the log.
+fn first_of(drive: Drive, stage: Stage, ignored: Slots) -> First? {
   in_order = drive.attempts.filter(attempt => attempt.stage == stage).sorted_by(attempt => {
     (attempt.time, attempt.failure_code is none, attempt.place.station[..], attempt.place.slot[..])
   })
@@ -32,12 +35,22 @@ fn first_of(drive: Drive, stage: Stage) -> First? {
     drive.reworks.map(rework => rework.time) + drive.parts.filter_map(part => part.swapped_in)
   var retest: Attempt? = none
   for later in in_order.filter(attempt => is_reject and attempt.time > first.time) {
+    if later.failure_code is not none and ignored.has((stage, later.place)) { continue }
     if repairs.any(time => first.time <= time < later.time) { break }
     if later.place != first.place { retest = later }
     if retest is not none or later.failure_code is none { break }
   }
 
   First { stage, place: first.place, is_reject, retest, lots: lots_in(drive, first.time) }
+}
+
+fn firsts_of(floor: [Drive], ignored: Slots) -> List<First> {
+  var all = List<First>()
+  for stage in 0..stages.size {
+    all.append(floor.filter_map(drive => first_of(drive, stage, ignored)))
+  }
+
+  all
 }
 
 // Builds the drive, and makes each earlier swap in turn.
@@ -78,10 +91,12 @@ fn rejects_more_good_drives(own: [First], others: [First], slot_count: Int) -> B
   is_beyond_luck([rates], slot_count)
 }
 
-// The rows of the table of suspect slots, and the first attempts that the lots are judged on.
-fn judge_slots(all: [First]) -> (List<Text>, List<First>) {
+// `rows` are those of the table of suspects. Lots are judged on first attempts in `trusted` slots.
+data JudgedSlots { rows: List<Text> = [], suspects: Slots = [], trusted: Slots = [] }
+
+fn judge_slots(all: [First]) -> JudgedSlots {
   by_slot = all.group_by(first => (first.stage, first.place))
-  var rows = List<Text>(), trusted = List<First>()
+  var judged = JudgedSlots {}
   for (stage, place), own in by_slot {
     others = all.filter(first => first.stage == stage and first.place != place)
     neighbors = others.filter(first => first.place.station == place.station)
@@ -104,13 +119,16 @@ fn judge_slots(all: [First]) -> (List<Text>, List<First>) {
 
     if is_suspect {
       rejected = "{own.count(first => first.is_reject)}/{own.size}"
-      rows.push("{place.station} {place.slot} {stages[stage]} {rejected} {passed}/{retested}")
+      judged.suspects.push((stage, place))
+      judged.rows.push(
+        "{place.station} {place.slot} {stages[stage]} {rejected} {passed}/{retested}"
+      )
     } else if 2 * passed < retested or not is_beyond_luck([pile], by_slot.size) {
-      trusted.extend(own)
+      judged.trusted.push((stage, place))
     }
   }
 
-  (rows, trusted)
+  judged
 }
 
 // One group for each tester that ran both this lot and another. A rival splits each group in two.
@@ -237,12 +255,9 @@ fn lines_under(title: Str, report: Str) -> List<Text> {
 
 fn check_against_model(seed: u32) {
   floor = draw_floor(seed)
-  var all = List<First>()
-  for stage in 0..stages.size {
-    all.append(floor.filter_map(drive => first_of(drive, stage)))
-  }
-
-  (slot_rows, trusted) = judge_slots(all)
+  slots = judge_slots(firsts_of(floor, ignored: []))
+  trusted = firsts_of(floor, ignored: slots.suspects)
+    .filter(first => slots.trusted.has((first.stage, first.place)))
 
   lot_count = Set.of(trusted.flat_map(first => first.lots.map(lot => (first.stage, lot)))).size
   attempts = floor.flat_map(drive => copy drive.attempts)
@@ -255,7 +270,7 @@ fn check_against_model(seed: u32) {
   }
 
   report = export(floor).report()
-  expect lines_under("SUSPECT SLOTS", report) == slot_rows.sorted()
+  expect lines_under("SUSPECT SLOTS", report) == slots.rows.sorted()
   expect lines_under("ALL LOTS", report) == lot_lines.sorted()
 }
 

@@ -14,6 +14,19 @@ pub data Reviews {
   lots: List<LotReview>,
 }
 
+// The drive failed a later attempt at this stage, in another slot that isn't a suspect there.
+spec fn failed_again_in_sound_slot(trial: Trial, reviews: [SlotReview]) -> Bool {
+  any retest in trial.drive.attempts {
+    retest.failure_code is not none
+      and retest.stage == trial.attempt.stage
+      and retest.time > trial.attempt.time
+      and retest.place != trial.attempt.place
+      and every slot in reviews {
+        if slot.verdict is :suspect { slot.stage != retest.stage or slot.place != retest.place }
+      }
+  }
+}
+
 pub fn review(all: [Drive], stage_count: Size, minimums: Minimums) -> Reviews {
   claim trials.are_first_attempts(result.first_attempts, all, stage_count)
   claim every slot in result.slots {
@@ -30,6 +43,11 @@ pub fn review(all: [Drive], stage_count: Size, minimums: Minimums) -> Reviews {
     if slot.verdict is :suspect {
       trial.attempt.stage != slot.stage or trial.attempt.place != slot.place
     }
+  }
+
+  // A failed retest in a suspect slot never confirms a lot's reject.
+  claim every trial in result.trusted {
+    if trial.finding is :failed_elsewhere { failed_again_in_sound_slot(trial, result.slots) }
   }
 
   claim every lot in result.lots {
