@@ -4,11 +4,6 @@
 - **Should a lot be judged again without a tester that rejected none of it?** It is, since with no
   retests a tester's rejects aren't borne out. So a lot whose rejects in F1 are all borne out is still
   held back if it needs F2's passes to reach a minimum, and then more drives settle it, and not retests.
-- **Should a failed retest count if it ran in a suspect slot?** It does, since only first attempts are
-  left out. So if F1 goes bad and its rejects all go to a bad slot of F2, they're borne out and a good
-  lot can be named, which is at odds with rule 5. Not counting them would change the owner's rule for
-  "borne out", and could hold back a bad lot. The lot is named even if those drives then all pass in a
-  third slot, with no rework.
 - **Is one retest enough to speak for a pile of rejects?** It is. One that fails in another tester bears
   out 30 that are waiting, in a tester or in one slot, and their lot is named. One that fails in a slot's
   comparison group makes all of that group's waiting rejects bad drives, so a slot that's no worse than
@@ -32,6 +27,7 @@
 9. A lot is a suspect exactly if it passes the minimums, the test for luck and the check of testers as
    usually counted, and also either on only its rejects that failed elsewhere or with every lot's rejects
    all counted.
+10. A failed retest in a suspect slot never confirms a lot's reject.
 
 ## Other rules
 - Names are compared exactly, apart from spaces around them, so slot `07` isn't slot `7`. Headers and

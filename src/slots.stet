@@ -1,7 +1,7 @@
 // Finds the slots that reject good drives.
 import ./chance { Matched, Sample }
 import ./drives { Place, Stage }
-import ./trials { Finding, Trial }
+import ./trials { Finding, SlotSet, Trial }
 import ./verdicts { Minimums, Verdict }
 
 // Counts first attempts, by what the retests showed.
@@ -126,7 +126,21 @@ pub fn trusted_trials(take all: List<Trial>, reviews: [SlotReview]) -> List<Tria
   all.into_filtered(trial => not distrusted.has((trial.attempt.stage, trial.attempt.place)))
 }
 
-pub fn distrusted_slots(reviews: [SlotReview]) -> Set<(Stage, Place)> {
+pub fn suspect_slots(reviews: [SlotReview]) -> SlotSet {
+  claim every key: (Stage, Place) {
+    result.has(key)
+      == any slot in reviews { slot.verdict is :suspect and key == (slot.stage, slot.place) }
+  }
+
+  var suspects = SlotSet()
+  for slot in reviews {
+    if slot.verdict is :suspect { suspects.add((slot.stage, slot.place)) }
+  }
+
+  suspects
+}
+
+pub fn distrusted_slots(reviews: [SlotReview]) -> SlotSet {
   claim every slot in reviews {
     if slot.verdict is :suspect { result.has((slot.stage, slot.place)) }
   }
@@ -139,11 +153,7 @@ pub fn distrusted_slots(reviews: [SlotReview]) -> Set<(Stage, Place)> {
     }
   }
 
-  var distrusted = Set<(Stage, Place)>()
-  for slot in reviews {
-    if slot.verdict is :suspect { distrusted.add((slot.stage, slot.place)) }
-  }
-
+  var distrusted = suspect_slots(reviews)
   for _, tester in reviews.group_by(slot => (slot.stage, slot.place.station)) {
     whole = Sample {
       drives: tester.sum(slot => slot.own.tested),

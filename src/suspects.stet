@@ -10,7 +10,7 @@ import ./verdicts { Minimums }
 pub data Reviews {
   first_attempts: List<Trial>,
   slots: List<SlotReview>,
-  trusted: List<Trial>,  // The first attempts that the lots were judged on.
+  trusted: List<Trial>,  // The first attempts, and the findings, that the lots were judged on.
   lots: List<LotReview>,
 }
 
@@ -35,9 +35,13 @@ pub fn review(all: [Drive], stage_count: Size, minimums: Minimums) -> Reviews {
     }
   }
 
-  claim result.trusted == result.first_attempts.filter(trial => {
-    not slots.distrusted_slots(result.slots).has((trial.attempt.stage, trial.attempt.place))
-  })
+  claim trials.are_refound(
+    result.trusted,
+    result.first_attempts.filter(trial => {
+      not slots.distrusted_slots(result.slots).has((trial.attempt.stage, trial.attempt.place))
+    }),
+    ignored: slots.suspect_slots(result.slots),
+  )
 
   claim every trial in result.trusted, slot in result.slots {
     if slot.verdict is :suspect {
@@ -79,7 +83,10 @@ pub fn review(all: [Drive], stage_count: Size, minimums: Minimums) -> Reviews {
 
   first_attempts = trials.of_line(all, stage_count)
   slot_reviews = slots.review(first_attempts, minimums)
-  trusted = slots.trusted_trials(first_attempts, slot_reviews)
+  trusted = trials.ignoring_failed_retests(
+    slots.trusted_trials(first_attempts, slot_reviews),
+    ignored: slots.suspect_slots(slot_reviews),
+  )
   lot_reviews = lots.review(trusted, minimums, drives.multi_tester_stages(all))
   Reviews { first_attempts, slots: slot_reviews, trusted, lots: lot_reviews }
 }

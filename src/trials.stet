@@ -1,7 +1,7 @@
 // A trial is a drive's first attempt at a stage, together with what its retests showed. Causes,
 // slots and lots are all judged on trials, so a drive that's retested ten times is still one piece
 // of evidence.
-import ./drives { Attempt, Drive, Stage }
+import ./drives { Attempt, Drive, Place, Stage }
 
 pub type Finding =
   | passed
@@ -16,16 +16,22 @@ pub data Trial {
   is_decided_in_other_tester: Bool = false,  // It passed or failed elsewhere, in another tester.
 }
 
-// A later attempt at the same stage that ends the wait: any in another slot, or a pass in its own.
-spec fn is_telling(retest: Attempt, first: Attempt) -> Bool {
+pub type SlotSet = Set<(Stage, Place)>
+
+const no_slots: SlotSet = Set()
+
+// A later attempt at the same stage that ends the wait: any pass, or a failure in another slot that
+// isn't ignored.
+spec fn is_telling(retest: Attempt, first: Attempt, ignored: SlotSet) -> Bool {
   retest.stage == first.stage
     and retest.time > first.time
-    and (retest.place != first.place or retest.failure_code is none)
+    and (retest.failure_code is none
+      or (retest.place != first.place and not ignored.has((retest.stage, retest.place))))
 }
 
-spec fn is_first_telling(drive: Drive, retest: Attempt, first: Attempt) -> Bool {
-  is_telling(retest, first) and every other in drive.attempts {
-    if is_telling(other, first) { drives.may_precede(retest, other) }
+spec fn is_first_telling(drive: Drive, retest: Attempt, first: Attempt, ignored: SlotSet) -> Bool {
+  is_telling(retest, first, ignored) and every other in drive.attempts {
+    if is_telling(other, first, ignored) { drives.may_precede(retest, other) }
   }
 }
 
@@ -38,33 +44,33 @@ spec fn is_second_opinion(drive: Drive, retest: Attempt, first: Attempt) -> Bool
 }
 
 // The finding is the one that the drive's history gives for this attempt.
-spec fn Trial.has_right_finding(self) -> Bool {
+spec fn Trial.has_right_finding(self, ignored: SlotSet) -> Bool {
   (@finding is :passed) == (@attempt.failure_code is none) and match @finding {
     :passed => not @is_decided_in_other_tester
     :passed_elsewhere | :failed_elsewhere => any retest in @drive.attempts {
-      is_first_telling(@drive, retest, @attempt)
+      is_first_telling(@drive, retest, @attempt, ignored)
         and is_second_opinion(@drive, retest, @attempt)
         and (retest.failure_code is none) == (@finding is :passed_elsewhere)
         and (retest.place.station != @attempt.place.station) == @is_decided_in_other_tester
     }
     :unconfirmed => not @is_decided_in_other_tester
-      and ((every retest in @drive.attempts { not is_telling(retest, @attempt) })
+      and ((every retest in @drive.attempts { not is_telling(retest, @attempt, ignored) })
         or any retest in @drive.attempts {
-          is_first_telling(@drive, retest, @attempt)
+          is_first_telling(@drive, retest, @attempt, ignored)
             and not is_second_opinion(@drive, retest, @attempt)
         })
   }
 }
 
-pub spec fn Trial.is_true_to_drive(self) -> Bool {
+pub spec fn Trial.is_true_to_drive(self, ignored: SlotSet) -> Bool {
   opaque
-  @drive.began_stage_with(@attempt) and @has_right_finding()
+  @drive.began_stage_with(@attempt) and @has_right_finding(ignored)
 }
 
 // At each stage, the trials are those of the drives that it tested, once each.
 pub spec fn are_first_attempts(trials: [Trial], all: [Drive], stage_count: Size) -> Bool {
   (every trial in trials {
-    trial.attempt.stage < stage_count and trial.is_true_to_drive()
+    trial.attempt.stage < stage_count and trial.is_true_to_drive(no_slots)
   })
     and every stage in 0..stage_count {
       trials.filter(trial => trial.attempt.stage == stage).map(trial => trial.drive)
@@ -88,22 +94,45 @@ pub fn of_line(all: [Drive], stage_count: Size) -> List<Trial> {
 pub fn at_stage(all: [Drive], stage: Stage) -> List<Trial> {
   // Each drive that the stage tested is there once, however often it was retested.
   claim result.map(trial => trial.drive) == all.filter(drive => drive.was_tested(stage))
-  claim every trial in result { trial.attempt.stage == stage and trial.is_true_to_drive() }
+  claim every trial in result {
+    trial.attempt.stage == stage and trial.is_true_to_drive(no_slots)
+  }
 
   var trials = List<Trial>()
   for at, drive in all {
     invariant trials.map(trial => trial.drive) == all[..at].filter(done => done.was_tested(stage))
 
     attempt = drive.first_attempt(stage) else continue
-    trials.push(follow_up(drive, attempt))
+    trials.push(follow_up(drive, attempt, ignored: no_slots))
   }
 
   trials
 }
 
-// A reject is followed until it's first tested in another slot, or passes in its own.
-fn follow_up(drive: Drive, first: Attempt) -> Trial {
-  claim result.drive == drive and result.attempt == first and result.has_right_finding()
+// The same first attempts, with the findings that they'd have if no failed retest in an ignored
+// slot had been logged.
+pub spec fn are_refound(trials: [Trial], all: [Trial], ignored: SlotSet) -> Bool {
+  trials.size == all.size and every at in 0..all.size {
+    trials[at].drive == all[at].drive
+      and trials[at].attempt == all[at].attempt
+      and trials[at].has_right_finding(ignored)
+  }
+}
+
+pub fn ignoring_failed_retests(take all: List<Trial>, ignored: SlotSet) -> List<Trial> {
+  from all
+
+  claim are_refound(result, old all, ignored)
+
+  for edit trial in all { trial = follow_up(trial.drive, trial.attempt, ignored) }
+  all
+}
+
+// A reject is followed until it first passes, or fails in another slot that isn't ignored.
+fn follow_up(drive: Drive, first: Attempt, ignored: SlotSet) -> Trial {
+  from drive, first
+
+  claim result.drive == drive and result.attempt == first and result.has_right_finding(ignored)
 
   // A slot gets no blame for a drive that only passed after a repair.
   claim if result.finding is :passed_elsewhere {
@@ -135,17 +164,18 @@ fn follow_up(drive: Drive, first: Attempt) -> Trial {
   var telling: Attempt? = none
   for at, retest in drive.attempts {
     invariant if telling is some(earliest) {
-      drive.attempts.has(earliest) and is_telling(earliest, first)
+      drive.attempts.has(earliest) and is_telling(earliest, first, ignored)
     }
 
     invariant every other in drive.attempts[..at] {
-      if is_telling(other, first) {
+      if is_telling(other, first, ignored) {
         telling is some(earliest) and drives.may_precede(earliest, other)
       }
     }
 
     if retest.stage != first.stage or retest.time <= first.time { continue }
     if retest.place == first.place and not retest.is_pass() { continue }
+    if not retest.is_pass() and ignored.has((retest.stage, retest.place)) { continue }
     if telling is some(earliest) and not retest.is_before(earliest) { continue }
     telling = retest
   }

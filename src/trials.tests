@@ -51,3 +51,21 @@ test "a trial is decided in another tester only if its deciding retest ran there
     reworks: [rework(2)],
   })
 }
+
+// Slot 9 of tester T1 is ignored at this stage.
+fn trial_ignoring(attempts: [Attempt], stage: Stage = 0) -> (Finding, Bool) {
+  all = [tested(attempts)]
+  ignored = Set.of([(stage, Place { station: "T1", slot: "9" })])
+  trial = ignoring_failed_retests(at_stage(all, 0), ignored)[0]
+  (trial.finding, trial.is_decided_in_other_tester)
+}
+
+test "a failure in an ignored slot leaves the next retest to decide" {
+  twice: List<Attempt> = [failing(1), failing(2, slot: "9")]
+  expect trial_ignoring(twice) == (:unconfirmed, false)
+  expect trial_ignoring(twice + [passing(3)]) == (:unconfirmed, false)
+  expect trial_ignoring(twice + [passing(3, slot: each("2", "9"))]) == (:passed_elsewhere, false)
+  expect trial_ignoring(twice + [in_tester("T2", failing(3, slot: "9"))])
+    == (:failed_elsewhere, true)
+  expect trial_ignoring(twice, stage: 1) == (:failed_elsewhere, false)
+}
