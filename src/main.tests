@@ -271,6 +271,17 @@ test "rejects are borne out if more than half fail in another tester, and not at
   })
 }
 
+test "one failed retest doesn't bear out a pile of rejects" with scenarios {
+  with_tool(() => {
+    expect lots_found(two_days(Run { ..h2_in("F1"), failures: 1, waiting: 30 }))
+      == h2_held_back_by("F1")
+
+    four = two_days(Run { ..h2_in("F1"), passes: 1, failures: 3, waiting: 27 })
+    expect lots_found(four) == h2_held_back_by("F1")
+    expect lots_found(four, "--min-retests 4") == h2_named("30/80  37.5%  0/80   0.0%")
+  })
+}
+
 test "a tester can't bear out its own rejects" with scenarios {
   with_tool(() => {
     expect lots_found(two_days(Run { ..h2_in("F1"), retested_in: "F1", failures: 12, waiting: 8 }))
