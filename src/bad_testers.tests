@@ -16,7 +16,7 @@ data Load { passed: Count, waiting: Backlog = 0, retests: Retests = [] }
 data Retest { tester: Tester, has_failed: Bool, drives: Count }
 type Retests = List<Retest> where it.size <= 2
 
-data Day { by_lot_and_tester: [[Load; 3]; 3], minimum: SmallMinimum }
+data Day { by_lot_and_tester: [[Load; 3]; 3], minimum: SmallMinimum, min_retests: SmallMinimum = 5 }
 
 fn Day.load(self, lot: Heads, tester: Tester) -> edit Load {
   @by_lot_and_tester[Int(lot)][Int(tester)]
@@ -46,7 +46,7 @@ fn Day.report(self) -> Text {
   var records = Floor.new(["final"])
   records.read_log(log)
   records.read_lots(lots)
-  minimums = Minimums { drives: @minimum, retests: 5 }
+  minimums = Minimums { drives: @minimum, retests: @min_retests }
   report.morning_report(["final"], records.into_drives(), minimums, false, "")
 }
 
@@ -92,6 +92,28 @@ test "good drives get no lot named, whatever one of several testers does to them
       if tester != bad { load = Load { passed: load.passed } }
       load.retests.retain(retest => retest.tester == bad or not retest.has_failed)
     }
+  }
+
+  if day.has_several_testers() { expect named_in(day.report()) == [] }
+}
+
+test "one tester's rejects get no lot named while some wait, and too few have been retested" (
+  drawn: Day,
+  bad: Tester,
+) {
+  var day = drawn
+  for lot in Heads.all {
+    for tester in Tester.all {
+      edit load = day.load(lot, tester)
+      load = if tester == bad {
+        Load { ..load, waiting: max(load.waiting, 1), retests: copy load.retests.first_items(1) }
+      } else {
+        Load { passed: load.passed }
+      }
+    }
+
+    retested = day.load(lot, bad).retests.sum(retest => retest.drives)
+    day.min_retests = max(day.min_retests, retested + 1)
   }
 
   if day.has_several_testers() { expect named_in(day.report()) == [] }
@@ -185,7 +207,9 @@ fn Day.stands_out(self, lot: Heads, testers: [Tester], counting: Counting) -> Bo
 fn Day.is_borne_out(self, lot: Heads, tester: Tester) -> Bool {
   elsewhere = @load(lot, tester).retests.filter(retest => retest.tester != tester)
   failed = elsewhere.filter(retest => retest.has_failed)
-  2 * failed.sum(retest => retest.drives) > elsewhere.sum(retest => retest.drives)
+  retested = elsewhere.sum(retest => retest.drives)
+  2 * failed.sum(retest => retest.drives) > retested
+    and retested >= min(@min_retests, @load(lot, tester).failures(:every_reject))
 }
 
 // The testers that the lot has to do without, and can't.

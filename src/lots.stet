@@ -56,11 +56,25 @@ spec fn was_moved(trial: Trial, stage: Stage, lot: Lot, station: Text) -> Bool {
   holds(trial, stage, lot) and ran_in(trial, station) and trial.is_decided_in_other_tester
 }
 
-spec fn was_borne_out(all: [Trial], stage: Stage, lot: Lot, station: Text) -> Bool {
+// Most of those failed, and they were the minimum, or all of the tester's rejects of the lot.
+spec fn was_borne_out(
+  all: [Trial],
+  stage: Stage,
+  lot: Lot,
+  station: Text,
+  minimums: Minimums,
+) -> Bool {
   opaque
-  2 * all.count(
-    trial => was_moved(trial, stage, lot, station) and trial.finding is :failed_elsewhere
-  ) > all.count(trial => was_moved(trial, stage, lot, station))
+  moved = all.count(trial => was_moved(trial, stage, lot, station))
+  failed = all.count(trial => {
+    was_moved(trial, stage, lot, station) and trial.finding is :failed_elsewhere
+  })
+
+  rejects = all.count(trial => {
+    holds(trial, stage, lot) and ran_in(trial, station) and trial.finding is not :passed
+  })
+
+  2 * failed > moved and (moved >= minimums.retests or moved == rejects)
 }
 
 // A suspect has its minimums and a failure, even without any one tester that isn't borne out.
@@ -74,7 +88,7 @@ pub spec fn LotReview.is_fair(
   if @verdict is :suspect {
     has_evidence(all, @stage, @lot, minimums) and every station: Text {
       not has_several_testers
-        or was_borne_out(all, @stage, @lot, station)
+        or was_borne_out(all, @stage, @lot, station, minimums)
         or has_evidence(all.filter(trial => not ran_in(trial, station)), @stage, @lot, minimums)
     }
   }
@@ -109,7 +123,7 @@ spec fn passes_checks(
   opaque
   is_convincing(groups_in(testers), minimums, lot_count) and every tester in testers {
     not has_several_testers
-      or mostly_failed(tester.retests)
+      or has_backing(tester, minimums)
       or is_convincing(groups_apart_from(testers, tester.station), minimums, lot_count)
   }
 }
@@ -213,7 +227,7 @@ fn review_lot(
   claim if result.verdict is :suspect {
     suffice(groups_in(testers), minimums) and every tester in testers {
       not has_several_testers
-        or mostly_failed(tester.retests)
+        or has_backing(tester, minimums)
         or suffice_without(testers, tester.station, minimums)
     }
   }
@@ -360,7 +374,11 @@ fn judge(
   LotReview { stage, lot, drives, comparison, verdict }
 }
 
-spec fn mostly_failed(retests: Sample) -> Bool { retests.failed > retests.drives - retests.failed }
+spec fn has_backing(tester: Evidence, minimums: Minimums) -> Bool {
+  retests = tester.retests
+  retests.failed > retests.drives - retests.failed
+    and (retests.drives >= minimums.retests or retests.drives == tester.every_reject.subject.failed)
+}
 
 // A tester that goes bad as a new lot arrives looks just like a bad lot, until another tester has
 // retested its rejects. So a suspect has to remain one without each tester that isn't borne out.
@@ -372,20 +390,20 @@ fn cross_check(
 ) -> LotReview {
   claim (result.verdict is :suspect)
     == (old found.verdict is :suspect and every tester in testers {
-      mostly_failed(tester.retests)
+      has_backing(tester, minimums)
         or is_convincing(groups_apart_from(testers, tester.station), minimums, lot_count)
     })
 
   claim if result.verdict is :suspect {
     every tester in testers {
-      mostly_failed(tester.retests) or suffice_without(testers, tester.station, minimums)
+      has_backing(tester, minimums) or suffice_without(testers, tester.station, minimums)
     }
   }
 
   // One doubtful tester's rejects are never all that there is against a suspect.
   claim if result.verdict is :suspect {
     every tester in testers {
-      mostly_failed(tester.retests) or any other in testers {
+      has_backing(tester, minimums) or any other in testers {
         other.station != tester.station and other.group.subject.failed > 0
       }
     }
@@ -404,7 +422,7 @@ fn cross_check(
   }
 
   prove every tester in testers {
-    mostly_failed(tester.retests) or any other in testers {
+    has_backing(tester, minimums) or any other in testers {
       other.station != tester.station and other.group.subject.failed > 0
     }
   } by {

@@ -170,13 +170,11 @@ fn holding_tester(all: [First], lot: Lot, testers: [Text], lot_count: Int) -> Te
 
   own = all.filter(first => first.lots.has(lot))
   needed = testers.filter(tester => {
-    moved = own.filter(first => {
-      first.place.station == tester
-        and first.retest is some(retest)
-        and retest.place.station != tester
-    })
-
-    2 * moved.count(first => first.failed_elsewhere()) <= moved.size
+    rejects = own.filter(first => first.place.station == tester and first.is_reject)
+    moved = rejects.filter(first => first.retest is some(retest) and retest.place.station != tester)
+    is_borne_out = 2 * moved.count(first => first.failed_elsewhere()) > moved.size
+      and (moved.size >= minimums.retests or moved.size == rejects.size)
+    not is_borne_out
       and verdict_on(all.filter(first => first.place.station != tester), lot, lot_count)
         != "suspect"
   })

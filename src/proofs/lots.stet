@@ -134,9 +134,15 @@ proof fn describes_without(
   }
 }
 
-proof fn retests_are_counts(tester: Evidence, all: [Trial], stage: Stage, lot: Lot) {
+proof fn retests_are_counts(
+  tester: Evidence,
+  all: [Trial],
+  stage: Stage,
+  lot: Lot,
+  minimums: Minimums,
+) {
   require tester.is_of(all, stage, lot)
-  claim mostly_failed(tester.retests) == was_borne_out(all, stage, lot, tester.station)
+  claim has_backing(tester, minimums) == was_borne_out(all, stage, lot, tester.station, minimums)
 }
 
 proof fn holds_without(
@@ -149,17 +155,17 @@ proof fn holds_without(
 ) {
   require describes(testers, all, stage, lot), suffice(groups_in(testers), minimums)
   require every tester in testers {
-    mostly_failed(tester.retests) or suffice_without(testers, tester.station, minimums)
+    has_backing(tester, minimums) or suffice_without(testers, tester.station, minimums)
   }
 
-  claim was_borne_out(all, stage, lot, station)
+  claim was_borne_out(all, stage, lot, station, minimums)
     or has_evidence(all.filter(trial => not ran_in(trial, station)), stage, lot, minimums)
 
   spec rest = testers.filter(tester => tester.station != station)
   describes_without(testers, all, stage, lot, station)
   groups_are_evidence(rest, all.filter(trial => not ran_in(trial, station)), stage, lot, minimums)
   if testers.first_where(tester => tester.station == station) is some(tester) {
-    retests_are_counts(tester, all, stage, lot)
+    retests_are_counts(tester, all, stage, lot, minimums)
   } else {
     prove rest == testers
   }
@@ -177,7 +183,7 @@ proof fn review_is_fair(
   require if found.verdict is :suspect { suffice(groups_in(testers), minimums) }
   require if found.verdict is :suspect and has_several_testers {
     every tester in testers {
-      mostly_failed(tester.retests) or suffice_without(testers, tester.station, minimums)
+      has_backing(tester, minimums) or suffice_without(testers, tester.station, minimums)
     }
   }
 
@@ -188,7 +194,7 @@ proof fn review_is_fair(
   groups_are_evidence(testers, all, found.stage, found.lot, minimums)
   if found.verdict is :suspect and has_several_testers {
     prove every station: Text {
-      was_borne_out(all, found.stage, found.lot, station)
+      was_borne_out(all, found.stage, found.lot, station, minimums)
         or has_evidence(
           all.filter(trial => not ran_in(trial, station)),
           found.stage,
