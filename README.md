@@ -18,7 +18,7 @@ in a made-up day of 400 drives.
 | `--lots FILE` | The lots in each drive. May be repeated |
 | `--since TIME` | Only the drives that started then or later, as in `--since "2027-01-06 12:00"` |
 | `--min-drives N` | The fewest drives in a suspect lot, and in any comparison group (30) |
-| `--min-retests N` | The fewest rejects of a suspect slot that were retested elsewhere (5) |
+| `--min-retests N` | The fewest retests elsewhere that can name a slot, or speak for other rejects (5) |
 | `--all-lots` | Show every lot's comparison, and not only the suspects' |
 
 It exits with 0 after a report, 1 for a bad row (which it names, printing no report), 2 for a wrong
@@ -71,13 +71,14 @@ replaced all of the drive's parts of that component.
 A tester that goes bad as a new lot arrives makes that lot look bad. So a would-be suspect is judged
 again without each tester, one at a time, whose rejects of it aren't *borne out*, with the same
 minimums and threshold for luck. They're borne out if, of those whose deciding retest ran in another
-tester, more than half failed it. With no such retests, they aren't. If any of those judgments doesn't
-find a suspect, the lot is "not suspect", keeps its figures, and neither gets nor causes a caution:
+tester, more than half failed it. There also have to be `--min-retests` of those, unless they're all of
+that tester's rejects of the lot. If any of those judgments doesn't find a suspect, the lot is "not
+suspect", keeps its figures, and neither gets nor causes a caution:
 
     Held back: at final, heads H2 isn't a suspect without tester F1.
 
-- **Retests in another tester settle a held-back lot.** If F1's rejects mostly fail there too, F1 no
-  longer holds the lot back. If they pass, they stop counting against the lot, and F1 needs a look.
+- **Retests in another tester settle a held-back lot.** If enough of F1's rejects fail there too, F1
+  no longer holds the lot back. If they pass, they stop counting against the lot, and F1 needs a look.
   Send them straight there, since a reject's *deciding retest* is its first in another slot, with no
   rework, swap or pass before it. If F1 rejected none of the lot, it takes more drives instead.
 - **A stage with one tester has no such check.** Where one tester ran every attempt of the reported

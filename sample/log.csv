@@ -822,7 +822,7 @@ time,serial,stage,station,slot,result,failure_code
 2027-01-06 20:55:48,TH0000376,final,F2,3,pass,
 2027-01-06 18:47:36,TH0000377,servo,S1,2,pass,
 2027-01-06 20:02:36,TH0000377,final,F2,1,fail,HEAD-AMPLITUDE
-2027-01-06 22:13:36,TH0000377,final,F2,2,fail,HEAD-AMPLITUDE
+2027-01-06 22:13:36,TH0000377,final,F1,2,fail,HEAD-AMPLITUDE
 2027-01-07 01:06:36,TH0000377,,,,scrap,
 2027-01-06 18:47:24,TH0000378,servo,S1,4,pass,
 2027-01-06 20:42:24,TH0000378,final,F1,1,pass,

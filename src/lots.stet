@@ -415,7 +415,7 @@ fn cross_check(
   if found.verdict is not :suspect { return found }
 
   for tester in testers.sorted_by(tester => (-tester.group.subject.failed, tester.station[..])) {
-    if is_borne_out(tester) { continue }
+    if is_borne_out(tester, minimums) { continue }
     again =
       judge(found.stage, found.lot, groups_without(testers, tester.station), minimums, lot_count)
     if again.verdict is not :suspect { return found.held_back(:tester(tester.station)) }
@@ -432,7 +432,11 @@ fn cross_check(
   found
 }
 
-fn is_borne_out(tester: Evidence) -> Bool { 2 * tester.retests.failed > tester.retests.drives }
+fn is_borne_out(tester: Evidence, minimums: Minimums) -> Bool {
+  rejects = tester.every_reject.subject.failed
+  tester.retests.drives >= min(minimums.retests, rejects)
+    and 2 * tester.retests.failed > tester.retests.drives
+}
 
 fn groups_without(testers: [Evidence], station: Str) -> List<Matched> {
   claim identical(result, groups_apart_from(testers, station))

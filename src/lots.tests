@@ -134,9 +134,17 @@ test "a tester with no rejects of a lot isn't borne out, so the lot has to do wi
 }
 
 test "retests of another lot's rejects bear out nothing" {
-  all = run_of("H1", 40, 20) + run_of("H2", 40, 0) + borne_out("H2", 1)
+  all = run_of("H1", 40, 20) + run_of("H2", 40, 0) + borne_out("H2", 5)
   expect review_of("H1", all).held_back_by == :tester("T1")
-  expect review_of("H1", all + borne_out("H1", 1)).verdict == :suspect
+  expect review_of("H1", all + borne_out("H1", 5)).verdict == :suspect
+}
+
+test "fewer retests than the minimum bear a tester out only if every one of its rejects had one" {
+  all = borne_out("H1", 4) + run_of("H1", 30, 0) + run_of("H2", 400, 0)
+  expect review_of("H1", all).verdict == :suspect
+
+  never_left_t1 = batch(1, each(:unconfirmed, :passed_elsewhere, :failed_elsewhere))
+  expect review_of("H1", all + built_with("H1", never_left_t1)).held_back_by == :tester("T1")
 }
 
 test "any attempt makes a stage's second tester, and one at another stage doesn't" {

@@ -15,7 +15,7 @@ data Options {
   stages: StageList,  // the line's stages in order, with commas between them
   since: Since?,  // only the drives that started at this time or later, as in "2027-01-06 06:00"
   min_drives: Minimum = 30,  // the fewest drives in a suspect lot, or in a comparison group
-  min_retests: Minimum = 5,  // the fewest rejects of a suspect slot that were retested elsewhere
+  min_retests: Minimum = 5,  // the fewest retests that can name a slot, or speak for other rejects
   all_lots: Bool,  // list every lot's comparison, and not only the suspects'
 }
 

@@ -4,7 +4,7 @@ pub type Minimum = Int where it >= 1, "has to be at least 1"
 
 pub data Minimums {
   drives: Minimum,   // In a lot, and in any comparison group.
-  retests: Minimum,  // A slot's rejects that were retested elsewhere.
+  retests: Minimum,  // Rejects that were retested elsewhere, before they speak for the rest.
 }
 
 pub table Verdict | label: Str {
