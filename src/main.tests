@@ -282,6 +282,20 @@ test "one failed retest doesn't bear out a pile of rejects" with scenarios {
   })
 }
 
+test "one failed retest in the other slots doesn't get an ordinary slot named" with scenarios {
+  with_tool(() => {
+    in_slot =
+      List.filled_by(5, at => Run { ..h1_in("F1"), drives: 20, slot: at + 1, retested_in: "F1" })
+    write_runs(
+      [Run { ..in_slot[0], passes: 5 }, Run { ..in_slot[1], failures: 1, waiting: 4 }]
+        + in_slot[2..].map(run => Run { ..run, waiting: 5 })
+    )
+    expect run_command("--stages final --lots lots log").stdout.contains(
+      "somewhere else\nNone.\nVerdicts: 0 suspect, 1 not suspect, 4 below the minimum sample,"
+    )
+  })
+}
+
 test "a tester can't bear out its own rejects" with scenarios {
   with_tool(() => {
     expect lots_found(two_days(Run { ..h2_in("F1"), retested_in: "F1", failures: 12, waiting: 8 }))
