@@ -82,7 +82,13 @@ fn rejects_more_good_drives(own: [First], others: [First], slot_count: Int) -> B
   rejects = others.count(first => first.is_reject)
   retested = others.count(first => first.retest is not none)
   passed = others.count(first => first.passed_elsewhere())
-  good = if retested == 0 { rejects } else { (rejects * passed).ceil_div(retested) }
+  failed = others.count(first => first.failed_elsewhere())
+  good = if retested < minimums.retests {
+    rejects - failed
+  } else {
+    (rejects * passed).ceil_div(retested)
+  }
+
   rates = Matched {
     subject: sample(own, first => first.passed_elsewhere()),
     others: Sample { drives: others.size, failed: good },

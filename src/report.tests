@@ -244,6 +244,16 @@ test "suspect slots are ranked by false rejects, and then by stage, station and 
     == ["T2 9 final", "T1 2 servo", "T1 3 servo", "T2 1 servo", "T1 1 final"]
 }
 
+test "the other slots' rate takes their waiting rejects to be good until enough were retested" {
+  all = batch(20, :passed_elsewhere)
+    + batch(10, :unconfirmed, slot: "2")
+    + batch(4, :failed_elsewhere, slot: "2")
+    + batch(86, :passed, slot: "2")
+  (retests, rate) = each((5, " 10.0%"), (4, " 0.0%"))
+  expect morning_report(stages, all, Minimums { drives: 30, retests }, false, "")
+    .contains("{rate}\nVerdicts: 1 suspect,")
+}
+
 test "lots are ranked by verdict and by excess failures, and then by stage, component and lot" {
   all = at_final(built_with("A1", batch(30, :passed)) + built_with("A2", batch(30, :passed)))
     + built_with("A4", batch(30, :passed), "media")

@@ -1,3 +1,4 @@
+import random
 import ./drives { Drive }
 import ./histories { batch, passing, tested, at_final }
 
@@ -33,6 +34,31 @@ test "a slot isn't named for what the other slots do too, whether or not theirs 
   own = batch(10, :passed_elsewhere) + batch(90, :passed)
   others = good_slot(900) + batch(100, each(:passed_elsewhere, :unconfirmed), slot: "2")
   expect verdict_on_slot_1(own + others) == :not_suspect
+}
+
+type Count = Int where 0 <= it <= 20
+
+test "a slot that rejects no more than the rest isn't named on too few of their retests" (
+  passed: Count,
+  rejected: Count,
+  min_retests: Count,
+  seed: u32,
+) {
+  var rng = random.new(seed), all = batch(passed, :passed) + batch(rejected, :passed_elsewhere)
+  minimums = Minimums { drives: 1, retests: max(min_retests, 1) }
+  var retests_left = rng.below(minimums.retests)
+  for number in 2..7 {
+    station = "T{rng.below(2)}"
+    retested = min(rejected, rng.below(retests_left + 1))
+    failed = rng.below(retested + 1)
+    retests_left -= retested
+    all += batch(passed, :passed, station, "{number}")
+      + batch(failed, :failed_elsewhere, station, "{number}")
+      + batch(retested - failed, :passed_elsewhere, station, "{number}")
+      + batch(rejected - retested, :unconfirmed, station, "{number}")
+  }
+
+  expect review(trials.at_stage(all, 0), minimums).all(slot => slot.verdict is not :suspect)
 }
 
 test "bad drives in the other slots don't hide a bad slot" {
@@ -73,6 +99,23 @@ test "a harsh tester is told by the other testers, even if it runs most of the s
 test "a slot isn't excused by neighbors whose rejects usually pass elsewhere too" {
   own = batch(4, :passed_elsewhere) + batch(2, :failed_elsewhere) + batch(90, :passed)
   expect verdict_on_slot_1(own + harsh_tester(10)) == :suspect
+}
+
+test "it takes the minimum of retests to speak for the waiting rejects of a slot's neighbors" {
+  own = batch(25, :passed_elsewhere) + batch(75, :passed)
+  neighbors = batch(2, :passed_elsewhere, slot: "2") + batch(20, :unconfirmed, slot: "2")
+  all = own + neighbors + good_slot(75) + batch(900, :passed, "T2", slot: "2")
+  expect verdict_on_slot_1(all + batch(2, :failed_elsewhere, slot: "2")) == :not_suspect
+  expect verdict_on_slot_1(all + batch(3, :failed_elsewhere, slot: "2")) == :suspect
+}
+
+test "and for those of the other testers, before a tester counts as harsh" {
+  own = batch(10, :passed_elsewhere) + batch(90, :passed)
+  neighbors = batch(10, :passed_elsewhere, slot: "2") + batch(10, :failed_elsewhere, slot: "2")
+  t2 = batch(30, :unconfirmed, "T2", slot: "2") + batch(970, :passed, "T2", slot: "2")
+  all = own + neighbors + good_slot(180) + t2
+  expect verdict_on_slot_1(all + batch(4, :failed_elsewhere, "T2", slot: "2")) == :suspect
+  expect verdict_on_slot_1(all + batch(5, :failed_elsewhere, "T2", slot: "2")) == :not_suspect
 }
 
 fn trusted_count(all: [Drive]) -> Int {
