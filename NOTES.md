@@ -4,10 +4,6 @@
 - **Should a lot be judged again without a tester that rejected none of it?** It is, since with no
   retests a tester's rejects aren't borne out. So a lot whose rejects in F1 are all borne out is still
   held back if it needs F2's passes to reach a minimum, and then more drives settle it, and not retests.
-- **Is one retest enough to speak for a pile of rejects?** It is. One that fails in another tester bears
-  out 30 that are waiting, in a tester or in one slot, and their lot is named. One that fails in a slot's
-  comparison group makes all of that group's waiting rejects bad drives, so a slot that's no worse than
-  the rest can be named. Asking for `--min-retests` there would stop both, and name real faults later.
 - **Should an attempt after scrap count at all?** It can be a first attempt or a deciding retest, and a
   failure undoes that stage's pass. So testing scrapped drives moves the yields, and can get a slot named.
 - **Should a time far in the past be refused?** Only Buddhist Era years are. A retest from a tester whose
@@ -49,8 +45,8 @@
   a verdict for each stage.
 - A slot is judged on first attempts only, so one that only runs retests is never named.
 - A reject that passes in its own slot is no evidence against the slot, and still counts against its lots.
-- In a slot's comparison group, rejects that weren't retested elsewhere are taken to be good as often
-  as the retested ones were, or all to be good if none was retested.
+- In any comparison group for slots, rejects that weren't retested elsewhere are taken to be good as
+  often as the retested ones were, or all to be good if fewer than `--min-retests` were retested.
 - A slot that's no worse than the rest of a harsh tester isn't named, unless the rejects of the rest
   usually pass elsewhere too.
 - A slot with far more rejects than the rest of its tester is left out of the lots' comparison, even if

@@ -106,7 +106,7 @@ fn slot_section(stages: [Text], reviews: [SlotReview], minimums: Minimums) -> Te
     fraction(slot.own.rejected(), slot.own.tested),
     fraction(slot.own.passed_elsewhere, slot.own.retested()),
     percent(slot.own.passed_elsewhere, slot.own.tested),
-    percent(slot.others.likely_good_rejects(), slot.others.tested),
+    percent(slot.others.likely_good_rejects(minimums), slot.others.tested),
   ])
 
   titles = [

@@ -15,9 +15,9 @@ pub fn Tally.rejected(self) -> Int { @retested() + @unconfirmed }
 
 // Operators retest the rejects of a slot that they distrust, and often no others. So in a
 // comparison group, rejects with no second opinion are taken to be good as often as the retested
-// ones were, and all to be good if none was retested.
-pub fn Tally.likely_good_rejects(self) -> Int {
-  if @retested() == 0 { return @unconfirmed }
+// ones were, and all to be good if too few were retested to tell.
+pub fn Tally.likely_good_rejects(self, minimums: Minimums) -> Int {
+  if @retested() < minimums.retests { return @passed_elsewhere + @unconfirmed }
   @passed_elsewhere + (@unconfirmed * @passed_elsewhere).ceil_div(@retested())
 }
 
@@ -75,8 +75,8 @@ pub fn review(all: [Trial], minimums: Minimums) -> List<SlotReview> {
       has_sample: own.retested() >= minimums.retests,
       has_comparison: others.tested >= minimums.drives,
       stands_out: own.usually_passes_elsewhere()
-        and rejects_more_good_drives(own, others, by_slot.size)
-        and not is_like_its_harsh_tester(own, tester, whole, by_slot.size),
+        and rejects_more_good_drives(own, others, minimums, by_slot.size)
+        and not is_like_its_harsh_tester(own, tester, whole, minimums, by_slot.size),
     )
 
     reviews.push(SlotReview { stage, place, own, others, verdict })
@@ -88,10 +88,15 @@ pub fn review(all: [Trial], minimums: Minimums) -> List<SlotReview> {
 fn Tally.usually_passes_elsewhere(self) -> Bool { @passed_elsewhere > @failed_elsewhere }
 
 // On a stage with a flaky test, every slot's rejects pass elsewhere, and no one slot is at fault.
-fn rejects_more_good_drives(own: Tally, others: Tally, slot_count: Size) -> Bool {
+fn rejects_more_good_drives(
+  own: Tally,
+  others: Tally,
+  minimums: Minimums,
+  slot_count: Size,
+) -> Bool {
   rates = Matched {
     subject: Sample { drives: own.tested, failed: own.passed_elsewhere },
-    others: Sample { drives: others.tested, failed: others.likely_good_rejects() },
+    others: Sample { drives: others.tested, failed: others.likely_good_rejects(minimums) },
   }
 
   verdicts.is_beyond_luck(chance.of_so_many_failures([rates]), slot_count)
@@ -99,11 +104,17 @@ fn rejects_more_good_drives(own: Tally, others: Tally, slot_count: Size) -> Bool
 
 // On a tester that's a little harsh throughout, luck gives a few slots a run of good rejects.
 // That's no excuse if the rejects of the tester's other slots usually pass elsewhere too.
-fn is_like_its_harsh_tester(own: Tally, tester: Tally, stage: Tally, slot_count: Size) -> Bool {
+fn is_like_its_harsh_tester(
+  own: Tally,
+  tester: Tally,
+  stage: Tally,
+  minimums: Minimums,
+  slot_count: Size,
+) -> Bool {
   neighbors = tester.minus(own)
   not neighbors.usually_passes_elsewhere()
-    and rejects_more_good_drives(neighbors, stage.minus(tester), slot_count)
-    and not rejects_more_good_drives(own, neighbors, slot_count)
+    and rejects_more_good_drives(neighbors, stage.minus(tester), minimums, slot_count)
+    and not rejects_more_good_drives(own, neighbors, minimums, slot_count)
 }
 
 // The trials that lots are judged on. A distrusted slot's passes are left out along with its
