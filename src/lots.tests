@@ -127,10 +127,16 @@ test "without a tester, a lot needs the same minimums" {
   ).held_back_by == :tester("T1")
 }
 
-test "a tester with no rejects of a lot isn't borne out, so the lot has to do without it" {
-  rest = run_of("H2", 40, 0) + run_of("H1", 10, 0, "T2") + run_of("H2", 40, 0, "T2")
-  expect review_of("H1", borne_out("H1", 29) + rest).held_back_by == :tester("T2")
-  expect review_of("H1", borne_out("H1", 30) + rest).verdict == :suspect
+test "a lot only has to do without a tester that has a failure counted against it" {
+  all = borne_out("H1", 29)
+    + run_of("H2", 40, 0)
+    + run_of("H1", 10, 0, "T2")
+    + run_of("H2", 40, 0, "T2")
+  expect review_of("H1", all).verdict == :suspect
+  expect review_of("H1", all + built_with("H1", batch(1, :passed_elsewhere, "T2"))).verdict
+    == :suspect
+  expect review_of("H1", all + built_with("H1", batch(1, :unconfirmed, "T2"))).held_back_by
+    == :tester("T2")
 }
 
 test "retests of another lot's rejects bear out nothing" {

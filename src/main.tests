@@ -296,6 +296,13 @@ test "one failed retest in the other slots doesn't get an ordinary slot named" w
   })
 }
 
+test "a tester with nothing to retest doesn't hold back a bad lot" with scenarios {
+  with_tool(() => {
+    runs = two_days(Run { ..h2_in("F1"), failures: 10 }).map(run => Run { ..run, drives: 20 })
+    expect lots_found(runs) == h2_named("10/40  25.0%  0/40   0.0%")
+  })
+}
+
 test "a tester can't bear out its own rejects" with scenarios {
   with_tool(() => {
     expect lots_found(two_days(Run { ..h2_in("F1"), retested_in: "F1", failures: 12, waiting: 8 }))
