@@ -216,6 +216,7 @@ fn Day.is_borne_out(self, lot: Heads, tester: Tester) -> Bool {
 fn Day.holding_testers(self, lot: Heads, counting: Counting) -> List<Tester> {
   Tester.all.filter(tester => {
     @has_several_testers()
+      and @load(lot, tester).failures(counting) > 0
       and not @is_borne_out(lot, tester)
       and not @stands_out(lot, Tester.all.filter(other => other != tester), counting)
   })
@@ -248,4 +249,23 @@ test "a lot is named exactly if it passes the checks as usually counted, and on 
   expect named_in(text) == named
   expect text.lines().filter(line => line.starts_with("Held back")).join("\n")
     == held_back.join("\n")
+}
+
+test "a lot that stands out is named once all of its rejects have failed in another tester" (
+  bad: Heads,
+  seed: u32,
+) {
+  var rng = random.new(seed)
+  var day = Day { by_lot_and_tester: [[Load { passed: 0 }; 3]; 3], minimum: 1 + rng.below(20) }
+  for tester in Tester.all {
+    for lot in Heads.all { day.load(lot, tester).passed = rng.below(9) }
+    if rng.below(2) == 0 { continue }
+
+    next = Tester.all[(Int(tester) + 1) % 3]
+    day.load(bad, tester).retests = [
+      Retest { tester: next, has_failed: true, drives: rng.below(13) },
+    ]
+  }
+
+  expect named_in(day.report()).has(bad) == day.stands_out(bad, Tester.all, :usual)
 }

@@ -77,7 +77,15 @@ spec fn was_borne_out(
   2 * failed > moved and (moved >= minimums.retests or moved == rejects)
 }
 
-// A suspect has its minimums and a failure, even without any one tester that isn't borne out.
+spec fn has_failure_in(all: [Trial], stage: Stage, lot: Lot, station: Text) -> Bool {
+  opaque
+  any trial in all {
+    holds(trial, stage, lot) and ran_in(trial, station) and is_failure(trial)
+  }
+}
+
+// A suspect has its minimums and a failure, even without any one tester whose failures aren't borne
+// out.
 pub spec fn LotReview.is_fair(
   self,
   all: [Trial],
@@ -88,6 +96,7 @@ pub spec fn LotReview.is_fair(
   if @verdict is :suspect {
     has_evidence(all, @stage, @lot, minimums) and every station: Text {
       not has_several_testers
+        or not has_failure_in(all, @stage, @lot, station)
         or was_borne_out(all, @stage, @lot, station, minimums)
         or has_evidence(all.filter(trial => not ran_in(trial, station)), @stage, @lot, minimums)
     }
@@ -123,7 +132,7 @@ spec fn passes_checks(
   opaque
   is_convincing(groups_in(testers), minimums, lot_count) and every tester in testers {
     not has_several_testers
-      or has_backing(tester, minimums)
+      or is_settled(tester, minimums)
       or is_convincing(groups_apart_from(testers, tester.station), minimums, lot_count)
   }
 }
@@ -227,7 +236,7 @@ fn review_lot(
   claim if result.verdict is :suspect {
     suffice(groups_in(testers), minimums) and every tester in testers {
       not has_several_testers
-        or has_backing(tester, minimums)
+        or is_settled(tester, minimums)
         or suffice_without(testers, tester.station, minimums)
     }
   }
@@ -374,6 +383,11 @@ fn judge(
   LotReview { stage, lot, drives, comparison, verdict }
 }
 
+// The lot needn't be judged again without this tester.
+spec fn is_settled(tester: Evidence, minimums: Minimums) -> Bool {
+  tester.group.subject.failed == 0 or has_backing(tester, minimums)
+}
+
 spec fn has_backing(tester: Evidence, minimums: Minimums) -> Bool {
   retests = tester.retests
   retests.failed > retests.drives - retests.failed
@@ -390,20 +404,20 @@ fn cross_check(
 ) -> LotReview {
   claim (result.verdict is :suspect)
     == (old found.verdict is :suspect and every tester in testers {
-      has_backing(tester, minimums)
+      is_settled(tester, minimums)
         or is_convincing(groups_apart_from(testers, tester.station), minimums, lot_count)
     })
 
   claim if result.verdict is :suspect {
     every tester in testers {
-      has_backing(tester, minimums) or suffice_without(testers, tester.station, minimums)
+      is_settled(tester, minimums) or suffice_without(testers, tester.station, minimums)
     }
   }
 
   // One doubtful tester's rejects are never all that there is against a suspect.
   claim if result.verdict is :suspect {
     every tester in testers {
-      has_backing(tester, minimums) or any other in testers {
+      is_settled(tester, minimums) or any other in testers {
         other.station != tester.station and other.group.subject.failed > 0
       }
     }
@@ -422,7 +436,7 @@ fn cross_check(
   }
 
   prove every tester in testers {
-    has_backing(tester, minimums) or any other in testers {
+    is_settled(tester, minimums) or any other in testers {
       other.station != tester.station and other.group.subject.failed > 0
     }
   } by {

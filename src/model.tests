@@ -180,7 +180,8 @@ fn holding_tester(all: [First], lot: Lot, testers: [Text], lot_count: Int) -> Te
     moved = rejects.filter(first => first.retest is some(retest) and retest.place.station != tester)
     is_borne_out = 2 * moved.count(first => first.failed_elsewhere()) > moved.size
       and (moved.size >= minimums.retests or moved.size == rejects.size)
-    not is_borne_out
+    rejects.any(first => first.is_failure())
+      and not is_borne_out
       and verdict_on(all.filter(first => first.place.station != tester), lot, lot_count)
         != "suspect"
   })

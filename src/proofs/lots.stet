@@ -155,10 +155,11 @@ proof fn holds_without(
 ) {
   require describes(testers, all, stage, lot), suffice(groups_in(testers), minimums)
   require every tester in testers {
-    has_backing(tester, minimums) or suffice_without(testers, tester.station, minimums)
+    is_settled(tester, minimums) or suffice_without(testers, tester.station, minimums)
   }
 
-  claim was_borne_out(all, stage, lot, station, minimums)
+  claim not has_failure_in(all, stage, lot, station)
+    or was_borne_out(all, stage, lot, station, minimums)
     or has_evidence(all.filter(trial => not ran_in(trial, station)), stage, lot, minimums)
 
   spec rest = testers.filter(tester => tester.station != station)
@@ -183,7 +184,7 @@ proof fn review_is_fair(
   require if found.verdict is :suspect { suffice(groups_in(testers), minimums) }
   require if found.verdict is :suspect and has_several_testers {
     every tester in testers {
-      has_backing(tester, minimums) or suffice_without(testers, tester.station, minimums)
+      is_settled(tester, minimums) or suffice_without(testers, tester.station, minimums)
     }
   }
 
@@ -194,7 +195,8 @@ proof fn review_is_fair(
   groups_are_evidence(testers, all, found.stage, found.lot, minimums)
   if found.verdict is :suspect and has_several_testers {
     prove every station: Text {
-      was_borne_out(all, found.stage, found.lot, station, minimums)
+      not has_failure_in(all, found.stage, found.lot, station)
+        or was_borne_out(all, found.stage, found.lot, station, minimums)
         or has_evidence(
           all.filter(trial => not ran_in(trial, station)),
           found.stage,
