@@ -1,9 +1,6 @@
 # Notes
 
 ## Open questions
-- **Should a lot be judged again without a tester that rejected none of it?** It is, since with no
-  retests a tester's rejects aren't borne out. So a lot whose rejects in F1 are all borne out is still
-  held back if it needs F2's passes to reach a minimum, and then more drives settle it, and not retests.
 - **Should an attempt after scrap count at all?** It can be a first attempt or a deciding retest, and a
   failure undoes that stage's pass. So testing scrapped drives moves the yields, and can get a slot named.
 - **Should a time far in the past be refused?** Only Buddhist Era years are. A retest from a tester whose
@@ -60,6 +57,8 @@
   Lots go by verdict and by failures above those expected, and then by stage, component and lot.
 - Judging a lot without a tester drops only that tester's first attempts. The retests that it ran for
   others still count, and the same slots are left out.
+- In a recount, a tester has failures counted against a lot if that recount gives it any. So with every
+  reject counted, a lot is judged again without a tester whose rejects all passed elsewhere.
 - If several testers each hold a lot back, the report gives the one with the most failures counted
   against the lot, and then the first by name.
 - A held-back line only gives a tester that holds the lot back as usually counted. A lot that fails both

@@ -69,18 +69,18 @@ replaced all of the drive's parts of that component.
 
 ### Held-back lots
 A tester that goes bad as a new lot arrives makes that lot look bad. So a would-be suspect is judged
-again without each tester, one at a time, whose rejects of it aren't *borne out*, with the same
-minimums and threshold for luck. They're borne out if, of those whose deciding retest ran in another
-tester, more than half failed it. There also have to be `--min-retests` of those, unless they're all of
-that tester's rejects of the lot. If any of those judgments doesn't find a suspect, the lot is "not
-suspect", keeps its figures, and neither gets nor causes a caution:
+again without each tester, one at a time, that has failures counted against it and whose rejects of it
+aren't *borne out*, with the same minimums and threshold for luck. They're borne out if, of those whose
+deciding retest ran in another tester, more than half failed it. There also have to be `--min-retests`
+of those, unless they're all of that tester's rejects of the lot. If any of those judgments doesn't find
+a suspect, the lot is "not suspect", keeps its figures, and neither gets nor causes a caution:
 
     Held back: at final, heads H2 isn't a suspect without tester F1.
 
 - **Retests in another tester settle a held-back lot.** If enough of F1's rejects fail there too, F1
   no longer holds the lot back. If they pass, they stop counting against the lot, and F1 needs a look.
   Send them straight there, since a reject's *deciding retest* is its first in another slot, with no
-  rework, swap or pass before it. If F1 rejected none of the lot, it takes more drives instead.
+  rework, swap or pass before it.
 - **A stage with one tester has no such check.** Where one tester ran every attempt of the reported
   drives, retests included, a lot can still be named for that tester's fault.
 - **Testers that go bad together can still get a lot named,** since only one is left out at a time, and
@@ -120,12 +120,12 @@ Proved, for any drive histories:
   that component, at their first attempt, in testers that ran both. A reject that passed elsewhere isn't
   a failure in either.
 - A lot is only a suspect if both of those groups have the minimum of drives, and it has a failure. At a
-  stage with several testers, that's still so without any one tester that isn't borne out. So a
-  suspect's failures are never all in one such tester.
+  stage with several testers, that's still so without any one tester whose failures aren't borne out. So
+  a suspect's failures are never all in one such tester.
 - A lot is a suspect exactly if it passes its checks as usually counted, and on one of the two recounts.
   To pass, it has to have those minimums and the statistics have to say that it stands out, both with all
-  testers and, at a stage with several, without each one that isn't borne out. The proof covers the
-  counts that the statistics are given, and not what they make of them.
+  testers and, at a stage with several, without each one whose failures aren't borne out. The proof
+  covers the counts that the statistics are given, and not what they make of them.
 - Every slot that ran a first attempt gets a verdict, and so does every lot in one that remains.
 
 The proofs begin at the drives' histories, and end at the counts and verdicts. They're about runs that

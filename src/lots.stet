@@ -395,7 +395,8 @@ spec fn has_backing(tester: Evidence, minimums: Minimums) -> Bool {
 }
 
 // A tester that goes bad as a new lot arrives looks just like a bad lot, until another tester has
-// retested its rejects. So a suspect has to remain one without each tester that isn't borne out.
+// retested its rejects. So a suspect has to remain one without each tester whose failures aren't
+// borne out.
 fn cross_check(
   take found: LotReview,
   testers: [Evidence],
@@ -429,7 +430,7 @@ fn cross_check(
   if found.verdict is not :suspect { return found }
 
   for tester in testers.sorted_by(tester => (-tester.group.subject.failed, tester.station[..])) {
-    if is_borne_out(tester, minimums) { continue }
+    if tester.group.subject.failed == 0 or is_borne_out(tester, minimums) { continue }
     again =
       judge(found.stage, found.lot, groups_without(testers, tester.station), minimums, lot_count)
     if again.verdict is not :suspect { return found.held_back(:tester(tester.station)) }

@@ -139,6 +139,14 @@ test "a lot only has to do without a tester that has a failure counted against i
     == :tester("T2")
 }
 
+test "a recount goes by its own failures in choosing the testers to do without" {
+  // With every reject counted, H1 only stands out for T3's, which were all good drives.
+  alike = built_with("H1", batch(40, :unconfirmed) + batch(40, :unconfirmed, "T2"))
+    + built_with("H2", batch(40, :passed_elsewhere) + batch(40, :passed_elsewhere, "T2"))
+  gone_bad = built_with("H1", batch(40, :passed_elsewhere, "T3")) + run_of("H2", 40, 0, "T3")
+  expect review_of("H1", alike + gone_bad).held_back_by == :waiting_rejects
+}
+
 test "retests of another lot's rejects bear out nothing" {
   all = run_of("H1", 40, 20) + run_of("H2", 40, 0) + borne_out("H2", 5)
   expect review_of("H1", all).held_back_by == :tester("T1")
