@@ -16,11 +16,11 @@ fn problem_in(log: Str) -> Text {
 
 test "a drive's rows are gathered by its serial number" {
   rows = """
-    1970-01-01T00:01:00Z,A,final,T1,1,fail,E1
-    1970-01-01T00:01:00Z,B,servo,T1,2,pass,
-    1970-01-01T00:02:00Z,A,servo,,,rework,
-    1970-01-01T00:04:00Z,A,,,,scrap,
-    1970-01-01T00:03:00Z,A,,,,scrap,
+    2027-01-01T00:01:00Z,A,final,T1,1,fail,E1
+    2027-01-01T00:01:00Z,B,servo,T1,2,pass,
+    2027-01-01T00:02:00Z,A,servo,,,rework,
+    2027-01-01T00:04:00Z,A,,,,scrap,
+    2027-01-01T00:03:00Z,A,,,,scrap,
     """
   expect read_drives(header + rows) == [
     Drive { serial: "A", attempts: [failing(1, 1)], reworks: [rework(2)], scrapped_at: minute(3) },
@@ -30,14 +30,14 @@ test "a drive's rows are gathered by its serial number" {
 
 test "a spreadsheet's export is read" {
   log = "\u{feff}Serial, Operator,Time,Stage,Station,Slot,Result,Failure_Code\r\n"
-    + " A ,\"สมชาย, กะดึก\",1970-01-01 07:01:00,servo,T1,1,FAIL,\r\n,,,,,,,\r\n"
+    + " A ,\"สมชาย, กะดึก\",2027-01-01 07:01:00,servo,T1,1,FAIL,\r\n,,,,,,,\r\n"
   expect read_drives(log) == [Drive { serial: "A", attempts: [failing(1, code: "")] }]
 }
 
 test "names are compared exactly, apart from the spaces around them" {
-  rows = "1970-01-01T00:01:00Z,A,servo,T1,7,pass,\n"
-    + "1970-01-01T00:02:00Z,\u{a0}A\u{3000},servo,T1,07,pass,\n"
-    + "1970-01-01T00:03:00Z,a,servo,T1,7,pass,\n"
+  rows = "2027-01-01T00:01:00Z,A,servo,T1,7,pass,\n"
+    + "2027-01-01T00:02:00Z,\u{a0}A\u{3000},servo,T1,07,pass,\n"
+    + "2027-01-01T00:03:00Z,a,servo,T1,7,pass,\n"
   expect read_drives(header + rows) == [
     Drive { serial: "A", attempts: [passing(1, slot: "7"), passing(2, slot: "07")] },
     Drive { serial: "a", attempts: [passing(3, slot: "7")] },
@@ -63,9 +63,9 @@ test "a row that can't be understood is refused" {
 
 test "lots are joined to the log by serial number, and may have swap times" {
   var floor = Floor.new(["servo"])
-  floor.read_log("{header}1970-01-01T00:01:00Z,A,servo,T1,1,pass,")
+  floor.read_log("{header}2027-01-01T00:01:00Z,A,servo,T1,1,pass,")
   floor.read_lots("serial,component,lot\nB,heads,H1\n")
-  floor.read_lots("serial,component,lot,swapped_in\nA,heads,H1,\nA,heads,H2,1970-01-01T00:02:00Z")
+  floor.read_lots("serial,component,lot,swapped_in\nA,heads,H1,\nA,heads,H2,2027-01-01T00:02:00Z")
   expect floor.into_drives() == [
     Drive {
       serial: "A",
@@ -124,13 +124,13 @@ test "a row that only shares some words with the header is read" {
 }
 
 test "extra columns are ignored even if they share a name" {
-  log = "{header.trim()},{each("temp,temp", "note,Note", " , ")}\n1970-01-01T00:01:00Z,A,servo,T1,1,pass,,x,y"
+  log = "{header.trim()},{each("temp,temp", "note,Note", " , ")}\n2027-01-01T00:01:00Z,A,servo,T1,1,pass,,x,y"
   expect read_drives(log) == [Drive { serial: "A", attempts: [passing(1)] }]
 }
 
 test "a no-break space in the header doesn't hide the swap times" {
   var floor = Floor.new(["servo"])
-  floor.read_lots("serial,component,lot,swapped_in\u{a0}\nA,heads,H2,1970-01-01T00:02:00Z")
+  floor.read_lots("serial,component,lot,swapped_in\u{a0}\nA,heads,H2,2027-01-01T00:02:00Z")
   expect floor.into_drives() == [Drive { serial: "A", parts: [part_from("H2", swapped_in: 2)] }]
 }
 
@@ -149,9 +149,9 @@ test "a file reads the same whatever its extra columns, and however its header i
   seed: u32,
 ) {
   var rng = random.new(seed), floor = Floor.new(["servo"])
-  floor.read_log(draw_file(edit rng, header.trim(), "1970-01-01T00:01:00Z,A,servo,T1,1,fail,E1"))
+  floor.read_log(draw_file(edit rng, header.trim(), "2027-01-01T00:01:00Z,A,servo,T1,1,fail,E1"))
   floor.read_lots(
-    draw_file(edit rng, "serial,component,lot,swapped_in", "A,heads,H2,1970-01-01T00:02:00Z")
+    draw_file(edit rng, "serial,component,lot,swapped_in", "A,heads,H2,2027-01-01T00:02:00Z")
   )
   expect floor.into_drives()
     == [Drive { serial: "A", attempts: [failing(1)], parts: [part_from("H2", swapped_in: 2)] }]

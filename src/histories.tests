@@ -1,8 +1,11 @@
 // Short ways to write a drive's history in a test. Times are in minutes.
+import time
 import ./drives { Attempt, Drive, Lot, Part, Place, Rework, Stage }
 import ./trials { Finding }
 
-pub fn minute(number: Int) -> Moment { Moment.epoch() + 1m * number }
+const new_year = time.parse("2027-01-01T00:00:00Z") else panic("it's a valid time")
+
+pub fn minute(number: Int) -> Moment { new_year + 1m * number }
 
 pub fn passing(at: Int, stage: Stage = 0, slot: Str = "1") -> Attempt {
   Attempt { time: minute(at), stage, place: Place { station: "T1", slot }, failure_code: none }
