@@ -503,6 +503,23 @@ test "a bad row stops the report, and is named" with scenarios {
   })
 }
 
+test "a time from a clock that was reset stops the report" with scenarios {
+  with_tool(() => {
+    write_file(
+      "log",
+      header + """
+        2027-01-06 06:00:00,A,final,F1,1,fail,READ
+        1970-01-01 07:05:00,A,final,F2,1,pass,
+        """,
+    )
+    expect run_command("--stages final log") == CommandResult {
+      exit_code: 1,
+      stderr: "drive-yield: log, line 3: time is \"1970-01-01 07:05:00\", but has to be in 2002 or later, "
+        + "Thai time (a clock may have been reset)\n",
+    }
+  })
+}
+
 test "a missing file or a wrong option exits with 2" with scenarios {
   with_tool(() => {
     expect run_command("--stages servo x")
