@@ -1,4 +1,5 @@
 // These tests run the real main on a simulated machine.
+import time
 import server/scenarios { CommandResult, run_command, start_command, write_file }
 
 const header = "time,serial,stage,station,slot,result,failure_code\n"
@@ -516,6 +517,35 @@ test "a time from a clock that was reset stops the report" with scenarios {
       exit_code: 1,
       stderr: "drive-yield: log, line 3: time is \"1970-01-01 07:05:00\", but has to be in 2002 or later, "
         + "Thai time (a clock may have been reset)\n",
+    }
+  })
+}
+
+type Minutes = Int where 0 <= it <= 100_000_000
+
+test "each time that's read is refused exactly if it's before 2002, Thai time" (
+  distance: Minutes,
+  is_early: Bool,
+  has_offset: Bool,
+) with scenarios {
+  cutoff = time.parse("2002-01-01T00:00:00+07:00") else panic("it's a valid time")
+  moment = if is_early { cutoff - 1s - 1m * distance } else { cutoff + 1m * distance }
+  text = if has_offset { "{moment}" } else { "{"{moment + 7h}".first_bytes(19)}" }
+  with_tool(() => {
+    write_file("attempt", "{header}{text},A,final,F1,1,pass,")
+    write_file("rework", "{header}{text},A,final,,,rework,")
+    write_file("scrap", "{header}{text},A,,,,scrap,")
+    write_file("lots", "serial,component,lot,swapped_in\nA,heads,H1,{text}")
+    for (args, refusal) in [
+      ("attempt", 1),
+      ("rework", 1),
+      ("scrap", 1),
+      ("--lots lots", 1),
+      ("--since {text}", 2),
+    ] {
+      ended = run_command("--stages servo,final monday {args}")
+      expect ended.exit_code == if is_early { refusal } else { 0 }
+      expect ended.stderr.contains("a clock may have been reset") == is_early
     }
   })
 }
