@@ -1,10 +1,7 @@
 # Notes
 
 ## Open questions
-- **Should an attempt after scrap count at all?** It can be a first attempt or a deciding retest, and a
-  failure undoes that stage's pass. So testing scrapped drives moves the yields, and can get a slot named.
-- **Should a time far in the past be refused?** Only Buddhist Era years are. A retest from a tester whose
-  clock went back to 1970 becomes the first attempt, with no warning, which is at odds with rule 3.
+None.
 
 ## Rules that must always hold
 1. Every drive counts once, as passed, scrapped or still in progress.
@@ -33,7 +30,8 @@
 - After a rework, a drive has to pass the stage that it goes back to, and all later ones, again. Its
   first attempts stay as they were.
 - Scrap is final. A later pass doesn't count toward final yield, and the drive is listed under "Records
-  to check".
+  to check". An attempt after scrap can still be a first attempt or a deciding retest, and a failure
+  then undoes that stage's pass.
 - A scrapped drive counts as scrapped at each stage that tested it and that it holds no pass for, so
   the stages' scrap counts needn't add up to the line's.
 - A drive that's only in the lots file is in progress, whatever `--since` says. One that skipped a

@@ -148,7 +148,8 @@ fn required(row: Row, column: Str) -> Str {
 }
 
 fn time_in(row: Row, column: Str) -> Moment {
-  times.parse(cell(row, column)) else fail unexpected(row, column, times.expected)
+  text = cell(row, column)
+  times.parse(text) else fail unexpected(row, column, times.expected(text))
 }
 
 fn unexpected(row: Row, column: Str, expected: Str) -> BadRow {

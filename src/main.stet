@@ -25,7 +25,13 @@ Options is cli.Cli {
 
 type Files = List<cli.File> where it.size > 0
 type StageList = Text where is_stage_list(it), "has a name that's empty or repeated"
-type Since = Text where times.parse(it) is not none, "has to be a time such as 2027-01-06T06:00"
+
+type NotTooEarly = Text
+  where not times.is_too_early(it),
+    "has to be in 2002 or later, Thai time (a clock may have been reset)"
+
+type Since = NotTooEarly
+  where times.parse(it) is not none, "has to be a time such as 2027-01-06T06:00"
 
 type Failure = unreadable(Text) | bad_data(Text)
 

@@ -8,14 +8,30 @@ const thai_offset = 7h
 // into a retest, so a year that can only be Buddhist Era is refused.
 const first_refused_year = 2400
 
-pub const expected =
-  "a time such as 2027-01-06 14:30:00 or 2027-01-06T14:30:00+07:00, with a " + "Western year"
+// A clock that was reset starts again in a year such as 1970 or 2000, which would turn a retest
+// into a first attempt.
+const first_year = 2002
+
+// What a time that was refused has to be.
+pub fn expected(text: Str) -> Text {
+  if is_too_early(text) {
+    return "in {first_year} or later, Thai time (a clock may have been reset)"
+  }
+
+  "a time such as 2027-01-06 14:30:00 or 2027-01-06T14:30:00+07:00, with a Western year"
+}
+
+pub fn is_too_early(text: Str) -> Bool { parse_any_year(text) is some(moment) and is_reset(moment) }
+
+fn is_reset(moment: Moment) -> Bool { time.date(moment + thai_offset).year < first_year }
 
 // Reads an RFC 3339 timestamp, or a date and a time of day with no offset, which is Thai time.
 pub fn parse(text: Str) -> Moment? {
-  moment = try (time.parse(text) else parse_thai_time(text))
-  if time.date(moment).year < first_refused_year { moment } else { none }
+  moment = try parse_any_year(text)
+  if is_reset(moment) or time.date(moment).year >= first_refused_year { none } else { moment }
 }
+
+fn parse_any_year(text: Str) -> Moment? { time.parse(text) else parse_thai_time(text) }
 
 fn parse_thai_time(text: Str) -> Moment? {
   (date, time_of_day) = text.cut(if text.has('T') { 'T' } else { ' ' })
@@ -26,6 +42,12 @@ test parse {
   "2027-01-06 07:30:00"       => time.parse("2027-01-06T00:30:00Z")
   "2027-01-06T06:59"          => time.parse("2027-01-05T23:59:00Z")
   "2027-01-06T09:00:00+09:00" => time.parse("2027-01-06T00:00:00Z")
+  "2002-01-01 00:00:00"       => time.parse("2001-12-31T17:00:00Z")
+  "2001-12-31T17:00:00Z"      => time.parse("2001-12-31T17:00:00Z")
+  "2001-12-31 23:59:59"       => none
+  "2002-01-01T01:59:59+09:00" => none
+  "0000-01-01 00:00:00"       => none
+  "9999-12-31T23:59:59Z"      => none
   "2570-01-06 07:30:00"       => none
   "2027-02-30 07:30:00"       => none
   "06/01/2027 07:30:00"       => none
