@@ -76,6 +76,7 @@ pub spec fn Evidence.is_of(self, all: [Trial], stage: Stage, lot: Lot) -> Bool {
     and are_retests_of(@retests, all, trial => holds(trial, stage, lot) and ran_in(trial, @station))
 }
 
+// Both recounts have the true counts too.
 pub spec fn Evidence.has_recounts_of(self, all: [Trial], stage: Stage, lot: Lot) -> Bool {
   opaque
   are_rejects_of(@every_reject.subject, all, trial => {
@@ -99,6 +100,7 @@ pub spec fn describes(testers: [Evidence], all: [Trial], stage: Stage, lot: Lot)
   opaque
   has_no_repeats(testers)
     and (every tester in testers { tester.is_of(all, stage, lot) })
+    and (every tester in testers { tester.has_recounts_of(all, stage, lot) })
     and every trial in all {
       if holds(trial, stage, lot) {
         any tester in testers { ran_in(trial, tester.station) }
@@ -131,7 +133,6 @@ pub fn Counts.lots(self) -> List<(Stage, Lot)> { @by_lot.keys() }
 pub fn Counts.evidence_on(self, stage: Stage, lot: Lot, all: ProofOnly<[Trial]>) -> List<Evidence> {
   proved require @are_of(all)
   claim describes(result, all, stage, lot)
-  claim every tester in result { tester.has_recounts_of(all, stage, lot) }
 
   stations = @by_lot.get((stage, lot)) else panic("the lot was counted")
   totals = @by_component.get((stage, lot.component)) else panic("a lot's component was counted")

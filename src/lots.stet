@@ -115,10 +115,12 @@ spec fn groups_apart_from(testers: [Evidence], station: Str) -> [Matched] {
   groups_in(testers.filter(tester => tester.station != station))
 }
 
-// The lot has its minimums in these groups, and fails more than luck would explain.
+// The lot has its minimums in these groups, and fails more than luck would explain. Saying that
+// `compare` returns spares each proof that uses this from showing it.
 spec fn is_convincing(groups: [Matched], minimums: Minimums, lot_count: Size) -> Bool {
   opaque
   min(compared_drives(groups), comparison_drives(groups)) >= minimums.drives
+    and compare(groups) returns _
     and compare(groups).stands_out(lot_count)
 }
 
@@ -137,6 +139,14 @@ spec fn passes_checks(
   }
 }
 
+spec fn on_confirmed_rejects(testers: [Evidence]) -> [Evidence] {
+  testers.map(tester => Evidence { ..tester, group: tester.only_confirmed })
+}
+
+spec fn on_every_reject(testers: [Evidence]) -> [Evidence] {
+  testers.map(tester => Evidence { ..tester, group: tester.every_reject })
+}
+
 // It passes them as usually counted, and on one of the two recounts.
 spec fn is_due(
   testers: [Evidence],
@@ -145,11 +155,9 @@ spec fn is_due(
   lot_count: Size,
 ) -> Bool {
   opaque
-  only_confirmed = testers.map(tester => Evidence { ..tester, group: tester.only_confirmed })
-  every_reject = testers.map(tester => Evidence { ..tester, group: tester.every_reject })
   passes_checks(testers, minimums, has_several_testers, lot_count)
-    and (passes_checks(only_confirmed, minimums, has_several_testers, lot_count)
-      or passes_checks(every_reject, minimums, has_several_testers, lot_count))
+    and (passes_checks(on_confirmed_rejects(testers), minimums, has_several_testers, lot_count)
+      or passes_checks(on_every_reject(testers), minimums, has_several_testers, lot_count))
 }
 
 // The lot is a suspect exactly if the true counts in its testers call for that.
@@ -163,7 +171,6 @@ pub spec fn LotReview.has_due_verdict(
   opaque
   any testers: List<Evidence> {
     describes(testers, all, @stage, @lot)
-      and (every tester in testers { tester.has_recounts_of(all, @stage, @lot) })
       and (@verdict is :suspect) == is_due(testers, minimums, has_several_testers, lot_count)
   }
 }
@@ -179,10 +186,8 @@ pub fn review(
   }
 
   // A lot is named exactly if it passes the checks as usually counted, and on a recount.
-  claim every found in result, lot_count: Size {
-    if lot_count == result.size {
-      found.has_due_verdict(all, minimums, multi_tester_stages.has(found.stage), lot_count)
-    }
+  claim every found in result {
+    found.has_due_verdict(all, minimums, multi_tester_stages.has(found.stage), result.size)
   }
 
   // Each lot gets a verdict at each stage that tested it, and only there.
@@ -204,10 +209,8 @@ pub fn review(
         and found.has_figures_of(all)
     }
 
-    invariant every found in reviews, lot_count: Size {
-      if lot_count == tested.size {
-        found.has_due_verdict(all, minimums, multi_tester_stages.has(found.stage), lot_count)
-      }
+    invariant every found in reviews {
+      found.has_due_verdict(all, minimums, multi_tester_stages.has(found.stage), tested.size)
     }
 
     testers = counts.evidence_on(stage, lot, proof_only(all))
@@ -275,17 +278,32 @@ fn needs_retests(
   has_several_testers: Bool,
   lot_count: Size,
 ) -> Bool {
+  claim result
+    == (found.verdict is :suspect
+      and not passes_checks(on_confirmed_rejects(testers), minimums, has_several_testers, lot_count)
+      and not passes_checks(on_every_reject(testers), minimums, has_several_testers, lot_count))
+
   if found.verdict is not :suspect { return false }
 
-  recounts = [
-    testers.map(tester => Evidence { ..tester, group: tester.only_confirmed }),
-    testers.map(tester => Evidence { ..tester, group: tester.every_reject }),
-  ]
-  recounts.all(recount => {
-    again =
-      judge_and_check(found.stage, found.lot, recount, minimums, has_several_testers, lot_count)
-    again.verdict is not :suspect
-  })
+  only_confirmed = testers.map(tester => Evidence { ..tester, group: tester.only_confirmed })
+  every_reject = testers.map(tester => Evidence { ..tester, group: tester.every_reject })
+  prove identical(only_confirmed, on_confirmed_rejects(testers))
+  prove identical(every_reject, on_every_reject(testers))
+  not is_still_suspect(found, only_confirmed, minimums, has_several_testers, lot_count)
+    and not is_still_suspect(found, every_reject, minimums, has_several_testers, lot_count)
+}
+
+fn is_still_suspect(
+  found: LotReview,
+  recount: [Evidence],
+  minimums: Minimums,
+  has_several_testers: Bool,
+  lot_count: Size,
+) -> Bool {
+  claim result == passes_checks(recount, minimums, has_several_testers, lot_count)
+
+  again = judge_and_check(found.stage, found.lot, recount, minimums, has_several_testers, lot_count)
+  again.verdict is :suspect
 }
 
 // Lots of different components go into the same drives, so a bad one makes its companions look bad.
@@ -448,9 +466,9 @@ fn cross_check(
 }
 
 fn is_borne_out(tester: Evidence, minimums: Minimums) -> Bool {
-  rejects = tester.every_reject.subject.failed
-  tester.retests.drives >= min(minimums.retests, rejects)
-    and 2 * tester.retests.failed > tester.retests.drives
+  retested = tester.retests.drives
+  are_enough = retested >= minimums.retests or retested == tester.every_reject.subject.failed
+  are_enough and 2 * tester.retests.failed > retested
 }
 
 fn groups_without(testers: [Evidence], station: Str) -> List<Matched> {

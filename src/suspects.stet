@@ -59,15 +59,9 @@ pub fn review(all: [Drive], stage_count: Size, minimums: Minimums) -> Reviews {
       and lot.has_figures_of(result.trusted)
   }
 
-  claim every lot in result.lots, lot_count: Size {
-    if lot_count == result.lots.size {
-      lot.has_due_verdict(
-        result.trusted,
-        minimums,
-        drives.has_several_testers(all, lot.stage),
-        lot_count,
-      )
-    }
+  claim every lot in result.lots {
+    has_several_testers = drives.has_several_testers(all, lot.stage)
+    lot.has_due_verdict(result.trusted, minimums, has_several_testers, result.lots.size)
   }
 
   claim every trial in result.first_attempts {

@@ -144,7 +144,6 @@ proof fn lot_is_described(
   }
 
   claim describes(testers, all, stage, lot)
-  claim every tester in testers { tester.has_recounts_of(all, stage, lot) }
 
   prove every tester in testers {
     tester.is_of(all, stage, lot) and tester.has_recounts_of(all, stage, lot)

@@ -132,6 +132,10 @@ proof fn describes_without(
   prove every tester in testers {
     if tester.station != station { tester.is_of(rest, stage, lot) }
   }
+
+  prove every tester in testers {
+    if tester.station != station { tester.has_recounts_of(rest, stage, lot) }
+  }
 }
 
 proof fn retests_are_counts(
@@ -141,7 +145,8 @@ proof fn retests_are_counts(
   lot: Lot,
   minimums: Minimums,
 ) {
-  require tester.is_of(all, stage, lot)
+  require tester.is_of(all, stage, lot), tester.has_recounts_of(all, stage, lot)
+  claim (tester.group.subject.failed > 0) == has_failure_in(all, stage, lot, tester.station)
   claim has_backing(tester, minimums) == was_borne_out(all, stage, lot, tester.station, minimums)
 }
 
@@ -224,11 +229,6 @@ proof fn verdict_is_due(
   lot_count: Size,
 ) {
   require testers.size <= Size.max_items(), describes(testers, all, found.stage, found.lot)
-  require every tester in testers { tester.has_recounts_of(all, found.stage, found.lot) }
   require (found.verdict is :suspect) == is_due(testers, minimums, has_several_testers, lot_count)
-  claim every same: Size {
-    if same == lot_count {
-      found.has_due_verdict(all, minimums, has_several_testers, same)
-    }
-  }
+  claim found.has_due_verdict(all, minimums, has_several_testers, lot_count)
 }
