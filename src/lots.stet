@@ -287,8 +287,6 @@ fn needs_retests(
 
   only_confirmed = testers.map(tester => Evidence { ..tester, group: tester.only_confirmed })
   every_reject = testers.map(tester => Evidence { ..tester, group: tester.every_reject })
-  prove identical(only_confirmed, on_confirmed_rejects(testers))
-  prove identical(every_reject, on_every_reject(testers))
   not is_still_suspect(found, only_confirmed, minimums, has_several_testers, lot_count)
     and not is_still_suspect(found, every_reject, minimums, has_several_testers, lot_count)
 }

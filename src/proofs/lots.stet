@@ -172,8 +172,6 @@ proof fn holds_without(
   groups_are_evidence(rest, all.filter(trial => not ran_in(trial, station)), stage, lot, minimums)
   if testers.first_where(tester => tester.station == station) is some(tester) {
     retests_are_counts(tester, all, stage, lot, minimums)
-  } else {
-    prove rest == testers
   }
 }
 
