@@ -1,7 +1,15 @@
 # Notes
 
 ## Open questions
-None.
+- **Should a failed retest count if its slot is only left out to await retests?** It does, since that
+  slot isn't a suspect yet. So it can still bear out a bad tester and get a good lot named, which is at
+  odds with rule 5. So can a bad slot that only runs retests.
+- **Should one failed retest bring a slot's pile back into the lots' comparison?** It does. At a stage
+  with one tester, a slot's 30 waiting rejects can then get their lot named, which is at odds with rule 5
+  too. Asking for `--min-retests` there would stop that.
+- **Should a reject that can no longer get a deciding retest count as awaiting one?** One that was
+  reworked first, or passed in its own slot, is never confirmed. So a mildly bad lot whose rejects go
+  straight to rework stays held back "while its rejects await retests", with none to run.
 
 ## Rules that must always hold
 1. Every drive counts once, as passed, scrapped or still in progress.

@@ -88,9 +88,10 @@ a suspect, the lot is "not suspect", keeps its figures, and neither gets nor cau
   they can bear out each other's rejects.
 
 Rejects count against a lot until they pass elsewhere, so the newest lot looks worse than lots whose
-false rejects were already cleared. So a lot that no tester holds back is *recounted* in two ways: on
-only its rejects that failed elsewhere, and with every lot's rejects all counted. Unless it passes the
-minimums, the test for luck and the check of testers on one of those, it's held back too:
+false rejects were already cleared. A would-be suspect that no tester holds back is therefore
+*recounted* in two ways: on only its rejects that failed elsewhere, and with every lot's rejects all
+counted. Unless it passes the minimums, the test for luck and the check of testers on one of those, it's
+held back too:
 
     Held back: at final, heads H2 isn't a suspect while its rejects await retests.
 
@@ -133,12 +134,12 @@ The proofs begin at the drives' histories, and end at the counts and verdicts. T
 finish, and don't rule out a panic.
 
 Only tested:
-- Reading the files, gathering rows by serial number, `--since`, the exit codes, and laying out the
-  report, including the order of its rows.
+- Reading the files, which times are refused, gathering rows by serial number, `--since`, the exit codes,
+  and laying out the report, including the order of its rows.
 - The statistics, and so that a lot isn't blamed for a harsh tester, and that real faults get named.
   Fisher's test is checked by brute force, and one test plants faults in a day of 300,000 drives.
 - That a bad slot is ever named, and which of the other three verdicts a slot or a lot gets if it isn't
-  a suspect.
+  a suspect. So is how many of the rejects in a slot's comparison groups are taken to be good.
 - The ranking of causes, the slots' figures, the cautions, which reason a held-back line gives,
   and "Records to check".
 - That the order or repetition of rows doesn't matter.
