@@ -1,18 +1,14 @@
 # Notes
 
 ## Open questions
-- **Should a failed retest count if its slot is only left out to await retests?** It does, since that
-  slot isn't a suspect yet. So it can still bear out a bad tester and get a good lot named, which is at
-  odds with rule 5. So can a bad slot that only runs retests.
-- **Should one failed retest bring a slot's pile back into the lots' comparison?** It does. At a stage
-  with one tester, a slot's 30 waiting rejects can then get their lot named, which is at odds with rule 5
-  too. Asking for `--min-retests` there would stop that.
-- **Should a reject that can no longer get a deciding retest count as awaiting one?** One that was
-  reworked first, or passed in its own slot, is never confirmed. So a mildly bad lot whose rejects go
-  straight to rework stays held back "while its rejects await retests", with none to run.
+- **Should rejects that failed elsewhere still count toward a slot's pile?** They don't, as before: the
+  pile that gets a slot left out is its rejects that are waiting or passed elsewhere. So a pile that only
+  just stands out can shrink to what luck explains, and the slot is then back in the lots' comparison with
+  fewer than `--min-retests`. Counting them would stop that, but would leave out for good a slot whose
+  four rejects had all failed elsewhere.
 
 ## Rules that must always hold
-1. Every drive counts once, as passed, scrapped or still in progress.
+1. Every drive counts once, as passed, scrapped or still in progress, unless an option leaves it out.
 2. A drive isn't called passed if it was scrapped, or still has a stage to pass, or hasn't passed the last
    stage since its latest swap.
 3. A successful retest never improves first-attempt yield.
@@ -25,7 +21,12 @@
 9. A lot is a suspect exactly if it passes the minimums, the test for luck and the check of testers as
    usually counted, and also either on only its rejects that failed elsewhere or with every lot's rejects
    all counted.
-10. A failed retest in a suspect slot never confirms a lot's reject.
+10. A failed retest never confirms a lot's reject if its slot is left out of the lots' comparison, as
+    a suspect or to await retests.
+11. Back-to-back periods' first-attempt counts, passed and failed, add up to those of the period that
+    spans them, at each stage and for the line.
+12. A report with `--to` never changes when valid log rows or swaps from that time on are added.
+13. A retest never counts as a first attempt, wherever the period starts.
 
 ## Other rules
 - Names are compared exactly, apart from spaces around them, so slot `07` isn't slot `7`. Headers and
@@ -42,18 +43,32 @@
   then undoes that stage's pass.
 - A scrapped drive counts as scrapped at each stage that tested it and that it holds no pass for, so
   the stages' scrap counts needn't add up to the line's.
-- A drive that's only in the lots file is in progress, whatever `--since` says. One that skipped a
-  stage is in progress too.
+- A drive that's only in the lots file is in progress, whatever `--since` or `--from` says, but `--to`
+  ignores it. One that skipped a stage is in progress too.
+- A date alone is midnight, Thai time, in `--from`, `--to` and `--since`. In a file it's a bad row.
+- With `--from`, only a drive's standings just before the period and at its end decide whether it's left
+  out. So one that was reworked in the period and passed again is left out, and a stage's row can count
+  a drive that the heading doesn't.
+- For "Records to check", any log row in the period brings a drive in, even a second scrap row, and a
+  swap doesn't. Its problem may be from before the period.
+- The count of drives that started before `--since` leaves out those that `--to` ignores. The count of
+  those that finished before `--from` leaves out both.
+- Whether a stage has several testers goes by attempts before the period too, but not by the drives that
+  `--since` leaves out.
+- A trend row's start drops any fraction of a second, but its counts go by the exact time.
 - Causes count first attempts only. The same code at two stages is two causes, and a slot or a lot gets
   a verdict for each stage.
-- A slot is judged on first attempts only, so one that only runs retests is never named.
+- A slot is judged on the period's first attempts only. So one that only runs retests in the period is
+  never named or left out, and its failed retests count against lots.
 - A reject that passes in its own slot is no evidence against the slot, and still counts against its lots.
+- A reject that can no longer get a deciding retest still counts as awaiting one.
 - In any comparison group for slots, rejects that weren't retested elsewhere are taken to be good as
   often as the retested ones were, or all to be good if fewer than `--min-retests` were retested.
 - A slot that's no worse than the rest of a harsh tester isn't named, unless the rejects of the rest
   usually pass elsewhere too.
 - A slot with far more rejects than the rest of its tester is left out of the lots' comparison, even if
-  it can't be named yet, until most of its retested rejects fail elsewhere.
+  it can't be named yet, until at least `--min-retests` of its rejects were retested elsewhere, and most
+  of those failed.
 - A lot's comparison group is the drives that have a recorded lot of the same component, and none of
   this lot. A lot with no first attempt in a trusted slot gets no verdict.
 - The first attempts in a slot that's left out of the lots' comparison don't count toward bearing out
