@@ -62,9 +62,10 @@ replaced all of the drive's parts of that component.
   tester. *Expected* is how many would have failed at their rates. Rejects that passed elsewhere don't
   count as failures, and what ran in a suspect slot is left out. A caution follows if another suspect
   in the same drives may explain it.
-- **A failed retest in a suspect slot says nothing about a lot.** Lots are judged as if it hadn't been
-  logged, so the next retest decides. A pass there still counts. The causes, the slots, and which slots
-  are left out go by every retest.
+- **A failed retest in a slot that's left out says nothing about a lot,** whether the slot is a suspect
+  or its many rejects await retests. Lots are judged as if it hadn't been logged, so the next retest
+  decides. A pass there still counts. The causes, the slots, and which slots are left out go by every
+  retest.
 - A suspect has to be beyond luck, by Fisher's exact test at 5%, shared among all the slots or all the
   lots. So on a healthy floor, up to about one report in twenty still names a slot, and likewise a lot.
 
@@ -116,8 +117,8 @@ Proved, for any drive histories:
 - Lots are judged on all the first attempts except those in the slots that are left out at that stage,
   and a suspect slot is always left out. Which other slots are left out, to await retests, is only
   tested. What follows is about the first attempts that remain.
-- For lots, a reject's deciding retest is found without its failed retests in that stage's suspect
-  slots. So such a retest never confirms it.
+- For lots, a reject's deciding retest is found without its failed retests in the slots that are left
+  out at that stage. So such a retest never confirms it.
 - A lot's *Failed* and *Other lots* counts are those of the drives that held it, or only other lots of
   that component, at their first attempt, in testers that ran both. A reject that passed elsewhere isn't
   a failure in either.

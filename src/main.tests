@@ -409,6 +409,19 @@ test "a suspect slot can't bear out a bad tester" with scenarios {
   })
 }
 
+test "nor can a slot that's left out to await retests" with scenarios {
+  with_tool(() => {
+    pile = Run { ..h1_in("F2"), drives: 8, slot: 11, waiting: 8 }
+    gone_bad = Run { ..h2_in("F1"), retest_slot: 11, failures: 10 }
+    expect lots_found(two_days(gone_bad)) == h2_named("10/80  12.5%  0/80   0.0%")
+    expect lots_found(two_days(gone_bad) + [pile]) == h2_held_back_by("F1")
+
+    // The causes still go by every retest.
+    expect run_command("--stages final log").stdout
+      .contains("\nLINK  final      18  100.0%                 0                10         0\n")
+  })
+}
+
 test "a drive whose heads were swapped has to pass the last stage again" with scenarios {
   expected = """
     5 drives: 3 passed, 0 scrapped, 2 in progress

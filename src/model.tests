@@ -97,8 +97,8 @@ fn rejects_more_good_drives(own: [First], others: [First], slot_count: Int) -> B
   is_beyond_luck([rates], slot_count)
 }
 
-// `rows` are those of the table of suspects. Lots are judged on first attempts in `trusted` slots.
-data JudgedSlots { rows: List<Text> = [], suspects: Slots = [], trusted: Slots = [] }
+// `rows` are those of the table of suspects.
+data JudgedSlots { rows: List<Text> = [], left_out: Slots = [] }
 
 fn judge_slots(all: [First]) -> JudgedSlots {
   by_slot = all.group_by(first => (first.stage, first.place))
@@ -125,12 +125,12 @@ fn judge_slots(all: [First]) -> JudgedSlots {
 
     if is_suspect {
       rejected = "{own.count(first => first.is_reject)}/{own.size}"
-      judged.suspects.push((stage, place))
+      judged.left_out.push((stage, place))
       judged.rows.push(
         "{place.station} {place.slot} {stages[stage]} {rejected} {passed}/{retested}"
       )
-    } else if 2 * passed < retested or not is_beyond_luck([pile], by_slot.size) {
-      judged.trusted.push((stage, place))
+    } else if 2 * passed >= retested and is_beyond_luck([pile], by_slot.size) {
+      judged.left_out.push((stage, place))
     }
   }
 
@@ -261,8 +261,8 @@ fn lines_under(title: Str, report: Str) -> List<Text> {
 fn check_against_model(seed: u32) {
   floor = draw_floor(seed)
   slots = judge_slots(firsts_of(floor, ignored: []))
-  trusted = firsts_of(floor, ignored: slots.suspects)
-    .filter(first => slots.trusted.has((first.stage, first.place)))
+  trusted = firsts_of(floor, ignored: slots.left_out)
+    .filter(first => not slots.left_out.has((first.stage, first.place)))
 
   lot_count = Set.of(trusted.flat_map(first => first.lots.map(lot => (first.stage, lot)))).size
   attempts = floor.flat_map(drive => copy drive.attempts)

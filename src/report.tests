@@ -279,12 +279,12 @@ test "a failed retest doesn't bear out a tester if it ran in a suspect slot" {
   expect report.contains("\nHeld back: at servo, heads H1 isn't a suspect without tester T1.\n")
 }
 
-test "it does if that slot is only left out to await retests" {
+test "nor does it if that slot is only left out to await retests" {
   moved = List.filled(20, tested([failing(1), in_tester("T2", failing(2, slot: "9"))]))
   all = built_with("H1", moved + batch(20, :passed) + batch(40, :passed, "T2"))
     + built_with("H2", in_two_testers(40, :passed))
     + batch(20, :unconfirmed, "T2", slot: "9")
   report = morning_report(stages, all, Minimums { drives: 30, retests: 5 }, false, "")
   expect report.contains("\nLeft out: 20 first attempts ")
-  expect report.contains("\nheads      H1   servo  suspect  20/80 ")
+  expect report.contains("\nHeld back: at servo, heads H1 isn't a suspect without tester T1.\n")
 }

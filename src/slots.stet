@@ -137,7 +137,7 @@ pub fn trusted_trials(take all: List<Trial>, reviews: [SlotReview]) -> List<Tria
   all.into_filtered(trial => not distrusted.has((trial.attempt.stage, trial.attempt.place)))
 }
 
-pub fn suspect_slots(reviews: [SlotReview]) -> SlotSet {
+fn suspect_slots(reviews: [SlotReview]) -> SlotSet {
   claim every key: (Stage, Place) {
     result.has(key)
       == any slot in reviews { slot.verdict is :suspect and key == (slot.stage, slot.place) }
