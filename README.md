@@ -62,6 +62,8 @@ replaced all of the drive's parts of that component.
   tester. *Expected* is how many would have failed at their rates. Rejects that passed elsewhere don't
   count as failures, and what ran in a suspect slot is left out. A caution follows if another suspect
   in the same drives may explain it.
+- **A slot with far more rejects than the rest of its tester is left out too,** until at least
+  `--min-retests` of them were retested elsewhere, and most of those failed.
 - **A failed retest in a slot that's left out says nothing about a lot,** whether the slot is a suspect
   or its many rejects await retests. Lots are judged as if it hadn't been logged, so the next retest
   decides. A pass there still counts. The causes, the slots, and which slots are left out go by every
@@ -96,7 +98,9 @@ held back too:
 
     Held back: at final, heads H2 isn't a suspect while its rejects await retests.
 
-**A mildly bad lot may wait for its retests too,** so retest a held-back lot's rejects soon.
+**A mildly bad lot may wait for its retests too,** so retest a held-back lot's rejects soon. Rejects
+that can no longer get a deciding retest, because they were reworked first or passed in their own slot,
+still count as waiting. They can keep a lot held back, with no retests left to run.
 
 ## What's proved, and what's tested
 Proved, for any drive histories:

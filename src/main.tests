@@ -422,6 +422,15 @@ test "nor can a slot that's left out to await retests" with scenarios {
   })
 }
 
+test "one failed retest doesn't bring a slot's pile back into the lots' comparison" with scenarios {
+  with_tool(() => {
+    pile = Run { ..h2_in("F1"), drives: 20, slot: 11, retested_in: "F1", failures: 1, waiting: 19 }
+    runs: List<Run> = [h1_in("F1"), h2_in("F1"), pile]
+    expect lots_found(runs) == "None.\nVerdicts: 0 suspect, 2 not suspect"
+    expect lots_found(runs, "--min-retests 1") == h2_named("20/60  33.3%  0/40   0.0%")
+  })
+}
+
 test "a drive whose heads were swapped has to pass the last stage again" with scenarios {
   expected = """
     5 drives: 3 passed, 0 scrapped, 2 in progress

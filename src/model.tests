@@ -129,7 +129,8 @@ fn judge_slots(all: [First]) -> JudgedSlots {
       judged.rows.push(
         "{place.station} {place.slot} {stages[stage]} {rejected} {passed}/{retested}"
       )
-    } else if 2 * passed >= retested and is_beyond_luck([pile], by_slot.size) {
+    } else if (retested < minimums.retests or 2 * passed >= retested)
+        and is_beyond_luck([pile], by_slot.size) {
       judged.left_out.push((stage, place))
     }
   }

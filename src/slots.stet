@@ -119,7 +119,11 @@ fn is_like_its_harsh_tester(
 
 // The trials that lots are judged on. A distrusted slot's passes are left out along with its
 // rejects, or the lots that ran there would look better than they are.
-pub fn trusted_trials(take all: List<Trial>, reviews: [SlotReview]) -> List<Trial> {
+pub fn trusted_trials(
+  take all: List<Trial>,
+  reviews: [SlotReview],
+  minimums: Minimums,
+) -> List<Trial> {
   from all
 
   // No lot is judged on what a suspect slot did.
@@ -130,10 +134,10 @@ pub fn trusted_trials(take all: List<Trial>, reviews: [SlotReview]) -> List<Tria
   }
 
   claim result == (old all).filter(trial => {
-    not distrusted_slots(reviews).has((trial.attempt.stage, trial.attempt.place))
+    not distrusted_slots(reviews, minimums).has((trial.attempt.stage, trial.attempt.place))
   })
 
-  distrusted = distrusted_slots(reviews)
+  distrusted = distrusted_slots(reviews, minimums)
   all.into_filtered(trial => not distrusted.has((trial.attempt.stage, trial.attempt.place)))
 }
 
@@ -151,16 +155,19 @@ fn suspect_slots(reviews: [SlotReview]) -> SlotSet {
   suspects
 }
 
-pub fn distrusted_slots(reviews: [SlotReview]) -> SlotSet {
+pub fn distrusted_slots(reviews: [SlotReview], minimums: Minimums) -> SlotSet {
   claim every slot in reviews {
     if slot.verdict is :suspect { result.has((slot.stage, slot.place)) }
   }
 
-  // Once most of its retested rejects have failed elsewhere, only being named keeps a slot out.
+  // Once the minimum of its rejects were retested, and most failed, only being named keeps a slot
+  // out.
   claim every key in result {
     any slot in reviews {
       key == (slot.stage, slot.place)
-        and (slot.verdict is :suspect or slot.own.failed_elsewhere <= slot.own.passed_elsewhere)
+        and (slot.verdict is :suspect
+          or slot.own.passed_elsewhere + slot.own.failed_elsewhere < minimums.retests
+          or slot.own.failed_elsewhere <= slot.own.passed_elsewhere)
     }
   }
 
@@ -172,7 +179,9 @@ pub fn distrusted_slots(reviews: [SlotReview]) -> SlotSet {
     }
 
     for slot in tester {
-      if awaits_retests(slot.own, whole, reviews.size) { distrusted.add((slot.stage, slot.place)) }
+      if awaits_retests(slot.own, whole, minimums, reviews.size) {
+        distrusted.add((slot.stage, slot.place))
+      }
     }
   }
 
@@ -181,8 +190,10 @@ pub fn distrusted_slots(reviews: [SlotReview]) -> SlotSet {
 
 // A slot that broke overnight has far more rejects than the rest of its tester, and too few retests
 // to be named. Whichever lot was being loaded mustn't take the blame meanwhile.
-fn awaits_retests(own: Tally, tester: Sample, slot_count: Size) -> Bool {
-  if own.failed_elsewhere > own.passed_elsewhere { return false }
+fn awaits_retests(own: Tally, tester: Sample, minimums: Minimums, slot_count: Size) -> Bool {
+  if own.retested() >= minimums.retests and own.failed_elsewhere > own.passed_elsewhere {
+    return false
+  }
 
   rates = Matched {
     subject: Sample { drives: own.tested, failed: own.passed_elsewhere + own.unconfirmed },

@@ -118,15 +118,18 @@ test "and for those of the other testers, before a tester counts as harsh" {
   expect verdict_on_slot_1(all + batch(5, :failed_elsewhere, "T2", slot: "2")) == :not_suspect
 }
 
-fn trusted_count(all: [Drive]) -> Int {
+fn trusted_count(all: [Drive], min_retests: Int = 5) -> Int {
+  minimums = Minimums { drives: 30, retests: min_retests }
   first_attempts = trials.at_stage(all, 0) + trials.at_stage(all, 1)
-  trusted_trials(first_attempts, review(first_attempts, Minimums { drives: 30, retests: 5 })).size
+  trusted_trials(first_attempts, review(first_attempts, minimums), minimums).size
 }
 
 test "a pile of rejects in one slot counts against lots only once retests bear it out" {
   pile = batch(20, :unconfirmed) + good_slot(100)
   expect trusted_count(pile) == 100
-  expect trusted_count(pile + batch(3, :failed_elsewhere)) == 123
+  expect trusted_count(pile + batch(each(1..5), :failed_elsewhere)) == 100
+  expect trusted_count(pile + batch(5, :failed_elsewhere)) == 125
+  expect trusted_count(pile + batch(3, :failed_elsewhere), min_retests: 3) == 123
 }
 
 test "rejects that are spread over a tester's slots count against lots without retests" {
@@ -152,7 +155,7 @@ test "a slot is only left out at the stage where it's distrusted, and only in it
 
 test "a pile of rejects is still left out while only half of its retests have failed" {
   pile = batch(20, :unconfirmed) + batch(2, :passed_elsewhere) + good_slot(100)
-  expect trusted_count(pile + batch(2, :failed_elsewhere)) == 100
+  expect trusted_count(pile + batch(2, :failed_elsewhere), min_retests: each(4, 5)) == 100
   expect trusted_count(pile + batch(3, :failed_elsewhere)) == 125
 }
 
