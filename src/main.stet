@@ -13,7 +13,7 @@ data Options {
   logs: Files,  // CSV with the columns time, serial, stage, station, slot, result, failure_code
   lots: List<cli.File>,  // CSV with the columns serial, component, lot, and perhaps swapped_in
   stages: StageList,  // the line's stages in order, with commas between them
-  since: Since?,  // only the drives that started at this time or later, as in "2027-01-06 06:00"
+  since: Time?,  // only the drives that started at this time or later, as in "2027-01-06 06:00"
   min_drives: Minimum = 30,  // the fewest drives in a suspect lot, or in a comparison group
   min_retests: Minimum = 5,  // the fewest retests that can name a slot, or speak for other rejects
   all_lots: Bool,  // list every lot's comparison, and not only the suspects'
@@ -27,11 +27,12 @@ type Files = List<cli.File> where it.size > 0
 type StageList = Text where is_stage_list(it), "has a name that's empty or repeated"
 
 type NotTooEarly = Text
-  where not times.is_too_early(it),
+  where not times.is_too_early(times.with_time_of_day(it)),
     "has to be in 2002 or later, Thai time (a clock may have been reset)"
 
-type Since = NotTooEarly
-  where times.parse(it) is not none, "has to be a time such as 2027-01-06T06:00"
+type Time = NotTooEarly
+  where times.parse(times.with_time_of_day(it)) is not none,
+    "has to be a time such as 2027-01-06T06:00"
 
 type Failure = unreadable(Text) | bad_data(Text)
 
@@ -58,7 +59,7 @@ fn make_report(options: Options) -> Text {
   // Whole drives are left out, and not rows, or a retest could become a first attempt.
   var all = records.into_drives(), scope = ""
   if options.since is some(since) {
-    start = times.parse(since) else panic("the option's type checked it")
+    start = times.parse(times.with_time_of_day(since)) else panic("the option's type checked it")
     total = all.size
     all.retain(drive => not drive.started_before(start))
     scope = report.scope_note(since, left_out: total - all.size)

@@ -506,6 +506,25 @@ test "--since doesn't go by a drive's swaps" with scenarios {
   })
 }
 
+test "a date alone is midnight, Thai time, in an option, and a bad row in a file" with scenarios {
+  with_tool(() => {
+    write_file(
+      "log",
+      header + """
+        2027-01-04 23:59:59,EARLY,servo,S1,1,pass,
+        2027-01-05 00:00:00,ON-TIME,servo,S1,1,fail,
+        """,
+    )
+    expect run_command("--stages servo --since 2027-01-05 log").stdout
+      .contains("0 scrapped, 1 in progress\nLeft out: 1 drive that started before 2027-01-05.\n")
+    expect run_command("--stages servo --since 2002-01-01 log").exit_code == 0
+    expect run_command("--stages servo --since 2001-12-31 log").stderr.contains("have been reset")
+
+    write_file("dated", "{header}2027-01-05,A,servo,S1,1,pass,")
+    expect run_command("--stages servo dated").exit_code == 1
+  })
+}
+
 test "spaces around the names in --stages are ignored" {
   expect stage_names(" servo ,\u{a0}final") == ["servo", "final"]
 }

@@ -31,6 +31,11 @@ pub fn parse(text: Str) -> Moment? {
   if is_reset(moment) or time.date(moment).year >= first_refused_year { none } else { moment }
 }
 
+// On the command line, a date alone means midnight. In a file it would hide the order of attempts.
+pub fn with_time_of_day(text: Str) -> Text {
+  if time.Date.parse(text) is none { text } else { "{text} 00:00" }
+}
+
 fn parse_any_year(text: Str) -> Moment? { time.parse(text) else parse_thai_time(text) }
 
 fn parse_thai_time(text: Str) -> Moment? {
