@@ -57,7 +57,7 @@ fn run_stage(edit rng: random.Rng, edit drive: Drive, stage: Stage, faults: Faul
     drive.attempts.push(Attempt { time: minute(now), stage, place, failure_code })
     if not has_failed or not happens(edit rng, faults.retest_chance) { return }
 
-    if happens(edit rng, 5) { drive.scrapped_at = minute(now) }
+    if happens(edit rng, 5) { drive.scraps.push(minute(now)) }
     if happens(edit rng, 10) {
       drive.reworks.push(rework(now + rng.below(2), back_to: rng.below(stage + 1)))
       is_defective = false
@@ -103,7 +103,7 @@ pub fn export(all: [Drive]) -> Export {
       rows.log.push("{repair.time},{drive.serial},{stages[repair.back_to]},,,rework,")
     }
 
-    if drive.scrapped_at is some(time) { rows.log.push("{time},{drive.serial},,,,scrap,") }
+    for time in drive.scraps { rows.log.push("{time},{drive.serial},,,,scrap,") }
     for part in drive.parts {
       swapped_in = part.swapped_in.map(time => "{time}") else ""
       rows.lots.push("{drive.serial},{part.lot.component},{part.lot.name},{swapped_in}")

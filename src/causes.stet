@@ -28,7 +28,7 @@ pub fn ranked(all: [Trial]) -> List<Cause> {
       drives: rejects.size,
       passed_elsewhere: rejects.count(reject => reject.finding is :passed_elsewhere),
       failed_elsewhere: rejects.count(reject => reject.finding is :failed_elsewhere),
-      scrapped: rejects.count(reject => reject.drive.scrapped_at is not none),
+      scrapped: rejects.count(reject => not reject.drive.scraps.is_empty()),
     })
   }
 

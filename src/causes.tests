@@ -6,7 +6,7 @@ test "causes are ranked by drives, and not by how often a drive was retested" {
   all = [
     tested([failing(1, code: "A"), failing(2, code: "A"), failing(3, code: "A")]),
     tested([failing(1, code: "B"), passing(2, slot: "2")]),
-    Drive { attempts: [failing(1, code: "B"), failing(2, slot: "2")], scrapped_at: minute(3) },
+    Drive { attempts: [failing(1, code: "B"), failing(2, slot: "2")], scraps: [minute(3)] },
     tested([passing(1), failing(2, 1, code: "A")]),
   ]
   once = Cause {

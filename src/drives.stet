@@ -25,7 +25,7 @@ pub data Drive {
   serial: Text = "",
   attempts: List<Attempt> = [],
   reworks: List<Rework> = [],
-  scrapped_at: Moment? = none,
+  scraps: List<Moment> = [],  // The earliest scraps the drive.
   parts: List<Part> = [],
 }
 
@@ -99,7 +99,7 @@ pub spec fn Drive.holds_pass(self, stage: Stage, stage_count: Size) -> Bool {
   any pass in @attempts {
     pass.stage == stage
       and pass.failure_code is none
-      and (if @scrapped_at is some(scrapped_at) { pass.time <= scrapped_at })
+      and (every scrap in @scraps { pass.time <= scrap })
       and (every other in @attempts {
         if other.stage == stage and other.failure_code is not none { other.time < pass.time }
       })
@@ -112,9 +112,7 @@ pub spec fn Drive.holds_pass(self, stage: Stage, stage_count: Size) -> Bool {
   }
 }
 
-pub fn Drive.is_after_scrap(self, time: Moment) -> Bool {
-  @scrapped_at is some(scrapped_at) and time > scrapped_at
-}
+pub fn Drive.is_after_scrap(self, time: Moment) -> Bool { @scraps.any(scrap => scrap < time) }
 
 fn Drive.has_swap_since(self, since: Moment) -> Bool {
   @parts.any(part => part.swapped_in is some(time) and time >= since)
@@ -140,18 +138,18 @@ fn Drive.has_cleared(self, stage: Stage, stage_count: Size) -> Bool {
 pub fn Drive.outcome_at(self, stage: Stage, stage_count: Size) -> Outcome? {
   claim (result is not none) == @was_tested(stage)
   claim (result is some(:passed)) == @holds_pass(stage, stage_count)
-  claim if result is some(:scrapped) { @scrapped_at is not none }
-  claim if result is some(:in_progress) { @scrapped_at is none }
+  claim if result is some(:scrapped) { not @scraps.is_empty() }
+  claim if result is some(:in_progress) { @scraps.is_empty() }
 
   if not @attempts.any(attempt => attempt.stage == stage) { return none }
   if @has_cleared(stage, stage_count) { return :passed }
-  if @scrapped_at is none { :in_progress } else { :scrapped }
+  if @scraps.is_empty() { :in_progress } else { :scrapped }
 }
 
 pub fn Drive.outcome(self, stage_count: Size) -> Outcome {
-  claim (result is :scrapped) == (@scrapped_at is not none)
+  claim (result is :scrapped) == (not @scraps.is_empty())
   claim (result is :passed)
-    == (@scrapped_at is none and every stage in 0..stage_count { @holds_pass(stage, stage_count) })
+    == (@scraps.is_empty() and every stage in 0..stage_count { @holds_pass(stage, stage_count) })
 
   // No drive is called passed with a part that the last stage hasn't tested.
   claim if result is :passed and stage_count > 0 {
@@ -164,7 +162,7 @@ pub fn Drive.outcome(self, stage_count: Size) -> Outcome {
     }
   }
 
-  if @scrapped_at is not none { return :scrapped }
+  if not @scraps.is_empty() { return :scrapped }
   for stage in 0..stage_count {
     if not @has_cleared(stage, stage_count) { return :in_progress }
   }
@@ -176,7 +174,7 @@ pub fn Drive.outcome(self, stage_count: Size) -> Outcome {
 pub fn Drive.started_before(self, time: Moment) -> Bool {
   @attempts.any(attempt => attempt.time < time)
     or @reworks.any(rework => rework.time < time)
-    or (@scrapped_at is some(scrapped_at) and scrapped_at < time)
+    or @scraps.any(scrap => scrap < time)
 }
 
 // Whether the drive was worked on between attempts at these times. Work that's logged at the time

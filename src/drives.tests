@@ -47,7 +47,8 @@ test "the latest swap undoes a pass at the last stage that's no later than it, a
 }
 
 test "a scrapped drive stays scrapped, but keeps the stages that it had cleared" {
-  drive = Drive { attempts: [passing(1, 0), failing(2, 1), passing(4, 1)], scrapped_at: minute(3) }
+  scraps: List<Moment> = each([minute(3)], [minute(5), minute(3)], [minute(3), minute(5)])
+  drive = Drive { attempts: [passing(1, 0), failing(2, 1), passing(4, 1)], scraps }
   expect drive.outcome(2) == :scrapped
   expect drive.outcome_at(0, 2) == :passed
   expect drive.outcome_at(1, 2) == :scrapped

@@ -56,10 +56,7 @@ fn Floor.add_log_row(edit self, row: Row) {
       back_to = @stage_in(row)
       @drive(serial).reworks.push(Rework { time, back_to })
     }
-    :scrap => {
-      edit drive = @drive(serial)
-      drive.scrapped_at = min(drive.scrapped_at else time, time)
-    }
+    :scrap => @drive(serial).scraps.push(time)
   }
 }
 

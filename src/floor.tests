@@ -23,7 +23,12 @@ test "a drive's rows are gathered by its serial number" {
     2027-01-01T00:03:00Z,A,,,,scrap,
     """
   expect read_drives(header + rows) == [
-    Drive { serial: "A", attempts: [failing(1, 1)], reworks: [rework(2)], scrapped_at: minute(3) },
+    Drive {
+      serial: "A",
+      attempts: [failing(1, 1)],
+      reworks: [rework(2)],
+      scraps: [minute(4), minute(3)],
+    },
     Drive { serial: "B", attempts: [passing(1, 0, "2")] },
   ]
 }

@@ -6,8 +6,7 @@ fn oddities_of(drive: Drive) -> List<Oddity> {
 
 test "an ordinary history has no oddities" {
   attempts = [passing(1, 0), failing(2, 1), failing(3, 1), failing(3, 1)]
-  expect oddities_of(Drive { ..tested(attempts), reworks: [rework(2)], scrapped_at: minute(3) })
-    == []
+  expect oddities_of(Drive { ..tested(attempts), reworks: [rework(2)], scraps: [minute(3)] }) == []
 }
 
 test "a shared time is only odd for a pass and a failure at one stage" {
@@ -19,8 +18,7 @@ test "each oddity is noticed" {
   expect oddities_of(Drive {}) == [:never_tested]
   expect oddities_of(tested([passing(1, 0), passing(2, 2)])) == [:missing_attempts]
   expect oddities_of(Drive { attempts: [passing(2)], reworks: [rework(1)] }) == [:missing_attempts]
-  expect oddities_of(Drive { attempts: [passing(2)], scrapped_at: minute(1) })
-    == [:tested_after_scrap]
+  expect oddities_of(Drive { attempts: [passing(2)], scraps: [minute(1)] }) == [:tested_after_scrap]
   expect oddities_of(tested([passing(1), failing(1)])) == [:tied_results]
   expect Oddity.no_lots.is_in(tested([passing(1)]))
 }

@@ -57,7 +57,7 @@ pub fn at_stage(all: [Drive], stage: Stage, stage_count: Size) -> Yield {
   claim result.outcomes.scrapped == all.count(drive => {
     drive.was_tested(stage)
       and not drive.holds_pass(stage, stage_count)
-      and drive.scrapped_at is not none
+      and not drive.scraps.is_empty()
   })
 
   claim result.outcomes.passed + result.outcomes.scrapped + result.outcomes.in_progress
@@ -81,9 +81,9 @@ pub fn of_line(all: [Drive], stage_count: Size) -> Yield {
   claim result.first.passed == all.count(drive => never_missed(drive, stage_count))
   claim result.first.failed == all.count(drive => missed_somewhere(drive, stage_count))
   claim result.outcomes.passed + result.outcomes.scrapped + result.outcomes.in_progress == all.size
-  claim result.outcomes.scrapped == all.count(drive => drive.scrapped_at is not none)
+  claim result.outcomes.scrapped == all.count(drive => not drive.scraps.is_empty())
   claim result.outcomes.passed == all.count(drive => {
-    drive.scrapped_at is none
+    drive.scraps.is_empty()
       and every stage in 0..stage_count { drive.holds_pass(stage, stage_count) }
   })
 

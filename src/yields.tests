@@ -4,7 +4,7 @@ fn five_drives() -> List<Drive> {
   [
     tested([passing(1, 0), passing(2, 1)]),
     tested([failing(1, 0), passing(2, 0), passing(3, 1)]),
-    Drive { attempts: [passing(1, 0), failing(2, 1), failing(3, 1)], scrapped_at: minute(4) },
+    Drive { attempts: [passing(1, 0), failing(2, 1), failing(3, 1)], scraps: [minute(4)] },
     tested([passing(1, 0)]),
     Drive {},
   ]
