@@ -47,7 +47,7 @@ fn Day.report(self) -> Text {
   records.read_log(log)
   records.read_lots(lots)
   minimums = Minimums { drives: @minimum, retests: @min_retests }
-  report.morning_report(["final"], records.into_drives(), minimums, false, "")
+  report.morning_report(["final"], records.into_drives(), minimums, false)
 }
 
 fn row(time: Str, serial: Str, tester: Tester, has_failed: Bool) -> Text {

@@ -5,6 +5,8 @@ import ./drives { Attempt, Drive, Lot, Part, Place, Rework, Stage }
 import ./floor { Floor }
 import ./histories { minute, part_from, rework }
 import ./report
+import ./scopes { GivenTime, Scope }
+import ./times
 import ./verdicts { Minimums }
 
 pub const stages: List<Text> = ["servo", "final"]
@@ -114,11 +116,15 @@ pub fn export(all: [Drive]) -> Export {
 }
 
 // The report with every lot listed.
-pub fn Export.report(self) -> Text {
+pub fn Export.report(self, scope: Scope = Scope {}) -> Text {
   var records = Floor.new(stages)
   records.read_log("time,serial,stage,station,slot,result,failure_code\n{@log.join("\n")}")
   records.read_lots("serial,component,lot,swapped_in\n{@lots.join("\n")}")
-  report.morning_report(stages, records.into_drives(), minimums, true, "")
+  report.morning_report(stages, records.into_drives(), minimums, true, scope)
+}
+
+pub fn at_minute(number: Int) -> GivenTime {
+  GivenTime { text: "minute {number}", moment: minute(number) }
 }
 
 fn shuffled_with_repeats(edit rng: random.Rng, rows: [Text]) -> List<Text> {
@@ -176,4 +182,32 @@ test "a rework or a swap at the time of an attempt reads as one a second later" 
   }
 
   expect export(all).report() == tied
+}
+
+// Each row of the log begins with its time, and each of the lots ends with its swap's, if any.
+fn Export.rows_where(self, keeps: fn(Moment) -> Bool) -> Export {
+  Export {
+    log: @log.filter(row => times.parse(row.cut(',').0) is some(time) and keeps(time)),
+    lots: @lots.filter(
+      row => times.parse(row.cut_last(',').1 else "") is some(time) and keeps(time)
+    ),
+  }
+}
+
+test "a report with --to is the same whatever is logged or swapped from then on" (seed: u32) {
+  var rng = random.new(seed)
+  end = at_minute(rng.below(18))
+  rows = export(draw_floor(seed))
+  earlier = rows.rows_where(time => time < end.moment)
+  built = rows.lots.filter(row => row.ends_with(","))
+
+  // Another floor's rows make any kind of history for these drives, and add some new drives.
+  later = export(draw_floor(seed +% 1)).rows_where(time => time >= end.moment)
+  added = Export {
+    log: shuffled_with_repeats(edit rng, rows.log + later.log),
+    lots: shuffled_with_repeats(edit rng, rows.lots + later.lots),
+  }
+
+  expect added.report(Scope { end })
+    == Export { log: earlier.log, lots: built + earlier.lots }.report(Scope { end })
 }

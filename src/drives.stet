@@ -177,6 +177,27 @@ pub fn Drive.started_before(self, time: Moment) -> Bool {
     or @scraps.any(scrap => scrap < time)
 }
 
+// The drive as it stood just before this time.
+pub fn Drive.before(take self, time: Moment) -> Drive {
+  Drive {
+    serial: take @serial,
+    attempts: (take @attempts).into_filtered(attempt => attempt.time < time),
+    reworks: (take @reworks).into_filtered(rework => rework.time < time),
+    scraps: (take @scraps).into_filtered(scrap => scrap < time),
+    parts: (take @parts).into_filtered(
+      part => not (part.swapped_in is some(swap) and swap >= time)
+    ),
+  }
+}
+
+// The floor as it stood just before this time. The lots don't say when a drive was built, so it
+// only exists from its first log row.
+pub fn as_they_stood(take all: List<Drive>, time: Moment) -> List<Drive> {
+  all.retain(drive => drive.started_before(time))
+  for edit drive in all { drive = replace(edit drive, Drive {}).before(time) }
+  all
+}
+
 // Whether the drive was worked on between attempts at these times. Work that's logged at the time
 // of an attempt is taken to follow it.
 pub fn Drive.was_changed(self, since: Moment, until: Moment) -> Bool {

@@ -5,6 +5,7 @@ import system
 import unicode
 import ./floor { BadRow, Floor }
 import ./report
+import ./scopes { GivenTime, Scope }
 import ./times
 import ./verdicts { Minimum, Minimums }
 
@@ -13,6 +14,7 @@ data Options {
   logs: Files,  // CSV with the columns time, serial, stage, station, slot, result, failure_code
   lots: List<cli.File>,  // CSV with the columns serial, component, lot, and perhaps swapped_in
   stages: StageList,  // the line's stages in order, with commas between them
+  end: Time?,  // the floor as it stood at this time, ignoring all that happened from then on
   since: Time?,  // only the drives that started at this time or later, as in "2027-01-06 06:00"
   min_drives: Minimum = 30,  // the fewest drives in a suspect lot, or in a comparison group
   min_retests: Minimum = 5,  // the fewest retests that can name a slot, or speak for other rejects
@@ -20,7 +22,7 @@ data Options {
 }
 
 Options is cli.Cli {
-  logs as "LOG", stages as "--stages NAMES", since as "--since TIME"
+  logs as "LOG", stages as "--stages NAMES", end as "--to TIME", since as "--since TIME"
 }
 
 type Files = List<cli.File> where it.size > 0
@@ -31,8 +33,7 @@ type NotTooEarly = Text
     "has to be in 2002 or later, Thai time (a clock may have been reset)"
 
 type Time = NotTooEarly
-  where times.parse(times.with_time_of_day(it)) is not none,
-    "has to be a time such as 2027-01-06T06:00"
+  where GivenTime.parse(it) is not none, "has to be a time such as 2027-01-06T06:00"
 
 type Failure = unreadable(Text) | bad_data(Text)
 
@@ -41,6 +42,10 @@ fn stage_names(list: Str) -> List<Text> { list.split(',').map(name => "{unicode.
 fn is_stage_list(list: Str) -> Bool {
   names = stage_names(list)
   names.all(name => not name.is_empty()) and Set.of(names).size == names.size
+}
+
+fn given(option: Time?) -> GivenTime? {
+  GivenTime.parse(try option) else panic("the option's type checked it")
 }
 
 fn read_file(file: cli.File, parse: fn(Str) fails BadRow) {
@@ -56,17 +61,9 @@ fn make_report(options: Options) -> Text {
   for file in options.logs { read_file(file, text => records.read_log(text)) }
   for file in options.lots { read_file(file, text => records.read_lots(text)) }
 
-  // Whole drives are left out, and not rows, or a retest could become a first attempt.
-  var all = records.into_drives(), scope = ""
-  if options.since is some(since) {
-    start = times.parse(times.with_time_of_day(since)) else panic("the option's type checked it")
-    total = all.size
-    all.retain(drive => not drive.started_before(start))
-    scope = report.scope_note(since, left_out: total - all.size)
-  }
-
+  scope = Scope { end: given(options.end), since: given(options.since) }
   minimums = Minimums { drives: options.min_drives, retests: options.min_retests }
-  report.morning_report(stages, all, minimums, options.all_lots, scope)
+  report.morning_report(stages, records.into_drives(), minimums, options.all_lots, scope)
 }
 
 fn report_error(exit_code: u8, message: Str) -> u8 {

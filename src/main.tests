@@ -525,6 +525,107 @@ test "a date alone is midnight, Thai time, in an option, and a bad row in a file
   })
 }
 
+const three_days = header + """
+  2027-01-05 10:00:00,A,servo,S1,1,pass,
+  2027-01-05 11:00:00,B,servo,S1,1,pass,
+  2027-01-05 12:00:00,C,servo,S1,1,pass,
+  2027-01-05 13:00:00,D,servo,S1,1,fail,SEEK
+  2027-01-05 14:00:00,J,servo,S1,1,fail,SEEK
+  2027-01-05 15:00:00,J,,,,scrap,
+  2027-01-05 16:00:00,K,servo,S1,1,pass,
+  2027-01-05 17:00:00,L,servo,S1,1,pass,
+  2027-01-05 20:00:00,A,final,F1,1,pass,
+  2027-01-05 21:00:00,K,final,F1,1,pass,
+  2027-01-05 22:00:00,L,final,F1,1,pass,
+  2027-01-06 04:00:00,C,final,F1,1,fail,LINK
+  2027-01-06 06:00:00,B,final,F1,1,pass,
+  2027-01-06 07:00:00,E,servo,S1,1,pass,
+  2027-01-06 08:00:00,F,servo,S1,1,fail,SEEK
+  2027-01-06 09:00:00,C,final,F2,1,pass,
+  2027-01-06 10:00:00,F,servo,S2,1,pass,
+  2027-01-06 11:00:00,D,,,,scrap,
+  2027-01-06 12:00:00,J,servo,S2,1,pass,
+  2027-01-06 13:00:00,L,final,F2,1,pass,
+  2027-01-06 16:00:00,E,final,F1,1,fail,HEAD
+  2027-01-06 18:00:00,E,final,F2,1,fail,HEAD
+  2027-01-07 03:00:00,F,final,F1,1,pass,
+  2027-01-07 04:00:00,G,servo,S1,1,pass,
+  2027-01-07 06:00:00,E,,,,scrap,
+  2027-01-07 06:00:00,H,servo,S1,1,pass,
+  2027-01-07 12:00:00,G,final,F1,1,pass,
+  """
+
+// N was only built, and K's heads were swapped after it had passed.
+fn run_on_three_days(options: Str) -> CommandResult {
+  built = "A B C D E F G H J K L N".words().map(serial => "{serial},heads,H1,\n").join("")
+  write_file("log", three_days)
+  write_file("lots", "serial,component,lot,swapped_in\n{built}K,heads,H2,2027-01-06 14:00:00")
+  run_command("--stages servo,final --lots lots log {options}")
+}
+
+test "--to reports the floor as it stood then" with scenarios {
+  expected = """
+    DRIVE TEST YIELD REPORT
+    7 drives: 3 passed, 1 scrapped, 3 in progress
+    Period: to 2027-01-06.
+
+    YIELD
+    Stage       Drives  First attempt  Passed  Scrapped  In progress   Final
+    servo            7     5/7  71.4%       5         1            1   83.3%
+    final            3     3/3 100.0%       3         0            0  100.0%
+    Whole line       7     3/5  60.0%       3         1            3   75.0%
+    Final yield leaves out the drives in progress.
+
+    FAILURE CAUSES AT FIRST ATTEMPT
+    Code  Stage  Drives   Share  Passed elsewhere  Failed elsewhere  Scrapped
+    SEEK  servo       2  100.0%                 0                 0         1
+
+    SUSPECT SLOTS: their rejects usually pass somewhere else
+    None.
+    Verdicts: 0 suspect, 0 not suspect, 2 below the minimum sample, 0 without a comparison group.
+    Minimum: 5 rejects retested elsewhere, and 30 drives in the stage's other slots.
+
+    SUSPECT LOTS: compared with other lots in the same testers
+    None.
+    Verdicts: 0 suspect, 0 not suspect, 2 below the minimum sample, 0 without a comparison group.
+    Minimum: 30 drives of the lot, and as many of other lots, in testers that ran both.
+
+    RECORDS TO CHECK
+    None.
+
+    """
+  with_tool(() => {
+    expect run_on_three_days("--to 2027-01-06") == CommandResult { stdout: expected }
+  })
+}
+
+test "--since chooses among the drives that --to keeps" with scenarios {
+  with_tool(() => {
+    expect run_on_three_days("--to 2027-01-05T14:00 --since 2027-01-06").stdout.contains("""
+      0 drives: 0 passed, 0 scrapped, 0 in progress
+      Period: to 2027-01-05T14:00.
+      Left out: 4 drives that started before 2027-01-06.
+      """)
+  })
+}
+
+test "a bad row is refused even if it's after --to" with scenarios {
+  with_tool(() => {
+    write_file("late", "{header}2027-01-09 08:00,A,paint,P1,1,pass,")
+    expect run_on_three_days("--to 2027-01-06 late").exit_code == 1
+  })
+}
+
+test "a time that's refused exits with 2, and its option is named" with scenarios {
+  option = each("--to", "--since")
+  with_tool(() => {
+    for refused in ["yesterday", "2027-02-30", "2570-01-06", "2001-12-31", "2027-01-06T25:00"] {
+      ended = run_on_three_days("{option} {refused}")
+      expect ended.exit_code == 2 and ended.stdout == "" and ended.stderr.contains(option)
+    }
+  })
+}
+
 test "spaces around the names in --stages are ignored" {
   expect stage_names(" servo ,\u{a0}final") == ["servo", "final"]
 }
@@ -583,6 +684,7 @@ test "each time that's read is refused exactly if it's before 2002, Thai time" (
       ("scrap", 1),
       ("--lots lots", 1),
       ("--since {text}", 2),
+      ("--to {text}", 2),
     ] {
       ended = run_command("--stages servo,final monday {args}")
       expect ended.exit_code == if is_early { refusal } else { 0 }

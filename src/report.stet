@@ -5,6 +5,7 @@ import ./causes { Cause }
 import ./drives { Drive }
 import ./lots { LotReview }
 import ./oddities { Oddity }
+import ./scopes { Scope }
 import ./slots { SlotReview }
 import ./suspects
 import ./trials { Trial }
@@ -13,16 +14,22 @@ import ./yields { Yield }
 
 pub fn morning_report(
   stages: [Text],
-  all: [Drive],
+  take all: List<Drive>,
   minimums: Minimums,
   lists_all_lots: Bool,
-  scope: Str,
+  scope: Scope = Scope {},
 ) -> Text {
+  if scope.end is some(end) { all = drives.as_they_stood(all, end.moment) }
+
+  // Whole drives are left out, and not rows, or a retest could become a first attempt.
+  on_floor = all.size
+  if scope.since is some(since) { all.retain(drive => not drive.started_before(since.moment)) }
+
   line = yields.of_line(all, stages.size)
   found = suspects.review(all, stages.size, minimums)
 
   [
-    heading(line) + scope,
+    heading(line) + scope_notes(scope, started_earlier: on_floor - all.size),
     yield_section(stages, all, line),
     cause_section(stages, causes.ranked(found.first_attempts)),
     slot_section(stages, found.slots, minimums),
@@ -32,8 +39,14 @@ pub fn morning_report(
   ].join("\n")
 }
 
-pub fn scope_note(since: Str, left_out: Int) -> Text {
-  "Left out: {counted(left_out, "drive")} that started before {since}.\n"
+fn scope_notes(scope: Scope, started_earlier: Int) -> Text {
+  var notes = ""
+  if scope.end is some(end) { notes.add("Period: to {end.text}.\n") }
+  if scope.since is some(since) {
+    notes.add("Left out: {counted(started_earlier, "drive")} that started before {since.text}.\n")
+  }
+
+  notes
 }
 
 fn heading(line: Yield) -> Text {

@@ -40,7 +40,7 @@ fn report_of(log: [Text], lot_rows: [Text]) -> Text {
   var records = Floor.new(stages)
   records.read_log("time,serial,stage,station,slot,result,failure_code\n{log.join("\n")}")
   records.read_lots("serial,component,lot,swapped_in\n{lot_rows.join("\n")}")
-  morning_report(stages, records.into_drives(), Minimums { drives: 1, retests: 1 }, true, "")
+  morning_report(stages, records.into_drives(), Minimums { drives: 1, retests: 1 }, true)
 }
 
 // The model walks each drive down the line, a step at a time.
@@ -116,7 +116,7 @@ test "shuffled and repeated rows give the same report, even if times tie" (rows:
 }
 
 fn lot_notes(all: [Drive]) -> List<Text> {
-  report = morning_report(stages, all, Minimums { drives: 30, retests: 5 }, false, "")
+  report = morning_report(stages, all, Minimums { drives: 30, retests: 5 }, false)
   notes =
     report.lines().filter(line => line.starts_with("Caution") or line.starts_with("Held back"))
   notes.map(line => "{line}")
@@ -185,7 +185,7 @@ test "the retests of a suspect slot's rejects don't count toward bearing out its
   from_bad_slot = List.filled(20, tested([failing(1, slot: "9"), in_tester("T2", passing(2))]))
   good = built_with("H2", batch(99, :passed))
   all = built_with("H1", confirmed + batch(30, :passed) + from_bad_slot) + good
-  report = morning_report(stages, all, Minimums { drives: 30, retests: 5 }, false, "")
+  report = morning_report(stages, all, Minimums { drives: 30, retests: 5 }, false)
   expect report.contains("\nheads      H1   servo  suspect  10/40 ")
 }
 
@@ -193,7 +193,7 @@ test "a lot isn't blamed for a suspect slot's waiting rejects, even if it's its 
   in_bad_slot = batch(20, :passed_elsewhere) + batch(20, :unconfirmed)
   all = built_with("H1", in_bad_slot + batch(40, :passed, "T2"))
     + built_with("H2", batch(40, :passed) + batch(40, :passed, "T2"))
-  report = morning_report(stages, all, Minimums { drives: 30, retests: 5 }, false, "")
+  report = morning_report(stages, all, Minimums { drives: 30, retests: 5 }, false)
   expect report.contains("\nT1       1     servo  40/80 ")
   expect report.contains("in the same testers\nNone.\nVerdicts: 0 suspect, 2 not suspect,")
   expect report.contains("\nLeft out: 80 first attempts in suspect slots,")
@@ -204,7 +204,7 @@ test "a failed retest still counts if the drive is sent to rework in the same mi
   in_slot_1 = List.filled(20, reworked) + batch(5, :passed_elsewhere) + batch(15, :passed)
   all = built_with("H1", in_slot_1 + batch(160, :passed, slot: "2"))
     + built_with("H2", batch(200, :passed, slot: "2"))
-  report = morning_report(stages, all, Minimums { drives: 30, retests: 5 }, false, "")
+  report = morning_report(stages, all, Minimums { drives: 30, retests: 5 }, false)
   expect report.contains("usually pass somewhere else\nNone.\n")
   expect report.contains("\nheads      H1   servo  suspect  20/200 ")
 }
@@ -227,7 +227,7 @@ test "a failure with no code is ranked under a name" {
 
 // The first three cells of each row in this section's table.
 fn listed_under(title: Str, all: [Drive]) -> List<Text> {
-  report = morning_report(stages, all, Minimums { drives: 30, retests: 5 }, true, "")
+  report = morning_report(stages, all, Minimums { drives: 30, retests: 5 }, true)
   section = report.cut_text(title).1 else panic("the section is there")
   section.cut_text("\nVerdicts").0.lines()[2..].map(row => row.words().list()[..3].join(" "))
 }
@@ -250,7 +250,7 @@ test "the other slots' rate takes their waiting rejects to be good until enough 
     + batch(4, :failed_elsewhere, slot: "2")
     + batch(86, :passed, slot: "2")
   (retests, rate) = each((5, " 10.0%"), (4, " 0.0%"))
-  expect morning_report(stages, all, Minimums { drives: 30, retests }, false, "")
+  expect morning_report(stages, all, Minimums { drives: 30, retests }, false)
     .contains("{rate}\nVerdicts: 1 suspect,")
 }
 
@@ -274,7 +274,7 @@ test "a failed retest doesn't bear out a tester if it ran in a suspect slot" {
   all = built_with("H1", moved + batch(20, :passed) + batch(40, :passed, "T2"))
     + built_with("H2", batch(40, :passed) + batch(40, :passed, "T2"))
     + batch(20, :passed_elsewhere, "T2", slot: "9")
-  report = morning_report(stages, all, Minimums { drives: 30, retests: 5 }, false, "")
+  report = morning_report(stages, all, Minimums { drives: 30, retests: 5 }, false)
   expect report.contains("\nT2       9     servo  20/20 ")
   expect report.contains("\nHeld back: at servo, heads H1 isn't a suspect without tester T1.\n")
 }
@@ -284,7 +284,7 @@ test "nor does it if that slot is only left out to await retests" {
   all = built_with("H1", moved + batch(20, :passed) + batch(40, :passed, "T2"))
     + built_with("H2", in_two_testers(40, :passed))
     + batch(20, :unconfirmed, "T2", slot: "9")
-  report = morning_report(stages, all, Minimums { drives: 30, retests: 5 }, false, "")
+  report = morning_report(stages, all, Minimums { drives: 30, retests: 5 }, false)
   expect report.contains("\nLeft out: 20 first attempts ")
   expect report.contains("\nHeld back: at servo, heads H1 isn't a suspect without tester T1.\n")
 }
