@@ -2,6 +2,7 @@
 //
 // Every rule here goes by the times, and none by a record's position or by how many there are. So
 // the records may come in any order, and more than once.
+import ./periods { Period }
 
 // A position in the line, counted from 0.
 pub type Stage = Size
@@ -51,6 +52,19 @@ pub fn Attempt.is_before(self, other: Attempt) -> Bool {
 
 pub spec fn Drive.was_tested(self, stage: Stage) -> Bool {
   any attempt in @attempts { attempt.stage == stage }
+}
+
+pub spec fn Drive.was_tested_before(self, stage: Stage, period: Period) -> Bool {
+  any attempt in @attempts { attempt.stage == stage and period.starts_after(attempt.time) }
+}
+
+pub spec fn Drive.was_tested_by_end(self, stage: Stage, period: Period) -> Bool {
+  any attempt in @attempts { attempt.stage == stage and period.ends_after(attempt.time) }
+}
+
+// If the stage had tested the drive before the period, whatever it did in the period was a retest.
+pub spec fn Drive.was_first_tested_in(self, stage: Stage, period: Period) -> Bool {
+  @was_tested_by_end(stage, period) and not @was_tested_before(stage, period)
 }
 
 // The drive has a pass at this stage that's earlier than all of its failures there.
@@ -177,8 +191,20 @@ pub fn Drive.started_before(self, time: Moment) -> Bool {
     or @scraps.any(scrap => scrap < time)
 }
 
+pub spec fn Drive.as_of(self, time: Moment) -> Drive {
+  Drive {
+    serial: @serial,
+    attempts: @attempts.filter(attempt => attempt.time < time),
+    reworks: @reworks.filter(rework => rework.time < time),
+    scraps: @scraps.filter(scrap => scrap < time),
+    parts: @parts.filter(part => if part.swapped_in is some(swap) { swap < time }),
+  }
+}
+
 // The drive as it stood just before this time.
 pub fn Drive.before(take self, time: Moment) -> Drive {
+  claim result == (old self).as_of(time)
+
   Drive {
     serial: take @serial,
     attempts: (take @attempts).into_filtered(attempt => attempt.time < time),

@@ -1,5 +1,6 @@
 // Counts drives for first-attempt and final yield, at one stage or over the whole line.
-import ./drives { Attempt, Drive, Stage }
+import ./drives { Attempt, Drive, Outcome, Stage }
+import ./periods { Period }
 
 // First-attempt yield is passed / (passed + failed).
 pub data FirstAttempts { passed: Size, failed: Size }
@@ -11,48 +12,88 @@ pub data Yield { first: FirstAttempts, outcomes: Outcomes }
 
 pub fn Outcomes.total(self) -> Int { @passed + @scrapped + @in_progress }
 
-fn passed_first(drive: Drive, stage: Stage) -> Bool {
-  drive.first_attempt(stage) is some(first) and first.is_pass()
+// When a drive counts toward first-attempt yield, at a stage or for the line, and which way.
+data FirstResult { time: Moment, is_pass: Bool }
+
+fn result_at(drive: Drive, stage: Stage) -> FirstResult? {
+  first = try drive.first_attempt(stage)
+  FirstResult { time: first.time, is_pass: first.is_pass() }
 }
 
-fn failed_first(drive: Drive, stage: Stage) -> Bool {
-  drive.first_attempt(stage) is some(first) and not first.is_pass()
-}
-
-spec fn never_missed(drive: Drive, stage_count: Size) -> Bool {
-  every stage in 0..stage_count { drive.passed_before_failing(stage) }
-}
-
-spec fn missed_somewhere(drive: Drive, stage_count: Size) -> Bool {
-  any stage in 0..stage_count {
-    drive.was_tested(stage) and not drive.passed_before_failing(stage)
-  }
-}
-
-fn passed_every_first(drive: Drive, stage_count: Size) -> Bool {
-  claim result == never_missed(drive, stage_count)
-
+// A drive counts at its earliest failed first attempt, or else at the latest of its first passes.
+// One that has failed none, but hasn't tried every stage, doesn't count yet.
+fn result_on_line(drive: Drive, stage_count: Size) -> FirstResult? {
+  var failed_at: Moment? = none, passed_at: Moment? = none, has_tried_all = true
   for stage in 0..stage_count {
-    if not passed_first(drive, stage) { return false }
+    match result_at(drive, stage) {
+      none => has_tried_all = false
+      some(first) if first.is_pass => passed_at = max(passed_at else first.time, first.time)
+      some(first) => failed_at = min(failed_at else first.time, first.time)
+    }
   }
 
-  true
+  if failed_at is some(time) { return FirstResult { time, is_pass: false } }
+  if has_tried_all { FirstResult { time: try passed_at, is_pass: true } } else { none }
 }
 
-fn failed_any_first(drive: Drive, stage_count: Size) -> Bool {
-  claim result == missed_somewhere(drive, stage_count)
-
-  for stage in 0..stage_count {
-    if failed_first(drive, stage) { return true }
+fn count_first(
+  all: [Drive],
+  period: Period,
+  result_of: fn(Drive) -> FirstResult?,
+) -> FirstAttempts {
+  FirstAttempts {
+    passed: all.count(
+      drive => result_of(drive) is some(first) and first.is_pass and period.has(first.time)
+    ),
+    failed: all.count(
+      drive => result_of(drive) is some(first) and not first.is_pass and period.has(first.time)
+    ),
   }
-
-  false
 }
 
-// Counts the drives that have been tested at this stage.
-pub fn at_stage(all: [Drive], stage: Stage, stage_count: Size) -> Yield {
-  claim result.first.passed == all.count(drive => drive.passed_before_failing(stage))
-  claim result.first.passed + result.first.failed == all.count(drive => drive.was_tested(stage))
+fn count_outcomes(all: [Drive], outcome_of: fn(Drive) -> Outcome?) -> Outcomes {
+  outcomes = all.map(outcome_of)
+  Outcomes {
+    passed: outcomes.count(outcome => outcome is some(:passed)),
+    scrapped: outcomes.count(outcome => outcome is some(:scrapped)),
+    in_progress: outcomes.count(outcome => outcome is some(:in_progress)),
+  }
+}
+
+spec fn missed(drive: Drive, stage: Stage) -> Bool {
+  drive.was_tested(stage) and not drive.passed_before_failing(stage)
+}
+
+// The drive passed every stage first time, and the latest of those passes was in the period.
+spec fn never_missed(drive: Drive, stage_count: Size, period: Period) -> Bool {
+  (every stage in 0..stage_count {
+    drive.passed_before_failing(stage) and drive.was_tested_by_end(stage, period)
+  }) and any stage in 0..stage_count { not drive.was_tested_before(stage, period) }
+}
+
+// The drive's earliest failed first attempt was in the period.
+spec fn missed_somewhere(drive: Drive, stage_count: Size, period: Period) -> Bool {
+  (any stage in 0..stage_count {
+    missed(drive, stage) and drive.was_tested_by_end(stage, period)
+  })
+    and every stage in 0..stage_count {
+      if missed(drive, stage) { not drive.was_tested_before(stage, period) }
+    }
+}
+
+// Counts the drives that have been tested at this stage. `all` is the floor at the period's end.
+pub fn at_stage(
+  all: [Drive],
+  stage: Stage,
+  stage_count: Size,
+  period: Period = Period {},
+) -> Yield {
+  claim result.first.passed == all.count(drive => {
+    drive.passed_before_failing(stage) and drive.was_first_tested_in(stage, period)
+  })
+
+  claim result.first.passed + result.first.failed
+    == all.count(drive => drive.was_first_tested_in(stage, period))
   claim result.outcomes.passed == all.count(drive => drive.holds_pass(stage, stage_count))
   claim result.outcomes.scrapped == all.count(drive => {
     drive.was_tested(stage)
@@ -64,22 +105,15 @@ pub fn at_stage(all: [Drive], stage: Stage, stage_count: Size) -> Yield {
     == all.count(drive => drive.was_tested(stage))
 
   Yield {
-    first: FirstAttempts {
-      passed: all.count(drive => passed_first(drive, stage)),
-      failed: all.count(drive => failed_first(drive, stage)),
-    },
-    outcomes: Outcomes {
-      passed: all.count(drive => drive.outcome_at(stage, stage_count) is some(:passed)),
-      scrapped: all.count(drive => drive.outcome_at(stage, stage_count) is some(:scrapped)),
-      in_progress: all.count(drive => drive.outcome_at(stage, stage_count) is some(:in_progress)),
-    },
+    first: count_first(all, period, drive => result_at(drive, stage)),
+    outcomes: count_outcomes(all, drive => drive.outcome_at(stage, stage_count)),
   }
 }
 
-// A drive that has failed no first attempt, but hasn't tried every stage, isn't in `first` yet.
-pub fn of_line(all: [Drive], stage_count: Size) -> Yield {
-  claim result.first.passed == all.count(drive => never_missed(drive, stage_count))
-  claim result.first.failed == all.count(drive => missed_somewhere(drive, stage_count))
+// `all` is the floor at the period's end.
+pub fn of_line(all: [Drive], stage_count: Size, period: Period = Period {}) -> Yield {
+  claim result.first.passed == all.count(drive => never_missed(drive, stage_count, period))
+  claim result.first.failed == all.count(drive => missed_somewhere(drive, stage_count, period))
   claim result.outcomes.passed + result.outcomes.scrapped + result.outcomes.in_progress == all.size
   claim result.outcomes.scrapped == all.count(drive => not drive.scraps.is_empty())
   claim result.outcomes.passed == all.count(drive => {
@@ -88,15 +122,8 @@ pub fn of_line(all: [Drive], stage_count: Size) -> Yield {
   })
 
   Yield {
-    first: FirstAttempts {
-      passed: all.count(drive => passed_every_first(drive, stage_count)),
-      failed: all.count(drive => failed_any_first(drive, stage_count)),
-    },
-    outcomes: Outcomes {
-      passed: all.count(drive => drive.outcome(stage_count) is :passed),
-      scrapped: all.count(drive => drive.outcome(stage_count) is :scrapped),
-      in_progress: all.count(drive => drive.outcome(stage_count) is :in_progress),
-    },
+    first: count_first(all, period, drive => result_on_line(drive, stage_count)),
+    outcomes: count_outcomes(all, drive => drive.outcome(stage_count)),
   }
 }
 
@@ -118,12 +145,14 @@ pub proof fn retests_leave_first_attempt_yield_alone(
   retest: Attempt,
   stage: Stage,
   stage_count: Size,
+  period: Period,
 ) {
   require before.size == after.size, retested < before.size
   require adds_retest(before[retested], after[retested], retest)
   require every i in 0..before.size { i == retested or after[i] == before[i] }
-  claim at_stage(after, stage, stage_count).first == at_stage(before, stage, stage_count).first
-  claim of_line(after, stage_count).first == of_line(before, stage_count).first
+  claim at_stage(after, stage, stage_count, period).first
+    == at_stage(before, stage, stage_count, period).first
+  claim of_line(after, stage_count, period).first == of_line(before, stage_count, period).first
 
   spec was = before[retested]
   spec now = after[retested]
@@ -131,7 +160,7 @@ pub proof fn retests_leave_first_attempt_yield_alone(
     now.passed_before_failing(other) == was.passed_before_failing(other)
   }
 
-  prove never_missed(now, stage_count) == never_missed(was, stage_count)
-  prove missed_somewhere(now, stage_count) == missed_somewhere(was, stage_count)
+  prove never_missed(now, stage_count, period) == never_missed(was, stage_count, period)
+  prove missed_somewhere(now, stage_count, period) == missed_somewhere(was, stage_count, period)
   prove after == before.with_item_at(retested, now)
 }
