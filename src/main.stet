@@ -14,6 +14,7 @@ data Options {
   logs: Files,  // CSV with the columns time, serial, stage, station, slot, result, failure_code
   lots: List<cli.File>,  // CSV with the columns serial, component, lot, and perhaps swapped_in
   stages: StageList,  // the line's stages in order, with commas between them
+  start: Time?,  // count from this time on, keeping earlier history to tell which are retests
   end: Time?,  // the floor as it stood at this time, ignoring all that happened from then on
   since: Time?,  // only the drives that started at this time or later, as in "2027-01-06 06:00"
   min_drives: Minimum = 30,  // the fewest drives in a suspect lot, or in a comparison group
@@ -22,7 +23,11 @@ data Options {
 }
 
 Options is cli.Cli {
-  logs as "LOG", stages as "--stages NAMES", end as "--to TIME", since as "--since TIME"
+  logs as "LOG",
+  stages as "--stages NAMES",
+  start as "--from TIME",
+  end as "--to TIME",
+  since as "--since TIME"
 }
 
 type Files = List<cli.File> where it.size > 0
@@ -55,13 +60,21 @@ fn read_file(file: cli.File, parse: fn(Str) fails BadRow) {
   }
 }
 
-fn make_report(options: Options) -> Text {
+fn Options.scope(self) -> Scope {
+  scope = Scope { start: given(@start), end: given(@end), since: given(@since) }
+  if scope.start is some(start) and scope.end is some(end) and start.moment >= end.moment {
+    fail cli.invalid("drive-yield", "--from has to be before --to")
+  }
+
+  scope
+}
+
+fn make_report(options: Options, scope: Scope) -> Text {
   stages = stage_names(options.stages)
   var records = Floor.new(stages)
   for file in options.logs { read_file(file, text => records.read_log(text)) }
   for file in options.lots { read_file(file, text => records.read_lots(text)) }
 
-  scope = Scope { end: given(options.end), since: given(options.since) }
   minimums = Minimums { drives: options.min_drives, retests: options.min_retests }
   report.morning_report(stages, records.into_drives(), minimums, options.all_lots, scope)
 }
@@ -72,7 +85,8 @@ fn report_error(exit_code: u8, message: Str) -> u8 {
 
 fn main() -> u8 {
   options = cli.read<Options>("drive-yield") catch e { return cli.report(e) }
-  text = make_report(options) catch failure {
+  scope = options.scope() catch e { return cli.report(e) }
+  text = make_report(options, scope) catch failure {
     return match failure {
       :bad_data(message) => report_error(1, message)
       :unreadable(message) => report_error(2, message)

@@ -617,12 +617,59 @@ test "a bad row is refused even if it's after --to" with scenarios {
 }
 
 test "a time that's refused exits with 2, and its option is named" with scenarios {
-  option = each("--to", "--since")
+  option = each("--from", "--to", "--since")
   with_tool(() => {
     for refused in ["yesterday", "2027-02-30", "2570-01-06", "2001-12-31", "2027-01-06T25:00"] {
       ended = run_on_three_days("{option} {refused}")
       expect ended.exit_code == 2 and ended.stdout == "" and ended.stderr.contains(option)
     }
+  })
+}
+
+test "--from has to be before --to, however they're written" with scenarios {
+  with_tool(() => {
+    for end in ["2027-01-05", "2027-01-06", "2027-01-05T17:00:00Z", "2027-01-06T01:00:00+09:00"] {
+      ended = run_on_three_days("--from 2027-01-06 --to {end}")
+      expect ended.exit_code == 2 and ended.stderr.contains("--from has to be before --to")
+    }
+
+    expect run_on_three_days("--from 2027-01-06 --to 2027-01-05T17:00:01Z").stdout
+      .contains("\nPeriod: from 2027-01-06 to 2027-01-05T17:00:01Z.\n")
+  })
+}
+
+test "causes, slots and lots go by the period's first attempts, with their retests" with scenarios {
+  with_tool(() => {
+    mended = Run { ..h1_in("F1"), drives: 12, slot: 1, passes: 12 }
+    runs = two_days(Run { ..h2_in("F1"), failures: 12 }) + [mended]
+    expect lots_found(runs, "--from 2027-01-06").contains("H2   final  suspect")
+    expect run_command("--stages final log --from 2027-01-06").stdout.contains("\nF1       1  ")
+
+    // The mended slot's retests are in this period, but its first attempts aren't.
+    later = run_command("--stages final --lots lots log --from 2027-01-06T12:00").stdout
+    expect later.contains("\nPeriod: from 2027-01-06T12:00.\n")
+    expect later.contains("\nLINK  final      12  100.0%                 0                12  ")
+    expect later.contains("somewhere else\nNone.\n")
+    expect later.contains("0 below the minimum sample, 1 without a comparison group.\nMinimum: 30")
+  })
+}
+
+test "a period that ends before its retests can't name a slot" with scenarios {
+  with_tool(() => {
+    write_file("log", log_with_bad_slot())
+    command = "--stages final log --min-retests 4 --from 2027-01-06T08:00"
+    expect not run_command("{command} --to 2027-01-06T09:00").stdout.contains("F1")
+    expect run_command("{command} --to 2027-01-06T09:01").stdout.contains("F1")
+  })
+}
+
+test "a tester that only ran before the period still makes a stage one of several" with scenarios {
+  with_tool(() => {
+    runs: List<Run> = [h1_in("F1"), Run { ..h2_in("F1"), waiting: 20 }]
+    expect lots_found(runs + [Run { ..h1_in("F2"), day: 5 }], "--from 2027-01-06")
+      == h2_held_back_by("F1")
+    expect lots_found(runs + [Run { ..h1_in("F2"), day: 8 }], "--from 2027-01-06 --to 2027-01-08")
+      == h2_named("20/40  50.0%  0/40   0.0%")
   })
 }
 
@@ -684,6 +731,7 @@ test "each time that's read is refused exactly if it's before 2002, Thai time" (
       ("scrap", 1),
       ("--lots lots", 1),
       ("--since {text}", 2),
+      ("--from {text}", 2),
       ("--to {text}", 2),
     ] {
       ended = run_command("--stages servo,final monday {args}")

@@ -5,6 +5,7 @@ import ./causes { Cause }
 import ./drives { Drive }
 import ./lots { LotReview }
 import ./oddities { Oddity }
+import ./periods { Period }
 import ./scopes { Scope }
 import ./slots { SlotReview }
 import ./suspects
@@ -25,12 +26,13 @@ pub fn morning_report(
   on_floor = all.size
   if scope.since is some(since) { all.retain(drive => not drive.started_before(since.moment)) }
 
-  line = yields.of_line(all, stages.size)
-  found = suspects.review(all, stages.size, minimums)
+  period = scope.period()
+  line = yields.of_line(all, stages.size, period)
+  found = suspects.review(all, stages.size, minimums, period)
 
   [
     heading(line) + scope_notes(scope, started_earlier: on_floor - all.size),
-    yield_section(stages, all, line),
+    yield_section(stages, all, period, line),
     cause_section(stages, causes.ranked(found.first_attempts)),
     slot_section(stages, found.slots, minimums),
     lot_section(stages, found.lots, found.trusted, minimums, lists_all_lots)
@@ -41,7 +43,12 @@ pub fn morning_report(
 
 fn scope_notes(scope: Scope, started_earlier: Int) -> Text {
   var notes = ""
-  if scope.end is some(end) { notes.add("Period: to {end.text}.\n") }
+  from_part = scope.start.map(start => " from {start.text}") else ""
+  to_part = scope.end.map(end => " to {end.text}") else ""
+  if scope.start is not none or scope.end is not none {
+    notes.add("Period:{from_part}{to_part}.\n")
+  }
+
   if scope.since is some(since) {
     notes.add("Left out: {counted(started_earlier, "drive")} that started before {since.text}.\n")
   }
@@ -56,10 +63,10 @@ fn heading(line: Yield) -> Text {
     + "{outcomes.scrapped.with_commas()} scrapped, {outcomes.in_progress.with_commas()} in progress\n"
 }
 
-fn yield_section(stages: [Text], all: [Drive], line: Yield) -> Text {
+fn yield_section(stages: [Text], all: [Drive], period: Period, line: Yield) -> Text {
   var rows = List<List<Text>>()
   for stage, name in stages {
-    rows.push(yield_row(name, yields.at_stage(all, stage, stages.size)))
+    rows.push(yield_row(name, yields.at_stage(all, stage, stages.size, period)))
   }
 
   rows.push(yield_row("Whole line", line))

@@ -3,6 +3,7 @@
 import ./drives { Drive, Lot, Stage }
 import ./lot_counts
 import ./lots { LotReview }
+import ./periods { Period }
 import ./slots { SlotReview }
 import ./trials { Trial }
 import ./verdicts { Minimums }
@@ -33,8 +34,10 @@ spec fn failed_again_in_sound_slot(
   }
 }
 
-pub fn review(all: [Drive], stage_count: Size, minimums: Minimums) -> Reviews {
-  claim trials.are_first_attempts(result.first_attempts, all, stage_count)
+// Only the period's first attempts are judged, but a tester that was idle in it is still one of its
+// stage's testers.
+pub fn review(all: [Drive], stage_count: Size, minimums: Minimums, period: Period) -> Reviews {
+  claim trials.are_first_attempts(result.first_attempts, all, stage_count, period)
   claim every slot in result.slots {
     if slot.verdict is :suspect {
       slots.has_evidence(result.first_attempts, slot.stage, slot.place, minimums)
@@ -84,7 +87,7 @@ pub fn review(all: [Drive], stage_count: Size, minimums: Minimums) -> Reviews {
       == any trial in result.trusted { lot_counts.holds(trial, stage, lot) }
   }
 
-  first_attempts = trials.of_line(all, stage_count)
+  first_attempts = trials.of_line(all, stage_count, period)
   slot_reviews = slots.review(first_attempts, minimums)
   trusted = trials.ignoring_failed_retests(
     slots.trusted_trials(first_attempts, slot_reviews, minimums),

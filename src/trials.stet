@@ -2,6 +2,7 @@
 // slots and lots are all judged on trials, so a drive that's retested ten times is still one piece
 // of evidence.
 import ./drives { Attempt, Drive, Place, Stage }
+import ./periods { Period }
 
 pub type Finding =
   | passed
@@ -67,43 +68,51 @@ pub spec fn Trial.is_true_to_drive(self, ignored: SlotSet) -> Bool {
   @drive.began_stage_with(@attempt) and @has_right_finding(ignored)
 }
 
-// At each stage, the trials are those of the drives that it tested, once each.
-pub spec fn are_first_attempts(trials: [Trial], all: [Drive], stage_count: Size) -> Bool {
+// At each stage, the trials are those of the drives that it first tested in the period, once each.
+pub spec fn are_first_attempts(
+  trials: [Trial],
+  all: [Drive],
+  stage_count: Size,
+  period: Period,
+) -> Bool {
   (every trial in trials {
     trial.attempt.stage < stage_count and trial.is_true_to_drive(no_slots)
   })
     and every stage in 0..stage_count {
       trials.filter(trial => trial.attempt.stage == stage).map(trial => trial.drive)
-        == all.filter(drive => drive.was_tested(stage))
+        == all.filter(drive => drive.was_first_tested_in(stage, period))
     }
 }
 
-pub fn of_line(all: [Drive], stage_count: Size) -> List<Trial> {
-  claim are_first_attempts(result, all, stage_count)
+pub fn of_line(all: [Drive], stage_count: Size, period: Period) -> List<Trial> {
+  claim are_first_attempts(result, all, stage_count, period)
 
   var trials = List<Trial>()
   for stage in 0..stage_count {
-    invariant are_first_attempts(trials, all, stage)
+    invariant are_first_attempts(trials, all, stage, period)
 
-    trials.append(at_stage(all, stage))
+    trials.append(at_stage(all, stage, period))
   }
 
   trials
 }
 
-pub fn at_stage(all: [Drive], stage: Stage) -> List<Trial> {
-  // Each drive that the stage tested is there once, however often it was retested.
-  claim result.map(trial => trial.drive) == all.filter(drive => drive.was_tested(stage))
+pub fn at_stage(all: [Drive], stage: Stage, period: Period = Period {}) -> List<Trial> {
+  // Each drive that the stage first tested in the period is there once, however often it was
+  // retested.
+  claim result.map(trial => trial.drive)
+    == all.filter(drive => drive.was_first_tested_in(stage, period))
   claim every trial in result {
     trial.attempt.stage == stage and trial.is_true_to_drive(no_slots)
   }
 
   var trials = List<Trial>()
   for at, drive in all {
-    invariant trials.map(trial => trial.drive) == all[..at].filter(done => done.was_tested(stage))
+    invariant trials.map(trial => trial.drive)
+      == all[..at].filter(done => done.was_first_tested_in(stage, period))
 
     attempt = drive.first_attempt(stage) else continue
-    trials.push(follow_up(drive, attempt, ignored: no_slots))
+    if period.has(attempt.time) { trials.push(follow_up(drive, attempt, ignored: no_slots)) }
   }
 
   trials
