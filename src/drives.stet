@@ -191,6 +191,13 @@ pub fn Drive.started_before(self, time: Moment) -> Bool {
     or @scraps.any(scrap => scrap < time)
 }
 
+// A swap isn't a log row.
+pub fn Drive.has_log_row_in(self, period: Period) -> Bool {
+  @attempts.any(attempt => period.has(attempt.time))
+    or @reworks.any(rework => period.has(rework.time))
+    or @scraps.any(scrap => period.has(scrap))
+}
+
 pub spec fn Drive.as_of(self, time: Moment) -> Drive {
   Drive {
     serial: @serial,

@@ -673,6 +673,80 @@ test "a tester that only ran before the period still makes a stage one of severa
   })
 }
 
+test "a report on yesterday leaves out the drives that had finished before it" with scenarios {
+  expected = """
+    DRIVE TEST YIELD REPORT
+    7 drives: 3 passed, 1 scrapped, 3 in progress
+    Period: from 2027-01-06 06:00 to 2027-01-07 06:00.
+    Left out: 3 drives that finished before 2027-01-06 06:00.
+
+    YIELD
+    Stage       Drives  First attempt  Passed  Scrapped  In progress   Final
+    servo            4     2/3  66.7%       3         1            0   75.0%
+    final            5     2/3  66.7%       3         0            2  100.0%
+    Whole line       7     1/3  33.3%       3         1            3   75.0%
+    Final yield leaves out the drives in progress.
+
+    FAILURE CAUSES AT FIRST ATTEMPT
+    Code  Stage  Drives  Share  Passed elsewhere  Failed elsewhere  Scrapped
+    SEEK  servo       1  50.0%                 1                 0         0
+    HEAD  final       1  50.0%                 0                 1         0
+
+    SUSPECT SLOTS: their rejects usually pass somewhere else
+    None.
+    Verdicts: 0 suspect, 0 not suspect, 2 below the minimum sample, 0 without a comparison group.
+    Minimum: 5 rejects retested elsewhere, and 30 drives in the stage's other slots.
+
+    SUSPECT LOTS: compared with other lots in the same testers
+    None.
+    Verdicts: 0 suspect, 0 not suspect, 2 below the minimum sample, 0 without a comparison group.
+    Minimum: 30 drives of the lot, and as many of other lots, in testers that ran both.
+
+    RECORDS TO CHECK
+    Problem                      For example  Drives
+    Tested after being scrapped  J                 1
+
+    """
+  with_tool(() => {
+    expect run_on_three_days("--from '2027-01-06 06:00' --to '2027-01-07 06:00'")
+      == CommandResult { stdout: expected }
+  })
+}
+
+test "--from counts the drives left out even if there are none, and keeps one that's only built"
+    with scenarios {
+  with_tool(() => {
+    expect run_on_three_days("--from 2027-01-01").stdout.contains("""
+      12 drives: 6 passed, 3 scrapped, 3 in progress
+      Period: from 2027-01-01.
+      Left out: 0 drives that finished before 2027-01-01.
+      """)
+  })
+}
+
+test "the records to check are the heading's drives, and those with a log row in the period"
+    with scenarios {
+  with_tool(() => {
+    write_file(
+      "log",
+      header + """
+        2027-01-04 08:00,AGAIN,,,,scrap,
+        2027-01-05 08:00,AGAIN,,,,scrap,
+        2027-01-07 08:00,AGAIN,,,,scrap,
+        2027-01-04 08:00,LATER,,,,scrap,
+        2027-01-06 00:00,LATER,,,,scrap,
+        2027-01-04 08:00,REWORKED,,,,scrap,
+        2027-01-05 00:00,REWORKED,servo,,,rework,
+        2027-01-04 08:00,SWAPPED,,,,scrap,
+        2027-01-04 08:00,WAITING,servo,,,rework,
+        """,
+    )
+    write_file("lots", "serial,component,lot,swapped_in\nSWAPPED,heads,H2,2027-01-05 08:00")
+    expect run_command("--stages servo --lots lots log --from 2027-01-05 --to 2027-01-06").stdout
+      .contains("\nNever tested                  AGAIN, REWORKED, WAITING       3\n")
+  })
+}
+
 test "spaces around the names in --stages are ignored" {
   expect stage_names(" servo ,\u{a0}final") == ["servo", "final"]
 }

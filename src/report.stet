@@ -31,17 +31,21 @@ pub fn morning_report(
   found = suspects.review(all, stages.size, minimums, period)
 
   [
-    heading(line) + scope_notes(scope, started_earlier: on_floor - all.size),
+    heading(line) + scope_notes(
+      scope,
+      started_earlier: on_floor - all.size,
+      finished_earlier: all.size - line.outcomes.total(),
+    ),
     yield_section(stages, all, period, line),
     cause_section(stages, causes.ranked(found.first_attempts)),
     slot_section(stages, found.slots, minimums),
     lot_section(stages, found.lots, found.trusted, minimums, lists_all_lots)
       + left_out_note(found.first_attempts.size - found.trusted.size),
-    oddity_section(all),
+    oddity_section(all, stages.size, period),
   ].join("\n")
 }
 
-fn scope_notes(scope: Scope, started_earlier: Int) -> Text {
+fn scope_notes(scope: Scope, started_earlier: Int, finished_earlier: Int) -> Text {
   var notes = ""
   from_part = scope.start.map(start => " from {start.text}") else ""
   to_part = scope.end.map(end => " to {end.text}") else ""
@@ -51,6 +55,10 @@ fn scope_notes(scope: Scope, started_earlier: Int) -> Text {
 
   if scope.since is some(since) {
     notes.add("Left out: {counted(started_earlier, "drive")} that started before {since.text}.\n")
+  }
+
+  if scope.start is some(start) {
+    notes.add("Left out: {counted(finished_earlier, "drive")} that finished before {start.text}.\n")
   }
 
   notes
@@ -213,10 +221,17 @@ fn left_out_note(count: Int) -> Text {
   "Left out: {counted(count, "first attempt")} in suspect slots, or in slots whose many rejects need retests.\n"
 }
 
-fn oddity_section(all: [Drive]) -> Text {
+fn oddity_section(all: [Drive], stage_count: Size, period: Period) -> Text {
+  var covered = List<read Drive>()
+  for drive in all {
+    if drive.has_log_row_in(period) or yields.is_counted(drive, stage_count, period) {
+      covered.push(drive)
+    }
+  }
+
   var rows = List<List<Text>>()
   for oddity in Oddity.all {
-    serials = all.filter_map(drive => if oddity.is_in(drive) { drive.serial } else { none })
+    serials = covered.filter_map(drive => if oddity.is_in(drive) { drive.serial } else { none })
     if serials.is_empty() { continue }
     rows.push([
       oddity.label,

@@ -51,8 +51,21 @@ fn count_first(
   }
 }
 
-fn count_outcomes(all: [Drive], outcome_of: fn(Drive) -> Outcome?) -> Outcomes {
-  outcomes = all.map(outcome_of)
+// The drive's standing, or none if it stood passed or scrapped just before the period, and still
+// does.
+fn standing(drive: Drive, period: Period, outcome_of: fn(Drive) -> Outcome?) -> Outcome? {
+  now = try outcome_of(drive)
+  start = period.start else return now
+  if now is not :in_progress and outcome_of(drive.before(start)) == now { none } else { now }
+}
+
+// The drive is in the heading's counts, and the line's.
+pub fn is_counted(drive: Drive, stage_count: Size, period: Period) -> Bool {
+  standing(drive, period, state => state.outcome(stage_count)) is not none
+}
+
+fn count_outcomes(all: [Drive], period: Period, outcome_of: fn(Drive) -> Outcome?) -> Outcomes {
+  outcomes = all.map(drive => standing(drive, period, outcome_of))
   Outcomes {
     passed: outcomes.count(outcome => outcome is some(:passed)),
     scrapped: outcomes.count(outcome => outcome is some(:scrapped)),
@@ -81,6 +94,33 @@ spec fn missed_somewhere(drive: Drive, stage_count: Size, period: Period) -> Boo
     }
 }
 
+spec fn is_scrapped_at(drive: Drive, stage: Stage, stage_count: Size) -> Bool {
+  drive.was_tested(stage)
+    and not drive.holds_pass(stage, stage_count)
+    and not drive.scraps.is_empty()
+}
+
+spec fn is_passed(drive: Drive, stage_count: Size) -> Bool {
+  drive.scraps.is_empty() and every stage in 0..stage_count { drive.holds_pass(stage, stage_count) }
+}
+
+// At this stage, the drive stood passed both just before the period and at its end, or scrapped at
+// both.
+spec fn was_done_at(drive: Drive, stage: Stage, stage_count: Size, period: Period) -> Bool {
+  start = period.start else return false
+  earlier = drive.as_of(start)
+  (earlier.holds_pass(stage, stage_count) and drive.holds_pass(stage, stage_count))
+    or (is_scrapped_at(earlier, stage, stage_count) and is_scrapped_at(drive, stage, stage_count))
+}
+
+// Likewise on the line, where scrap is final.
+spec fn was_done(drive: Drive, stage_count: Size, period: Period) -> Bool {
+  start = period.start else return false
+  earlier = drive.as_of(start)
+  (is_passed(earlier, stage_count) and is_passed(drive, stage_count))
+    or not earlier.scraps.is_empty()
+}
+
 // Counts the drives that have been tested at this stage. `all` is the floor at the period's end.
 pub fn at_stage(
   all: [Drive],
@@ -94,19 +134,22 @@ pub fn at_stage(
 
   claim result.first.passed + result.first.failed
     == all.count(drive => drive.was_first_tested_in(stage, period))
-  claim result.outcomes.passed == all.count(drive => drive.holds_pass(stage, stage_count))
+  claim result.outcomes.passed == all.count(drive => {
+    drive.holds_pass(stage, stage_count) and not was_done_at(drive, stage, stage_count, period)
+  })
+
   claim result.outcomes.scrapped == all.count(drive => {
-    drive.was_tested(stage)
-      and not drive.holds_pass(stage, stage_count)
-      and not drive.scraps.is_empty()
+    is_scrapped_at(drive, stage, stage_count) and not was_done_at(drive, stage, stage_count, period)
   })
 
   claim result.outcomes.passed + result.outcomes.scrapped + result.outcomes.in_progress
-    == all.count(drive => drive.was_tested(stage))
+    == all.count(
+      drive => drive.was_tested(stage) and not was_done_at(drive, stage, stage_count, period)
+    )
 
   Yield {
     first: count_first(all, period, drive => result_at(drive, stage)),
-    outcomes: count_outcomes(all, drive => drive.outcome_at(stage, stage_count)),
+    outcomes: count_outcomes(all, period, drive => drive.outcome_at(stage, stage_count)),
   }
 }
 
@@ -114,16 +157,19 @@ pub fn at_stage(
 pub fn of_line(all: [Drive], stage_count: Size, period: Period = Period {}) -> Yield {
   claim result.first.passed == all.count(drive => never_missed(drive, stage_count, period))
   claim result.first.failed == all.count(drive => missed_somewhere(drive, stage_count, period))
-  claim result.outcomes.passed + result.outcomes.scrapped + result.outcomes.in_progress == all.size
-  claim result.outcomes.scrapped == all.count(drive => not drive.scraps.is_empty())
+  claim result.outcomes.passed + result.outcomes.scrapped + result.outcomes.in_progress
+    == all.size - all.count(drive => was_done(drive, stage_count, period))
+  claim result.outcomes.scrapped == all.count(drive => {
+    not drive.scraps.is_empty() and not was_done(drive, stage_count, period)
+  })
+
   claim result.outcomes.passed == all.count(drive => {
-    drive.scraps.is_empty()
-      and every stage in 0..stage_count { drive.holds_pass(stage, stage_count) }
+    is_passed(drive, stage_count) and not was_done(drive, stage_count, period)
   })
 
   Yield {
     first: count_first(all, period, drive => result_on_line(drive, stage_count)),
-    outcomes: count_outcomes(all, drive => drive.outcome(stage_count)),
+    outcomes: count_outcomes(all, period, drive => drive.outcome(stage_count)),
   }
 }
 

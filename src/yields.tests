@@ -1,4 +1,4 @@
-import ./histories { failing, minute, passing, tested }
+import ./histories { failing, minute, passing, rework, tested }
 
 fn five_drives() -> List<Drive> {
   [
@@ -54,4 +54,25 @@ test "on the line, a drive counts at its earliest failed first attempt, or else 
   all = [drive]
   expect of_line(all, 3, minutes(5, 6)).first == expected
   expect of_line(all, 3, each(minutes(0, 5), minutes(6, 10))).first == no_attempts
+}
+
+test "a drive is left out if it stood passed before the period and at its end, whatever came between" {
+  passed = tested([passing(1, 0), passing(2, 1)])
+  reworked = Drive { ..passed, reworks: [rework(4, back_to: 1)] }
+  passed_again = Drive { ..reworked, attempts: passed.attempts + [passing(5, 1)] }
+  all = [passed, reworked, passed_again]
+  expect at_stage(all, 0, 2, minutes(3, 9)).outcomes.total() == 0
+  expect of_line(all, 2, minutes(3, 9)).outcomes
+    == Outcomes { passed: 0, scrapped: 0, in_progress: 1 }
+  expect of_line(all, 2, minutes(5, 9)).outcomes
+    == Outcomes { passed: 1, scrapped: 0, in_progress: 1 }
+  expect of_line(all, 2, minutes(2, 9)).outcomes
+    == Outcomes { passed: 2, scrapped: 0, in_progress: 1 }
+}
+
+test "a stage goes by the standing there, even if the line leaves the drive out" {
+  all = [Drive { attempts: [passing(1, 0), failing(4, 0)], scraps: [minute(2)] }]
+  expect of_line(all, 2, minutes(3, 9)).outcomes.total() == 0
+  expect at_stage(all, 0, 2, minutes(3, 9)).outcomes.scrapped == 1
+  expect at_stage(all, 0, 2, minutes(5, 9)).outcomes.total() == 0
 }
