@@ -9,6 +9,8 @@ import ./scopes { GivenTime, Scope }
 import ./times
 import ./verdicts { Minimum, Minimums }
 
+const max_trend_rows = 1000
+
 // Prints the morning yield report for a hard drive test line.
 data Options {
   logs: Files,  // CSV with the columns time, serial, stage, station, slot, result, failure_code
@@ -16,6 +18,8 @@ data Options {
   stages: StageList,  // the line's stages in order, with commas between them
   start: Time?,  // count from this time on, keeping earlier history to tell which are retests
   end: Time?,  // the floor as it stood at this time, ignoring all that happened from then on
+  // add a first-attempt trend, with a row for each shift or day of this many hours
+  hours: Minimum?,
   since: Time?,  // only the drives that started at this time or later, as in "2027-01-06 06:00"
   min_drives: Minimum = 30,  // the fewest drives in a suspect lot, or in a comparison group
   min_retests: Minimum = 5,  // the fewest retests that can name a slot, or speak for other rejects
@@ -27,6 +31,7 @@ Options is cli.Cli {
   stages as "--stages NAMES",
   start as "--from TIME",
   end as "--to TIME",
+  hours as "--every HOURS",
   since as "--since TIME"
 }
 
@@ -61,9 +66,23 @@ fn read_file(file: cli.File, parse: fn(Str) fails BadRow) {
 }
 
 fn Options.scope(self) -> Scope {
-  scope = Scope { start: given(@start), end: given(@end), since: given(@since) }
+  scope = Scope {
+    start: given(@start),
+    end: given(@end),
+    since: given(@since),
+    shift_length: @hours.map(hours => 1h * hours),
+  }
+
   if scope.start is some(start) and scope.end is some(end) and start.moment >= end.moment {
     fail cli.invalid("drive-yield", "--from has to be before --to")
+  }
+
+  if @hours is not none {
+    shifts =
+      scope.shifts() else fail cli.invalid("drive-yield", "--every needs both --from and --to")
+    if shifts.count() > max_trend_rows {
+      fail cli.invalid("drive-yield", "--every would give over {max_trend_rows} rows")
+    }
   }
 
   scope

@@ -16,3 +16,21 @@ pub fn Period.has(self, time: Moment) -> Bool {
 
   time >= (@start else time) and not (@end is some(end) and time >= end)
 }
+
+// A period that's split into shifts or days from its start. The last may be shorter.
+pub data Shifts { start: Moment, end: Moment, length: Duration } where start < end and length > 0s
+
+pub fn Shifts.count(self) -> Size { (@end - @start).micros().ceil_div(@length.micros()) }
+
+pub fn Shifts.start_of(self, shift: Size) -> Moment { @start + @length * shift }
+
+pub spec fn Shifts.period_of(self, shift: Size) -> Period {
+  Period { start: @start_of(shift), end: min(@start_of(shift) + @length, @end) }
+}
+
+pub fn Shifts.shift_at(self, time: Moment) -> Size? {
+  claim if result is some(found) { found < @count() }
+  claim every shift in 0..@count() { (result == shift) == @period_of(shift).has(time) }
+
+  if @start <= time < @end { (time - @start) / @length } else { none }
+}

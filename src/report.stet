@@ -5,13 +5,14 @@ import ./causes { Cause }
 import ./drives { Drive }
 import ./lots { LotReview }
 import ./oddities { Oddity }
-import ./periods { Period }
+import ./periods { Period, Shifts }
 import ./scopes { Scope }
 import ./slots { SlotReview }
 import ./suspects
+import ./times
 import ./trials { Trial }
 import ./verdicts { Minimums, Verdict }
-import ./yields { Yield }
+import ./yields { FirstAttempts, Yield }
 
 pub fn morning_report(
   stages: [Text],
@@ -36,7 +37,8 @@ pub fn morning_report(
       started_earlier: on_floor - all.size,
       finished_earlier: all.size - line.outcomes.total(),
     ),
-    yield_section(stages, all, period, line),
+    yield_section(stages, all, period, line)
+      + (scope.shifts().map(shifts => "\n" + trend_section(stages, all, shifts)) else ""),
     cause_section(stages, causes.ranked(found.first_attempts)),
     slot_section(stages, found.slots, minimums),
     lot_section(stages, found.lots, found.trusted, minimums, lists_all_lots)
@@ -89,17 +91,31 @@ fn yield_section(stages: [Text], all: [Drive], period: Period, line: Yield) -> T
 }
 
 fn yield_row(name: Str, counts: Yield) -> List<Text> {
-  first = counts.first
   outcomes = counts.outcomes
   [
     name,
     outcomes.total().with_commas(),
-    fraction(first.passed, first.passed + first.failed),
+    first_attempt_cell(counts.first),
     outcomes.passed.with_commas(),
     outcomes.scrapped.with_commas(),
     outcomes.in_progress.with_commas(),
     percent(outcomes.passed, outcomes.passed + outcomes.scrapped),
   ]
+}
+
+fn first_attempt_cell(first: FirstAttempts) -> Text {
+  fraction(first.passed, first.passed + first.failed)
+}
+
+fn trend_section(stages: [Text], all: [Drive], shifts: Shifts) -> Text {
+  var trends = List.filled_by(stages.size, stage => yields.trend_at_stage(all, stage, shifts))
+  trends.push(yields.trend_of_line(all, stages.size, shifts))
+  rows = List.filled_by(shifts.count(), shift => {
+    [times.format(shifts.start_of(shift))] + trends.map(trend => first_attempt_cell(trend[shift]))
+  })
+
+  "FIRST-ATTEMPT TREND\n"
+    + columns(["From"] + stages.map(name => name[..]) + ["Whole line"], rows, names: 1)
 }
 
 fn cause_section(stages: [Text], ranked: [Cause]) -> Text {

@@ -43,6 +43,15 @@ fn parse_thai_time(text: Str) -> Moment? {
   (try time.Date.parse(date)).at(try time.TimeOfDay.parse(try time_of_day)) - thai_offset
 }
 
+// In Thai time, without any fraction of a second.
+pub fn format(moment: Moment) -> Text {
+  clock = time.time_of_day(moment + thai_offset)
+  "{time.date(moment + thai_offset)} "
+    + "{clock.hour.zero_pad(2)}:{clock.minute.zero_pad(2)}:{clock.second.zero_pad(2)}"
+}
+
+expect parse("2027-01-05T17:00:09.999Z").map(moment => format(moment)) == "2027-01-06 00:00:09"
+
 test parse {
   "2027-01-06 07:30:00"       => time.parse("2027-01-06T00:30:00Z")
   "2027-01-06T06:59"          => time.parse("2027-01-05T23:59:00Z")

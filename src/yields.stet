@@ -1,6 +1,6 @@
 // Counts drives for first-attempt and final yield, at one stage or over the whole line.
 import ./drives { Attempt, Drive, Outcome, Stage }
-import ./periods { Period }
+import ./periods { Period, Shifts }
 
 // First-attempt yield is passed / (passed + failed).
 pub data FirstAttempts { passed: Size, failed: Size }
@@ -171,6 +171,30 @@ pub fn of_line(all: [Drive], stage_count: Size, period: Period = Period {}) -> Y
     first: count_first(all, period, drive => result_on_line(drive, stage_count)),
     outcomes: count_outcomes(all, period, drive => drive.outcome(stage_count)),
   }
+}
+
+// Goes through the drives once, however many shifts there are.
+fn count_by_shift(
+  all: [Drive],
+  shifts: Shifts,
+  result_of: fn(Drive) -> FirstResult?,
+) -> List<FirstAttempts> {
+  var counts = List.filled(shifts.count(), FirstAttempts { passed: 0, failed: 0 })
+  for drive in all {
+    first = result_of(drive) else continue
+    shift = shifts.shift_at(first.time) else continue
+    if first.is_pass { counts[shift].passed += 1 } else { counts[shift].failed += 1 }
+  }
+
+  counts
+}
+
+pub fn trend_at_stage(all: [Drive], stage: Stage, shifts: Shifts) -> List<FirstAttempts> {
+  count_by_shift(all, shifts, drive => result_at(drive, stage))
+}
+
+pub fn trend_of_line(all: [Drive], stage_count: Size, shifts: Shifts) -> List<FirstAttempts> {
+  count_by_shift(all, shifts, drive => result_on_line(drive, stage_count))
 }
 
 // `after` is `before` with one more attempt, at a stage where the drive had been tested earlier. A
