@@ -89,6 +89,20 @@ pub fn draw_floor(seed: u32) -> List<Drive> {
   all
 }
 
+// The same floor, with its drives started over 30 minutes, so that a period cuts through them.
+pub fn draw_staggered_floor(seed: u32) -> List<Drive> {
+  var rng = random.new(seed), all = draw_floor(seed)
+  for edit drive in all {
+    delay = 1m * rng.below(30)
+    for edit attempt in drive.attempts { attempt.time += delay }
+    for edit repair in drive.reworks { repair.time += delay }
+    for edit scrap in drive.scraps { scrap += delay }
+    for edit part in drive.parts { part.swapped_in = part.swapped_in.map(time => time + delay) }
+  }
+
+  all
+}
+
 // The rows of the two files, without their headers.
 pub data Export { log: List<Text> = [], lots: List<Text> = [] }
 
@@ -196,18 +210,70 @@ fn Export.rows_where(self, keeps: fn(Moment) -> Bool) -> Export {
 
 test "a report with --to is the same whatever is logged or swapped from then on" (seed: u32) {
   var rng = random.new(seed)
-  end = at_minute(rng.below(18))
-  rows = export(draw_floor(seed))
+  start = rng.below(40)
+  end = at_minute(start + 1 + rng.below(20))
+  scope = Scope {
+    start: if happens(edit rng, 70) { at_minute(start) } else { none },
+    end,
+    since: if happens(edit rng, 30) { at_minute(rng.below(30)) } else { none },
+    shift_length: 3m,
+  }
+
+  rows = export(draw_staggered_floor(seed))
   earlier = rows.rows_where(time => time < end.moment)
   built = rows.lots.filter(row => row.ends_with(","))
 
   // Another floor's rows make any kind of history for these drives, and add some new drives.
-  later = export(draw_floor(seed +% 1)).rows_where(time => time >= end.moment)
+  later = export(draw_staggered_floor(seed +% 1)).rows_where(time => time >= end.moment)
   added = Export {
     log: shuffled_with_repeats(edit rng, rows.log + later.log),
     lots: shuffled_with_repeats(edit rng, rows.lots + later.lots),
   }
 
-  expect added.report(Scope { end })
-    == Export { log: earlier.log, lots: built + earlier.lots }.report(Scope { end })
+  expect added.report(scope)
+    == Export { log: earlier.log, lots: built + earlier.lots }.report(scope)
+}
+
+// Each fraction in these lines, as how many passed and how many failed.
+fn fractions_in(lines: [Str]) -> List<Int> {
+  lines.flat_map(line => line.words().filter(word => word.has('/'))).flat_map(fraction => {
+    numbers = fraction.split('/').map(number => number.to_int() else panic("it's a number"))
+    List<Int>() + [numbers[0], numbers[1] - numbers[0]]
+  })
+}
+
+fn section_of(text: Str, title: Str) -> List<Str> {
+  from text
+
+  section = text.cut_text("\n\n{title}\n").1 else panic("the section is there")
+  section.cut_text("\n\n").0.lines()
+}
+
+test "each shift's row is its own report's first attempts, and they add up to the period's" (
+  seed: u32,
+) {
+  var rng = random.new(seed)
+  start = rng.below(30)
+  end = start + 1 + rng.below(24)
+  length = 4 + rng.below(8)
+  since: GivenTime? = if happens(edit rng, 30) { at_minute(rng.below(30)) } else { none }
+  rows = export(draw_staggered_floor(seed))
+  whole = rows.report(Scope {
+    start: at_minute(start),
+    end: at_minute(end),
+    since,
+    shift_length: 1m * length,
+  })
+
+  var totals = List.filled(6, 0), shift_start = start
+  for row in section_of(whole, "FIRST-ATTEMPT TREND")[1..] {
+    shift_end = min(shift_start + length, end)
+    alone = rows.report(Scope { start: at_minute(shift_start), end: at_minute(shift_end), since })
+    counts = fractions_in(section_of(alone, "YIELD"))
+    expect fractions_in([row]) == counts
+    for at, count in counts { totals[at] += count }
+    shift_start = shift_end
+  }
+
+  expect shift_start == end and totals == fractions_in(section_of(whole, "YIELD"))
 }

@@ -1,8 +1,9 @@
 // A slow, plain version of the rules for slots and lots, written from README.md and NOTES.md. Of
 // the program's logic it shares only Fisher's test, which chance.tests checks by brute force.
-import ./busy_floors { draw_floor, export, minimums, stages }
+import ./busy_floors { at_minute, draw_floor, draw_staggered_floor, export, minimums, stages }
 import ./chance { Matched, Sample }
 import ./drives { Attempt, Drive, Lot, Place, Stage }
+import ./scopes { Scope }
 
 // A drive's first attempt at a stage. `retest` is the deciding retest of a reject.
 data First {
@@ -23,13 +24,22 @@ fn First.is_failure(self) -> Bool {
 
 type Slots = List<(Stage, Place)>
 
+// Those before the period are kept.
+fn attempts_at(drive: Drive, stage: Stage, scope: Scope) -> List<Attempt> {
+  drive.attempts.filter(attempt => {
+    attempt.stage == stage and not (scope.end is some(end) and attempt.time >= end.moment)
+  })
+}
+
 // Failed retests in the `ignored` slots are taken out of the log.
-fn first_of(drive: Drive, stage: Stage, ignored: Slots) -> First? {
-  in_order = drive.attempts.filter(attempt => attempt.stage == stage).sorted_by(attempt => {
+fn first_of(drive: Drive, stage: Stage, ignored: Slots, scope: Scope) -> First? {
+  in_order = attempts_at(drive, stage, scope).sorted_by(attempt => {
     (attempt.time, attempt.failure_code is none, attempt.place.station[..], attempt.place.slot[..])
   })
 
   first = try in_order.first()
+  if scope.start is some(start) and first.time < start.moment { return none }
+
   is_reject = first.failure_code is not none
   repairs =
     drive.reworks.map(rework => rework.time) + drive.parts.filter_map(part => part.swapped_in)
@@ -44,10 +54,10 @@ fn first_of(drive: Drive, stage: Stage, ignored: Slots) -> First? {
   First { stage, place: first.place, is_reject, retest, lots: lots_in(drive, first.time) }
 }
 
-fn firsts_of(floor: [Drive], ignored: Slots) -> List<First> {
+fn firsts_of(floor: [Drive], ignored: Slots, scope: Scope) -> List<First> {
   var all = List<First>()
   for stage in 0..stages.size {
-    all.append(floor.filter_map(drive => first_of(drive, stage, ignored)))
+    all.append(floor.filter_map(drive => first_of(drive, stage, ignored, scope)))
   }
 
   all
@@ -259,31 +269,36 @@ fn lines_under(title: Str, report: Str) -> List<Text> {
   lines.sorted()
 }
 
-fn check_against_model(seed: u32) {
-  floor = draw_floor(seed)
-  slots = judge_slots(firsts_of(floor, ignored: []))
-  trusted = firsts_of(floor, ignored: slots.left_out)
+fn check_against_model(floor: [Drive], scope: Scope = Scope {}) {
+  slots = judge_slots(firsts_of(floor, ignored: [], scope))
+  trusted = firsts_of(floor, ignored: slots.left_out, scope)
     .filter(first => not slots.left_out.has((first.stage, first.place)))
 
   lot_count = Set.of(trusted.flat_map(first => first.lots.map(lot => (first.stage, lot)))).size
-  attempts = floor.flat_map(drive => copy drive.attempts)
   var lot_lines = List<Text>()
   for stage, name in stages {
-    stations =
-      attempts.filter(attempt => attempt.stage == stage).map(attempt => attempt.place.station)
+    stations = floor
+      .flat_map(drive => attempts_at(drive, stage, scope))
+      .map(attempt => attempt.place.station)
     firsts = trusted.filter(first => first.stage == stage)
     lot_lines.append(judge_lots(firsts, name, Set.of(stations).keys(), lot_count))
   }
 
-  report = export(floor).report()
+  report = export(floor).report(scope)
   expect lines_under("SUSPECT SLOTS", report) == slots.rows.sorted()
   expect lines_under("ALL LOTS", report) == lot_lines.sorted()
 }
 
 test "a busy floor's slots, lots, cautions and held-back lots are the model's" (seed: u32) {
-  check_against_model(seed)
+  check_against_model(draw_floor(seed))
 }
 
 test "they're the model's on the same hundred floors in every run" {
-  for seed in 0..100 { check_against_model(u32(seed)) }
+  for seed in 0..100 { check_against_model(draw_floor(u32(seed))) }
+}
+
+test "they're the model's in any period" (seed: u32, start: u8, length: u8) {
+  first = Int(start) % 20
+  scope = Scope { start: at_minute(first), end: at_minute(first + 10 + Int(length) % 30) }
+  check_against_model(draw_staggered_floor(seed), scope)
 }

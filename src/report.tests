@@ -3,6 +3,7 @@ import random
 import ./busy_floors { Export }
 import ./floor { Floor }
 import ./histories { at_final, batch, built_with, failing, in_tester, passing, rework, tested }
+import ./scopes { GivenTime }
 
 type Serial = a | b | c
 type StageName = servo | final
@@ -36,11 +37,11 @@ fn add_row(edit files: Export, row: Row, minute: Int) {
   files.log.push("{time},{row.serial.name},{cells}")
 }
 
-fn report_of(log: [Text], lot_rows: [Text]) -> Text {
+fn report_of(log: [Text], lot_rows: [Text], scope: Scope = Scope {}) -> Text {
   var records = Floor.new(stages)
   records.read_log("time,serial,stage,station,slot,result,failure_code\n{log.join("\n")}")
   records.read_lots("serial,component,lot,swapped_in\n{lot_rows.join("\n")}")
-  morning_report(stages, records.into_drives(), Minimums { drives: 1, retests: 1 }, true)
+  morning_report(stages, records.into_drives(), Minimums { drives: 1, retests: 1 }, true, scope)
 }
 
 // The model walks each drive down the line, a step at a time.
@@ -98,6 +99,71 @@ test "the yield table agrees with walking each drive down the line" (rows: Rows)
   passed = walks.count(walk => not walk.is_scrapped and walk.cleared == [true, true])
   expect counts_in(report, "Whole line")
     == "{walks.size} {first}/{first + missed} {passed} {scrapped} {walks.size - passed - scrapped}"
+}
+
+// How a drive stands after these rows, or none if it isn't in the log yet.
+fn walk_after(rows: [Row], serial: Serial) -> Walk? {
+  own = rows.filter(row => row.serial == serial)
+  if own.all(row => row.step is :swap(_)) { return none }
+
+  var walk = Walk {}
+  for row in own { walk.take_step(row.step) }
+  walk
+}
+
+// The last column of these is the line's.
+fn Walk.first_results(self) -> List<Bool?> {
+  on_line: Bool? = if @first.has(false) { false } else if @first.has(none) { none } else { true }
+  @first + [on_line]
+}
+
+fn Walk.standing(self, column: Int) -> Str {
+  if column < 2 and @first[column] is none { return "untested" }
+  is_passed = if column < 2 {
+    @cleared[column]
+  } else {
+    @cleared == [true, true] and not @is_scrapped
+  }
+
+  if is_passed { "passed" } else if @is_scrapped { "scrapped" } else { "in progress" }
+}
+
+test "a period's yield table is what changes between its start and its end" (
+  rows: Rows,
+  seed: u32,
+) {
+  var rng = random.new(seed), files = Export {}
+  for at, row in rows { add_row(edit files, row, minute: at) }
+  start = rng.below(rows.size + 1)
+  end = start + 1 + rng.below(rows.size + 1 - start)
+  report = report_of(files.log, files.lots, Scope {
+    start: GivenTime.parse("2027-01-06 08:{start.zero_pad(2)}"),
+    end: GivenTime.parse("2027-01-06 08:{end.zero_pad(2)}"),
+  })
+
+  for column, name in stages + ["Whole line"] {
+    var firsts = List<Bool>(), standings = List<Text>(), left_out = 0
+    for serial in Serial.all {
+      now = walk_after(rows.first_items(end), serial) else continue
+      was = walk_after(rows[..start], serial) else Walk {}
+      if was.first_results()[column] is none and now.first_results()[column] is some(is_pass) {
+        firsts.push(is_pass)
+      }
+
+      standing = now.standing(column)
+      if standing != "in progress" and standing == was.standing(column) {
+        left_out += 1
+      } else {
+        standings.push(standing)
+      }
+    }
+
+    counts =
+      ["passed", "scrapped", "in progress"].map(kind => standings.count(other => other == kind))
+    expect counts_in(report, name)
+      == "{standings.size} {firsts.count(is_pass => is_pass)}/{firsts.size} {counts[0]} {counts[1]} {counts[2]}"
+    if column == 2 { expect report.contains("\nLeft out: {left_out} drive") }
+  }
 }
 
 test "shuffled and repeated rows give the same report, even if times tie" (rows: Rows, seed: u32) {
