@@ -11,8 +11,12 @@ pub spec fn Period.ends_after(self, time: Moment) -> Bool {
   if @end is some(end) { time < end }
 }
 
+pub spec fn Period.holds(self, time: Moment) -> Bool {
+  @ends_after(time) and not @starts_after(time)
+}
+
 pub fn Period.has(self, time: Moment) -> Bool {
-  claim result == (@ends_after(time) and not @starts_after(time))
+  claim result == @holds(time)
 
   time >= (@start else time) and not (@end is some(end) and time >= end)
 }
@@ -20,17 +24,22 @@ pub fn Period.has(self, time: Moment) -> Bool {
 // A period that's split into shifts or days from its start. The last may be shorter.
 pub data Shifts { start: Moment, end: Moment, length: Duration } where start < end and length > 0s
 
-pub fn Shifts.count(self) -> Size { (@end - @start).micros().ceil_div(@length.micros()) }
+pub fn Shifts.count(self) -> Int { (@end - @start).micros().ceil_div(@length.micros()) }
 
-pub fn Shifts.start_of(self, shift: Size) -> Moment { @start + @length * shift }
+pub fn Shifts.start_of(self, shift: Int) -> Moment { @start + @length * shift }
 
-pub spec fn Shifts.period_of(self, shift: Size) -> Period {
+pub spec fn Shifts.period_of(self, shift: Int) -> Period {
   Period { start: @start_of(shift), end: min(@start_of(shift) + @length, @end) }
 }
 
-pub fn Shifts.shift_at(self, time: Moment) -> Size? {
-  claim if result is some(found) { found < @count() }
-  claim every shift in 0..@count() { (result == shift) == @period_of(shift).has(time) }
+pub fn Shifts.shift_at(self, time: Moment) -> Int? {
+  claim if result is some(found) { 0 <= found < @count() }
+  claim every shift in 0..@count() { (result == shift) == @period_of(shift).holds(time) }
+
+  prove every shift in 0..@count() { @length.micros() * shift < (@end - @start).micros() }
+  prove every shift in 0..@count() {
+    @start_of(shift).micros() == @start.micros() + @length.micros() * shift
+  }
 
   if @start <= time < @end { (time - @start) / @length } else { none }
 }
