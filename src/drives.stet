@@ -270,10 +270,7 @@ pub proof fn later_records_change_nothing(
   claim floor_as_of(now, time) == floor_as_of(was, time)
 
   prove every at in 0..was.size { now[at].as_of(time) == was[at].as_of(time) }
-  prove now[..was.size].map(drive => drive.as_of(time)) == was.map(drive => drive.as_of(time))
-  prove every drive in now[was.size..] { not drive.as_of(time).has_log_rows() }
   prove floor_as_of(now[was.size..], time) == []
-  prove now == now[..was.size] + now[was.size..]
 }
 
 // Whether the drive was worked on between attempts at these times. Work that's logged at the time

@@ -36,10 +36,5 @@ pub fn Shifts.shift_at(self, time: Moment) -> Int? {
   claim if result is some(found) { 0 <= found < @count() }
   claim every shift in 0..@count() { (result == shift) == @period_of(shift).holds(time) }
 
-  prove every shift in 0..@count() { @length.micros() * shift < (@end - @start).micros() }
-  prove every shift in 0..@count() {
-    @start_of(shift).micros() == @start.micros() + @length.micros() * shift
-  }
-
   if @start <= time < @end { (time - @start) / @length } else { none }
 }

@@ -53,7 +53,6 @@ fn result_on_line(drive: Drive, stage_count: Size) -> FirstResult? {
   var failed_at: Moment? = none, passed_at: Moment? = none, has_tried_all = true
   for stage in 0..stage_count {
     invariant has_tried_all == every done in 0..stage { drive.was_tested(done) }
-    invariant (failed_at is none) == every done in 0..stage { not missed(drive, done) }
     invariant if failed_at is some(time) {
       any done in 0..stage { missed(drive, done) and began_at(drive, done, time) }
     }
@@ -262,7 +261,6 @@ fn count_by_shift(
 
   var counts = List.filled(shifts.count(), FirstAttempts { passed: 0, failed: 0 })
   for at, drive in all {
-    invariant counts.size == shifts.count()
     invariant every shift in 0..counts.size {
       counts[shift].passed
           == all[..at].count(done => counts_as(result_of(done), true, shifts.period_of(shift)))
