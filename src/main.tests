@@ -654,6 +654,16 @@ test "causes, slots and lots go by the period's first attempts, with their retes
   })
 }
 
+test "a slot that was mended before the period isn't named, and a bad lot in it is" with scenarios {
+  with_tool(() => {
+    mended = Run { ..h1_in("F1"), day: 5, drives: 12, slot: 1, passes: 12 }
+    runs = two_days(Run { ..h2_in("F1"), failures: 12 }) + [mended]
+    expect lots_found(runs, "--from 2027-01-06") == h2_named("12/80  15.0%  0/80   0.0%")
+    expect run_command("--stages final log --from 2027-01-06").stdout.contains("else\nNone.\n")
+    expect run_command("--stages final log").stdout.contains("\nF1       1  ")
+  })
+}
+
 test "a period that ends before its retests can't name a slot" with scenarios {
   with_tool(() => {
     write_file("log", log_with_bad_slot())
