@@ -16,6 +16,9 @@ in a made-up day of 400 drives.
 | `LOG...` | One or more logs. They may overlap, and rows may be in any order |
 | `--stages A,B` | The stages that every drive has to pass, in order. Required |
 | `--lots FILE` | The lots in each drive. May be repeated |
+| `--from TIME` | Count from this time on, keeping the earlier history |
+| `--to TIME` | The floor as it stood at this time |
+| `--every HOURS` | Add a first-attempt trend, with a row for each shift or day. Needs `--from` and `--to` |
 | `--since TIME` | Only the drives that started then or later, as in `--since "2027-01-06 12:00"` |
 | `--min-drives N` | The fewest drives in a suspect lot, and in any comparison group (30) |
 | `--min-retests N` | The fewest retests elsewhere that can name a slot, or speak for other rejects (5) |
@@ -23,6 +26,37 @@ in a made-up day of 400 drives.
 
 It exits with 0 after a report, 1 for a bad row (which it names, printing no report), 2 for a wrong
 option or a file that it can't read, and 3 if it couldn't write the report.
+
+## Reporting on yesterday, or on any period
+Give the earlier logs too, and the day's start and end. `--every 8` adds a row for each of its shifts.
+
+    tmp/main --stages servo,final --lots sample/lots.csv sample/log.csv \
+      --from "2027-01-06 06:00" --to "2027-01-07 06:00" --every 8
+
+A period includes its start and not its end, and either may be omitted. In these options and `--since`,
+a date alone means midnight, Thai time. `--since` is no way to report on a day: it only keeps the drives
+that started then, so if the tests take longer than a day, only the failures have finished.
+
+**`--to`** ignores log rows and swaps from that time on, and drives with no earlier log row, even those
+only in the lots file. Bad rows are still refused. `--since` then chooses among the drives that remain.
+
+**`--from`** keeps the earlier history, so that a retest is still a retest, but only counts this:
+- **First attempt,** at a stage, counts those made in the period. On the whole line, a drive counts at
+  its earliest failed first attempt, or else, once it has passed every stage first time, at the latest
+  of those passes.
+- **The heading and the other yield columns** give standings at the period's end. They leave out a drive
+  that stood passed both just before the period and at its end, or scrapped at both. A stage's row goes
+  by the standing at that stage.
+- **Causes, slots and lots** go by the period's first attempts, with their retests. Whether a stage has
+  several testers goes by earlier attempts too.
+- **Records to check** covers the heading's drives, and any with a log row in the period.
+
+**A period that's shorter than a retest can't name slots,** since a reject and its retest both have to
+be in it. If a retest takes 40 hours, look for bad slots over several days.
+
+**`--every`** splits the period into at most 1,000 rows of that many whole hours, from its start. The
+last may be shorter. Each row has its start in Thai time, and the *First attempt* figures that it would
+get as a period.
 
 ## Input
 Both files are UTF-8 CSV with a header. Columns may be in any order, and extra ones are ignored.
@@ -41,7 +75,7 @@ Both files are UTF-8 CSV with a header. Columns may be in any order, and extra o
   time before 2002, Thai time, since a clock may have been reset. Other wrong times are still believed,
   so a tester with a wrong clock can make a retest look like a first attempt.
 - **Give each drive's whole history.** If a log begins after a drive's failure, its retest looks like
-  a first attempt. To report on one day, pass the earlier logs too, and use `--since`.
+  a first attempt. To report on one day, pass the earlier logs too, and use `--from` and `--to`.
 
 The lots have a row for each part. `swapped_in` is optional, and is the time at which a rework
 replaced all of the drive's parts of that component.
@@ -85,8 +119,8 @@ a suspect, the lot is "not suspect", keeps its figures, and neither gets nor cau
   no longer holds the lot back. If they pass, they stop counting against the lot, and F1 needs a look.
   Send them straight there, since a reject's *deciding retest* is its first in another slot, with no
   rework, swap or pass before it.
-- **A stage with one tester has no such check.** Where one tester ran every attempt of the reported
-  drives, retests included, a lot can still be named for that tester's fault.
+- **A stage with one tester has no such check.** Where one tester ran every attempt of the drives that
+  `--to` and `--since` keep, retests included, a lot can still be named for that tester's fault.
 - **Testers that go bad together can still get a lot named,** since only one is left out at a time, and
   they can bear out each other's rejects.
 
@@ -103,18 +137,29 @@ that can no longer get a deciding retest, because they were reworked first or pa
 still count as waiting. They can keep a lot held back, with no retests left to run.
 
 ## What's proved, and what's tested
-Proved, for any drive histories:
+Proved, for any drive histories and any period:
 - The line's passed, scrapped and in-progress counts add up to the number of drives, and each stage's
-  to the number that it tested.
+  to the number that it tested. They only leave out the drives that stood passed both just before the
+  period and at its end, or scrapped at both. What follows about standings is about the rest.
 - A drive counts as passed exactly if it was never scrapped and has, at every stage, a pass that no
   failure, rework row or swap has undone. So it has passed the last stage since its latest swap. It
   counts as scrapped exactly if it has a scrap record, and then also at each stage that tested it and
   that it holds no pass for.
 - A drive counts as a first-attempt pass at a stage exactly if it passed there before any failure
-  there. Adding a retest changes no first-attempt count, for a stage or for the line, unless it's a
-  failure with the same time as the first attempt.
-- Slots and lots are judged on one first attempt for each drive and stage that tested it. A reject
-  counts as having passed or failed elsewhere exactly if it has a deciding retest with that result.
+  there, and its earliest attempt there is in the period. So a retest never counts as a first attempt,
+  wherever the period starts. Adding a retest changes no first-attempt count, for a stage or for the
+  line, unless it's a failure with the same time as the first attempt.
+- On the line, a drive counts in the period of its earliest failed first attempt, or else of the latest
+  of its first passes.
+- Back-to-back periods' first-attempt counts, passed and failed, add up to those of the period that spans
+  them, at each stage and for the line. Each shift's counts are those of its own period. That the shifts
+  cover the whole period is only tested.
+- The histories that `--to` keeps are just the records from before it, of the drives that had a log row
+  by then. Appending log rows or swaps from that time on leaves those histories the same. That the
+  printed report is then the same, wherever the rows are added, is only tested.
+- Slots and lots are judged on one first attempt for each drive and stage that first tested it in the
+  period. A reject counts as having passed or failed elsewhere exactly if it has a deciding retest with
+  that result.
   Which of two attempts comes first, if they have the same time and result, is only tested.
 - A slot is only a suspect if the minimum of its rejects were retested elsewhere, more than half of
   those passed, and the stage's other slots ran the minimum of first attempts.
@@ -139,8 +184,8 @@ The proofs begin at the drives' histories, and end at the counts and verdicts. T
 finish, and don't rule out a panic.
 
 Only tested:
-- Reading the files, which times are refused, gathering rows by serial number, `--since`, the exit codes,
-  and laying out the report, including the order of its rows.
+- Reading the files, which times are refused, gathering rows by serial number, `--since`, turning the
+  options into a period, the exit codes, and laying out the report, including the order of its rows.
 - The statistics, and so that a lot isn't blamed for a harsh tester, and that real faults get named.
   Fisher's test is checked by brute force, and one test plants faults in a day of 300,000 drives.
 - That a bad slot is ever named, and which of the other three verdicts a slot or a lot gets if it isn't
@@ -150,12 +195,13 @@ Only tested:
 - That the order or repetition of rows doesn't matter.
 
 The rows are shuffled, and the slots, lots, cautions and held-back lines are compared with a plain model,
-on drawn floors that have bad slots, testers and lots, reworks, swaps and tied times.
+on drawn floors that have bad slots, testers and lots, reworks, swaps and tied times. That's done with
+and without a period, and another model checks a period's yield table.
 
 Checked at run time: that the options are valid, and that no count of failures or share is above its
 whole.
 
-A million drives took 5 seconds and 750 MB. Each suspect lot adds time, which grows with the parts in a
-drive and with the square of a stage's testers. With no retests at all, a million drives took 46
-seconds with 150 suspects and 100 testers, and 150 seconds with 20 suspects and 1,000 testers. It
-hasn't seen data from a real factory.
+A million drives took 5 seconds and 750 MB, with or without a month of shifts or a trend of 1,000 rows.
+Each suspect lot adds time, which grows with the parts in a drive and with the square of a stage's
+testers. With no retests at all, a million drives took 46 seconds with 150 suspects and 100 testers, and
+150 seconds with 20 suspects and 1,000 testers. It hasn't seen data from a real factory.
