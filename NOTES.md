@@ -1,11 +1,12 @@
 # Notes
 
 ## Open questions
-- **Should rejects that failed elsewhere still count toward a slot's pile?** They don't, as before: the
-  pile that gets a slot left out is its rejects that are waiting or passed elsewhere. So a pile that only
-  just stands out can shrink to what luck explains, and the slot is then back in the lots' comparison with
-  fewer than `--min-retests`. Counting them would stop that, but would leave out for good a slot whose
-  four rejects had all failed elsewhere.
+- **Should rejects that failed elsewhere count toward a slot's pile?** They don't, as before: the pile that
+  gets a slot left out is its rejects that are waiting or passed elsewhere. So a small pile can shrink to
+  what luck explains, and the slot is then back in the lots' comparison before `--min-retests`. On a clean
+  tester, a pile of six was back after four failed retests, and its lot was named. Counting them would
+  stop that, but would also leave out a slot whose few rejects were each confirmed at once, and so hide a
+  bad lot.
 
 ## Rules that must always hold
 1. Every drive counts once, as passed, scrapped or still in progress, unless an option leaves it out.

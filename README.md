@@ -97,7 +97,8 @@ replaced all of the drive's parts of that component.
   count as failures, and what ran in a suspect slot is left out. A caution follows if another suspect
   in the same drives may explain it.
 - **A slot with far more rejects than the rest of its tester is left out too,** until at least
-  `--min-retests` of them were retested elsewhere, and most of those failed.
+  `--min-retests` of them were retested elsewhere, and most of those failed. Only rejects that are waiting
+  or passed elsewhere make it stand out, so a slot with just a few may be back sooner.
 - **A failed retest in a slot that's left out says nothing about a lot,** whether the slot is a suspect
   or its many rejects await retests. Lots are judged as if it hadn't been logged, so the next retest
   decides. A pass there still counts. The causes, the slots, and which slots are left out go by every
@@ -152,8 +153,8 @@ Proved, for any drive histories and any period:
 - On the line, a drive counts in the period of its earliest failed first attempt, or else of the latest
   of its first passes.
 - Back-to-back periods' first-attempt counts, passed and failed, add up to those of the period that spans
-  them, at each stage and for the line. Each shift's counts are those of its own period. That the shifts
-  cover the whole period is only tested.
+  them, at each stage and for the line. Each shift's counts are those of its own period. Where the shifts
+  start and end is only tested.
 - The histories that `--to` keeps are just the records from before it, of the drives that had a log row
   by then. Appending log rows or swaps from that time on leaves those histories the same. That the
   printed report is then the same, wherever the rows are added, is only tested.
