@@ -1,12 +1,12 @@
 # Notes
 
 ## Open questions
-- **Should rejects that failed elsewhere count toward a slot's pile?** They don't, as before: the pile that
-  gets a slot left out is its rejects that are waiting or passed elsewhere. So a small pile can shrink to
-  what luck explains, and the slot is then back in the lots' comparison before `--min-retests`. On a clean
-  tester, a pile of six was back after four failed retests, and its lot was named. Counting them would
-  stop that, but would also leave out a slot whose few rejects were each confirmed at once, and so hide a
-  bad lot.
+- **Should `--by-tester` count a drive that came to a tester for a retest?** It doesn't, though the ticket
+  counts each drive "the first time it ran them". If F1 rejects a drive and F2 then passes it, those words
+  give F2 a first-attempt pass, which rules 3 and 13 forbid, and the ticket doesn't name those rules. So
+  a drive only counts for the tester that ran its first attempt at the stage, whatever its retests show,
+  and a tester that only ran retests gets no row. If you want to see how testers do on retests, that
+  could be a column of its own.
 
 ## Rules that must always hold
 1. Every drive counts once, as passed, scrapped or still in progress, unless an option leaves it out.
@@ -28,6 +28,9 @@
     spans them, at each stage and for the line.
 12. A report with `--to` never changes when valid log rows or swaps from that time on are added.
 13. A retest never counts as a first attempt, wherever the period starts.
+14. `--by-tester` only adds its section. The rest of the report is the same with or without it.
+15. In every row of a stage's yield by tester, *First attempt* and *Other testers* add up to the same
+    counts.
 
 ## Other rules
 - Names are compared exactly, apart from spaces around them, so slot `07` isn't slot `7`. Headers and
@@ -57,6 +60,8 @@
 - Whether a stage has several testers goes by attempts before the period too, but not by the drives that
   `--since` leaves out.
 - A trend row's start drops any fraction of a second, but its counts go by the exact time.
+- If two testers log a drive's first attempt at a stage with the same time and result, it counts once,
+  for the tester that's first by name.
 - Causes count first attempts only. The same code at two stages is two causes, and a slot or a lot gets
   a verdict for each stage.
 - A slot is judged on the period's first attempts only. So one that only runs retests in the period is
@@ -69,7 +74,8 @@
   usually pass elsewhere too.
 - A slot with far more rejects than the rest of its tester is left out of the lots' comparison, even if
   it can't be named yet, until at least `--min-retests` of its rejects were retested elsewhere, and most
-  of those failed.
+  of those failed. Rejects that failed elsewhere don't count toward that pile, so a small one may be back
+  sooner.
 - A lot's comparison group is the drives that have a recorded lot of the same component, and none of
   this lot. A lot with no first attempt in a trusted slot gets no verdict.
 - The first attempts in a slot that's left out of the lots' comparison don't count toward bearing out
