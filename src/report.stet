@@ -103,9 +103,7 @@ fn yield_row(name: Str, counts: Yield) -> List<Text> {
   ]
 }
 
-fn first_attempt_cell(first: FirstAttempts) -> Text {
-  fraction(first.passed, first.passed + first.failed)
-}
+fn first_attempt_cell(first: FirstAttempts) -> Text { fraction(first.passed, first.total()) }
 
 fn trend_section(stages: [Text], all: [Drive], shifts: Shifts) -> Text {
   var trends = List.filled_by(stages.size, stage => yields.trend_at_stage(all, stage, shifts))

@@ -12,6 +12,16 @@ pub data Outcomes { passed: Size, scrapped: Size, in_progress: Size }
 
 pub data Yield { first: FirstAttempts, outcomes: Outcomes }
 
+pub fn FirstAttempts.total(self) -> Int { @passed + @failed }
+
+pub fn FirstAttempts.add(edit self, is_pass: Bool) {
+  if is_pass { @passed += 1 } else { @failed += 1 }
+}
+
+pub fn FirstAttempts.minus(self, other: FirstAttempts) -> FirstAttempts {
+  FirstAttempts { passed: @passed - other.passed, failed: @failed - other.failed }
+}
+
 pub fn Outcomes.total(self) -> Int { @passed + @scrapped + @in_progress }
 
 // When a drive counts toward first-attempt yield, at a stage or for the line, and which way.
@@ -270,7 +280,7 @@ fn count_by_shift(
 
     first = result_of(drive) else continue
     shift = shifts.shift_at(first.time) else continue
-    if first.is_pass { counts[shift].passed += 1 } else { counts[shift].failed += 1 }
+    counts[shift].add(first.is_pass)
   }
 
   counts
