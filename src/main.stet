@@ -24,6 +24,7 @@ data Options {
   min_drives: Minimum = 30,  // the fewest drives in a suspect lot, or in a comparison group
   min_retests: Minimum = 5,  // the fewest retests that can name a slot, or speak for other rejects
   all_lots: Bool,  // list every lot's comparison, and not only the suspects'
+  by_tester: Bool,  // add each tester's first-attempt yield, beside that of its stage's others
 }
 
 Options is cli.Cli {
@@ -95,7 +96,14 @@ fn make_report(options: Options, scope: Scope) -> Text {
   for file in options.lots { read_file(file, text => records.read_lots(text)) }
 
   minimums = Minimums { drives: options.min_drives, retests: options.min_retests }
-  report.morning_report(stages, records.into_drives(), minimums, options.all_lots, scope)
+  report.morning_report(
+    stages,
+    records.into_drives(),
+    minimums,
+    options.all_lots,
+    scope,
+    options.by_tester,
+  )
 }
 
 fn report_error(exit_code: u8, message: Str) -> u8 {

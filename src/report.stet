@@ -9,6 +9,7 @@ import ./periods { Period, Shifts }
 import ./scopes { Scope }
 import ./slots { SlotReview }
 import ./suspects
+import ./testers
 import ./times
 import ./trials { Trial }
 import ./verdicts { Minimums, Verdict }
@@ -20,6 +21,7 @@ pub fn morning_report(
   minimums: Minimums,
   lists_all_lots: Bool,
   scope: Scope = Scope {},
+  lists_testers: Bool = false,
 ) -> Text {
   if scope.end is some(end) { all = drives.as_they_stood(all, end.moment) }
 
@@ -38,7 +40,8 @@ pub fn morning_report(
       finished_earlier: all.size - line.outcomes.total(),
     ),
     yield_section(stages, all, period, line)
-      + (scope.shifts().map(shifts => "\n" + trend_section(stages, all, shifts)) else ""),
+      + (scope.shifts().map(shifts => "\n" + trend_section(stages, all, shifts)) else "")
+      + (if lists_testers { "\n" + tester_section(stages, all, period) } else { "" }),
     cause_section(stages, causes.ranked(found.first_attempts)),
     slot_section(stages, found.slots, minimums),
     lot_section(stages, found.lots, found.trusted, minimums, lists_all_lots)
@@ -114,6 +117,23 @@ fn trend_section(stages: [Text], all: [Drive], shifts: Shifts) -> Text {
 
   "FIRST-ATTEMPT TREND\n"
     + columns(["From"] + stages.map(name => name[..]) + ["Whole line"], rows, names: 1)
+}
+
+fn tester_section(stages: [Text], all: [Drive], period: Period) -> Text {
+  var rows = List<List<Text>>()
+  for stage, name in stages {
+    for tester in testers.at_stage(all, stage, period) {
+      rows.push([
+        name,
+        tester.station,
+        first_attempt_cell(tester.own),
+        first_attempt_cell(tester.others),
+      ])
+    }
+  }
+
+  "YIELD BY TESTER\n"
+    + columns(["Stage", "Station", "First attempt", "Other testers"], rows, names: 2)
 }
 
 fn cause_section(stages: [Text], ranked: [Cause]) -> Text {
