@@ -129,12 +129,12 @@ pub fn export(all: [Drive]) -> Export {
   rows
 }
 
-// The report with every lot listed.
-pub fn Export.report(self, scope: Scope = Scope {}) -> Text {
+// The report with every lot listed, and usually every tester.
+pub fn Export.report(self, scope: Scope = Scope {}, lists_testers: Bool = true) -> Text {
   var records = Floor.new(stages)
   records.read_log("time,serial,stage,station,slot,result,failure_code\n{@log.join("\n")}")
   records.read_lots("serial,component,lot,swapped_in\n{@lots.join("\n")}")
-  report.morning_report(stages, records.into_drives(), minimums, true, scope)
+  report.morning_report(stages, records.into_drives(), minimums, true, scope, lists_testers)
 }
 
 pub fn at_minute(number: Int) -> GivenTime {
@@ -242,7 +242,7 @@ fn fractions_in(lines: [Str]) -> List<Int> {
   })
 }
 
-fn section_of(text: Str, title: Str) -> List<Str> {
+pub fn section_of(text: Str, title: Str) -> List<Str> {
   from text
 
   section = text.cut_text("\n\n{title}\n").1 else panic("the section is there")
@@ -276,4 +276,64 @@ test "each shift's row is its own report's first attempts, and they add up to th
   }
 
   expect shift_start == end and totals == fractions_in(section_of(whole, "YIELD"))
+}
+
+// Each option is given on some of the floors.
+fn draw_scope(edit rng: random.Rng) -> Scope {
+  start = rng.below(30)
+  Scope {
+    start: if happens(edit rng, 50) { at_minute(start) } else { none },
+    end: if happens(edit rng, 50) { at_minute(start + 1 + rng.below(24)) } else { none },
+    since: if happens(edit rng, 30) { at_minute(rng.below(30)) } else { none },
+    shift_length: if happens(edit rng, 50) { 5m } else { none },
+  }
+}
+
+test "--by-tester only adds its section" (seed: u32) {
+  var rng = random.new(seed)
+  scope = draw_scope(edit rng)
+  rows = export(draw_staggered_floor(seed))
+  text = rows.report(scope)
+  added = "\nYIELD BY TESTER\n{section_of(text, "YIELD BY TESTER").join("\n")}\n"
+  expect text == rows.report(scope, lists_testers: false)
+    .replace("\nFAILURE CAUSES", "{added}\nFAILURE CAUSES")
+}
+
+test "a stage's testers add up to its first attempts, and so does each with the others" (
+  seed: u32,
+) {
+  var rng = random.new(seed)
+  text = export(draw_staggered_floor(seed)).report(draw_scope(edit rng))
+  for name in stages {
+    whole = fractions_in(section_of(text, "YIELD").filter(row => row.starts_with(name)))
+    rows = section_of(text, "YIELD BY TESTER").filter(row => row.starts_with(name))
+    counts = rows.map(row => fractions_in([row]))
+    for way, total in whole {
+      expect counts.sum(row => row[way]) == total
+      expect counts.all(row => row[way] + row[way + 2] == total)
+    }
+  }
+}
+
+test "no retest changes a tester's yield, wherever it ran and wherever the period starts" (
+  seed: u32,
+) {
+  var rng = random.new(seed), all = draw_staggered_floor(seed)
+  scope = draw_scope(edit rng)
+  before = export(all).report(scope)
+
+  // The floor has up to three testers, so the fourth only runs retests.
+  for edit drive in all {
+    for earlier in copy drive.attempts {
+      drive.attempts.push(Attempt {
+        time: earlier.time + 1m * (1 + rng.below(10)),
+        stage: earlier.stage,
+        place: draw_place(edit rng, testers: 4),
+        failure_code: if happens(edit rng, 30) { "E1" } else { none },
+      })
+    }
+  }
+
+  after = export(all).report(scope)
+  expect section_of(after, "YIELD BY TESTER") == section_of(before, "YIELD BY TESTER")
 }

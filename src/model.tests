@@ -1,6 +1,9 @@
-// A slow, plain version of the rules for slots and lots, written from README.md and NOTES.md. Of
-// the program's logic it shares only Fisher's test, which chance.tests checks by brute force.
-import ./busy_floors { at_minute, draw_floor, draw_staggered_floor, export, minimums, stages }
+// A slow, plain version of the rules for testers, slots and lots, written from README.md and
+// NOTES.md. Of the program's logic it shares only Fisher's test, which chance.tests checks by brute
+// force.
+import ./busy_floors {
+  at_minute, draw_floor, draw_staggered_floor, export, minimums, section_of, stages,
+}
 import ./chance { Matched, Sample }
 import ./drives { Attempt, Drive, Lot, Place, Stage }
 import ./scopes { Scope }
@@ -259,14 +262,36 @@ fn judge_lots(all: [First], stage: Str, testers: [Text], lot_count: Int) -> List
   lines
 }
 
+fn yield_of(firsts: [First]) -> Text {
+  "{firsts.count(first => not first.is_reject)}/{firsts.size}"
+}
+
+// On floors this small, fractions that differ do so as floats too.
+fn tester_rows(all: [First]) -> List<Text> {
+  var rows = List<Text>()
+  for stage, name in stages {
+    firsts = all.filter(first => first.stage == stage)
+    by_station = firsts.group_by(first => first.place.station)
+    ranked = by_station.map((station, own) => {
+      others = firsts.filter(first => first.place.station != station)
+      rate = F64(own.count(first => not first.is_reject)) / F64(own.size)
+      (rate, "{name} {station} {yield_of(own)} {yield_of(others)}")
+    })
+
+    for (_, row) in ranked.sorted_by(((rate, row)) => (rate, row[..])) { rows.push(row) }
+  }
+
+  rows
+}
+
+fn without_percentages(line: Str) -> Text {
+  line.words().filter(word => word != "-" and not word.ends_with("%")).join(" ")
+}
+
 // A section's lines from below its column titles as far as its verdict counts, with no percentages.
 fn lines_under(title: Str, report: Str) -> List<Text> {
   section = report.cut_text(title).1 else panic("the section is there")
-  lines = section.cut_text("\nVerdicts").0.lines()[2..].map(line => {
-    line.words().filter(word => word != "-" and not word.ends_with("%")).join(" ")
-  })
-
-  lines.sorted()
+  section.cut_text("\nVerdicts").0.lines()[2..].map(without_percentages).sorted()
 }
 
 fn check_against_model(floor: [Drive], scope: Scope = Scope {}) {
@@ -287,9 +312,13 @@ fn check_against_model(floor: [Drive], scope: Scope = Scope {}) {
   report = export(floor).report(scope)
   expect lines_under("SUSPECT SLOTS", report) == slots.rows.sorted()
   expect lines_under("ALL LOTS", report) == lot_lines.sorted()
+  expect section_of(report, "YIELD BY TESTER")[1..].map(without_percentages)
+    == tester_rows(firsts_of(floor, ignored: [], scope))
 }
 
-test "a busy floor's slots, lots, cautions and held-back lots are the model's" (seed: u32) {
+test "a busy floor's testers, slots, lots, cautions and held-back lots are the model's" (
+  seed: u32,
+) {
   check_against_model(draw_floor(seed))
 }
 
