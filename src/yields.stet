@@ -165,7 +165,7 @@ spec fn missed_somewhere(drive: Drive, stage_count: Size, period: Period) -> Boo
     }
 }
 
-spec fn FirstAttempts.are_of_stage(self, all: [Drive], stage: Stage, period: Period) -> Bool {
+pub spec fn FirstAttempts.are_of_stage(self, all: [Drive], stage: Stage, period: Period) -> Bool {
   @passed == all.count(
     drive => drive.passed_before_failing(stage) and drive.was_first_tested_in(stage, period)
   )
