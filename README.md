@@ -23,6 +23,7 @@ in a made-up day of 400 drives.
 | `--min-drives N` | The fewest drives in a suspect lot, and in any comparison group (30) |
 | `--min-retests N` | The fewest retests elsewhere that can name a slot, or speak for other rejects (5) |
 | `--all-lots` | Show every lot's comparison, and not only the suspects' |
+| `--by-tester` | Add each tester's first-attempt yield, beside that of the stage's other testers |
 
 It exits with 0 after a report, 1 for a bad row (which it names, printing no report), 2 for a wrong
 option or a file that it can't read, and 3 if it couldn't write the report.
@@ -47,6 +48,7 @@ only in the lots file. Bad rows are still refused. `--since` then chooses among 
 - **The heading and the other yield columns** give standings at the period's end. They leave out a drive
   that stood passed both just before the period and at its end, or scrapped at both. A stage's row goes
   by the standing at that stage.
+- **Yield by tester** counts the same first attempts as its stage does.
 - **Causes, slots and lots** go by the period's first attempts, with their retests. Whether a stage has
   several testers goes by earlier attempts too.
 - **Records to check** covers the heading's drives, and any with a log row in the period.
@@ -106,6 +108,24 @@ replaced all of the drive's parts of that component.
 - A suspect has to be beyond luck, by Fisher's exact test at 5%, shared among all the slots or all the
   lots. So on a healthy floor, up to about one report in twenty still names a slot, and likewise a lot.
 
+### Yield by tester
+A whole tester that goes bad may get only one of its slots named, or none. `--by-tester` shows it, in one
+more section after the yield and any trend. The sample gives this:
+
+    YIELD BY TESTER
+    Stage  Station   First attempt   Other testers
+    servo  S1       140/144  97.2%  244/249  98.0%
+    servo  S2       244/249  98.0%  140/144  97.2%
+    final  F1       119/143  83.2%  212/232  91.4%
+    final  F2       212/232  91.4%  119/143  83.2%
+
+- **A drive counts for the tester that ran its first attempt at the stage.** A retest doesn't count, even
+  in a tester that hadn't seen the drive, so a tester that only ran retests has no row.
+- *Other testers* adds up the stage's other rows. With *First attempt*, that makes the stage's figure under
+  YIELD.
+- Within a stage, the lowest yield comes first, by the exact fraction, and then the first station by name.
+- These are figures and not verdicts. There's no minimum sample, and what ran in suspect slots counts too.
+
 ### Held-back lots
 A tester that goes bad as a new lot arrives makes that lot look bad. So a would-be suspect is judged
 again without each tester, one at a time, that has failures counted against it and whose rejects of it
@@ -155,6 +175,11 @@ Proved, for any drive histories and any period:
 - Back-to-back periods' first-attempt counts, passed and failed, add up to those of the period that spans
   them, at each stage and for the line. Each shift's counts are those of its own period. Where the shifts
   start and end is only tested.
+- A tester's counts at a stage are those of the drives whose first attempt there it ran in the period, so
+  it's never counted for a drive that any tester had run at that stage earlier. It has one row if there
+  are such drives, and otherwise none. In every row, *First attempt* and *Other testers* add up to the
+  stage's first-attempt counts, and so do the rows' own. Which tester gets a drive, if two ran it at the
+  same time with the same result, is only tested.
 - The histories that `--to` keeps are just the records from before it, of the drives that had a log row
   by then. Appending log rows or swaps from that time on leaves those histories the same. That the
   printed report is then the same, wherever the rows are added, is only tested.
@@ -194,15 +219,16 @@ Only tested:
 - The ranking of causes, the slots' figures, the cautions, which reason a held-back line gives,
   and "Records to check".
 - That the order or repetition of rows doesn't matter.
+- That `--by-tester` leaves the rest of the report the same.
 
-The rows are shuffled, and the slots, lots, cautions and held-back lines are compared with a plain model,
-on drawn floors that have bad slots, testers and lots, reworks, swaps and tied times. That's done with
-and without a period, and another model checks a period's yield table.
+The rows are shuffled, and the testers, slots, lots, cautions and held-back lines are compared with a plain
+model, on drawn floors that have bad slots, testers and lots, reworks, swaps and tied times. That's done
+with and without a period, and another model checks a period's yield table.
 
 Checked at run time: that the options are valid, and that no count of failures or share is above its
 whole.
 
-A million drives took 5 seconds and 750 MB, with or without a month of shifts or a trend of 1,000 rows.
-Each suspect lot adds time, which grows with the parts in a drive and with the square of a stage's
-testers. With no retests at all, a million drives took 46 seconds with 150 suspects and 100 testers, and
-150 seconds with 20 suspects and 1,000 testers. It hasn't seen data from a real factory.
+A million drives took 5 seconds and 750 MB, with or without a month of shifts, a trend of 1,000 rows or
+`--by-tester`. Each suspect lot adds time, which grows with the parts in a drive and with the square of a
+stage's testers. With no retests at all, a million drives took 46 seconds with 150 suspects and 100
+testers, and 150 seconds with 20 suspects and 1,000 testers. It hasn't seen data from a real factory.
