@@ -1,0 +1,89 @@
+# Reviews
+
+## 2027-01-07, of d2fc1c8
+Tried through the built program, with no fault found:
+- The spec's 24 examples and the ticket's 8 cases.
+- The yield table, the trend and `--by-tester`, against a separate model on 3,000 drawn floors, with
+  `--from`, `--to`, `--since`, ties, swaps, reworks, scrap, and shuffled or repeated rows.
+- Extreme options, odd times, Thai and control characters in names, each kind of line ending, empty and
+  non-UTF-8 files, a link, a pipe, and one file given twice. Nothing panicked.
+- A million drives with `--by-tester` and a long trend (4 seconds), and one drive with 60,000 rows.
+
+Simulated floors, healthy and with planted faults, found three bugs. Each is run as
+`tmp/main --stages final --lots lots.csv log.csv`. Drives are numbered `i` from 0, `/` rounds down, first
+attempts are at 08:00, and retests are at 10:00 that day.
+
+### Bug 1: a good lot loses its caution when a third lot is a suspect too
+**Input.** 1,000 drives, in tester `F{i%2}`, slot `i/2%10`. A drive fails if `i < 100 and i%5 < 2`, or if
+`i%50 == 49`. Each reject fails again in the other tester's slot 0. The lots are heads H2 if `i < 100`,
+else H1; media M2 if `i < 200`, else M1; and pcb P2 if `i < 500`, else P1. So only H2 is bad.
+
+**Right answer.** M2 gets a caution about H2. README.md says that one "follows if another suspect in the
+same drives may explain it", and H2 explains M2 wholly: M2's other drives fail 2/100, like the rest of the
+floor. Without the pcb rows, the program does print that caution.
+
+**What it did.** M2 has no caution, and the only one points at M2, so the good media lot looks guilty:
+
+    heads      H2   final  suspect  42/100  42.0%  18/900   2.0%       2.0
+    media      M2   final  suspect  44/200  22.0%  16/800   2.0%       4.0
+    pcb        P2   final  suspect  50/500  10.0%  10/500   2.0%      10.0
+    Caution: at final, pcb P2 may only look bad because it shares drives with media M2.
+
+This is common when lots are used one after another. It happened on 99 of 100 simulated floors of 10,000
+drives, with four components and one bad heads lot. Of the 325 good lots named, 185 lacked a caution that
+they got when only the heads were given beside them.
+
+### Bug 2: retesting one slot's rejects gets it named, on a healthy floor
+**Input.** 10,000 drives, in tester `F{i%2}`, slot `i/2%4`, with no lots. All eight slots are alike: 3% of
+drives are bad and always fail, and any attempt rejects a good drive 5% of the time. All the rejects of F0
+slot 0 are retested in the other tester, and so are 5 others, drawn at random.
+
+**Right answer.** README.md says that "on a healthy floor, up to about one report in twenty still names a
+slot". That's about 15 of 300 floors, at most.
+
+**What it did.** It named a slot on 58 of 300 floors, and on 68 of another 300. With every reject retested,
+it was 7 and 12. So an engineer who checks a hunch about a slot has it wrongly confirmed one time in five.
+
+For a case with no dice, take one tester whose eight slots each reject 40 of 500 drives. Retest slot 0's 40
+in slot 7, where 24 pass, and 5 of slot 1's, where 1 passes. Slot 0 is named, at 4.8% against 1.6%, though
+24/40 against 1/5 is well within luck. NOTES.md gives the estimate behind the 1.6%, but not this cost.
+
+### Bug 3: a floor-wide rise in failures takes eight minutes to report
+**Input.** 300,000 drives, in tester `F{i%30}`, slot `i/30%150`, with no retests yet. 2% fail at random, and
+15% of the last 30,000. Each has 10 components, `c` from 0, with three parts each, `k` from 0, of lot
+`L{i/(300+150*c)}-{k}`.
+
+**Right answer.** A report in seconds, on the morning when it's most wanted. The same floor without the rise
+takes 3 seconds.
+
+**What it did.** It took 480 seconds, twice, and named 1,218 lots. With a third as many lots, it took 100
+seconds. README.md warns that each suspect adds time, but its worst figure is 150 seconds for a million
+drives and 1,000 testers.
+
+### For the owner to decide
+Each of these was tried. Most are gaps that README.md or NOTES.md names, but each could hurt a user.
+
+A good lot is named, with no caution:
+- **A dead slot that only runs retests.** F0 wrongly rejects 33 of H2's 200 drives. They fail again in that
+  slot, and then all pass unchanged in F1. Every drive has passed, and H2 is a suspect, despite rule 5.
+- **A stage's only tester, or both of its testers, go bad as a new lot arrives.** The lot is named.
+- **The bad lot is under the minimum.** All 25 drives with heads H2 fail. Their media lot is named, at
+  29/200, and H2 isn't shown.
+
+A fault isn't named:
+- **A slot rejects 40 of 40, with no retests yet.** The report says that 40 first attempts are left out, but
+  not where, so nobody learns which rejects to retest. A lot that ran only there has no row in `--all-lots`.
+- **A bad lot's 50 rejects, all in one tester, are reworked before their retests.** It's held back for good.
+- **A period is shorter than a retest.** It names no slot, so a daily report may never name one.
+
+A yield or a lot is wrong, with exit code 0 and nothing under "Records to check":
+- **Ditto marks in an extra column.** If two rows have a lone `"` as their note, that's one quoted cell, and
+  the rows after the first, up to and including the second, are lost. With A's pass and B's failure marked so,
+  and then B's pass, first-attempt yield is 2/2. That's valid CSV, but a warning would help.
+- **A tester's clock is a year behind.** Its retest becomes the first attempt.
+- **Stages are passed out of order.** A drive that's reworked to servo, passes final, and then passes servo
+  counts as passed, though `--stages` says "in order".
+- **A file is cut short in its last cell.** Lot `M2` is read as lot `M`.
+
+NOTES.md's open question stands too: `--by-tester` gives F2 no row for retesting F1's reject, though the
+ticket's words would.
