@@ -158,76 +158,81 @@ that can no longer get a deciding retest, because they were reworked first or pa
 still count as waiting. They can keep a lot held back, with no retests left to run.
 
 ## What's proved, and what's tested
-Proved, for any drive histories and any period:
-- The line's passed, scrapped and in-progress counts add up to the number of drives, and each stage's
-  to the number that it tested. They only leave out the drives that stood passed both just before the
-  period and at its end, or scrapped at both. What follows about standings is about the rest.
-- A drive counts as passed exactly if it was never scrapped and has, at every stage, a pass that no
-  failure, rework row or swap has undone. So it has passed the last stage since its latest swap. It
-  counts as scrapped exactly if it has a scrap record, and then also at each stage that tested it and
-  that it holds no pass for.
-- A drive counts as a first-attempt pass at a stage exactly if it passed there before any failure
-  there, and its earliest attempt there is in the period. So a retest never counts as a first attempt,
-  wherever the period starts. Adding a retest changes no first-attempt count, for a stage or for the
-  line, unless it's a failure with the same time as the first attempt.
-- On the line, a drive counts in the period of its earliest failed first attempt, or else of the latest
-  of its first passes.
-- Back-to-back periods' first-attempt counts, passed and failed, add up to those of the period that spans
-  them, at each stage and for the line. Each shift's counts are those of its own period. Where the shifts
-  start and end is only tested.
-- A tester's counts at a stage are those of the drives whose first attempt there it ran in the period, so
-  it's never counted for a drive that any tester had run at that stage earlier. It has one row if there
-  are such drives, and otherwise none. In every row, *First attempt* and *Other testers* add up to the
-  stage's first-attempt counts, and so do the rows' own. Which tester gets a drive, if two ran it at the
-  same time with the same result, is only tested.
-- The histories that `--to` keeps are just the records from before it, of the drives that had a log row
-  by then. Appending log rows or swaps from that time on leaves those histories the same. That the
-  printed report is then the same, wherever the rows are added, is only tested.
-- Slots and lots are judged on one first attempt for each drive and stage that first tested it in the
-  period. A reject counts as having passed or failed elsewhere exactly if it has a deciding retest with
-  that result.
-  Which of two attempts comes first, if they have the same time and result, is only tested.
-- A slot is only a suspect if the minimum of its rejects were retested elsewhere, more than half of
-  those passed, and the stage's other slots ran the minimum of first attempts.
-- Lots are judged on all the first attempts except those in the slots that are left out at that stage,
-  and a suspect slot is always left out. Which other slots are left out, to await retests, is only
-  tested. What follows is about the first attempts that remain.
-- For lots, a reject's deciding retest is found without its failed retests in the slots that are left
-  out at that stage. So such a retest never confirms it.
-- A lot's *Failed* and *Other lots* counts are those of the drives that held it, or only other lots of
-  that component, at their first attempt, in testers that ran both. A reject that passed elsewhere isn't
-  a failure in either.
-- A lot is only a suspect if both of those groups have the minimum of drives, and it has a failure. At a
-  stage with several testers, that's still so without any one tester whose failures aren't borne out. So
-  a suspect's failures are never all in one such tester.
-- A lot is a suspect exactly if it passes its checks as usually counted, and on one of the two recounts.
-  To pass, it has to have those minimums and the statistics have to say that it stands out, both with all
-  testers and, at a stage with several, without each one whose failures aren't borne out. The proof
-  covers the counts that the statistics are given, and not what they make of them.
-- Every slot that ran a first attempt gets a verdict, and so does every lot in one that remains.
+The proofs begin at the drives' histories, and end at the counts and verdicts. They hold for any histories
+and any period. They don't rule out a panic, or a run that never finishes.
 
-The proofs begin at the drives' histories, and end at the counts and verdicts. They're about runs that
-finish, and don't rule out a panic.
+**No proof says that a suspect is really at fault, or that a real fault gets named.** The proofs cover the
+counts that the statistics are given, and not what the statistics make of them.
 
-Only tested:
-- Reading the files, which times are refused, gathering rows by serial number, `--since`, turning the
-  options into a period, the exit codes, and laying out the report, including the order of its rows.
-- The statistics, and so that a lot isn't blamed for a harsh tester, and that real faults get named.
-  Fisher's test is checked by brute force, and one test plants faults in a day of 300,000 drives.
-- That a bad slot is ever named, and which of the other three verdicts a slot or a lot gets if it isn't
-  a suspect. So is how many of the rejects in a slot's comparison groups are taken to be good.
-- The ranking of causes, the slots' figures, the cautions, which reason a held-back line gives,
-  and "Records to check".
-- That the order or repetition of rows doesn't matter.
-- That `--by-tester` leaves the rest of the report the same.
+### Proved: passed, scrapped and in progress
+With `--from`, these rules leave out the drives that stood passed both just before the period and at its
+end, or scrapped at both.
+- Every drive counts once on the line, and once at each stage that tested it.
+- A drive counts as passed exactly if it was never scrapped, and has a pass at every stage that no failure,
+  rework or swap has undone. So it has passed the last stage since its latest swap. It needn't have passed
+  the stages in order.
+- A drive counts as scrapped exactly if it has a scrap row. It then also counts as scrapped at each stage
+  that tested it and where it has no pass that still stands.
 
-The rows are shuffled, and the testers, slots, lots, cautions and held-back lines are compared with a plain
-model, on drawn floors that have bad slots, testers and lots, reworks, swaps and tied times. That's done
-with and without a period, and another model checks a period's yield table.
+### Proved: first attempts and periods
+- At a stage, a drive counts in the period of its earliest attempt there. It's a first-attempt pass exactly
+  if it passed there before any failure there. So a retest never counts, wherever the period starts.
+- On the line, a drive counts in the period of its earliest failed first attempt. If it passed every stage
+  first time, it counts in the period of the latest of those passes.
+- Adding a retest changes no first-attempt count, unless it's a failure at the same time as the first
+  attempt.
+- The first-attempt counts of back-to-back periods add up to those of the period that spans them. Each
+  row of a trend has the counts of its own period.
+- A drive only counts for the tester that ran its first attempt at the stage. A tester has one row if any
+  drive counts for it, and otherwise none.
+- The testers' counts add up to the stage's. So do *First attempt* and *Other testers*, in every row.
+- `--to` keeps just the records from before it, of the drives that had a log row by then. Appending log
+  rows or swaps from that time on doesn't change what it keeps.
 
-Checked at run time: that the options are valid, and that no count of failures or share is above its
-whole.
+### Proved: slots and lots
+- Both are judged on the period's first attempts, one for each drive at each stage.
+- A reject counts as having passed or failed elsewhere exactly if its deciding retest had that result.
+- Every slot that ran a first attempt gets a verdict.
+- A slot is only a suspect if at least `--min-retests` of its rejects were retested elsewhere, more than
+  half of those passed, and the stage's other slots ran at least `--min-drives` first attempts.
+- Lots are judged without the slots that are left out at that stage, which include every suspect slot.
+  Neither a first attempt nor a failed retest in one of them counts. Every lot with a first attempt in
+  any other slot gets a verdict.
+- A lot's *Failed* counts the drives that held it at their first attempt. *Other lots* counts those that
+  held only other lots of that component. Both go by the testers that ran both groups, and neither counts
+  a reject that passed elsewhere as a failure.
+- A lot is only a suspect if it has a failure, and both groups have at least `--min-drives` drives. At a
+  stage with several testers, that's still so without any one tester whose failures aren't borne out.
+- A lot is a suspect exactly if it has those minimums, the statistics say that it stands out, and neither
+  a tester nor the recounts hold it back, as [Held-back lots](#held-back-lots) describes.
 
+### Only tested
+- **Getting to the histories:** reading the files, refusing bad rows and times, gathering rows by serial
+  number, and that the order or repetition of rows doesn't matter.
+- **Applying the options:** `--since`, reading the minimums, where a period and its shifts start and end,
+  and that the whole report goes by what `--to` keeps. So it's only tested that later rows never change
+  such a report, and that `--by-tester` changes no other section.
+- **Ties:** which of two attempts comes first if they have the same time and result, and so which tester
+  and slot get the drive.
+- **The statistics:** the test for luck, *Expected*, and how many of the other slots' rejects are taken to
+  be good. So it's only tested that a lot isn't blamed for a harsh tester, and that a bad slot is ever
+  named. Fisher's test is checked by brute force, and one test plants faults in a day of 300,000 drives.
+- **The rest of the verdicts:** which slots are left out to await retests, which of the other three
+  verdicts a slot or a lot gets if it isn't a suspect, the cautions, and a held-back line's reason.
+- **Printing:** the percentages, the slots' figures, the ranking of causes, "Records to check", the layout,
+  the order of rows, and the exit codes.
+
+[REVIEWS.md](REVIEWS.md) has cases where a caution is missing, and where a healthy floor names a slot
+far more often than one report in twenty.
+
+Tests also draw floors with bad slots, testers and lots, reworks, swaps and tied times. They shuffle the
+rows, and compare the testers, slots, lots, cautions and held-back lines with a plain model, with and
+without a period. Another model checks a period's yield table.
+
+### Checked at run time
+That the options are valid, and that no count of failures or share is above its whole.
+
+### Speed
 A million drives took 5 seconds and 750 MB, with or without a month of shifts, a trend of 1,000 rows or
 `--by-tester`. Each suspect lot adds time, which grows with the parts in a drive and with the square of a
 stage's testers. With no retests at all, a million drives took 46 seconds with 150 suspects and 100
