@@ -87,3 +87,86 @@ A yield or a lot is wrong, with exit code 0 and nothing under "Records to check"
 
 NOTES.md's open question stands too: `--by-tester` gives F2 no row for retesting F1's reject, though the
 ticket's words would.
+
+## 2027-01-07, of 632e0e8
+A second review of the same code. Tried through the built program, with no fault found:
+- The causes, the suspect slots, each lot's counts and verdict, and the held-back lines, against a separate
+  model with exact fractions. It ran on 1,500 drawn floors, with swaps, reworks, `--from` and other minimums.
+- A bad row's line number after blank lines and a two-line cell, a full disk, a folder, and each kind of file
+  given as the other.
+- One lots file of 900,000 rows, given 30 times. The report is the same, in 16 seconds against 0.2.
+
+That model has the program's own rules, so it can't show where they name the wrong culprit. Floors with one
+planted fault found three more bugs. They're run and numbered as above, with the same times unless given.
+
+### Bug 4: a slot that breaks after a healthy day gets a good lot named
+**Input.** 7,000 drives, in tester `F{i%2}`, slot `i/2%10`. The first 6,000 have heads H1, and the rest have
+H2 and run the next day. In both lots, a drive is bad if `i/20%50 == 10`, which is 2%, and fails again in the
+other tester's slot 9. The drives from 6,400 on run at 16:00. By then F0 slot 0 has broken, and it rejects
+all 30 that it gets. None of those has been retested.
+
+**Right answer.** H2 isn't a suspect. NOTES.md's rule 5 says that a lot isn't blamed for a bad slot's rejects,
+and outside that slot the two lots fail exactly alike.
+
+**What it did.** It named H2 with no caution, and left no slot out:
+
+    heads      H2   final  suspect  50/1,000   5.0%  120/6,000   2.0%      20.0
+
+It still does once 5 of the 30 are retested in F1, and all 5 pass. But delete the retests of the 7 bad drives
+that the slot caught before it broke, and the slot is left out and H2 is cleared. README.md's "until at least
+`--min-retests` of them were retested" can be read to allow this, but no retest of the pile has failed. On 100
+simulated one-tester floors, the newest lot was named every time, and never without those earlier retests.
+
+### Bug 5: one failed drive of a good lot clears a bad lot
+**Input.** 3,000 drives, in tester `F{i%3}`, slot `n%7`, where `n` is `i/3`. The heads are H2 if the tester is
+F2 or `n < 500`, else H1. An H2 drive fails if `n%5 == 0`, and an H1 drive if `n%50 == 0`. Each reject fails
+again in the next tester's slot 0. Then add one H1 drive, which fails in F2 slot 0, and again in F0.
+
+**Right answer.** H2 is a suspect, as it is if that drive passes or isn't there. In each of F0 and F1, it fails
+100/500 against 10/500, and another tester confirmed every failure. One drive can't outweigh that.
+
+**What it did.** It named no lot, and printed no held-back line, so bad heads stay in use. `--all-lots` gives:
+
+    heads      H2   final  not suspect  400/2,000  20.0%   21/1,001   2.1%    1020.0
+
+On 100 simulated floors of ten testers, seven ran only a lot that fails 10%, against 2%. It was named every
+time. With one stray drive of the good lot in each of those seven, it was missed 13 times. A test in
+src/lots.tests asks for "not suspect" where a lot fails no more than *Expected*, on a floor of 33 drives.
+
+### Bug 6: a lot that fails intermittently gets healthy slots named, and isn't shown at all
+**Input.** 8,000 drives, in tester `F{i%4}`, slot `i/4%10`, where `r` is `i/40`. The heads are H2 if the tester
+is F0 and `r < 100`, else H1. An H2 drive fails if `r%5 < 2`, and an H1 drive if `r%50 == 0`. Each reject is
+retested in the next tester's slot 0, and passes only if it has H2 and `r >= 40`. So H2 fails 40% of its
+attempts wherever they run, and every slot treats H1 alike.
+
+**Right answer.** H2 is a suspect. SPEC.md has retests separate bad lots from bad slots, and within F0, in the
+same slots, 160/1,000 of H2's drives failed in two testers, against 20/1,000 of H1's.
+
+**What it did.** It named all ten of F0's slots, and no lot. H2 has no row, even with `--all-lots`. Each slot
+meets README.md's rule for a suspect, but the report sends the engineer to mend a sound tester. If H2 runs in
+all four testers, it's named and no slot is. On 100 simulated floors where H2 fails 30% of its attempts, slots
+were named every time, and 36 reports never mentioned H2.
+
+### For the owner to decide
+Each of these was tried, and is new since the last review.
+
+A good lot is named, with no caution:
+- **A whole tester goes bad partway through a lot.** In bug 4's floor, let F0 reject 100 of its last 300
+  drives, evenly over its slots, in place of the broken slot. H2 is named and isn't held back, since its 10
+  ordinary rejects from that morning bear F0 out. That's the rule as given, and the harm that it's meant to stop.
+- **The bad lot is held back, and its companion isn't.** Media M2 is named at 82/400, though its drives without
+  the bad heads fail 2%, like the rest. The heads only get a held-back line, and cause no caution.
+- **The `swapped_in` header is written `Swapped In`.** It's ignored as an extra column, so the replacement lot
+  is named, at 80/80, for the failures that it mended.
+
+A fault is called "not suspect":
+- **Only some of a slot's rejects are retested.** It rejects 250 of 500, and the other slots 4%, none retested.
+  With 30 of its rejects retested, and all 30 passing, it isn't named, though the report gives the minimum as
+  5. With 40, it is.
+- **A worse lot hides a bad one.** With equal lots at 2%, 16% and 40%, only the last is named.
+- **The lots file lists only the parts now in each drive.** If the rejects' heads were swapped, a lot that
+  failed 100/500 shows 0/400. Nothing is listed under "Records to check".
+
+Drives are lost without a warning:
+- **A spreadsheet rewrites long serial numbers as `2.70106E+11`.** Then 1,000 drives, tested in 1,000 slots in
+  17 minutes with 100 failures, are one drive with a yield of 100%. Nothing is listed under "Records to check".
