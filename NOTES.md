@@ -1,12 +1,7 @@
 # Notes
 
 ## Open questions
-- **Should `--by-tester` count a drive that came to a tester for a retest?** It doesn't, though the ticket
-  counts each drive "the first time it ran them". If F1 rejects a drive and F2 then passes it, those words
-  give F2 a first-attempt pass, which rules 3 and 13 forbid, and the ticket doesn't name those rules. So
-  a drive only counts for the tester that ran its first attempt at the stage, whatever its retests show,
-  and a tester that only ran retests gets no row. If you want to see how testers do on retests, that
-  could be a column of its own.
+None.
 
 ## Rules that must always hold
 1. Every drive counts once, as passed, scrapped or still in progress, unless an option leaves it out.
