@@ -431,6 +431,58 @@ test "one failed retest doesn't bring a slot's pile back into the lots' comparis
   })
 }
 
+// One drive at final. Its lots and places are cells of CSV, such as "heads,H1" and "F0,3".
+data Numbered { lots: List<Text>, place: Text, is_reject: Bool, fails_again_in: Text? = none }
+
+fn write_numbered(count: Size, describe: fn(Int) -> Numbered) {
+  var log = "{header}", lots = "serial,component,lot\n"
+  for number in 0..count {
+    drive = describe(number)
+    for lot in drive.lots { lots.add("D{number},{lot}\n") }
+    result = if drive.is_reject { "fail,X" } else { "pass," }
+    log.add("2027-01-06 08:00,D{number},final,{drive.place},{result}\n")
+    if drive.is_reject and drive.fails_again_in is some(place) {
+      log.add("2027-01-06 10:00,D{number},final,{place},fail,X\n")
+    }
+  }
+
+  write_file("log", log)
+  write_file("lots", lots)
+}
+
+// All of the lot section that's below its title.
+fn lot_section(options: Str = "--stages final") -> Text {
+  report = run_command("--lots lots log {options}").stdout
+  section = report.cut_text("in the same testers\n").1 else panic("there's a lot section")
+  section.cut_text("\n\n").0
+}
+
+fn heads(is_second: Bool) -> Text { "heads,H{1 + Int(is_second)}" }
+
+test "a slot that breaks after catching bad drives doesn't get a good lot named" with scenarios {
+  expected = """
+    Component  Lot  Stage  Verdict             Failed     Other lots  Expected
+    heads      H2   final  not suspect  21/350   6.0%  35/700   5.0%      17.5
+    heads      H1   final  not suspect  35/700   5.0%  21/350   6.0%      42.0
+    Verdicts: 0 suspect, 2 not suspect, 0 below the minimum sample, 0 without a comparison group.
+    Minimum: 30 drives of the lot, and as many of other lots, in testers that ran both.
+    Left out: 150 first attempts in suspect slots, or in slots whose many rejects need retests.
+    """
+  with_tool(() => {
+    write_numbered(1200, i => {
+      is_in_broken_slot = i >= 1000 and i % 8 == 0
+      Numbered {
+        lots: [heads(i >= 800)],
+        place: "F{i % 2},{i / 2 % 4}",
+        is_reject: is_in_broken_slot or i / 8 % 20 == 2,
+        fails_again_in: if is_in_broken_slot { none } else { "F{1 - i % 2},3" },
+      }
+    })
+
+    expect lot_section("--stages final --all-lots") == expected
+  })
+}
+
 test "a drive whose heads were swapped has to pass the last stage again" with scenarios {
   expected = """
     5 drives: 3 passed, 0 scrapped, 2 in progress
