@@ -142,8 +142,7 @@ fn judge_slots(all: [First]) -> JudgedSlots {
       judged.rows.push(
         "{place.station} {place.slot} {stages[stage]} {rejected} {passed}/{retested}"
       )
-    } else if (retested < minimums.retests or 2 * passed >= retested)
-        and is_beyond_luck([pile], by_slot.size) {
+    } else if is_beyond_luck([pile], by_slot.size) {
       judged.left_out.push((stage, place))
     }
   }

@@ -265,6 +265,34 @@ test "a lot isn't blamed for a suspect slot's waiting rejects, even if it's its 
   expect report.contains("\nLeft out: 80 first attempts in suspect slots,")
 }
 
+type Few = Int where 0 <= it <= 10
+
+test "a broken slot gets no lot named, however many bad drives it has caught" (
+  bad_drives: Few,
+  retested: Few,
+  has_second_tester: Bool,
+) {
+  // Until slot 0 of T1 breaks, every slot treats both lots alike.
+  var all = built_with(
+    "H2",
+    batch(retested, :passed_elsewhere, slot: "0") + batch(100 - retested, :unconfirmed, slot: "0"),
+  )
+
+  for number in 0..(if has_second_tester { 8 } else { 4 }) {
+    (station, slot) = ("T{1 + number / 4}", "{number % 4}")
+    caught = tested([
+      in_tester(station, failing(1, slot: slot)),
+      in_tester(if has_second_tester { "T{2 - number / 4}" } else { "T1" }, failing(2, slot: "9")),
+    ])
+
+    healthy = List.filled(bad_drives, caught) + batch(100, :passed, station, slot)
+    all += built_with("H1", healthy) + built_with("H2", healthy)
+  }
+
+  expect morning_report(stages, all, Minimums { drives: 30, retests: 5 }, false)
+    .contains("in the same testers\nNone.\nVerdicts: 0 suspect, 2 not suspect,")
+}
+
 test "a failed retest still counts if the drive is sent to rework in the same minute" {
   reworked = Drive { attempts: [failing(1), in_tester("T2", failing(2))], reworks: [rework(2)] }
   in_slot_1 = List.filled(20, reworked) + batch(5, :passed_elsewhere) + batch(15, :passed)
