@@ -67,10 +67,8 @@ None.
   often as the retested ones were, or all to be good if fewer than `--min-retests` were retested.
 - A slot that's no worse than the rest of a harsh tester isn't named, unless the rejects of the rest
   usually pass elsewhere too.
-- A slot with far more rejects than the rest of its tester is left out of the lots' comparison, even if
-  it can't be named yet, until at least `--min-retests` of its rejects were retested elsewhere, and most
-  of those failed. Rejects that failed elsewhere don't count toward that pile, so a small one may be back
-  sooner.
+- A slot's pile is its rejects that are waiting or passed elsewhere. As a share of all its first attempts
+  in the period, it's tested for luck against every reject in the rest of its tester, with no minimum.
 - A lot's comparison group is the drives that have a recorded lot of the same component, and none of
   this lot. A lot with no first attempt in a trusted slot gets no verdict.
 - The first attempts in a slot that's left out of the lots' comparison don't count toward bearing out

@@ -98,9 +98,9 @@ replaced all of the drive's parts of that component.
   tester. *Expected* is how many would have failed at their rates. Rejects that passed elsewhere don't
   count as failures, and what ran in a suspect slot is left out. A caution follows if another suspect
   in the same drives may explain it.
-- **A slot with far more rejects than the rest of its tester is left out too,** until at least
-  `--min-retests` of them were retested elsewhere, and most of those failed. Only rejects that are waiting
-  or passed elsewhere make it stand out, so a slot with just a few may be back sooner.
+- **A slot with far more rejects than the rest of its tester is left out too.** Only its rejects that are
+  waiting or passed elsewhere make it stand out. It returns once they don't, unless it's a suspect. Failed
+  retests don't vouch for the rest, since a slot may catch bad drives and then break.
 - **A failed retest in a slot that's left out says nothing about a lot,** whether the slot is a suspect
   or its many rejects await retests. Lots are judged as if it hadn't been logged, so the next retest
   decides. A pass there still counts. The causes, the slots, and which slots are left out go by every

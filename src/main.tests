@@ -427,7 +427,7 @@ test "one failed retest doesn't bring a slot's pile back into the lots' comparis
     pile = Run { ..h2_in("F1"), drives: 20, slot: 11, retested_in: "F1", failures: 1, waiting: 19 }
     runs: List<Run> = [h1_in("F1"), h2_in("F1"), pile]
     expect lots_found(runs) == "None.\nVerdicts: 0 suspect, 2 not suspect"
-    expect lots_found(runs, "--min-retests 1") == h2_named("20/60  33.3%  0/40   0.0%")
+    expect lots_found(runs, "--min-retests 1") == "None.\nVerdicts: 0 suspect, 2 not suspect"
   })
 }
 
@@ -480,6 +480,26 @@ test "a slot that breaks after catching bad drives doesn't get a good lot named"
     })
 
     expect lot_section("--stages final --all-lots") == expected
+  })
+}
+
+test "a slot returns once all of its pile has failed elsewhere, and not after five" with scenarios {
+  expected = """
+    Component  Lot  Stage  Verdict        Failed   Other lots  Expected
+    heads      H2   final  suspect  20/20 100.0%  0/60   0.0%       0.0
+    Verdicts: 1 suspect, 1 not suspect, 0 below the minimum sample, 0 without a comparison group.
+    Minimum: 20 drives of the lot, and as many of other lots, in testers that ran both.
+    Left out: 20 first attempts in suspect slots, or in slots whose many rejects need retests.
+    """
+  with_tool(() => {
+    write_numbered(160, i => Numbered {
+      lots: [heads(i % 8 < 2)],
+      place: "F{i % 2},{i / 2 % 4}",
+      is_reject: i % 8 < 2,
+      fails_again_in: if i % 2 == 0 or i < 40 { "F{1 - i % 2},3" } else { none },
+    })
+
+    expect lot_section("--stages final --min-drives 20") == expected
   })
 }
 

@@ -295,12 +295,18 @@ test "a broken slot gets no lot named, however many bad drives it has caught" (
 
 test "a failed retest still counts if the drive is sent to rework in the same minute" {
   reworked = Drive { attempts: [failing(1), in_tester("T2", failing(2))], reworks: [rework(2)] }
-  in_slot_1 = List.filled(20, reworked) + batch(5, :passed_elsewhere) + batch(15, :passed)
+  in_slot_1 = List.filled(20, reworked) + batch(15, :passed)
   all = built_with("H1", in_slot_1 + batch(160, :passed, slot: "2"))
     + built_with("H2", batch(200, :passed, slot: "2"))
-  report = morning_report(stages, all, Minimums { drives: 30, retests: 5 }, false)
-  expect report.contains("usually pass somewhere else\nNone.\n")
-  expect report.contains("\nheads      H1   servo  suspect  20/200 ")
+  minimums = Minimums { drives: 30, retests: 5 }
+  expect morning_report(stages, all, minimums, false)
+    .contains("\nheads      H1   servo  suspect  20/195 ")
+  expect morning_report(
+    stages,
+    all + built_with("H1", batch(5, :passed_elsewhere)),
+    minimums,
+    false,
+  ).contains("usually pass somewhere else\nNone.\n")
 }
 
 test "a name can't add a line to a held-back note" {

@@ -119,11 +119,7 @@ fn is_like_its_harsh_tester(
 
 // The trials that lots are judged on. A distrusted slot's passes are left out along with its
 // rejects, or the lots that ran there would look better than they are.
-pub fn trusted_trials(
-  take all: List<Trial>,
-  reviews: [SlotReview],
-  minimums: Minimums,
-) -> List<Trial> {
+pub fn trusted_trials(take all: List<Trial>, reviews: [SlotReview]) -> List<Trial> {
   from all
 
   // No lot is judged on what a suspect slot did.
@@ -134,10 +130,10 @@ pub fn trusted_trials(
   }
 
   claim result == (old all).filter(trial => {
-    not distrusted_slots(reviews, minimums).has((trial.attempt.stage, trial.attempt.place))
+    not distrusted_slots(reviews).has((trial.attempt.stage, trial.attempt.place))
   })
 
-  distrusted = distrusted_slots(reviews, minimums)
+  distrusted = distrusted_slots(reviews)
   all.into_filtered(trial => not distrusted.has((trial.attempt.stage, trial.attempt.place)))
 }
 
@@ -155,46 +151,76 @@ fn suspect_slots(reviews: [SlotReview]) -> SlotSet {
   suspects
 }
 
-pub fn distrusted_slots(reviews: [SlotReview], minimums: Minimums) -> SlotSet {
+spec fn tester_of(slot: SlotReview, reviews: [SlotReview]) -> [SlotReview] {
+  reviews.filter(other => (other.stage, other.place.station) == (slot.stage, slot.place.station))
+}
+
+// The slot's rejects that are waiting or passed elsewhere stand out in its tester.
+spec fn has_pile(slot: SlotReview, reviews: [SlotReview]) -> Bool {
+  tester = tester_of(slot, reviews)
+  rejects_in(tester) returns _
+    and awaits_retests(slot.own, rejects_in(tester), reviews.size) returns _
+    and awaits_retests(slot.own, rejects_in(tester), reviews.size)
+}
+
+spec fn has_reason(key: (Stage, Place), reviews: [SlotReview]) -> Bool {
+  any slot in reviews {
+    key == (slot.stage, slot.place) and (slot.verdict is :suspect or has_pile(slot, reviews))
+  }
+}
+
+pub fn distrusted_slots(reviews: [SlotReview]) -> SlotSet {
   claim every slot in reviews {
     if slot.verdict is :suspect { result.has((slot.stage, slot.place)) }
   }
 
-  // Once the minimum of its rejects were retested, and most failed, only being named keeps a slot
-  // out.
-  claim every key in result {
-    any slot in reviews {
-      key == (slot.stage, slot.place)
-        and (slot.verdict is :suspect
-          or slot.own.passed_elsewhere + slot.own.failed_elsewhere < minimums.retests
-          or slot.own.failed_elsewhere <= slot.own.passed_elsewhere)
-    }
+  // Only being named, or a pile that stands out, keeps a slot out.
+  claim every key in result { has_reason(key, reviews) }
+
+  // Nothing vouches for a slot with such a pile.
+  claim every slot in reviews {
+    if has_pile(slot, reviews) { result.has((slot.stage, slot.place)) }
   }
 
+  testers = reviews.group_by(slot => (slot.stage, slot.place.station))
   var distrusted = suspect_slots(reviews)
-  for _, tester in reviews.group_by(slot => (slot.stage, slot.place.station)) {
-    whole = Sample {
-      drives: tester.sum(slot => slot.own.tested),
-      failed: tester.sum(slot => slot.own.rejected()),
+  for name, tester in testers {
+    invariant every key in distrusted { has_reason(key, reviews) }
+    invariant every slot in reviews {
+      if has_pile(slot, reviews) and not _rest.has((slot.stage, slot.place.station)) {
+        distrusted.has((slot.stage, slot.place))
+      }
     }
 
-    for slot in tester {
-      if awaits_retests(slot.own, whole, minimums, reviews.size) {
-        distrusted.add((slot.stage, slot.place))
+    whole = rejects_in(tester)
+    spec before = distrusted
+    for at, slot in tester {
+      invariant every key in distrusted { has_reason(key, reviews) }
+      invariant every key in before { distrusted.has(key) }
+      invariant every done in tester[..at] {
+        if has_pile(done, reviews) { distrusted.has((done.stage, done.place)) }
       }
+
+      prove name == (slot.stage, slot.place.station)
+      prove identical(tester, tester_of(slot, reviews))
+      if awaits_retests(slot.own, whole, reviews.size) { distrusted.add((slot.stage, slot.place)) }
     }
   }
 
   distrusted
 }
 
-// A slot that broke overnight has far more rejects than the rest of its tester, and too few retests
-// to be named. Whichever lot was being loaded mustn't take the blame meanwhile.
-fn awaits_retests(own: Tally, tester: Sample, minimums: Minimums, slot_count: Size) -> Bool {
-  if own.retested() >= minimums.retests and own.failed_elsewhere > own.passed_elsewhere {
-    return false
+fn rejects_in(tester: [SlotReview]) -> Sample {
+  Sample {
+    drives: tester.sum(slot => slot.own.tested),
+    failed: tester.sum(slot => slot.own.rejected()),
   }
+}
 
+// A slot that broke overnight has far more rejects than the rest of its tester, and too few retests
+// to be named. Whichever lot was being loaded mustn't take the blame meanwhile. Rejects that failed
+// elsewhere don't speak for the rest, since the slot may have caught them before it broke.
+fn awaits_retests(own: Tally, tester: Sample, slot_count: Size) -> Bool {
   rates = Matched {
     subject: Sample { drives: own.tested, failed: own.passed_elsewhere + own.unconfirmed },
     others: tester.minus(Sample { drives: own.tested, failed: own.rejected() }),

@@ -121,15 +121,16 @@ test "and for those of the other testers, before a tester counts as harsh" {
 fn trusted_count(all: [Drive], min_retests: Int = 5) -> Int {
   minimums = Minimums { drives: 30, retests: min_retests }
   first_attempts = trials.at_stage(all, 0) + trials.at_stage(all, 1)
-  trusted_trials(first_attempts, review(first_attempts, minimums), minimums).size
+  trusted_trials(first_attempts, review(first_attempts, minimums)).size
 }
 
-test "a pile of rejects in one slot counts against lots only once retests bear it out" {
+test "a pile of rejects in one slot counts against lots only once too little of it is waiting" {
   pile = batch(20, :unconfirmed) + good_slot(100)
-  expect trusted_count(pile) == 100
-  expect trusted_count(pile + batch(each(1..5), :failed_elsewhere)) == 100
-  expect trusted_count(pile + batch(5, :failed_elsewhere)) == 125
-  expect trusted_count(pile + batch(3, :failed_elsewhere), min_retests: 3) == 123
+  expect trusted_count(pile + batch(each(0..=6), :failed_elsewhere), min_retests: each(3, 5)) == 100
+  expect trusted_count(batch(3, :unconfirmed) + batch(17, :failed_elsewhere) + good_slot(100))
+    == 100
+  expect trusted_count(batch(2, :unconfirmed) + batch(18, :failed_elsewhere) + good_slot(100))
+    == 120
 }
 
 test "rejects that are spread over a tester's slots count against lots without retests" {
@@ -153,10 +154,10 @@ test "a slot is only left out at the stage where it's distrusted, and only in it
   expect trusted_count(bad + batch(7, :passed, "T2")) == 107
 }
 
-test "a pile of rejects is still left out while only half of its retests have failed" {
+test "a pile of rejects is still left out whether half or most of its retests have failed" {
   pile = batch(20, :unconfirmed) + batch(2, :passed_elsewhere) + good_slot(100)
   expect trusted_count(pile + batch(2, :failed_elsewhere), min_retests: each(4, 5)) == 100
-  expect trusted_count(pile + batch(3, :failed_elsewhere)) == 125
+  expect trusted_count(pile + batch(3, :failed_elsewhere)) == 100
 }
 
 test "a pile is made of the rejects that passed elsewhere or are waiting, and not of bad drives" {

@@ -17,17 +17,13 @@ pub data Reviews {
 
 // The drive failed a later attempt at this stage, in another slot that isn't a suspect there, or
 // left out to await retests.
-spec fn failed_again_in_sound_slot(
-  trial: Trial,
-  reviews: [SlotReview],
-  minimums: Minimums,
-) -> Bool {
+spec fn failed_again_in_sound_slot(trial: Trial, reviews: [SlotReview]) -> Bool {
   any retest in trial.drive.attempts {
     retest.failure_code is not none
       and retest.stage == trial.attempt.stage
       and retest.time > trial.attempt.time
       and retest.place != trial.attempt.place
-      and not slots.distrusted_slots(reviews, minimums).has((retest.stage, retest.place))
+      and not slots.distrusted_slots(reviews).has((retest.stage, retest.place))
       and every slot in reviews {
         if slot.verdict is :suspect { slot.stage != retest.stage or slot.place != retest.place }
       }
@@ -47,10 +43,9 @@ pub fn review(all: [Drive], stage_count: Size, minimums: Minimums, period: Perio
   claim trials.are_refound(
     result.trusted,
     result.first_attempts.filter(trial => {
-      not slots.distrusted_slots(result.slots, minimums)
-        .has((trial.attempt.stage, trial.attempt.place))
+      not slots.distrusted_slots(result.slots).has((trial.attempt.stage, trial.attempt.place))
     }),
-    ignored: slots.distrusted_slots(result.slots, minimums),
+    ignored: slots.distrusted_slots(result.slots),
   )
 
   claim every trial in result.trusted, slot in result.slots {
@@ -61,9 +56,7 @@ pub fn review(all: [Drive], stage_count: Size, minimums: Minimums, period: Perio
 
   // A failed retest in a slot that's left out never confirms a lot's reject.
   claim every trial in result.trusted {
-    if trial.finding is :failed_elsewhere {
-      failed_again_in_sound_slot(trial, result.slots, minimums)
-    }
+    if trial.finding is :failed_elsewhere { failed_again_in_sound_slot(trial, result.slots) }
   }
 
   claim every lot in result.lots {
@@ -90,8 +83,8 @@ pub fn review(all: [Drive], stage_count: Size, minimums: Minimums, period: Perio
   first_attempts = trials.of_line(all, stage_count, period)
   slot_reviews = slots.review(first_attempts, minimums)
   trusted = trials.ignoring_failed_retests(
-    slots.trusted_trials(first_attempts, slot_reviews, minimums),
-    ignored: slots.distrusted_slots(slot_reviews, minimums),
+    slots.trusted_trials(first_attempts, slot_reviews),
+    ignored: slots.distrusted_slots(slot_reviews),
   )
   lot_reviews = lots.review(trusted, minimums, drives.multi_tester_stages(all))
   Reviews { first_attempts, slots: slot_reviews, trusted, lots: lot_reviews }
