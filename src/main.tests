@@ -503,6 +503,37 @@ test "a slot returns once all of its pile has failed elsewhere, and not after fi
   })
 }
 
+test "one failed drive of a good lot doesn't clear a bad lot" with scenarios {
+  expected = """
+    Component  Lot  Stage  Verdict         Failed    Other lots  Expected
+    heads      H2   final  suspect  40/200  20.0%  3/101   3.0%     102.0
+    Verdicts: 1 suspect, 1 not suspect, 0 below the minimum sample, 0 without a comparison group.
+    Minimum: 30 drives of the lot, and as many of other lots, in testers that ran both.
+    """
+  with_tool(() => {
+    write_numbered(301, i => {
+      if i == 300 {
+        return Numbered {
+          lots: ["heads,H1"],
+          place: "F2,0",
+          is_reject: true,
+          fails_again_in: "F0,0",
+        }
+      }
+
+      is_h2 = i < 150 or i % 3 == 2
+      Numbered {
+        lots: [heads(is_h2)],
+        place: "F{i % 3},{i / 3 % 7}",
+        is_reject: i / 3 % (if is_h2 { 5 } else { 50 }) == 0,
+        fails_again_in: "F{(i + 1) % 3},0",
+      }
+    })
+
+    expect lot_section() == expected
+  })
+}
+
 test "a drive whose heads were swapped has to pass the last stage again" with scenarios {
   expected = """
     5 drives: 3 passed, 0 scrapped, 2 in progress
