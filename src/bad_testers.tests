@@ -194,12 +194,7 @@ fn Day.stands_out(self, lot: Heads, testers: [Tester], counting: Counting) -> Bo
 
   lot_count =
     Heads.all.count(any_lot => Tester.all.any(tester => @load(any_lot, tester).drives() > 0))
-  expected = groups.sum(group => {
-    F64(group.subject.drives * group.others.failed) / F64(group.others.drives)
-  })
-
   groups.sum(group => group.subject.drives) >= @minimum
-    and F64(groups.sum(group => group.subject.failed)) > expected
     and groups.sum(group => group.others.drives) >= @minimum
     and chance.of_so_many_failures(groups) * F64(lot_count) <= 0.05
 }

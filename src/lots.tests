@@ -182,3 +182,30 @@ test "a lot that's beyond luck, but fails no more than expected, isn't named or 
   expect found.lot.name == "H1" and verdicts.is_beyond_luck(found.comparison.chance, 2)
   expect found.verdict == :not_suspect and found.held_back_by is none
 }
+
+// A tester that ran the bad lot, a fifth of which failed, and just one drive of the good lot.
+data Stray { bad_drives: BadDrives, has_failed: Bool }
+type BadDrives = Int where 1 <= it <= 60
+type Strays = List<Stray> where it.size <= 3
+
+test "stray drives of a good lot don't get a bad one cleared, held back or cautioned" (
+  strays: Strays,
+) {
+  // Media M1 is only a suspect for being in all of H1's drives.
+  var all = List<Drive>()
+  for station in ["T1", "T2"] {
+    all += with_media("M1", run_of("H1", 200, 40, station) + run_of("H2", 200, 2, station))
+      + with_media("M2", run_of("H2", 200, 2, station))
+  }
+
+  for at, stray in strays {
+    all += with_media(
+      "M1",
+      run_of("H1", 5 * stray.bad_drives, stray.bad_drives, "S{at}")
+        + run_of("H2", 1, Int(stray.has_failed), "S{at}"),
+    )
+  }
+
+  expect explanation_of("H1", all) is none
+  expect explanation_of("M1", all) == "H1"
+}

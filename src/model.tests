@@ -170,18 +170,13 @@ fn expected_failures(groups: [Matched]) -> F64 {
   groups.sum(group => F64(group.subject.drives * group.others.failed) / F64(group.others.drives))
 }
 
-fn stands_out(groups: [Matched], lot_count: Int) -> Bool {
-  F64(groups.sum(group => group.subject.failed)) > expected_failures(groups)
-    and is_beyond_luck(groups, lot_count)
-}
-
 fn verdict_on(all: [First], lot: Lot, lot_count: Int) -> Text {
   groups = matched(all, lot)
   compared =
     min(groups.sum(group => group.subject.drives), groups.sum(group => group.others.drives))
   if all.count(first => first.lots.has(lot)) < minimums.drives { return "below the minimum sample" }
   if compared < minimums.drives { return "without a comparison group" }
-  if stands_out(groups, lot_count) { "suspect" } else { "not suspect" }
+  if is_beyond_luck(groups, lot_count) { "suspect" } else { "not suspect" }
 }
 
 fn holding_tester(all: [First], lot: Lot, testers: [Text], lot_count: Int) -> Text? {
@@ -252,7 +247,7 @@ fn judge_lots(all: [First], stage: Str, testers: [Text], lot_count: Int) -> List
   for lot in suspects {
     rivals = suspects.filter(other => other != lot and shared_failures(all, lot, other) > 0)
     rival = rivals.min_by(other => (-shared_failures(all, lot, other), named(other))) else continue
-    if stands_out(matched(all, lot, rival), lot_count) { continue }
+    if is_beyond_luck(matched(all, lot, rival), lot_count) { continue }
     lines.push(
       "Caution: at {stage}, {named(lot)} may only look bad because it shares drives with {named(rival)}."
     )
