@@ -95,9 +95,11 @@ replaced all of the drive's parts of that component.
   between. Its *false rejects*, as a share of its first attempts, are also above the rate in the stage's
   *other slots*.
 - **A suspect lot** fails first attempts more often than the other lots of that component, tester by
-  tester. *Expected* is how many would have failed at their rates. Rejects that passed elsewhere don't
-  count as failures, and what ran in a suspect slot is left out. A caution follows if another suspect
-  in the same drives may explain it.
+  tester. Rejects that passed elsewhere don't count as failures, and what ran in a suspect slot is left
+  out. A caution follows if another suspect in the same drives may explain it.
+- ***Expected*** is how many of a lot's drives would have failed at the other lots' rate in each tester.
+  It ranks the lots, and decides no verdict. A tester with few drives of other lots can distort it: if the
+  only one failed, all of this lot's drives there are expected to. So a suspect may fail less than that.
 - **A slot with far more rejects than the rest of its tester is left out too.** Only its rejects that are
   waiting or passed elsewhere make it stand out. It returns once they don't, unless it's a suspect. Failed
   retests don't vouch for the rest, since a slot may catch bad drives and then break.

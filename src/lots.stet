@@ -475,8 +475,9 @@ fn groups_without(testers: [Evidence], station: Str) -> List<Matched> {
   testers.filter(tester => tester.station != station).map(tester => tester.group)
 }
 
+// `expected` has no say, since one failed drive of another lot can decide a whole tester's share.
 fn Comparison.stands_out(self, lot_count: Size) -> Bool {
-  @excess() > 0.0 and verdicts.is_beyond_luck(@chance, lot_count)
+  @own.failed > 0 and verdicts.is_beyond_luck(@chance, lot_count)
 }
 
 fn compare(groups: [Matched]) -> Comparison {

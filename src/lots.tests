@@ -170,7 +170,7 @@ test "any attempt makes a stage's second tester, and one at another stage doesn'
   expect review_of("H1", all + [next_stage]).verdict == :suspect
 }
 
-test "a lot that's beyond luck, but fails no more than expected, isn't named or held back" {
+test "a lot that's beyond luck goes on to the check of testers, even if it fails less than expected" {
   all = run_of("H1", 8, 8)
     + run_of("H2", 9, 2)
     + run_of("H1", 8, 0, "T2")
@@ -180,7 +180,8 @@ test "a lot that's beyond luck, but fails no more than expected, isn't named or 
   minimums = Minimums { drives: 1, retests: 5 }
   found = review(trials.at_stage(all, 0), minimums, drives.multi_tester_stages(all))[0]
   expect found.lot.name == "H1" and verdicts.is_beyond_luck(found.comparison.chance, 2)
-  expect found.verdict == :not_suspect and found.held_back_by is none
+  expect F64(found.comparison.own.failed) < found.comparison.expected
+  expect found.verdict == :not_suspect and found.held_back_by == :tester("T1")
 }
 
 // A tester that ran the bad lot, a fifth of which failed, and just one drive of the good lot.
