@@ -1,34 +1,50 @@
 #!/usr/bin/env python3
-"""Runs the built program on 300,000 drives of 30 parts each, where failures rise in the last 30,000.
+"""Runs the built program on floors where failures rise in the last tenth of the drives.
 
-That makes over a thousand lots suspects, and the report is needed within a minute.
+That makes hundreds of lots suspects. However the drives are built, the report has to come within a
+minute, and cost no more than a few reports that name nothing.
 """
 import os
 import random
 import subprocess
 
-DRIVES, RISE = 300_000, 270_000
-LOT_SIZES = {f"c{number}": 300 + 150 * number for number in range(10)}
+MAX_SLOWDOWN = 10
 
-rng = random.Random(1)
-with open("rise.csv", "w") as log, open("rise_lots.csv", "w") as lots:
-    log.write("time,serial,stage,station,slot,result,failure_code\n")
-    lots.write("serial,component,lot\n")
-    for drive in range(DRIVES):
-        result = "fail" if rng.random() < (0.02 if drive < RISE else 0.15) else "pass"
-        log.write(f"2027-01-06 08:00:00,D{drive},final,F{drive % 30},{drive // 30 % 150},{result},\n")
-        for component, size in LOT_SIZES.items():
-            row = f"D{drive},{component},L{drive // size}"
-            lots.write(f"{row}-0\n{row}-1\n{row}-2\n")
 
-command = [os.environ["PROGRAM"], "--stages", "final", "--lots", "rise_lots.csv", "rise.csv"]
-report = subprocess.run(command, check=True, stdout=subprocess.PIPE, text=True, timeout=60).stdout
+def write_floor(drives, rise, testers, lot_sizes, parts):
+    rng = random.Random(1)
+    with open("rise.csv", "w") as log, open("rise_lots.csv", "w") as lots:
+        log.write("time,serial,stage,station,slot,result,failure_code\n")
+        lots.write("serial,component,lot\n")
+        for drive in range(drives):
+            result = "fail" if rng.random() < (0.02 if drive < rise else 0.15) else "pass"
+            place = f"F{drive % testers},{drive // testers % 150}"
+            log.write(f"2027-01-06 08:00:00,D{drive},final,{place},{result},\n")
+            for component, size in lot_sizes.items():
+                row = f"D{drive},{component},L{drive // size}"
+                lots.writelines(f"{row}-{part}\n" for part in range(parts))
 
-rows = [line.split() for line in report.splitlines()]
-suspects = [row[:2] for row in rows if row[2:4] == ["final", "suspect"]]
-assert len(suspects) > 1000, report
-for component, lot in suspects:
-    assert (int(lot[1:-2]) + 1) * LOT_SIZES[component] > RISE, (component, lot)
 
-# A component's three lots always go together, so each suspect is explained by another.
-assert [row[3:5] for row in rows if row[:1] == ["Caution:"]] == suspects, report
+def run(*options):
+    """Returns the words of each line of the report, and the processor's time in seconds."""
+    command = [os.environ["PROGRAM"], "--stages", "final", "--lots", "rise_lots.csv", "rise.csv", *options]
+    start = os.times().children_user
+    report = subprocess.run(command, check=True, stdout=subprocess.PIPE, text=True, timeout=60).stdout
+    return [line.split() for line in report.splitlines()], os.times().children_user - start
+
+
+for drives, testers, components, parts in [(40_000, 1, 20, 2), (100_000, 5, 2, 8), (300_000, 30, 10, 3)]:
+    rise = drives * 9 // 10
+    lot_sizes = {f"c{number}": 300 + 150 * number for number in range(components)}
+    write_floor(drives, rise, testers, lot_sizes, parts)
+    _, usual_seconds = run("--min-drives", str(drives))
+    rows, seconds = run()
+    assert seconds <= MAX_SLOWDOWN * usual_seconds, f"{seconds:.1f} seconds, against {usual_seconds:.1f}"
+
+    suspects = [row[:2] for row in rows if row[2:4] == ["final", "suspect"]]
+    assert len(suspects) > drives // 300, len(suspects)
+    for component, lot in suspects:
+        assert (int(lot[1:-2]) + 1) * lot_sizes[component] > rise, (component, lot)
+
+    # A component's lots always go together, so each suspect is explained by another.
+    assert [row[3:5] for row in rows if row[:1] == ["Caution:"]] == suspects
