@@ -17,6 +17,10 @@ pub fn Sample.minus(self, subset: Sample) -> Sample {
 // Drives that were tested under the same conditions: those under suspicion, and the others.
 pub data Matched { subject: Sample, others: Sample }
 
+pub fn Matched.minus(self, subset: Matched) -> Matched {
+  Matched { subject: @subject.minus(subset.subject), others: @others.minus(subset.others) }
+}
+
 // `weights[i]` is in proportion to the chance of exactly `least + i` failures.
 type Distribution { least: Int, weights: List<F64> }
 

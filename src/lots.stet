@@ -2,8 +2,7 @@
 import ./chance { Matched, Sample }
 import ./drives { Lot, Stage }
 import ./lot_counts {
-  Counts, Evidence, counts_against_lots, describes, holds, holds_another, is_failure, is_sample_of,
-  ran_in,
+  Counts, Evidence, describes, holds, holds_another, is_failure, is_sample_of, ran_in,
 }
 import ./trials { Trial }
 import ./verdicts { Minimums, Verdict }
@@ -26,6 +25,7 @@ pub data LotReview {
   comparison: Comparison,
   verdict: Verdict,
   held_back_by: Doubt? = none,
+  by_tester: List<(Text, Matched)> = [],  // Its usual counts, in each tester that ran it.
 }
 
 pub fn Comparison.excess(self) -> F64 { F64(@own.failed) - @expected }
@@ -244,7 +244,8 @@ fn review_lot(
     }
   }
 
-  found = judge_and_check(stage, lot, testers, minimums, has_several_testers, lot_count)
+  var found = judge_and_check(stage, lot, testers, minimums, has_several_testers, lot_count)
+  found.by_tester = testers.map(tester => (tester.station, tester.group))
   if needs_retests(found, testers, minimums, has_several_testers, lot_count) {
     return found.held_back(:waiting_rejects)
   }
@@ -302,52 +303,6 @@ fn is_still_suspect(
 
   again = judge_and_check(found.stage, found.lot, recount, minimums, has_several_testers, lot_count)
   again.verdict is :suspect
-}
-
-// Lots of different components go into the same drives, so a bad one makes its companions look bad.
-// This takes the suspect that shares the most failed drives with this one, and compares again among
-// the drives that hold it and among those that don't. It returns that lot if this one then no
-// longer stands out. Two lots that always go together each explain the other.
-pub fn explained_by(suspect: LotReview, reviews: [LotReview], all: [Trial]) -> Lot? {
-  rival = try closest_rival(suspect, reviews, all)
-  var groups = Map<(Text, Bool), Matched>()
-  for trial in all {
-    if trial.attempt.stage != suspect.stage { continue }
-    held = trial.drive.lots_at(trial.attempt.time)
-    if not held.any(lot => lot.component == suspect.lot.component) { continue }
-
-    edit group = groups.get_or_insert(
-      (trial.attempt.place.station, held.any(lot => lot == rival)),
-      Matched { subject: Sample {}, others: Sample {} },
-    )
-    edit side = if held.any(lot => lot == suspect.lot) { group.subject } else { group.others }
-    side.add(counts_against_lots(trial))
-  }
-
-  if compare(groups.values()).stands_out(reviews.size) { none } else { rival }
-}
-
-fn closest_rival(suspect: LotReview, reviews: [LotReview], all: [Trial]) -> Lot? {
-  var shared_failures = Map<Lot, Int>()
-  for trial in all {
-    if not counts_against_lots(trial) or trial.attempt.stage != suspect.stage { continue }
-    held = trial.drive.lots_at(trial.attempt.time)
-    if not held.any(lot => lot == suspect.lot) { continue }
-    for lot in held { shared_failures.increment(lot) }
-  }
-
-  rivals = reviews.filter(other => {
-    other.verdict is :suspect
-      and other.stage == suspect.stage
-      and other.lot != suspect.lot
-      and shared_failures.has(other.lot)
-  })
-
-  closest = try rivals.min_by(other => {
-    (-(shared_failures.get(other.lot) else 0), other.lot.component[..], other.lot.name[..])
-  })
-
-  closest.lot
 }
 
 // The lot's drives in testers that also ran another lot.
@@ -473,6 +428,10 @@ fn groups_without(testers: [Evidence], station: Str) -> List<Matched> {
   claim identical(result, groups_apart_from(testers, station))
 
   testers.filter(tester => tester.station != station).map(tester => tester.group)
+}
+
+pub fn stands_out_in(groups: [Matched], lot_count: Size) -> Bool {
+  compare(groups).stands_out(lot_count)
 }
 
 // `expected` has no say, since one failed drive of another lot can decide a whole tester's share.

@@ -1,3 +1,4 @@
+import ./cautions
 import ./drives { Drive }
 import ./histories { batch, built_with, failing, in_tester, part_from, passing, tested }
 
@@ -68,8 +69,9 @@ test "a failure belongs to the lot that was in the drive, and not to its replace
 }
 
 fn explanation_of(lot: Str, all: [Drive]) -> Text? {
-  expect review_of(lot, all).verdict == :suspect
-  explained_by(review_of(lot, all), reviews_of(all), trials.at_stage(all, 0))?.name
+  suspect = review_of(lot, all)
+  expect suspect.verdict == :suspect
+  cautions.find(reviews_of(all), trials.at_stage(all, 0)).get((0, suspect.lot))?.name
 }
 
 fn with_media(lot: Str, all: [Drive]) -> List<Drive> { built_with(lot, all, "media") }

@@ -2,7 +2,8 @@
 import printf
 import unicode { Align }
 import ./causes { Cause }
-import ./drives { Drive }
+import ./cautions
+import ./drives { Drive, Lot, Stage }
 import ./lots { LotReview }
 import ./oddities { Oddity }
 import ./periods { Period, Shifts }
@@ -213,21 +214,24 @@ fn lot_section(
   titles = ["Component", "Lot", "Stage", "Verdict", "Failed", "Other lots", "Expected"]
   "{if lists_all { "ALL" } else { "SUSPECT" }} LOTS: compared with other lots in the same testers\n"
     + columns(titles, rows, names: 4)
-    + listed.map(review => caution(stages, review, reviews, trusted)).join("")
+    + caution_notes(stages, listed, cautions.find(reviews, trusted))
     + held_back_notes(stages, reviews)
     + verdict_counts(reviews.map(review => review.verdict))
     + "Minimum: {counted(minimums.drives, "drive")} of the lot, and as many of other lots, in testers "
     + "that ran both.\n"
 }
 
-fn caution(stages: [Text], review: LotReview, reviews: [LotReview], trusted: [Trial]) -> Text {
-  if review.verdict is not :suspect { return "" }
+fn caution_notes(stages: [Text], listed: [LotReview], rivals: Map<(Stage, Lot), Lot>) -> Text {
+  var notes = ""
+  for review in listed {
+    rival = rivals.get((review.stage, review.lot)) else continue
+    sentence =
+      "Caution: at {stages[review.stage]}, {review.lot.component} {review.lot.name} may only "
+        + "look bad because it shares drives with {rival.component} {rival.name}."
+    notes.add("{printf.replace_control_chars(sentence)}\n")
+  }
 
-  rival = lots.explained_by(review, reviews, trusted) else return ""
-  sentence =
-    "Caution: at {stages[review.stage]}, {review.lot.component} {review.lot.name} may only "
-      + "look bad because it shares drives with {rival.component} {rival.name}."
-  "{printf.replace_control_chars(sentence)}\n"
+  notes
 }
 
 fn held_back_notes(stages: [Text], reviews: [LotReview]) -> Text {
