@@ -1,3 +1,4 @@
+import random
 import ./cautions
 import ./drives { Drive }
 import ./histories { batch, built_with, failing, in_tester, part_from, passing, tested }
@@ -108,6 +109,28 @@ test "a lot doesn't lose its caution by running mostly on a harsh tester" {
   mild = with_media("M1", run_of("H1", 100, 60, "T2") + run_of("H2", 50, 1, "T2"))
     + with_media("M2", run_of("H2", 400, 8, "T2"))
   expect explanation_of("M1", harsh + mild) == "H1"
+}
+
+test "if one lot is bad, every other suspect gets a caution that names it" (seed: u32) {
+  // H1 is in the first of 12 runs. Its companions are in that one, the next, and some of the rest.
+  var rng = random.new(seed), all = List<Drive>()
+  components = ["arm", "media", "motor", "pcb"]
+  for run in 0..12 {
+    var built = if run == 0 { run_of("H1", 50, 30) } else { run_of("H2", 50, 1) }
+    for component in components {
+      is_companion = run < 2 or rng.below(3) == 0
+      built = built_with("{component} {if is_companion { 1 } else { 2 }}", built, component)
+    }
+
+    all += built
+  }
+
+  reviews = reviews_of(all)
+  named = cautions.find(reviews, trials.at_stage(all, 0))
+  for suspect in reviews.filter(found => found.verdict is :suspect) {
+    culprit: Text? = if suspect.lot.name == "H1" { none } else { "H1" }
+    expect named.get((0, suspect.lot))?.name == culprit
+  }
 }
 
 // Rejects of tester T1 that failed again in T2.

@@ -219,6 +219,14 @@ fn shared_failures(all: [First], lot: Lot, other: Lot) -> Int {
   all.count(first => first.is_failure() and first.lots.has(lot) and first.lots.has(other))
 }
 
+fn explanations(all: [First], lot: Lot, suspects: [Lot], lot_count: Int) -> List<Lot> {
+  suspects.filter(other => {
+    other != lot
+      and shared_failures(all, lot, other) > 0
+      and not is_beyond_luck(matched(all, lot, other), lot_count)
+  })
+}
+
 fn named(lot: Lot) -> Text { "{lot.component} {lot.name}" }
 
 // The rows of one stage's lots, with their cautions and held-back lines.
@@ -245,9 +253,11 @@ fn judge_lots(all: [First], stage: Str, testers: [Text], lot_count: Int) -> List
   }
 
   for lot in suspects {
-    rivals = suspects.filter(other => other != lot and shared_failures(all, lot, other) > 0)
-    rival = rivals.min_by(other => (-shared_failures(all, lot, other), named(other))) else continue
-    if is_beyond_luck(matched(all, lot, rival), lot_count) { continue }
+    rival = explanations(all, lot, suspects, lot_count).min_by(other => {
+      has_caution = not explanations(all, other, suspects, lot_count).is_empty()
+      (has_caution, -shared_failures(all, lot, other), named(other))
+    }) else continue
+
     lines.push(
       "Caution: at {stage}, {named(lot)} may only look bad because it shares drives with {named(rival)}."
     )
