@@ -96,7 +96,11 @@ replaced all of the drive's parts of that component.
   *other slots*.
 - **A suspect lot** fails first attempts more often than the other lots of that component, tester by
   tester. Rejects that passed elsewhere don't count as failures, and what ran in a suspect slot is left
-  out. A caution follows if another suspect in the same drives may explain it.
+  out.
+- **A caution** follows if any other suspect at the stage shares a counted failure with the lot, and
+  explains it. That means that the lot is no longer beyond luck once each tester's drives are split into
+  those that hold the other suspect and those that don't. Of several, it names one with no caution itself,
+  if there is one, then the one with the most shared failures, and then the first by component and lot.
 - ***Expected*** is how many of a lot's drives would have failed at the other lots' rate in each tester.
   It ranks the lots, and decides no verdict. A tester with few drives of other lots can distort it: if the
   only one failed, all of this lot's drives there are expected to. So a suspect may fail less than that.
@@ -224,8 +228,8 @@ end, or scrapped at both.
 - **Printing:** the percentages, the slots' figures, the ranking of causes, "Records to check", the layout,
   the order of rows, and the exit codes.
 
-[REVIEWS.md](REVIEWS.md) has cases where a caution is missing, and where a healthy floor names a slot
-far more often than one report in twenty.
+[REVIEWS.md](REVIEWS.md) has cases where a healthy floor names a slot far more often than one report in
+twenty, and where a lot that fails intermittently gets healthy slots named.
 
 Tests also draw floors with bad slots, testers and lots, reworks, swaps and tied times. They shuffle the
 rows, and compare the testers, slots, lots, cautions and held-back lines with a plain model, with and

@@ -23,10 +23,16 @@ pub fn find(reviews: [LotReview], all: [Trial]) -> Map<(Stage, Lot), Lot> {
   by_stage = reviews.filter(review => review.verdict is :suspect).group_by(review => review.stage)
   for stage, suspects in by_stage {
     holders = Holders.of(suspects, stage, all)
-    for suspect in suspects {
-      rivals = holders.rivals_of(suspect.lot)
-      rival = rivals.first() else continue
-      if holders.explains(rival, suspect, reviews.size) { named[(stage, suspect.lot)] = rival }
+    explained = suspects.filter(suspect => {
+      holders.rivals_of(suspect.lot).any(rival => holders.explains(rival, suspect, reviews.size))
+    })
+
+    // A rival with no caution of its own is the likeliest culprit, so those are tried first.
+    cautioned = Set.of(explained.map(suspect => suspect.lot))
+    for suspect in explained {
+      rivals = holders.rivals_of(suspect.lot).sorted_by(rival => cautioned.has(rival))
+      culprit = rivals.first_where(rival => holders.explains(rival, suspect, reviews.size))
+      named[(stage, suspect.lot)] = culprit else panic("a rival explains it")
     }
   }
 
