@@ -784,6 +784,32 @@ test "a time that's refused exits with 2, and its option is named" with scenario
   })
 }
 
+test "seconds are optional with an offset, in files and in options" with scenarios {
+  log = header + """
+    2027-01-06T08:00+07:00,A,final,F1,1,fail,X
+    2027-01-06T02:00Z,A,final,F2,1,pass,
+    2027-01-06 09:59+09:00,B,final,F1,2,pass,
+    2027-01-05T23:59-05:00,C,final,F1,3,pass,
+    2027-01-06T05:00Z,D,final,F1,4,pass,
+    """
+  expected = """
+    DRIVE TEST YIELD REPORT
+    2 drives: 1 passed, 0 scrapped, 1 in progress
+    Period: from 2027-01-06T01:00Z to 2027-01-06 12:00+07:00.
+    Left out: 1 drive that finished before 2027-01-06T01:00Z.
+
+    YIELD
+    Stage       Drives  First attempt  Passed  Scrapped  In progress   Final
+    final            2     1/2  50.0%       1         0            1  100.0%
+    """
+  with_tool(() => {
+    write_file("log", log)
+    write_file("lots", "serial,component,lot,swapped_in\nA,heads,H1,\nA,heads,H2,2027-01-06T03:00Z")
+    period = "--from 2027-01-06T01:00Z --to '2027-01-06 12:00+07:00'"
+    expect run_command("--stages final --lots lots log {period}").stdout.starts_with(expected)
+  })
+}
+
 test "--from has to be before --to, however they're written" with scenarios {
   with_tool(() => {
     for end in ["2027-01-05", "2027-01-06", "2027-01-05T17:00:00Z", "2027-01-06T01:00:00+09:00"] {
