@@ -67,3 +67,11 @@ test parse {
   "06/01/2027 07:30:00"       => none
   "2027-01-06"                => none
 }
+
+test "a time means the same without its seconds, however the rest is written" {
+  minute =
+    "{each("2027", "2001", "2570")}-01-06{each("T", "t", " ")}{each("00:00", "23:59", "08:60")}"
+  offset = each("", "Z", "z", "+07:00", "-05:30", "+0700", "-05", "+", "+25:00", "Zulu")
+  expect parse("{minute}{offset}") == parse("{minute}:00{offset}")
+  expect expected("{minute}{offset}") == expected("{minute}:00{offset}")
+}
