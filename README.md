@@ -73,9 +73,10 @@ Both files are UTF-8 CSV with a header. Columns may be in any order, and extra o
 - `result` is `pass`, `fail`, `rework` or `scrap`. A station is one tester.
 - A rework names the stage that the drive goes back to. Any swap of parts undoes a pass at the last
   stage that's no later than the swap. Undoing earlier stages takes a rework row.
-- A time with no offset is Thai time. Years are Western, and Buddhist Era ones are refused. So is any
-  time before 2002, Thai time, since a clock may have been reset. Other wrong times are still believed,
-  so a tester with a wrong clock can make a retest look like a first attempt.
+- A time with no offset is Thai time. Seconds are optional, with an offset or without. Years are Western,
+  and Buddhist Era ones are refused. So is any time before 2002, Thai time, since a clock may have been
+  reset. Other wrong times are still believed, so a tester with a wrong clock can make a retest look like
+  a first attempt.
 - **Give each drive's whole history.** If a log begins after a drive's failure, its retest looks like
   a first attempt. To report on one day, pass the earlier logs too, and use `--from` and `--to`.
 

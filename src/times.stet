@@ -26,6 +26,7 @@ pub fn is_too_early(text: Str) -> Bool { parse_any_year(text) is some(moment) an
 fn is_reset(moment: Moment) -> Bool { time.date(moment + thai_offset).year < first_year }
 
 // Reads an RFC 3339 timestamp, or a date and a time of day with no offset, which is Thai time.
+// Either may leave out the seconds.
 pub fn parse(text: Str) -> Moment? {
   moment = try parse_any_year(text)
   if is_reset(moment) or time.date(moment).year >= first_refused_year { none } else { moment }
@@ -36,7 +37,17 @@ pub fn with_time_of_day(text: Str) -> Text {
   if time.Date.parse(text) is none { text } else { "{text} 00:00" }
 }
 
-fn parse_any_year(text: Str) -> Moment? { time.parse(text) else parse_thai_time(text) }
+fn parse_any_year(text: Str) -> Moment? {
+  time.parse(text) else parse_thai_time(text) else parse_without_seconds(text)
+}
+
+// RFC 3339 needs the seconds, which go between the minute and the offset.
+fn parse_without_seconds(text: Str) -> Moment? {
+  minute = text.first_bytes("2027-01-06T08:00".size)
+  offset = text[minute.size..]
+  if offset.starts_with(".") { return none }  // A fraction of a minute isn't one of a second.
+  time.parse("{minute}:00{offset}")
+}
 
 fn parse_thai_time(text: Str) -> Moment? {
   (date, time_of_day) = text.cut(if text.has('T') { 'T' } else { ' ' })
@@ -56,6 +67,10 @@ test parse {
   "2027-01-06 07:30:00"       => time.parse("2027-01-06T00:30:00Z")
   "2027-01-06T06:59"          => time.parse("2027-01-05T23:59:00Z")
   "2027-01-06T09:00:00+09:00" => time.parse("2027-01-06T00:00:00Z")
+  "2027-01-06T08:00+07:00"    => time.parse("2027-01-06T01:00:00Z")
+  "2027-01-06T08:00.5Z"       => none
+  "2027-01-06T08Z"            => none
+  "2027-01-06T08:0๐Z"         => none
   "2002-01-01 00:00:00"       => time.parse("2001-12-31T17:00:00Z")
   "2001-12-31T17:00:00Z"      => time.parse("2001-12-31T17:00:00Z")
   "2001-12-31 23:59:59"       => none
