@@ -589,6 +589,28 @@ test "among lots that all have cautions, one goes by shared failures and then by
   })
 }
 
+test "lots that are equally far from Expected go by their names" with scenarios {
+  expected = """
+    Component  Lot  Stage  Verdict                       Failed   Other lots  Expected
+    heads      H3   final  below the minimum sample  1/4  25.0%   1/8  12.5%       0.5
+    media      M2   final  below the minimum sample  1/5  20.0%   1/7  14.3%       0.7
+    heads      H1   final  below the minimum sample  1/6  16.7%   1/6  16.7%       1.0
+    heads      H2   final  below the minimum sample  0/2   0.0%  2/10  20.0%       0.4
+    media      M1   final  below the minimum sample  1/7  14.3%   1/5  20.0%       1.4
+    """
+  heads_lots = [1, 1, 3, 3, 1, 1, 2, 2, 1, 1, 3, 3]
+  media_lots = [1, 2, 1, 1, 2, 2, 1, 2, 1, 2, 1, 1]
+  with_tool(() => {
+    write_numbered(12, i => Numbered {
+      lots: ["heads,H{heads_lots[i]}", "media,M{media_lots[i]}"],
+      place: "F1,{i}",
+      is_reject: i % 6 == 4,
+    })
+
+    expect lot_section("--stages final --all-lots").starts_with(expected)
+  })
+}
+
 test "a drive whose heads were swapped has to pass the last stage again" with scenarios {
   expected = """
     5 drives: 3 passed, 0 scrapped, 2 in progress
