@@ -326,8 +326,8 @@ test "a failure with no code is ranked under a name" {
 }
 
 // The first three cells of each row in this section's table.
-fn listed_under(title: Str, all: [Drive]) -> List<Text> {
-  report = morning_report(stages, all, Minimums { drives: 30, retests: 5 }, true)
+fn listed_under(title: Str, all: [Drive], min_drives: Int = 30) -> List<Text> {
+  report = morning_report(stages, all, Minimums { drives: min_drives, retests: 5 }, true)
   section = report.cut_text(title).1 else panic("the section is there")
   section.cut_text("\nVerdicts").0.lines()[2..].map(row => row.words().list()[..3].join(" "))
 }
@@ -367,6 +367,50 @@ test "lots are ranked by verdict and by excess failures, and then by stage, comp
     "board H5 servo", "heads H1 servo", "heads H2 servo", "media A3 servo", "media A4 servo",
     "heads A1 final", "heads A2 final", "board H4 servo", "motor H0 servo",
   ]
+}
+
+// A drive with one of three lots of each of three components.
+data Built { tester: Int, lots: List<Int>, has_failed: Bool }
+
+// No tester has over 12 drives, so every rate is a whole number of these parts.
+const parts_in_one = 27_720
+
+fn excess_in_parts(all: [Built], component: Size, lot: Int) -> Int {
+  var excess = 0
+  for _, tester in all.group_by(drive => drive.tester) {
+    others = tester.filter(drive => drive.lots[component] != lot)
+    if others.is_empty() { continue }
+    rate = parts_in_one * others.count(drive => drive.has_failed) / others.size
+    for drive in tester.filter(drive => drive.lots[component] == lot) {
+      excess += parts_in_one * Int(drive.has_failed) - rate
+    }
+  }
+
+  excess
+}
+
+// Few floors have a tie that floats would break, so this always tries a thousand.
+test "lots go by their exact distance from Expected, in any number of testers" {
+  var rng = random.new(u32(each(0..1000))), all = List<Drive>(), ranked = Set<(Int, Text)>()
+  size = 2 + rng.below(11)
+  drawn = List.filled_by(size * (1 + rng.below(3)), at => Built {
+    tester: at / size,
+    lots: List.filled_by(3, _ => rng.below(3)),
+    has_failed: rng.below(3) == 0,
+  })
+
+  for drive in drawn {
+    var built = batch(1, if drive.has_failed { :unconfirmed } else { :passed }, "T{drive.tester}")
+    for component, lot in drive.lots {
+      built = built_with("L{lot}", built, "c{component}")
+      ranked.add((-excess_in_parts(drawn, component, lot), "c{component} L{lot} servo"))
+    }
+
+    all += built
+  }
+
+  // No lot has the minimum sample, so they all get the same verdict.
+  expect listed_under("ALL LOTS", all, min_drives: 99) == ranked.keys().sorted().map(row => row.1)
 }
 
 test "a failed retest doesn't bear out a tester if it ran in a suspect slot" {
