@@ -75,7 +75,8 @@ None.
   its tester.
 - A slot is left out of the lots' comparison only at the stages where it's a suspect or awaits retests.
 - Suspect slots are ranked by how many rejects passed elsewhere, and then by stage, station and slot.
-  Lots go by verdict and by failures above those expected, and then by stage, component and lot.
+  Lots go by verdict and by failures above those expected, as an exact fraction, and then by stage,
+  component and lot.
 - Judging a lot without a tester drops only that tester's first attempts. The retests that it ran for
   others still count, and the same slots are left out.
 - In a recount, a tester has failures counted against a lot if that recount gives it any. So with every

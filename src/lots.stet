@@ -1,6 +1,7 @@
 // Finds the component lots whose drives fail more than other lots' do in the same testers.
 import ./chance { Matched, Sample }
 import ./drives { Lot, Stage }
+import ./fractions { Fraction }
 import ./lot_counts {
   Counts, Evidence, describes, holds, holds_another, is_failure, is_sample_of, ran_in,
 }
@@ -28,7 +29,26 @@ pub data LotReview {
   by_tester: List<(Text, Matched)> = [],  // Its usual counts, in each tester that ran it.
 }
 
-pub fn Comparison.excess(self) -> F64 { F64(@own.failed) - @expected }
+// By verdict and by failures above those expected, and then by stage, component and lot.
+pub fn ranked(reviews: [LotReview]) -> List<LotReview> {
+  var rows = reviews.map(review => (review, review.excess()))
+
+  // Each sort keeps the order of its ties, so the last one counts most.
+  rows.sort_by(((review, _)) => (review.stage, review.lot.component[..], review.lot.name[..]))
+  rows.sort_with(((_, excess), (_, other)) => excess.compare(other) > 0)
+  rows.sort_by(((review, _)) => Int(review.verdict))
+  rows.map(((review, _)) => review)
+}
+
+fn LotReview.excess(self) -> Fraction {
+  var excess = Fraction.of(@comparison.own.failed)
+  for (_, group) in @by_tester {
+    if group.others.failed == 0 { continue }
+    excess.subtract(group.subject.drives * group.others.failed, group.others.drives)
+  }
+
+  excess
+}
 
 // The first attempt of one of the lot's drives, in a tester that also ran another lot.
 spec fn is_compared(trial: Trial, all: [Trial], stage: Stage, lot: Lot) -> Bool {

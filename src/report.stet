@@ -189,18 +189,7 @@ fn lot_section(
   minimums: Minimums,
   lists_all: Bool,
 ) -> Text {
-  var listed = reviews.filter(review => lists_all or review.verdict is :suspect)
-  listed.sort_by(review => {
-    lot = review.lot
-    (
-      Int(review.verdict),
-      -review.comparison.excess(),
-      review.stage,
-      lot.component[..],
-      lot.name[..],
-    )
-  })
-
+  listed = lots.ranked(reviews.filter(review => lists_all or review.verdict is :suspect))
   rows: List<List<Text>> = listed.map(review => [
     review.lot.component,
     review.lot.name,
