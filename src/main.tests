@@ -611,6 +611,64 @@ test "lots that are equally far from Expected go by their names" with scenarios 
   })
 }
 
+// Four slots reject nearly all that they get, and only the rejects of F0 slot 8 have been retested.
+fn write_broken_slots() {
+  var log = header + """
+    2027-01-06 02:00,EARLY,servo,S1,7,pass,
+    2027-01-06 04:00,EARLY,final,F1,9,pass,
+
+    """
+  var lots = "serial,component,lot\nEARLY,heads,H4\nEARLY,media,M1\n"
+  for i in 0..130 {
+    (heads_lot, media_lot) = match i {
+      80..=99 => ("H2", "M1")
+      100..=109 => ("H1", "M2")
+      120..=127 => ("H3", "M1")
+      else => ("H1", "M1")
+    }
+
+    lots.add("D{i},heads,{heads_lot}\nD{i},media,{media_lot}\n")
+    if heads_lot == "H3" {
+      log.add("2027-01-06 07:00,D{i},servo,S1,7,fail,Y\n")
+      continue
+    }
+
+    at_final = match i {
+      80..=89 => "F1,9,fail,X"
+      90..=98 => "F1,10,fail,X"
+      99 => "F1,10,pass,"
+      100..=109 => "F0,8,fail,X"
+      else => "F{i % 2},{i / 2 % 4},pass,"
+    }
+
+    log.add("2027-01-06 07:00,D{i},servo,S1,{i % 4},pass,\n")
+    log.add("2027-01-06 08:00,D{i},final,{at_final}\n")
+    if media_lot == "M2" { log.add("2027-01-06 10:00,D{i},final,F1,0,pass,\n") }
+  }
+
+  write_file("log", log)
+  write_file("lots", lots)
+}
+
+test "the report says which slots need retests, and which lots weren't judged" with scenarios {
+  expected = """
+    Verdicts: 0 suspect, 0 not suspect, 2 below the minimum sample, 4 without a comparison group.
+    Minimum: 30 drives of the lot, and as many of other lots, in testers that ran both.
+    Left out: 38 first attempts in suspect slots, or in slots whose many rejects need retests.
+    Needs retests: at servo, tester S1 slot 7 rejected 8 of 8.
+    Needs retests: at final, tester F1 slot 10 rejected 9 of 10.
+    Needs retests: at final, tester F1 slot 9 rejected 10 of 10.
+    Not judged: at servo, heads H3 only ran in slots that are left out.
+    Not judged: at final, heads H2 only ran in slots that are left out.
+    Not judged: at final, media M2 only ran in slots that are left out.
+    """
+  listing = each("", "--all-lots")
+  with_tool(() => {
+    write_broken_slots()
+    expect lot_section("--stages servo,final --from 2027-01-06T06:00 {listing}").ends_with(expected)
+  })
+}
+
 test "a drive whose heads were swapped has to pass the last stage again" with scenarios {
   expected = """
     5 drives: 3 passed, 0 scrapped, 2 in progress
