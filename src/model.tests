@@ -6,6 +6,7 @@ import ./busy_floors {
 }
 import ./chance { Matched, Sample }
 import ./drives { Attempt, Drive, Lot, Place, Stage }
+import ./histories { part_from }
 import ./scopes { Scope }
 
 // A drive's first attempt at a stage. `retest` is the deciding retest of a reject.
@@ -110,8 +111,8 @@ fn rejects_more_good_drives(own: [First], others: [First], slot_count: Int) -> B
   is_beyond_luck([rates], slot_count)
 }
 
-// `rows` are those of the table of suspects.
-data JudgedSlots { rows: List<Text> = [], left_out: Slots = [] }
+// `rows` are those of the table of suspects, and `piles` are the other slots that are left out.
+data JudgedSlots { rows: List<Text> = [], left_out: Slots = [], piles: Slots = [] }
 
 fn judge_slots(all: [First]) -> JudgedSlots {
   by_slot = all.group_by(first => (first.stage, first.place))
@@ -144,6 +145,7 @@ fn judge_slots(all: [First]) -> JudgedSlots {
       )
     } else if is_beyond_luck([pile], by_slot.size) {
       judged.left_out.push((stage, place))
+      judged.piles.push((stage, place))
     }
   }
 
@@ -266,6 +268,28 @@ fn judge_lots(all: [First], stage: Str, testers: [Text], lot_count: Int) -> List
   lines
 }
 
+// Every left-out slot that isn't a suspect gets a line, and so does every lot with no verdict.
+fn left_out_lines(all: [First], trusted: [First], slots: JudgedSlots) -> List<Text> {
+  var lines = List<Text>()
+  for (stage, place) in slots.piles.sorted_by(
+    ((stage, place)) => (stage, place.station[..], place.slot[..])
+  ) {
+    own = all.filter(first => first.stage == stage and first.place == place)
+    lines.push(
+      "Needs retests: at {stages[stage]}, tester {place.station} slot {place.slot} "
+        + "rejected {own.count(first => first.is_reject)} of {own.size}."
+    )
+  }
+
+  tested = Set.of(all.flat_map(first => first.lots.map(lot => (first.stage, lot))))
+  for (stage, lot) in tested.keys().sorted_by(((stage, lot)) => (stage, named(lot))) {
+    if trusted.any(first => first.stage == stage and first.lots.has(lot)) { continue }
+    lines.push("Not judged: at {stages[stage]}, {named(lot)} only ran in slots that are left out.")
+  }
+
+  lines
+}
+
 fn yield_of(firsts: [First]) -> Text {
   "{firsts.count(first => not first.is_reject)}/{firsts.size}"
 }
@@ -299,7 +323,8 @@ fn lines_under(title: Str, report: Str) -> List<Text> {
 }
 
 fn check_against_model(floor: [Drive], scope: Scope = Scope {}) {
-  slots = judge_slots(firsts_of(floor, ignored: [], scope))
+  all = firsts_of(floor, ignored: [], scope)
+  slots = judge_slots(all)
   trusted = firsts_of(floor, ignored: slots.left_out, scope)
     .filter(first => not slots.left_out.has((first.stage, first.place)))
 
@@ -316,8 +341,10 @@ fn check_against_model(floor: [Drive], scope: Scope = Scope {}) {
   report = export(floor).report(scope)
   expect lines_under("SUSPECT SLOTS", report) == slots.rows.sorted()
   expect lines_under("ALL LOTS", report) == lot_lines.sorted()
-  expect section_of(report, "YIELD BY TESTER")[1..].map(without_percentages)
-    == tester_rows(firsts_of(floor, ignored: [], scope))
+  expect section_of(report, "YIELD BY TESTER")[1..].map(without_percentages) == tester_rows(all)
+
+  below_left_out = report.cut_text("many rejects need retests.").1 else ""
+  expect below_left_out.cut_text("\n\n").0.trim() == left_out_lines(all, trusted, slots).join("\n")
 }
 
 test "a busy floor's testers, slots, lots, cautions and held-back lots are the model's" (
@@ -334,4 +361,12 @@ test "they're the model's in any period" (seed: u32, start: u8, length: u8) {
   first = Int(start) % 20
   scope = Scope { start: at_minute(first), end: at_minute(first + 10 + Int(length) % 30) }
   check_against_model(draw_staggered_floor(seed), scope)
+}
+
+test "they're the model's if some lots are so small that they may only run in left-out slots" (
+  seed: u32,
+) {
+  var floor = draw_floor(seed)
+  for at in 0..20 { floor[at].parts.push(part_from("X{at / 2}", "pcb")) }
+  check_against_model(floor)
 }
