@@ -26,6 +26,9 @@ None.
 14. `--by-tester` only adds its section. The rest of the report is the same with or without it.
 15. In every row of a stage's yield by tester, *First attempt* and *Other testers* add up to the same
     counts.
+16. Every slot that's left out is shown, as a suspect or as needing retests.
+17. At each stage, every lot with a first attempt in the period gets a verdict or a "Not judged" line,
+    never both.
 
 ## Other rules
 - Names are compared exactly, apart from spaces around them, so slot `07` isn't slot `7`. Headers and
@@ -62,7 +65,8 @@ None.
 - A slot is judged on the period's first attempts only. So one that only runs retests in the period is
   never named or left out, and its failed retests count against lots.
 - A reject that passes in its own slot is no evidence against the slot, and still counts against its lots.
-- A reject that can no longer get a deciding retest still counts as awaiting one.
+- A reject that can no longer get a deciding retest still counts as awaiting one. So a slot can get a
+  "Needs retests" line with none left to run, as it can if they all passed but it can't be named.
 - In any comparison group for slots, rejects that weren't retested elsewhere are taken to be good as
   often as the retested ones were, or all to be good if fewer than `--min-retests` were retested.
 - A slot that's no worse than the rest of a harsh tester isn't named, unless the rejects of the rest
@@ -70,7 +74,7 @@ None.
 - A slot's pile is its rejects that are waiting or passed elsewhere. As a share of all its first attempts
   in the period, it's tested for luck against every reject in the rest of its tester, with no minimum.
 - A lot's comparison group is the drives that have a recorded lot of the same component, and none of
-  this lot. A lot with no first attempt in a trusted slot gets no verdict.
+  this lot.
 - The first attempts in a slot that's left out of the lots' comparison don't count toward bearing out
   its tester.
 - A slot is left out of the lots' comparison only at the stages where it's a suspect or awaits retests.

@@ -115,6 +115,19 @@ replaced all of the drive's parts of that component.
 - A suspect has to be beyond luck, by Fisher's exact test at 5%, shared among all the slots or all the
   lots. So on a healthy floor, up to about one report in twenty still names a slot, and likewise a lot.
 
+### What's left out
+These lines follow the "Left out" line under the lots, with or without `--all-lots`. They aren't verdicts,
+and change no counts.
+
+    Needs retests: at final, tester F1 slot 9 rejected 10 of 10.
+    Not judged: at final, heads H2 only ran in slots that are left out.
+
+- **Needs retests** is a slot that's left out but isn't a suspect, with all of its rejects and first
+  attempts in the period. Retest its waiting rejects elsewhere, to get it named or to bring it back.
+- **Not judged** is a lot whose first attempts at that stage, in the period, were all in slots that are left
+  out, suspect ones included. It has no verdict there, and no row in `--all-lots`.
+- Each kind goes in the line's order of stages, and then by its names, so slot `10` comes before slot `9`.
+
 ### Yield by tester
 A whole tester that goes bad may get only one of its slots named, or none. `--by-tester` shows it, in one
 more section after the yield and any trend. The sample gives this:

@@ -74,14 +74,20 @@ fn log_with_bad_slot() -> Text {
   log
 }
 
+fn lines_about_f1(command: Str) -> Text {
+  run_command(command).stdout.lines().filter(line => line.contains("F1")).join("\n")
+}
+
+const slot_1_needs_retests = "Needs retests: at final, tester F1 slot 1 rejected 4 of 4."
+
 test "the options set the minimums for naming a slot" with scenarios {
   row = "\nF1       1     final  4/4 100.0%        4/4 100.0%         100.0%         0.0%\n"
   with_tool(() => {
     write_file("log", log_with_bad_slot())
     expect run_command("--stages final log --min-retests 4").stdout.contains(row)
-    expect not run_command("--stages final log").stdout.contains("F1")
-    expect not run_command("--stages final log --min-retests 4 --min-drives 41").stdout
-      .contains("F1")
+    expect lines_about_f1("--stages final log") == slot_1_needs_retests
+    expect lines_about_f1("--stages final log --min-retests 4 --min-drives 41")
+      == slot_1_needs_retests
     expect run_command("--stages final log --min-retests 0").exit_code == 2
     expect run_command("--stages final log --min-drives 0").exit_code == 2
   })
@@ -136,8 +142,10 @@ test "retests tell a bad lot from a bad slot" with scenarios {
     expect short.contains("H1") and not short.contains("H2")
 
     // With too few retests to name the slot, its rejects still don't fall on H2.
-    early = run_command("--stages final --lots lots log --min-retests 7").stdout
-    expect early.contains("H1") and not early.contains("H2") and not early.contains("F1")
+    command = "--stages final --lots lots log --min-retests 7"
+    early = run_command(command).stdout
+    expect early.contains("H1") and not early.contains("H2")
+    expect lines_about_f1(command) == "Needs retests: at final, tester F1 slot 9 rejected 30 of 30."
   })
 }
 
@@ -415,6 +423,7 @@ test "nor can a slot that's left out to await retests" with scenarios {
     gone_bad = Run { ..h2_in("F1"), retest_slot: 11, failures: 10 }
     expect lots_found(two_days(gone_bad)) == h2_named("10/80  12.5%  0/80   0.0%")
     expect lots_found(two_days(gone_bad) + [pile]) == h2_held_back_by("F1")
+    expect lot_section().ends_with("\nNeeds retests: at final, tester F2 slot 11 rejected 8 of 8.")
 
     // The causes still go by every retest.
     expect run_command("--stages final log").stdout
@@ -428,6 +437,8 @@ test "one failed retest doesn't bring a slot's pile back into the lots' comparis
     runs: List<Run> = [h1_in("F1"), h2_in("F1"), pile]
     expect lots_found(runs) == "None.\nVerdicts: 0 suspect, 2 not suspect"
     expect lots_found(runs, "--min-retests 1") == "None.\nVerdicts: 0 suspect, 2 not suspect"
+    expect lot_section()
+      .ends_with("\nNeeds retests: at final, tester F1 slot 11 rejected 20 of 20.")
   })
 }
 
@@ -467,6 +478,7 @@ test "a slot that breaks after catching bad drives doesn't get a good lot named"
     Verdicts: 0 suspect, 2 not suspect, 0 below the minimum sample, 0 without a comparison group.
     Minimum: 30 drives of the lot, and as many of other lots, in testers that ran both.
     Left out: 150 first attempts in suspect slots, or in slots whose many rejects need retests.
+    Needs retests: at final, tester F0 slot 0 rejected 32 of 150.
     """
   with_tool(() => {
     write_numbered(1200, i => {
@@ -490,6 +502,7 @@ test "a slot returns once all of its pile has failed elsewhere, and not after fi
     Verdicts: 1 suspect, 1 not suspect, 0 below the minimum sample, 0 without a comparison group.
     Minimum: 20 drives of the lot, and as many of other lots, in testers that ran both.
     Left out: 20 first attempts in suspect slots, or in slots whose many rejects need retests.
+    Needs retests: at final, tester F1 slot 0 rejected 20 of 20.
     """
   with_tool(() => {
     write_numbered(160, i => Numbered {
@@ -932,7 +945,7 @@ test "a period that ends before its retests can't name a slot" with scenarios {
   with_tool(() => {
     write_file("log", log_with_bad_slot())
     command = "--stages final log --min-retests 4 --from 2027-01-06T08:00"
-    expect not run_command("{command} --to 2027-01-06T09:00").stdout.contains("F1")
+    expect lines_about_f1("{command} --to 2027-01-06T09:00") == slot_1_needs_retests
     expect run_command("{command} --to 2027-01-06T09:01").stdout.contains("F1")
   })
 }

@@ -46,7 +46,9 @@ pub fn morning_report(
     cause_section(stages, causes.ranked(found.first_attempts)),
     slot_section(stages, found.slots, minimums),
     lot_section(stages, found.lots, found.trusted, minimums, lists_all_lots)
-      + left_out_note(found.first_attempts.size - found.trusted.size),
+      + left_out_note(found.first_attempts.size - found.trusted.size)
+      + retest_notes(stages, found.needing_retests)
+      + unjudged_notes(stages, found.unjudged.keys()),
     oddity_section(all, stages.size, period),
   ].join("\n")
 }
@@ -217,7 +219,7 @@ fn caution_notes(stages: [Text], listed: [LotReview], rivals: Map<(Stage, Lot), 
     sentence =
       "Caution: at {stages[review.stage]}, {review.lot.component} {review.lot.name} may only "
         + "look bad because it shares drives with {rival.component} {rival.name}."
-    notes.add("{printf.replace_control_chars(sentence)}\n")
+    notes.add(one_line(sentence))
   }
 
   notes
@@ -237,7 +239,7 @@ fn held_back_notes(stages: [Text], reviews: [LotReview]) -> Text {
     sentence =
       "Held back: at {stages[review.stage]}, {review.lot.component} {review.lot.name} isn't a "
         + "suspect {reason}."
-    notes.add("{printf.replace_control_chars(sentence)}\n")
+    notes.add(one_line(sentence))
   }
 
   notes
@@ -247,6 +249,33 @@ fn left_out_note(count: Int) -> Text {
   if count == 0 { return "" }
   "Left out: {counted(count, "first attempt")} in suspect slots, or in slots whose many rejects need retests.\n"
 }
+
+fn retest_notes(stages: [Text], reviews: [SlotReview]) -> Text {
+  var notes = ""
+  for slot in reviews.sorted_by(slot => (slot.stage, slot.place.station[..], slot.place.slot[..])) {
+    sentence =
+      "Needs retests: at {stages[slot.stage]}, tester {slot.place.station} slot {slot.place.slot} "
+        + "rejected {slot.own.rejected().with_commas()} of {slot.own.tested.with_commas()}."
+    notes.add(one_line(sentence))
+  }
+
+  notes
+}
+
+fn unjudged_notes(stages: [Text], unjudged: [(Stage, Lot)]) -> Text {
+  var notes = ""
+  for (stage, lot) in unjudged.sorted_by(
+    ((stage, lot)) => (stage, lot.component[..], lot.name[..])
+  ) {
+    sentence = "Not judged: at {stages[stage]}, {lot.component} {lot.name} only ran in slots that are left out."
+    notes.add(one_line(sentence))
+  }
+
+  notes
+}
+
+// The names in a sentence come from the files, and may hold line breaks.
+fn one_line(sentence: Str) -> Text { "{printf.replace_control_chars(sentence)}\n" }
 
 fn oddity_section(all: [Drive], stage_count: Size, period: Period) -> Text {
   var covered = List<read Drive>()

@@ -321,6 +321,13 @@ test "a name can't add a line to a caution" {
   expect lot_notes(all).map(line => line.ends_with("1.")) == [true, true]
 }
 
+test "what's left out gets a line each, whatever its name, with commas in its counts" {
+  all = built_with("H\n1", batch(1000, :unconfirmed, "T\n1", "9\n9")) + batch(30, :passed, "T\n1")
+  lines = morning_report(stages, all, Minimums { drives: 30, retests: 5 }, false).lines()
+  expect lines.any(line => line.starts_with("Needs retests") and line.ends_with(" 1,000 of 1,000."))
+  expect lines.any(line => line.starts_with("Not judged") and line.ends_with(" left out."))
+}
+
 test "a failure with no code is ranked under a name" {
   expect report_of(["2027-01-06 08:00,a,servo,T1,1,fail,"], []).contains("\n(no code)  servo  ")
 }

@@ -5,7 +5,7 @@ import ./lot_counts
 import ./lots { LotReview }
 import ./periods { Period }
 import ./slots { SlotReview }
-import ./trials { Trial }
+import ./trials { SlotSet, Trial }
 import ./verdicts { Minimums }
 
 pub data Reviews {
@@ -13,6 +13,8 @@ pub data Reviews {
   slots: List<SlotReview>,
   trusted: List<Trial>,  // The first attempts, and the findings, that the lots were judged on.
   lots: List<LotReview>,
+  needing_retests: List<SlotReview>,  // The slots that are left out, but aren't suspects.
+  unjudged: Set<(Stage, Lot)>,        // The lots that only ran in slots that are left out.
 }
 
 // The drive failed a later attempt at this stage, in another slot that isn't a suspect there, or
@@ -82,10 +84,37 @@ pub fn review(all: [Drive], stage_count: Size, minimums: Minimums, period: Perio
 
   first_attempts = trials.of_line(all, stage_count, period)
   slot_reviews = slots.review(first_attempts, minimums)
+  left_out = slots.distrusted_slots(slot_reviews)
   trusted = trials.ignoring_failed_retests(
     slots.trusted_trials(first_attempts, slot_reviews),
-    ignored: slots.distrusted_slots(slot_reviews),
+    ignored: left_out,
   )
   lot_reviews = lots.review(trusted, minimums, drives.multi_tester_stages(all))
-  Reviews { first_attempts, slots: slot_reviews, trusted, lots: lot_reviews }
+  needing_retests = slot_reviews.filter(slot => {
+    slot.verdict is not :suspect and left_out.has((slot.stage, slot.place))
+  })
+
+  unjudged = unjudged_lots(first_attempts, left_out, lot_reviews)
+  Reviews {
+    first_attempts,
+    slots: slot_reviews,
+    trusted,
+    lots: lot_reviews,
+    needing_retests,
+    unjudged,
+  }
+}
+
+fn unjudged_lots(all: [Trial], left_out: SlotSet, reviews: [LotReview]) -> Set<(Stage, Lot)> {
+  judged = Set.of(reviews.map(found => (found.stage, found.lot)))
+  var unjudged = Set<(Stage, Lot)>()
+  for trial in all {
+    stage = trial.attempt.stage
+    if not left_out.has((stage, trial.attempt.place)) { continue }
+    for lot in trial.drive.lots_at(trial.attempt.time) {
+      if not judged.has((stage, lot)) { unjudged.add((stage, lot)) }
+    }
+  }
+
+  unjudged
 }
