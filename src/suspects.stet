@@ -82,6 +82,19 @@ pub fn review(all: [Drive], stage_count: Size, minimums: Minimums, period: Perio
       == any trial in result.trusted { lot_counts.holds(trial, stage, lot) }
   }
 
+  // Every slot that's left out is shown, as a suspect or as needing retests, and no other is.
+  claim every slot in result.slots {
+    Int(slot.verdict is :suspect) + Int(result.needing_retests.has(slot))
+      == Int(slots.distrusted_slots(result.slots).has((slot.stage, slot.place)))
+  }
+
+  // Every lot with a first attempt gets a verdict or is listed as not judged, and never both.
+  claim every stage: Stage, lot: Lot {
+    has_verdict = result.lots.map(found => (found.stage, found.lot)).has((stage, lot))
+    Int(has_verdict) + Int(result.unjudged.has((stage, lot)))
+      == Int(any trial in result.first_attempts { lot_counts.holds(trial, stage, lot) })
+  }
+
   first_attempts = trials.of_line(all, stage_count, period)
   slot_reviews = slots.review(first_attempts, minimums)
   left_out = slots.distrusted_slots(slot_reviews)
@@ -105,16 +118,37 @@ pub fn review(all: [Drive], stage_count: Size, minimums: Minimums, period: Perio
   }
 }
 
+spec fn ran_in_any(all: [Trial], places: SlotSet, stage: Stage, lot: Lot) -> Bool {
+  any trial in all {
+    lot_counts.holds(trial, stage, lot) and places.has((stage, trial.attempt.place))
+  }
+}
+
 fn unjudged_lots(all: [Trial], left_out: SlotSet, reviews: [LotReview]) -> Set<(Stage, Lot)> {
-  judged = Set.of(reviews.map(found => (found.stage, found.lot)))
-  var unjudged = Set<(Stage, Lot)>()
-  for trial in all {
-    stage = trial.attempt.stage
-    if not left_out.has((stage, trial.attempt.place)) { continue }
-    for lot in trial.drive.lots_at(trial.attempt.time) {
-      if not judged.has((stage, lot)) { unjudged.add((stage, lot)) }
+  claim every stage: Stage, lot: Lot {
+    result.has((stage, lot))
+      == (ran_in_any(all, left_out, stage, lot)
+        and not reviews.map(found => (found.stage, found.lot)).has((stage, lot)))
+  }
+
+  var seen = Set<(Stage, Lot)>()
+  for at, trial in all {
+    invariant every stage: Stage, lot: Lot {
+      seen.has((stage, lot)) == ran_in_any(all[..at], left_out, stage, lot)
+    }
+
+    if not left_out.has((trial.attempt.stage, trial.attempt.place)) { continue }
+    spec before = seen
+    held = trial.drive.lots_at(trial.attempt.time)
+    for done, lot in held {
+      invariant every key: (Stage, Lot) {
+        seen.has(key)
+          == (before.has(key) or (key.0 == trial.attempt.stage and held[..done].has(key.1)))
+      }
+
+      seen.add((trial.attempt.stage, lot))
     }
   }
 
-  unjudged
+  seen.difference(Set.of(reviews.map(found => (found.stage, found.lot))))
 }
