@@ -1,7 +1,10 @@
 # Notes
 
 ## Open questions
-None.
+- **Should a slot's pile be tested on its recent first attempts, and not the whole period's?** Today's test
+  takes them all, so a long healthy history hides a pile. On a floor that fails 5%, a slot that breaks and
+  rejects its last 25 drives is left out if it ran 150 in all. If it ran 550, it isn't, and the new lot is
+  named, despite rule 5. The ticket asks for today's test, so that stays. A later `--from` shows the pile.
 
 ## Rules that must always hold
 1. Every drive counts once, as passed, scrapped or still in progress, unless an option leaves it out.

@@ -107,7 +107,8 @@ replaced all of the drive's parts of that component.
   only one failed, all of this lot's drives there are expected to. So a suspect may fail less than that.
 - **A slot with far more rejects than the rest of its tester is left out too.** Only its rejects that are
   waiting or passed elsewhere make it stand out. It returns once they don't, unless it's a suspect. Failed
-  retests don't vouch for the rest, since a slot may catch bad drives and then break.
+  retests don't vouch for the rest, since a slot may catch bad drives and then break. A long healthy
+  history can still hide those rejects, and get a good lot named, so try a shorter period with `--from`.
 - **A failed retest in a slot that's left out says nothing about a lot,** whether the slot is a suspect
   or its many rejects await retests. Lots are judged as if it hadn't been logged, so the next retest
   decides. A pass there still counts. The causes, the slots, and which slots are left out go by every
@@ -215,9 +216,11 @@ end, or scrapped at both.
 - Every slot that ran a first attempt gets a verdict.
 - A slot is only a suspect if at least `--min-retests` of its rejects were retested elsewhere, more than
   half of those passed, and the stage's other slots ran at least `--min-drives` first attempts.
-- Lots are judged without the slots that are left out at that stage, which include every suspect slot.
-  Neither a first attempt nor a failed retest in one of them counts. Every lot with a first attempt in
-  any other slot gets a verdict.
+- A slot is left out exactly if it's a suspect, or the statistics say that its rejects stand out in its
+  tester. It's then listed as a suspect or as needing retests, and never both.
+- Lots are judged without the slots that are left out at that stage. Neither a first attempt nor a failed
+  retest in one of them counts. Every lot with a first attempt in any other slot gets a verdict.
+- At each stage, every lot with a first attempt gets a verdict or is listed as not judged, and never both.
 - A lot's *Failed* counts the drives that held it at their first attempt. *Other lots* counts those that
   held only other lots of that component. Both go by the testers that ran both groups, and neither counts
   a reject that passed elsewhere as a failure.
@@ -237,23 +240,26 @@ end, or scrapped at both.
 - **The statistics:** the test for luck, *Expected*, and how many of the other slots' rejects are taken to
   be good. So it's only tested that a lot isn't blamed for a harsh tester, and that a bad slot is ever
   named. Fisher's test is checked by brute force, and one test plants faults in a day of 300,000 drives.
-- **The rest of the verdicts:** which slots are left out to await retests, which of the other three
-  verdicts a slot or a lot gets if it isn't a suspect, the cautions, and a held-back line's reason.
-- **Printing:** the percentages, the slots' figures, the ranking of causes, "Records to check", the layout,
-  the order of rows, and the exit codes.
+- **The rest of the verdicts:** whether a slot's rejects stand out in its tester, and so that failed retests
+  don't vouch for it. Also which of the other three verdicts a slot or a lot gets if it isn't a suspect,
+  the cautions, and a held-back line's reason.
+- **Printing:** the percentages, the slots' figures, the lines for what's left out, the ranking of causes,
+  "Records to check", the layout, the order of rows, and the exit codes.
 
 [REVIEWS.md](REVIEWS.md) has cases where a healthy floor names a slot far more often than one report in
 twenty, and where a lot that fails intermittently gets healthy slots named.
 
 Tests also draw floors with bad slots, testers and lots, reworks, swaps and tied times. They shuffle the
-rows, and compare the testers, slots, lots, cautions and held-back lines with a plain model, with and
-without a period. Another model checks a period's yield table.
+rows, and compare the testers, slots, lots, cautions, held-back lines and what's left out with a plain
+model, with and without a period. Other models check a period's yield table, and the ranking of lots.
 
 ### Checked at run time
 That the options are valid, and that no count of failures or share is above its whole.
 
 ### Speed
 A million drives took 5 seconds and 750 MB, with or without a month of shifts, a trend of 1,000 rows or
-`--by-tester`. Each suspect lot adds time, which grows with the parts in a drive and with the square of a
-stage's testers. With no retests at all, a million drives took 46 seconds with 150 suspects and 100
-testers, and 150 seconds with 20 suspects and 1,000 testers. It hasn't seen data from a real factory.
+`--by-tester`. A floor-wide rise that made 1,218 lots suspects, among 300,000 drives of 30 parts each,
+took 4 seconds and 1.2 GB. Each suspect adds time, which grows with the drives of the suspects that share
+its failures, and with the square of a stage's testers. With no retests at all, a million drives took 9
+seconds with 150 suspects and 100 testers, and 55 seconds with 20 suspects and 1,000 testers. It hasn't
+seen data from a real factory.

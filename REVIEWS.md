@@ -1,4 +1,6 @@
 # Reviews
+Bugs 1, 3, 4 and 5 below have since been fixed, and the report now says which slots and lots it leaves out.
+Bugs 2 and 6 are open. NOTES.md asks about what's left of bug 4.
 
 ## 2027-01-07, of d2fc1c8
 Tried through the built program, with no fault found:
