@@ -8,7 +8,7 @@ import ./lot_counts {
 import ./trials { Trial }
 import ./verdicts { Minimums, Verdict }
 
-part proofs/lots
+part specs/lots, proofs/lots
 
 // `own` and `others` only count drives in testers that ran both this lot and another of the same
 // component. `expected` is how many of `own` would have failed at the others' rate in each tester.
@@ -48,151 +48,6 @@ fn LotReview.excess(self) -> Fraction {
   }
 
   excess
-}
-
-// The first attempt of one of the lot's drives, in a tester that also ran another lot.
-spec fn is_compared(trial: Trial, all: [Trial], stage: Stage, lot: Lot) -> Bool {
-  holds(trial, stage, lot) and any other in all {
-    holds_another(other, stage, lot) and ran_in(other, trial.attempt.place.station)
-  }
-}
-
-// The first attempt of another lot's drive, in a tester that also ran this lot.
-spec fn is_comparison(trial: Trial, all: [Trial], stage: Stage, lot: Lot) -> Bool {
-  holds_another(trial, stage, lot) and any own in all {
-    holds(own, stage, lot) and ran_in(own, trial.attempt.place.station)
-  }
-}
-
-spec fn has_evidence(all: [Trial], stage: Stage, lot: Lot, minimums: Minimums) -> Bool {
-  opaque
-  all.count(trial => is_compared(trial, all, stage, lot)) >= minimums.drives
-    and all.count(trial => is_comparison(trial, all, stage, lot)) >= minimums.drives
-    and any trial in all { holds(trial, stage, lot) and is_failure(trial) }
-}
-
-// One of the lot's rejects in this tester, whose deciding retest ran in another.
-spec fn was_moved(trial: Trial, stage: Stage, lot: Lot, station: Text) -> Bool {
-  holds(trial, stage, lot) and ran_in(trial, station) and trial.is_decided_in_other_tester
-}
-
-// Most of those failed, and they were the minimum, or all of the tester's rejects of the lot.
-spec fn was_borne_out(
-  all: [Trial],
-  stage: Stage,
-  lot: Lot,
-  station: Text,
-  minimums: Minimums,
-) -> Bool {
-  opaque
-  moved = all.count(trial => was_moved(trial, stage, lot, station))
-  failed = all.count(trial => {
-    was_moved(trial, stage, lot, station) and trial.finding is :failed_elsewhere
-  })
-
-  rejects = all.count(trial => {
-    holds(trial, stage, lot) and ran_in(trial, station) and trial.finding is not :passed
-  })
-
-  2 * failed > moved and (moved >= minimums.retests or moved == rejects)
-}
-
-spec fn has_failure_in(all: [Trial], stage: Stage, lot: Lot, station: Text) -> Bool {
-  opaque
-  any trial in all {
-    holds(trial, stage, lot) and ran_in(trial, station) and is_failure(trial)
-  }
-}
-
-// A suspect has its minimums and a failure, even without any one tester whose failures aren't borne
-// out.
-pub spec fn LotReview.is_fair(
-  self,
-  all: [Trial],
-  minimums: Minimums,
-  has_several_testers: Bool,
-) -> Bool {
-  opaque
-  if @verdict is :suspect {
-    has_evidence(all, @stage, @lot, minimums) and every station: Text {
-      not has_several_testers
-        or not has_failure_in(all, @stage, @lot, station)
-        or was_borne_out(all, @stage, @lot, station, minimums)
-        or has_evidence(all.filter(trial => not ran_in(trial, station)), @stage, @lot, minimums)
-    }
-  }
-}
-
-pub spec fn LotReview.has_figures_of(self, all: [Trial]) -> Bool {
-  opaque
-  is_sample_of(@comparison.own, all, trial => is_compared(trial, all, @stage, @lot))
-    and is_sample_of(@comparison.others, all, trial => is_comparison(trial, all, @stage, @lot))
-}
-
-spec fn groups_in(testers: [Evidence]) -> [Matched] { testers.map(tester => tester.group) }
-
-spec fn groups_apart_from(testers: [Evidence], station: Str) -> [Matched] {
-  groups_in(testers.filter(tester => tester.station != station))
-}
-
-// The lot has its minimums in these groups, and fails more than luck would explain. Saying that
-// `compare` returns spares each proof that uses this from showing it.
-spec fn is_convincing(groups: [Matched], minimums: Minimums, lot_count: Size) -> Bool {
-  opaque
-  min(compared_drives(groups), comparison_drives(groups)) >= minimums.drives
-    and compare(groups) returns _
-    and compare(groups).stands_out(lot_count)
-}
-
-// The lot passes the minimums, the test for luck and the check of testers.
-spec fn passes_checks(
-  testers: [Evidence],
-  minimums: Minimums,
-  has_several_testers: Bool,
-  lot_count: Size,
-) -> Bool {
-  opaque
-  is_convincing(groups_in(testers), minimums, lot_count) and every tester in testers {
-    not has_several_testers
-      or is_settled(tester, minimums)
-      or is_convincing(groups_apart_from(testers, tester.station), minimums, lot_count)
-  }
-}
-
-spec fn on_confirmed_rejects(testers: [Evidence]) -> [Evidence] {
-  testers.map(tester => Evidence { ..tester, group: tester.only_confirmed })
-}
-
-spec fn on_every_reject(testers: [Evidence]) -> [Evidence] {
-  testers.map(tester => Evidence { ..tester, group: tester.every_reject })
-}
-
-// It passes them as usually counted, and on one of the two recounts.
-spec fn is_due(
-  testers: [Evidence],
-  minimums: Minimums,
-  has_several_testers: Bool,
-  lot_count: Size,
-) -> Bool {
-  opaque
-  passes_checks(testers, minimums, has_several_testers, lot_count)
-    and (passes_checks(on_confirmed_rejects(testers), minimums, has_several_testers, lot_count)
-      or passes_checks(on_every_reject(testers), minimums, has_several_testers, lot_count))
-}
-
-// The lot is a suspect exactly if the true counts in its testers call for that.
-pub spec fn LotReview.has_due_verdict(
-  self,
-  all: [Trial],
-  minimums: Minimums,
-  has_several_testers: Bool,
-  lot_count: Size,
-) -> Bool {
-  opaque
-  any testers: List<Evidence> {
-    describes(testers, all, @stage, @lot)
-      and (@verdict is :suspect) == is_due(testers, minimums, has_several_testers, lot_count)
-  }
 }
 
 // Reviews each lot at each stage that tested it. Leave the trials of bad slots out of `all`.
@@ -325,25 +180,6 @@ fn is_still_suspect(
   again.verdict is :suspect
 }
 
-// The lot's drives in testers that also ran another lot.
-spec fn compared_drives(groups: [Matched]) -> Int {
-  groups.sum(group => if group.others.drives > 0 { group.subject.drives } else { 0 })
-}
-
-// The other lots' drives in testers that also ran this lot.
-spec fn comparison_drives(groups: [Matched]) -> Int {
-  groups.sum(group => if group.subject.drives > 0 { group.others.drives } else { 0 })
-}
-
-spec fn are_totals(comparison: Comparison, groups: [Matched]) -> Bool {
-  comparison.own.drives == compared_drives(groups)
-    and comparison.others.drives == comparison_drives(groups)
-    and comparison.own.failed
-      == groups.sum(group => if group.others.drives > 0 { group.subject.failed } else { 0 })
-    and comparison.others.failed
-      == groups.sum(group => if group.subject.drives > 0 { group.others.failed } else { 0 })
-}
-
 // There's one group for each tester that ran the lot.
 fn judge(
   stage: Stage,
@@ -372,17 +208,6 @@ fn judge(
   )
 
   LotReview { stage, lot, drives, comparison, verdict }
-}
-
-// The lot needn't be judged again without this tester.
-spec fn is_settled(tester: Evidence, minimums: Minimums) -> Bool {
-  tester.group.subject.failed == 0 or has_backing(tester, minimums)
-}
-
-spec fn has_backing(tester: Evidence, minimums: Minimums) -> Bool {
-  retests = tester.retests
-  retests.failed > retests.drives - retests.failed
-    and (retests.drives >= minimums.retests or retests.drives == tester.every_reject.subject.failed)
 }
 
 // A tester that goes bad as a new lot arrives looks just like a bad lot, until another tester has
