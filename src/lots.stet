@@ -22,32 +22,17 @@ pub type Doubt =
 pub data LotReview {
   stage: Stage,
   lot: Lot,
-  drives: Int,  // The lot's drives in all testers.
+  by_tester: List<(Text, Matched)>,  // Its usual counts, in each tester that ran it.
   comparison: Comparison,
   verdict: Verdict,
-  held_back_by: Doubt? = none,
-  by_tester: List<(Text, Matched)> = [],  // Its usual counts, in each tester that ran it.
+  held_back_by: Doubt?,
 }
 
-// By verdict and by failures above those expected, and then by stage, component and lot.
-pub fn ranked(reviews: [LotReview]) -> List<LotReview> {
-  var rows = reviews.map(review => (review, review.excess()))
-
-  // Each sort keeps the order of its ties, so the last one counts most.
-  rows.sort_by(((review, _)) => (review.stage, review.lot.component[..], review.lot.name[..]))
-  rows.sort_with(((_, excess), (_, other)) => excess.compare(other) > 0)
-  rows.sort_by(((review, _)) => Int(review.verdict))
-  rows.map(((review, _)) => review)
-}
-
-fn LotReview.excess(self) -> Fraction {
-  var excess = Fraction.of(@comparison.own.failed)
-  for (_, group) in @by_tester {
-    if group.others.failed == 0 { continue }
-    excess.subtract(group.subject.drives * group.others.failed, group.others.drives)
-  }
-
-  excess
+// What a lot is judged by, besides its own counts.
+data Criteria {
+  minimums: Minimums,
+  has_several_testers: Bool,  // At the lot's stage.
+  lot_count: Size,            // How many lots share the chance of a false alarm.
 }
 
 // Reviews each lot at each stage that tested it. Leave the trials of bad slots out of `all`.
@@ -90,177 +75,135 @@ pub fn review(
 
     testers = counts.evidence_on(stage, lot, proof_only(all))
     has_several_testers = multi_tester_stages.has(stage)
-    found = review_lot(stage, lot, testers, minimums, has_several_testers, tested.size)
+    criteria = Criteria { minimums, has_several_testers, lot_count: tested.size }
+    found = review_lot(stage, lot, testers, criteria)
     proof review_is_fair(found, testers, all, minimums, has_several_testers)
-    proof verdict_is_due(found, testers, all, minimums, has_several_testers, tested.size)
+    proof verdict_is_due(found, testers, all, criteria)
     reviews.push(found)
   }
 
   reviews
 }
 
-fn review_lot(
-  stage: Stage,
-  lot: Lot,
-  testers: [Evidence],
-  minimums: Minimums,
-  has_several_testers: Bool,
-  lot_count: Size,
-) -> LotReview {
+fn review_lot(stage: Stage, lot: Lot, testers: [Evidence], criteria: Criteria) -> LotReview {
   claim result.stage == stage
     and result.lot == lot
     and are_totals(result.comparison, groups_in(testers))
-  claim (result.verdict is :suspect) == is_due(testers, minimums, has_several_testers, lot_count)
+  claim (result.verdict is :suspect) == is_due(testers, criteria)
   claim if result.verdict is :suspect {
-    suffice(groups_in(testers), minimums) and every tester in testers {
-      not has_several_testers
-        or is_settled(tester, minimums)
-        or suffice_without(testers, tester.station, minimums)
+    suffice(groups_in(testers), criteria.minimums) and every tester in testers {
+      not criteria.has_several_testers
+        or is_settled(tester, criteria.minimums)
+        or suffice_without(testers, tester.station, criteria.minimums)
     }
   }
 
-  var found = judge_and_check(stage, lot, testers, minimums, has_several_testers, lot_count)
-  found.by_tester = testers.map(tester => (tester.station, tester.group))
-  if needs_retests(found, testers, minimums, has_several_testers, lot_count) {
-    return found.held_back(:waiting_rejects)
+  (comparison, verdict) = judge(testers.map(tester => tester.group), criteria)
+  doubt = if verdict is :suspect { doubt_about(testers, criteria) } else { none }
+  LotReview {
+    stage,
+    lot,
+    by_tester: testers.map(tester => (tester.station, tester.group)),
+    comparison,
+    verdict: if doubt is none { verdict } else { :not_suspect },
+    held_back_by: doubt,
   }
-
-  found
 }
 
-fn LotReview.held_back(take self, doubt: Doubt) -> LotReview {
-  LotReview { ..self, verdict: :not_suspect, held_back_by: doubt }
-}
+// Applies the minimums and the test for luck. There's one group for each tester that ran the lot.
+fn judge(groups: [Matched], criteria: Criteria) -> (Comparison, Verdict) {
+  claim are_totals(result.0, groups)
+  claim (result.1 is :suspect) == is_convincing(groups, criteria)
+  claim if result.1 is :suspect { suffice(groups, criteria.minimums) }
 
-inline fn judge_and_check(
-  stage: Stage,
-  lot: Lot,
-  testers: [Evidence],
-  minimums: Minimums,
-  has_several_testers: Bool,
-  lot_count: Size,
-) -> LotReview {
-  found = judge(stage, lot, testers.map(tester => tester.group), minimums, lot_count)
-  if has_several_testers { cross_check(found, testers, minimums, lot_count) } else { found }
-}
-
-// Retests clear a lot of its false rejects, so the lot that ran last looks worse until its own have
-// been retested. That can't explain a lot that's a suspect on its confirmed rejects alone, or with
-// every lot's rejects all counted.
-fn needs_retests(
-  found: LotReview,
-  testers: [Evidence],
-  minimums: Minimums,
-  has_several_testers: Bool,
-  lot_count: Size,
-) -> Bool {
-  claim result
-    == (found.verdict is :suspect
-      and not passes_checks(on_confirmed_rejects(testers), minimums, has_several_testers, lot_count)
-      and not passes_checks(on_every_reject(testers), minimums, has_several_testers, lot_count))
-
-  if found.verdict is not :suspect { return false }
-
-  only_confirmed = testers.map(tester => Evidence { ..tester, group: tester.only_confirmed })
-  every_reject = testers.map(tester => Evidence { ..tester, group: tester.every_reject })
-  not is_still_suspect(found, only_confirmed, minimums, has_several_testers, lot_count)
-    and not is_still_suspect(found, every_reject, minimums, has_several_testers, lot_count)
-}
-
-fn is_still_suspect(
-  found: LotReview,
-  recount: [Evidence],
-  minimums: Minimums,
-  has_several_testers: Bool,
-  lot_count: Size,
-) -> Bool {
-  claim result == passes_checks(recount, minimums, has_several_testers, lot_count)
-
-  again = judge_and_check(found.stage, found.lot, recount, minimums, has_several_testers, lot_count)
-  again.verdict is :suspect
-}
-
-// There's one group for each tester that ran the lot.
-fn judge(
-  stage: Stage,
-  lot: Lot,
-  groups: [Matched],
-  minimums: Minimums,
-  lot_count: Size,
-) -> LotReview {
-  claim if result.verdict is :suspect {
-    compared_drives(groups) >= minimums.drives and comparison_drives(groups) >= minimums.drives
-  }
-
-  claim if result.verdict is :suspect {
-    any group in groups { group.subject.failed > 0 }
-  }
-
-  claim (result.verdict is :suspect) == is_convincing(groups, minimums, lot_count)
-  claim result.stage == stage and result.lot == lot and are_totals(result.comparison, groups)
-
-  drives = groups.sum(group => group.subject.drives)
   comparison = compare(groups)
   verdict = verdicts.decide(
-    has_sample: drives >= minimums.drives,
-    has_comparison: min(comparison.own.drives, comparison.others.drives) >= minimums.drives,
-    stands_out: comparison.stands_out(lot_count),
+    has_sample: groups.sum(group => group.subject.drives) >= criteria.minimums.drives,
+    has_comparison: min(comparison.own.drives, comparison.others.drives)
+      >= criteria.minimums.drives,
+    stands_out: comparison.stands_out(criteria.lot_count),
   )
 
-  LotReview { stage, lot, drives, comparison, verdict }
+  (comparison, verdict)
 }
 
-// A tester that goes bad as a new lot arrives looks just like a bad lot, until another tester has
-// retested its rejects. So a suspect has to remain one without each tester whose failures aren't
-// borne out.
-fn cross_check(
-  take found: LotReview,
-  testers: [Evidence],
-  minimums: Minimums,
-  lot_count: Size,
-) -> LotReview {
-  claim (result.verdict is :suspect)
-    == (old found.verdict is :suspect and every tester in testers {
-      is_settled(tester, minimums)
-        or is_convincing(groups_apart_from(testers, tester.station), minimums, lot_count)
+fn looks_suspect(groups: [Matched], criteria: Criteria) -> Bool {
+  (_, verdict) = judge(groups, criteria)
+  verdict is :suspect
+}
+
+// Why a lot that looks like a suspect is held back, or none if it's to be named.
+fn doubt_about(testers: [Evidence], criteria: Criteria) -> Doubt? {
+  claim if is_convincing(groups_in(testers), criteria) {
+    (result is none) == is_due(testers, criteria)
+  }
+
+  if holding_tester(testers, criteria) is some(station) { return :tester(station) }
+
+  // Retests clear a lot of its false rejects, so the lot that ran last looks worse until its own
+  // have been retested. That can't explain a lot that's a suspect on its confirmed rejects alone,
+  // or with every lot's rejects all counted.
+  only_confirmed = testers.map(tester => Evidence { ..tester, group: tester.only_confirmed })
+  every_reject = testers.map(tester => Evidence { ..tester, group: tester.every_reject })
+  if survives_recount(only_confirmed, criteria) or survives_recount(every_reject, criteria) {
+    return none
+  }
+
+  :waiting_rejects
+}
+
+fn survives_recount(recount: [Evidence], criteria: Criteria) -> Bool {
+  claim result == passes_checks(recount, criteria)
+
+  looks_suspect(recount.map(tester => tester.group), criteria)
+    and holding_tester(recount, criteria) is none
+}
+
+// The check of testers. A tester that goes bad as a new lot arrives looks just like a bad lot,
+// until another tester has retested its rejects. So a suspect has to remain one without each tester
+// whose failures aren't borne out. Of those that it can't do without, this is the one with the
+// most.
+fn holding_tester(testers: [Evidence], criteria: Criteria) -> Text? {
+  claim (result is none)
+    == (not criteria.has_several_testers or every tester in testers {
+      is_settled(tester, criteria.minimums)
+        or is_convincing(groups_apart_from(testers, tester.station), criteria)
     })
 
-  claim if result.verdict is :suspect {
+  claim if result is none and criteria.has_several_testers {
     every tester in testers {
-      is_settled(tester, minimums) or suffice_without(testers, tester.station, minimums)
+      is_settled(tester, criteria.minimums)
+        or suffice_without(testers, tester.station, criteria.minimums)
     }
   }
 
   // One doubtful tester's rejects are never all that there is against a suspect.
-  claim if result.verdict is :suspect {
+  claim if result is none and criteria.has_several_testers {
     every tester in testers {
-      is_settled(tester, minimums) or any other in testers {
+      is_settled(tester, criteria.minimums) or any other in testers {
         other.station != tester.station and other.group.subject.failed > 0
       }
     }
   }
 
-  claim result.stage == old found.stage and result.lot == old found.lot
-  claim result.drives == old found.drives and identical(result.comparison, old found.comparison)
-
-  if found.verdict is not :suspect { return found }
+  if not criteria.has_several_testers { return none }
 
   for tester in testers.sorted_by(tester => (-tester.group.subject.failed, tester.station[..])) {
-    if tester.group.subject.failed == 0 or is_borne_out(tester, minimums) { continue }
-    again =
-      judge(found.stage, found.lot, groups_without(testers, tester.station), minimums, lot_count)
-    if again.verdict is not :suspect { return found.held_back(:tester(tester.station)) }
+    if tester.group.subject.failed == 0 or is_borne_out(tester, criteria.minimums) { continue }
+    if not looks_suspect(groups_without(testers, tester.station), criteria) {
+      return tester.station
+    }
   }
 
   prove every tester in testers {
-    is_settled(tester, minimums) or any other in testers {
+    is_settled(tester, criteria.minimums) or any other in testers {
       other.station != tester.station and other.group.subject.failed > 0
     }
   } by {
-    failures_remain(testers, tester.station, minimums)
+    failures_remain(testers, tester.station, criteria.minimums)
   }
 
-  found
+  none
 }
 
 fn is_borne_out(tester: Evidence, minimums: Minimums) -> Bool {
@@ -314,4 +257,25 @@ fn compare(groups: [Matched]) -> Comparison {
     }),
     chance: chance.of_so_many_failures(shared),
   }
+}
+
+// By verdict and by failures above those expected, and then by stage, component and lot.
+pub fn ranked(reviews: [LotReview]) -> List<LotReview> {
+  var rows = reviews.map(review => (review, review.excess()))
+
+  // Each sort keeps the order of its ties, so the last one counts most.
+  rows.sort_by(((review, _)) => (review.stage, review.lot.component[..], review.lot.name[..]))
+  rows.sort_with(((_, excess), (_, other)) => excess.compare(other) > 0)
+  rows.sort_by(((review, _)) => Int(review.verdict))
+  rows.map(((review, _)) => review)
+}
+
+fn LotReview.excess(self) -> Fraction {
+  var excess = Fraction.of(@comparison.own.failed)
+  for (_, group) in @by_tester {
+    if group.others.failed == 0 { continue }
+    excess.subtract(group.subject.drives * group.others.failed, group.others.drives)
+  }
+
+  excess
 }

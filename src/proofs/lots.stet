@@ -222,11 +222,11 @@ proof fn verdict_is_due(
   found: LotReview,
   testers: List<Evidence>,
   all: [Trial],
-  minimums: Minimums,
-  has_several_testers: Bool,
-  lot_count: Size,
+  criteria: Criteria,
 ) {
   require testers.size <= Size.max_items(), describes(testers, all, found.stage, found.lot)
-  require (found.verdict is :suspect) == is_due(testers, minimums, has_several_testers, lot_count)
-  claim found.has_due_verdict(all, minimums, has_several_testers, lot_count)
+  require (found.verdict is :suspect) == is_due(testers, criteria)
+  claim found.has_due_verdict(
+    all, criteria.minimums, criteria.has_several_testers, criteria.lot_count,
+  )
 }

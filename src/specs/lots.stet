@@ -119,25 +119,20 @@ spec fn is_settled(tester: Evidence, minimums: Minimums) -> Bool {
 
 // The lot has its minimums in these groups, and fails more than luck would explain. Saying that
 // `compare` returns spares each proof that uses this from showing it.
-spec fn is_convincing(groups: [Matched], minimums: Minimums, lot_count: Size) -> Bool {
+spec fn is_convincing(groups: [Matched], criteria: Criteria) -> Bool {
   opaque
-  min(compared_drives(groups), comparison_drives(groups)) >= minimums.drives
+  min(compared_drives(groups), comparison_drives(groups)) >= criteria.minimums.drives
     and compare(groups) returns _
-    and compare(groups).stands_out(lot_count)
+    and compare(groups).stands_out(criteria.lot_count)
 }
 
 // The lot passes the minimums, the test for luck and the check of testers.
-spec fn passes_checks(
-  testers: [Evidence],
-  minimums: Minimums,
-  has_several_testers: Bool,
-  lot_count: Size,
-) -> Bool {
+spec fn passes_checks(testers: [Evidence], criteria: Criteria) -> Bool {
   opaque
-  is_convincing(groups_in(testers), minimums, lot_count) and every tester in testers {
-    not has_several_testers
-      or is_settled(tester, minimums)
-      or is_convincing(groups_apart_from(testers, tester.station), minimums, lot_count)
+  is_convincing(groups_in(testers), criteria) and every tester in testers {
+    not criteria.has_several_testers
+      or is_settled(tester, criteria.minimums)
+      or is_convincing(groups_apart_from(testers, tester.station), criteria)
   }
 }
 
@@ -150,16 +145,11 @@ spec fn on_every_reject(testers: [Evidence]) -> [Evidence] {
 }
 
 // It passes them as usually counted, and on one of the two recounts.
-spec fn is_due(
-  testers: [Evidence],
-  minimums: Minimums,
-  has_several_testers: Bool,
-  lot_count: Size,
-) -> Bool {
+spec fn is_due(testers: [Evidence], criteria: Criteria) -> Bool {
   opaque
-  passes_checks(testers, minimums, has_several_testers, lot_count)
-    and (passes_checks(on_confirmed_rejects(testers), minimums, has_several_testers, lot_count)
-      or passes_checks(on_every_reject(testers), minimums, has_several_testers, lot_count))
+  passes_checks(testers, criteria)
+    and (passes_checks(on_confirmed_rejects(testers), criteria)
+      or passes_checks(on_every_reject(testers), criteria))
 }
 
 // The lot is a suspect exactly if the true counts in its testers call for that.
@@ -171,8 +161,8 @@ pub spec fn LotReview.has_due_verdict(
   lot_count: Size,
 ) -> Bool {
   opaque
+  criteria = Criteria { minimums, has_several_testers, lot_count }
   any testers: List<Evidence> {
-    describes(testers, all, @stage, @lot)
-      and (@verdict is :suspect) == is_due(testers, minimums, has_several_testers, lot_count)
+    describes(testers, all, @stage, @lot) and (@verdict is :suspect) == is_due(testers, criteria)
   }
 }
