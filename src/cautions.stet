@@ -1,6 +1,7 @@
 // Finds the suspect lots that another suspect may explain. Lots of different components go into the
 // same drives, so a bad one makes its companions look bad.
 import ./chance { Matched, Sample }
+import ./comparisons
 import ./drives { Lot, Stage }
 import ./lot_counts { counts_against_lots }
 import ./lots { LotReview }
@@ -102,5 +103,5 @@ fn Holders.explains(self, rival: Lot, suspect: LotReview, lot_count: Size) -> Bo
     groups.push(whole.minus(with_rival.get(station) else no_drives))
   }
 
-  not lots.stands_out_in(groups, lot_count)
+  not comparisons.compare(groups).stands_out(lot_count)
 }

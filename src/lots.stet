@@ -1,7 +1,7 @@
 // Finds the component lots whose drives fail more than other lots' do in the same testers.
 import ./chance { Matched, Sample }
+import ./comparisons { Comparison, are_totals, compare, compared_drives, comparison_drives }
 import ./drives { Lot, Stage }
-import ./fractions { Fraction }
 import ./lot_counts {
   Counts, Evidence, describes, holds, holds_another, is_failure, is_sample_of, ran_in,
 }
@@ -9,10 +9,6 @@ import ./trials { Trial }
 import ./verdicts { Minimums, Verdict }
 
 part specs/lots, proofs/lots
-
-// `own` and `others` only count drives in testers that ran both this lot and another of the same
-// component. `expected` is how many of `own` would have failed at the others' rate in each tester.
-pub data Comparison { own: Sample, others: Sample, expected: F64, chance: F64 }
 
 // Why a would-be suspect isn't named.
 pub type Doubt =
@@ -161,8 +157,8 @@ fn survives_recount(recount: [Evidence], criteria: Criteria) -> Bool {
 
 // The check of testers. A tester that goes bad as a new lot arrives looks just like a bad lot,
 // until another tester has retested its rejects. So a suspect has to remain one without each tester
-// whose failures aren't borne out. Of those that it can't do without, this is the one with the
-// most.
+// whose failures aren't borne out. If there are any that it can't do without, this returns the one
+// with the most failures, and then the first by name.
 fn holding_tester(testers: [Evidence], criteria: Criteria) -> Text? {
   claim (result is none)
     == (not criteria.has_several_testers or every tester in testers {
@@ -218,64 +214,17 @@ fn groups_without(testers: [Evidence], station: Str) -> List<Matched> {
   testers.filter(tester => tester.station != station).map(tester => tester.group)
 }
 
-pub fn stands_out_in(groups: [Matched], lot_count: Size) -> Bool {
-  compare(groups).stands_out(lot_count)
-}
+fn LotReview.groups(self) -> List<Matched> { @by_tester.map(((_, group)) => group) }
 
-// `expected` has no say, since one failed drive of another lot can decide a whole tester's share.
-fn Comparison.stands_out(self, lot_count: Size) -> Bool {
-  @own.failed > 0 and verdicts.is_beyond_luck(@chance, lot_count)
-}
-
-fn compare(groups: [Matched]) -> Comparison {
-  claim are_totals(result, groups)
-  claim result.expected >= 0.0
-  claim result.own.failed == 0 or any group in groups { group.subject.failed > 0 }
-
-  // Sorting keeps the rounding of floats from depending on the order of the rows.
-  shared = groups
-    .filter(group => group.subject.drives > 0 and group.others.drives > 0)
-    .sorted_by(group => {
-      (group.subject.drives, group.subject.failed, group.others.drives, group.others.failed)
-    })
-
-  prove every group in shared {
-    F64(group.subject.drives) * F64(group.others.failed) / F64(group.others.drives) >= 0.0
-  }
-
-  Comparison {
-    own: Sample {
-      drives: shared.sum(group => group.subject.drives),
-      failed: shared.sum(group => group.subject.failed),
-    },
-    others: Sample {
-      drives: shared.sum(group => group.others.drives),
-      failed: shared.sum(group => group.others.failed),
-    },
-    expected: shared.sum(group => {
-      F64(group.subject.drives) * F64(group.others.failed) / F64(group.others.drives)
-    }),
-    chance: chance.of_so_many_failures(shared),
-  }
-}
+pub fn LotReview.expected(self) -> F64 { comparisons.expected_failures(@groups()) }
 
 // By verdict and by failures above those expected, and then by stage, component and lot.
 pub fn ranked(reviews: [LotReview]) -> List<LotReview> {
-  var rows = reviews.map(review => (review, review.excess()))
+  var rows = reviews.map(review => (review, comparisons.excess_failures(review.groups())))
 
   // Each sort keeps the order of its ties, so the last one counts most.
   rows.sort_by(((review, _)) => (review.stage, review.lot.component[..], review.lot.name[..]))
   rows.sort_with(((_, excess), (_, other)) => excess.compare(other) > 0)
   rows.sort_by(((review, _)) => Int(review.verdict))
   rows.map(((review, _)) => review)
-}
-
-fn LotReview.excess(self) -> Fraction {
-  var excess = Fraction.of(@comparison.own.failed)
-  for (_, group) in @by_tester {
-    if group.others.failed == 0 { continue }
-    excess.subtract(group.subject.drives * group.others.failed, group.others.drives)
-  }
-
-  excess
 }

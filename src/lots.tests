@@ -40,7 +40,7 @@ test "a lot isn't blamed for running mostly on a harsh tester" {
   mild = run_of("H1", 50, 1, "T2") + run_of("H2", 400, 8, "T2")
   found = review_of("H1", harsh + mild)
   expect found.verdict == :not_suspect
-  expect found.comparison.expected == 121.0
+  expect found.expected() == 121.0
 }
 
 test "a bad lot can't hide by running mostly on a mild tester" {
@@ -205,7 +205,7 @@ test "a lot that's beyond luck goes on to the check of testers, even if it fails
   minimums = Minimums { drives: 1, retests: 5 }
   found = review(trials.at_stage(all, 0), minimums, drives.multi_tester_stages(all))[0]
   expect found.lot.name == "H1" and verdicts.is_beyond_luck(found.comparison.chance, 2)
-  expect F64(found.comparison.own.failed) < found.comparison.expected
+  expect F64(found.comparison.own.failed) < found.expected()
   expect found.verdict == :not_suspect and found.held_back_by == :tester("T1")
 }
 

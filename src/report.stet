@@ -199,7 +199,7 @@ fn lot_section(
     review.verdict.label,
     fraction(review.comparison.own.failed, review.comparison.own.drives),
     fraction(review.comparison.others.failed, review.comparison.others.drives),
-    review.comparison.expected.to_fixed(1),
+    review.expected().to_fixed(1),
   ])
 
   titles = ["Component", "Lot", "Stage", "Verdict", "Failed", "Other lots", "Expected"]

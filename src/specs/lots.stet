@@ -87,25 +87,6 @@ spec fn groups_apart_from(testers: [Evidence], station: Str) -> [Matched] {
   groups_in(testers.filter(tester => tester.station != station))
 }
 
-// The lot's drives in testers that also ran another lot.
-spec fn compared_drives(groups: [Matched]) -> Int {
-  groups.sum(group => if group.others.drives > 0 { group.subject.drives } else { 0 })
-}
-
-// The other lots' drives in testers that also ran this lot.
-spec fn comparison_drives(groups: [Matched]) -> Int {
-  groups.sum(group => if group.subject.drives > 0 { group.others.drives } else { 0 })
-}
-
-spec fn are_totals(comparison: Comparison, groups: [Matched]) -> Bool {
-  comparison.own.drives == compared_drives(groups)
-    and comparison.others.drives == comparison_drives(groups)
-    and comparison.own.failed
-      == groups.sum(group => if group.others.drives > 0 { group.subject.failed } else { 0 })
-    and comparison.others.failed
-      == groups.sum(group => if group.subject.drives > 0 { group.others.failed } else { 0 })
-}
-
 spec fn has_backing(tester: Evidence, minimums: Minimums) -> Bool {
   retests = tester.retests
   retests.failed > retests.drives - retests.failed
