@@ -3,6 +3,7 @@ import random
 import ./chance { Matched, Sample }
 import ./floor { Floor }
 import ./report
+import ./scopes { Scope }
 import ./verdicts { Minimums }
 
 type Tester = t1 | t2 | t3
@@ -47,7 +48,10 @@ fn Day.report(self) -> Text {
   records.read_log(log)
   records.read_lots(lots)
   minimums = Minimums { drives: @minimum, retests: @min_retests }
-  report.morning_report(["final"], records.into_drives(), minimums, false)
+  report.morning_report(Scope {}.select(records.into_drives()), report.Request {
+    stages: ["final"],
+    minimums,
+  })
 }
 
 fn row(time: Str, serial: Str, tester: Tester, has_failed: Bool) -> Text {

@@ -134,7 +134,8 @@ pub fn Export.report(self, scope: Scope = Scope {}, lists_testers: Bool = true) 
   var records = Floor.new(stages)
   records.read_log("time,serial,stage,station,slot,result,failure_code\n{@log.join("\n")}")
   records.read_lots("serial,component,lot,swapped_in\n{@lots.join("\n")}")
-  report.morning_report(stages, records.into_drives(), minimums, true, scope, lists_testers)
+  request = report.Request { stages, minimums, lists_all_lots: true, lists_testers }
+  report.morning_report(scope.select(records.into_drives()), request)
 }
 
 pub fn at_minute(number: Int) -> GivenTime {

@@ -95,15 +95,12 @@ fn make_report(options: Options, scope: Scope) -> Text {
   for file in options.logs { read_file(file, text => records.read_log(text)) }
   for file in options.lots { read_file(file, text => records.read_lots(text)) }
 
-  minimums = Minimums { drives: options.min_drives, retests: options.min_retests }
-  report.morning_report(
+  report.morning_report(scope.select(records.into_drives()), report.Request {
     stages,
-    records.into_drives(),
-    minimums,
-    options.all_lots,
-    scope,
-    options.by_tester,
-  )
+    minimums: Minimums { drives: options.min_drives, retests: options.min_retests },
+    lists_all_lots: options.all_lots,
+    lists_testers: options.by_tester,
+  })
 }
 
 fn report_error(exit_code: u8, message: Str) -> u8 {

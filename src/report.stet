@@ -7,7 +7,7 @@ import ./drives { Drive, Lot, Stage }
 import ./lots { LotReview }
 import ./oddities { Oddity }
 import ./periods { Period, Shifts }
-import ./scopes { Scope }
+import ./scopes { Scope, Selection }
 import ./slots { SlotReview }
 import ./suspects
 import ./testers
@@ -16,20 +16,17 @@ import ./trials { Trial }
 import ./verdicts { Minimums, Verdict }
 import ./yields { FirstAttempts, Yield }
 
-pub fn morning_report(
-  stages: [Text],
-  take all: List<Drive>,
+pub data Request {
+  stages: List<Text>,
   minimums: Minimums,
-  lists_all_lots: Bool,
-  scope: Scope = Scope {},
+  lists_all_lots: Bool = false,
   lists_testers: Bool = false,
-) -> Text {
-  if scope.end is some(end) { all = drives.as_they_stood(all, end.moment) }
+}
 
-  // Whole drives are left out, and not rows, or a retest could become a first attempt.
-  on_floor = all.size
-  if scope.since is some(since) { all.retain(drive => not drive.started_before(since.moment)) }
-
+pub fn morning_report(selection: Selection, request: Request) -> Text {
+  Request { stages, minimums, lists_all_lots, lists_testers } = request
+  all = selection.drives
+  scope = selection.scope
   period = scope.period()
   line = yields.of_line(all, stages.size, period)
   found = suspects.review(all, stages.size, minimums, period)
@@ -37,7 +34,7 @@ pub fn morning_report(
   [
     heading(line) + scope_notes(
       scope,
-      started_earlier: on_floor - all.size,
+      started_earlier: selection.started_earlier,
       finished_earlier: all.size - line.outcomes.total(),
     ),
     yield_section(stages, all, period, line)

@@ -41,7 +41,14 @@ fn report_of(log: [Text], lot_rows: [Text], scope: Scope = Scope {}) -> Text {
   var records = Floor.new(stages)
   records.read_log("time,serial,stage,station,slot,result,failure_code\n{log.join("\n")}")
   records.read_lots("serial,component,lot,swapped_in\n{lot_rows.join("\n")}")
-  morning_report(stages, records.into_drives(), Minimums { drives: 1, retests: 1 }, true, scope)
+  request = Request { stages, minimums: Minimums { drives: 1, retests: 1 }, lists_all_lots: true }
+  report_on(records.into_drives(), request, scope)
+}
+
+const usual = Request { stages, minimums: Minimums { drives: 30, retests: 5 } }
+
+fn report_on(take all: List<Drive>, request: Request = usual, scope: Scope = Scope {}) -> Text {
+  morning_report(scope.select(all), request)
 }
 
 // The model walks each drive down the line, a step at a time.
@@ -182,7 +189,7 @@ test "shuffled and repeated rows give the same report, even if times tie" (rows:
 }
 
 fn lot_notes(all: [Drive]) -> List<Text> {
-  report = morning_report(stages, all, Minimums { drives: 30, retests: 5 }, false)
+  report = report_on(all)
   notes =
     report.lines().filter(line => line.starts_with("Caution") or line.starts_with("Held back"))
   notes.map(line => "{line}")
@@ -251,7 +258,7 @@ test "the retests of a suspect slot's rejects don't count toward bearing out its
   from_bad_slot = List.filled(20, tested([failing(1, slot: "9"), in_tester("T2", passing(2))]))
   good = built_with("H2", batch(99, :passed))
   all = built_with("H1", confirmed + batch(30, :passed) + from_bad_slot) + good
-  report = morning_report(stages, all, Minimums { drives: 30, retests: 5 }, false)
+  report = report_on(all)
   expect report.contains("\nheads      H1   servo  suspect  10/40 ")
 }
 
@@ -259,7 +266,7 @@ test "a lot isn't blamed for a suspect slot's waiting rejects, even if it's its 
   in_bad_slot = batch(20, :passed_elsewhere) + batch(20, :unconfirmed)
   all = built_with("H1", in_bad_slot + batch(40, :passed, "T2"))
     + built_with("H2", batch(40, :passed) + batch(40, :passed, "T2"))
-  report = morning_report(stages, all, Minimums { drives: 30, retests: 5 }, false)
+  report = report_on(all)
   expect report.contains("\nT1       1     servo  40/80 ")
   expect report.contains("in the same testers\nNone.\nVerdicts: 0 suspect, 2 not suspect,")
   expect report.contains("\nLeft out: 80 first attempts in suspect slots,")
@@ -289,8 +296,7 @@ test "a broken slot gets no lot named, however many bad drives it has caught" (
     all += built_with("H1", healthy) + built_with("H2", healthy)
   }
 
-  expect morning_report(stages, all, Minimums { drives: 30, retests: 5 }, false)
-    .contains("in the same testers\nNone.\nVerdicts: 0 suspect, 2 not suspect,")
+  expect report_on(all).contains("in the same testers\nNone.\nVerdicts: 0 suspect, 2 not suspect,")
 }
 
 test "a failed retest still counts if the drive is sent to rework in the same minute" {
@@ -298,15 +304,9 @@ test "a failed retest still counts if the drive is sent to rework in the same mi
   in_slot_1 = List.filled(20, reworked) + batch(15, :passed)
   all = built_with("H1", in_slot_1 + batch(160, :passed, slot: "2"))
     + built_with("H2", batch(200, :passed, slot: "2"))
-  minimums = Minimums { drives: 30, retests: 5 }
-  expect morning_report(stages, all, minimums, false)
-    .contains("\nheads      H1   servo  suspect  20/195 ")
-  expect morning_report(
-    stages,
-    all + built_with("H1", batch(5, :passed_elsewhere)),
-    minimums,
-    false,
-  ).contains("usually pass somewhere else\nNone.\n")
+  expect report_on(all).contains("\nheads      H1   servo  suspect  20/195 ")
+  expect report_on(all + built_with("H1", batch(5, :passed_elsewhere)))
+    .contains("usually pass somewhere else\nNone.\n")
 }
 
 test "a name can't add a line to a held-back note" {
@@ -323,7 +323,7 @@ test "a name can't add a line to a caution" {
 
 test "what's left out gets a line each, whatever its name, with commas in its counts" {
   all = built_with("H\n1", batch(1000, :unconfirmed, "T\n1", "9\n9")) + batch(30, :passed, "T\n1")
-  lines = morning_report(stages, all, Minimums { drives: 30, retests: 5 }, false).lines()
+  lines = report_on(all).lines()
   expect lines.any(line => line.starts_with("Needs retests") and line.ends_with(" 1,000 of 1,000."))
   expect lines.any(line => line.starts_with("Not judged") and line.ends_with(" left out."))
 }
@@ -334,7 +334,8 @@ test "a failure with no code is ranked under a name" {
 
 // The first three cells of each row in this section's table.
 fn listed_under(title: Str, all: [Drive], min_drives: Int = 30) -> List<Text> {
-  report = morning_report(stages, all, Minimums { drives: min_drives, retests: 5 }, true)
+  minimums = Minimums { drives: min_drives, retests: 5 }
+  report = report_on(all, Request { stages, minimums, lists_all_lots: true })
   section = report.cut_text(title).1 else panic("the section is there")
   section.cut_text("\nVerdicts").0.lines()[2..].map(row => row.words().list()[..3].join(" "))
 }
@@ -357,7 +358,7 @@ test "the other slots' rate takes their waiting rejects to be good until enough 
     + batch(4, :failed_elsewhere, slot: "2")
     + batch(86, :passed, slot: "2")
   (retests, rate) = each((5, " 10.0%"), (4, " 0.0%"))
-  expect morning_report(stages, all, Minimums { drives: 30, retests }, false)
+  expect report_on(all, Request { stages, minimums: Minimums { drives: 30, retests } })
     .contains("{rate}\nVerdicts: 1 suspect,")
 }
 
@@ -425,7 +426,7 @@ test "a failed retest doesn't bear out a tester if it ran in a suspect slot" {
   all = built_with("H1", moved + batch(20, :passed) + batch(40, :passed, "T2"))
     + built_with("H2", batch(40, :passed) + batch(40, :passed, "T2"))
     + batch(20, :passed_elsewhere, "T2", slot: "9")
-  report = morning_report(stages, all, Minimums { drives: 30, retests: 5 }, false)
+  report = report_on(all)
   expect report.contains("\nT2       9     servo  20/20 ")
   expect report.contains("\nHeld back: at servo, heads H1 isn't a suspect without tester T1.\n")
 }
@@ -435,7 +436,7 @@ test "nor does it if that slot is only left out to await retests" {
   all = built_with("H1", moved + batch(20, :passed) + batch(40, :passed, "T2"))
     + built_with("H2", in_two_testers(40, :passed))
     + batch(20, :unconfirmed, "T2", slot: "9")
-  report = morning_report(stages, all, Minimums { drives: 30, retests: 5 }, false)
+  report = report_on(all)
   expect report.contains("\nLeft out: 20 first attempts ")
   expect report.contains("\nHeld back: at servo, heads H1 isn't a suspect without tester T1.\n")
 }
