@@ -218,12 +218,15 @@ fn LotReview.groups(self) -> List<Matched> { @by_tester.map(((_, group)) => grou
 
 pub fn LotReview.expected(self) -> F64 { comparisons.expected_failures(@groups()) }
 
-// By verdict and by failures above those expected, and then by stage, component and lot.
+// A key that sorts lots in the line's order of stages, and then by component and lot.
+pub fn name_order(stage: Stage, lot: Lot) -> (Stage, Str, Str) { (stage, lot.component, lot.name) }
+
+// By verdict and by failures above those expected, and then in `name_order`.
 pub fn ranked(reviews: [LotReview]) -> List<LotReview> {
   var rows = reviews.map(review => (review, comparisons.excess_failures(review.groups())))
 
   // Each sort keeps the order of its ties, so the last one counts most.
-  rows.sort_by(((review, _)) => (review.stage, review.lot.component[..], review.lot.name[..]))
+  rows.sort_by(((review, _)) => name_order(review.stage, review.lot))
   rows.sort_with(((_, excess), (_, other)) => excess.compare(other) > 0)
   rows.sort_by(((review, _)) => Int(review.verdict))
   rows.map(((review, _)) => review)

@@ -1,5 +1,7 @@
 // Histories that suggest a gap or a mistake in the exports. Such drives are still counted.
 import ./drives { Drive }
+import ./periods { Period }
+import ./yields
 
 pub table Oddity     | label: Str {
   never_tested       | "Never tested"
@@ -9,7 +11,27 @@ pub table Oddity     | label: Str {
   no_lots            | "No lots recorded"
 }
 
-pub fn Oddity.is_in(self, drive: Drive) -> Bool {
+// The serial numbers of the drives that have each oddity, in order, if any do. It covers the drives
+// that the line's yield counts, and any others with a log row in the period.
+pub fn find(all: [Drive], stage_count: Size, period: Period) -> List<(Oddity, List<Str>)> {
+  var covered = List<read Drive>()
+  for drive in all {
+    if drive.has_log_row_in(period) or yields.is_counted(drive, stage_count, period) {
+      covered.push(drive)
+    }
+  }
+
+  var found = List<(Oddity, List<Str>)>()
+  for oddity in Oddity.all {
+    var serials = covered.filter_map(drive => if oddity.is_in(drive) { drive.serial } else { none })
+    serials.sort()
+    if not serials.is_empty() { found.push((oddity, serials)) }
+  }
+
+  found
+}
+
+fn Oddity.is_in(self, drive: Drive) -> Bool {
   match self {
     :never_tested => drive.attempts.is_empty()
     :missing_attempts => skips_a_stage(drive) or starts_with_rework(drive)

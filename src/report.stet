@@ -1,18 +1,16 @@
-// Lays out the morning report.
+// Lays out the morning report. The modules that it calls decide what goes in it.
 import printf
 import unicode { Align }
 import ./causes { Cause }
-import ./cautions
 import ./drives { Drive, Lot, Stage }
 import ./lots { LotReview }
 import ./oddities { Oddity }
 import ./periods { Period, Shifts }
 import ./scopes { Scope, Selection }
 import ./slots { SlotReview }
-import ./suspects
+import ./suspects { Reviews }
 import ./testers
 import ./times
-import ./trials { Trial }
 import ./verdicts { Minimums, Verdict }
 import ./yields { FirstAttempts, Yield }
 
@@ -24,12 +22,12 @@ pub data Request {
 }
 
 pub fn morning_report(selection: Selection, request: Request) -> Text {
-  Request { stages, minimums, lists_all_lots, lists_testers } = request
+  stages = request.stages
   all = selection.drives
   scope = selection.scope
   period = scope.period()
   line = yields.of_line(all, stages.size, period)
-  found = suspects.review(all, stages.size, minimums, period)
+  found = suspects.review(all, stages.size, request.minimums, period)
 
   [
     heading(line) + scope_notes(
@@ -39,14 +37,11 @@ pub fn morning_report(selection: Selection, request: Request) -> Text {
     ),
     yield_section(stages, all, period, line)
       + (scope.shifts().map(shifts => "\n" + trend_section(stages, all, shifts)) else "")
-      + (if lists_testers { "\n" + tester_section(stages, all, period) } else { "" }),
+      + (if request.lists_testers { "\n" + tester_section(stages, all, period) } else { "" }),
     cause_section(stages, causes.ranked(found.first_attempts)),
-    slot_section(stages, found.slots, minimums),
-    lot_section(stages, found.lots, found.trusted, minimums, lists_all_lots)
-      + left_out_note(found.first_attempts.size - found.trusted.size)
-      + retest_notes(stages, found.needing_retests)
-      + unjudged_notes(stages, found.unjudged.keys()),
-    oddity_section(all, stages.size, period),
+    slot_section(stages, found.slots, request.minimums),
+    lot_section(found, request),
+    oddity_section(oddities.find(all, stages.size, period)),
   ].join("\n")
 }
 
@@ -156,12 +151,7 @@ fn cause_section(stages: [Text], ranked: [Cause]) -> Text {
 }
 
 fn slot_section(stages: [Text], reviews: [SlotReview], minimums: Minimums) -> Text {
-  var named = reviews.filter(slot => slot.verdict is :suspect)
-  named.sort_by(slot => {
-    (-slot.own.passed_elsewhere, slot.stage, slot.place.station[..], slot.place.slot[..])
-  })
-
-  rows: List<List<Text>> = named.map(slot => [
+  rows: List<List<Text>> = slots.ranked_suspects(reviews).map(slot => [
     slot.place.station,
     slot.place.slot,
     stages[slot.stage],
@@ -181,14 +171,9 @@ fn slot_section(stages: [Text], reviews: [SlotReview], minimums: Minimums) -> Te
     + "{counted(minimums.drives, "drive")} in the stage's other slots.\n"
 }
 
-fn lot_section(
-  stages: [Text],
-  reviews: [LotReview],
-  trusted: [Trial],
-  minimums: Minimums,
-  lists_all: Bool,
-) -> Text {
-  listed = lots.ranked(reviews.filter(review => lists_all or review.verdict is :suspect))
+fn lot_section(found: Reviews, request: Request) -> Text {
+  Request { stages, minimums, lists_all_lots, .. } = request
+  listed = lots.ranked(found.lots.filter(review => lists_all_lots or review.verdict is :suspect))
   rows: List<List<Text>> = listed.map(review => [
     review.lot.component,
     review.lot.name,
@@ -200,13 +185,17 @@ fn lot_section(
   ])
 
   titles = ["Component", "Lot", "Stage", "Verdict", "Failed", "Other lots", "Expected"]
-  "{if lists_all { "ALL" } else { "SUSPECT" }} LOTS: compared with other lots in the same testers\n"
+  kind = if lists_all_lots { "ALL" } else { "SUSPECT" }
+  "{kind} LOTS: compared with other lots in the same testers\n"
     + columns(titles, rows, names: 4)
-    + caution_notes(stages, listed, cautions.find(reviews, trusted))
-    + held_back_notes(stages, reviews)
-    + verdict_counts(reviews.map(review => review.verdict))
+    + caution_notes(stages, listed, found.cautions)
+    + held_back_notes(stages, found.lots)
+    + verdict_counts(found.lots.map(review => review.verdict))
     + "Minimum: {counted(minimums.drives, "drive")} of the lot, and as many of other lots, in testers "
     + "that ran both.\n"
+    + left_out_note(found.first_attempts.size - found.trusted.size)
+    + retest_notes(stages, found.needing_retests)
+    + unjudged_notes(stages, found.unjudged.keys())
 }
 
 fn caution_notes(stages: [Text], listed: [LotReview], rivals: Map<(Stage, Lot), Lot>) -> Text {
@@ -224,9 +213,7 @@ fn caution_notes(stages: [Text], listed: [LotReview], rivals: Map<(Stage, Lot), 
 
 fn held_back_notes(stages: [Text], reviews: [LotReview]) -> Text {
   var notes = ""
-  for review in reviews.sorted_by(
-    review => (review.stage, review.lot.component[..], review.lot.name[..])
-  ) {
+  for review in reviews.sorted_by(review => lots.name_order(review.stage, review.lot)) {
     doubt = review.held_back_by else continue
     reason = match doubt {
       :tester(station) => "without tester {station}"
@@ -249,7 +236,7 @@ fn left_out_note(count: Int) -> Text {
 
 fn retest_notes(stages: [Text], reviews: [SlotReview]) -> Text {
   var notes = ""
-  for slot in reviews.sorted_by(slot => (slot.stage, slot.place.station[..], slot.place.slot[..])) {
+  for slot in reviews.sorted_by(slot => slot.name_order()) {
     sentence =
       "Needs retests: at {stages[slot.stage]}, tester {slot.place.station} slot {slot.place.slot} "
         + "rejected {slot.own.rejected().with_commas()} of {slot.own.tested.with_commas()}."
@@ -261,9 +248,7 @@ fn retest_notes(stages: [Text], reviews: [SlotReview]) -> Text {
 
 fn unjudged_notes(stages: [Text], unjudged: [(Stage, Lot)]) -> Text {
   var notes = ""
-  for (stage, lot) in unjudged.sorted_by(
-    ((stage, lot)) => (stage, lot.component[..], lot.name[..])
-  ) {
+  for (stage, lot) in unjudged.sorted_by(((stage, lot)) => lots.name_order(stage, lot)) {
     sentence = "Not judged: at {stages[stage]}, {lot.component} {lot.name} only ran in slots that are left out."
     notes.add(one_line(sentence))
   }
@@ -274,24 +259,12 @@ fn unjudged_notes(stages: [Text], unjudged: [(Stage, Lot)]) -> Text {
 // The names in a sentence come from the files, and may hold line breaks.
 fn one_line(sentence: Str) -> Text { "{printf.replace_control_chars(sentence)}\n" }
 
-fn oddity_section(all: [Drive], stage_count: Size, period: Period) -> Text {
-  var covered = List<read Drive>()
-  for drive in all {
-    if drive.has_log_row_in(period) or yields.is_counted(drive, stage_count, period) {
-      covered.push(drive)
-    }
-  }
-
-  var rows = List<List<Text>>()
-  for oddity in Oddity.all {
-    serials = covered.filter_map(drive => if oddity.is_in(drive) { drive.serial } else { none })
-    if serials.is_empty() { continue }
-    rows.push([
-      oddity.label,
-      serials.sorted().first_items(3).join(", "),
-      serials.size.with_commas(),
-    ])
-  }
+fn oddity_section(found: [(Oddity, List<Str>)]) -> Text {
+  rows: List<List<Text>> = found.map(((oddity, serials)) => [
+    oddity.label,
+    serials.first_items(3).join(", "),
+    serials.size.with_commas(),
+  ])
 
   "RECORDS TO CHECK\n" + columns(["Problem", "For example", "Drives"], rows, names: 2)
 }

@@ -4,6 +4,7 @@ import ./busy_floors { Export }
 import ./floor { Floor }
 import ./histories { at_final, batch, built_with, failing, in_tester, passing, rework, tested }
 import ./scopes { GivenTime }
+import ./trials { Finding }
 
 type Serial = a | b | c
 type StageName = servo | final
@@ -233,7 +234,7 @@ test "held-back lots come in the line's order of stages, and then by component a
 }
 
 // The same drives in T1 and in T2.
-fn in_two_testers(count: Size, finding: trials.Finding) -> List<Drive> {
+fn in_two_testers(count: Size, finding: Finding) -> List<Drive> {
   batch(count, finding) + batch(count, finding, "T2")
 }
 

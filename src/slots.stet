@@ -85,6 +85,16 @@ pub fn review(all: [Trial], minimums: Minimums) -> List<SlotReview> {
   reviews
 }
 
+// A key that sorts slots in the line's order of stages, and then by station and slot.
+pub fn SlotReview.name_order(self) -> (Stage, Str, Str) { (@stage, @place.station, @place.slot) }
+
+// Those with the most false rejects come first.
+pub fn ranked_suspects(reviews: [SlotReview]) -> List<SlotReview> {
+  var named = reviews.filter(slot => slot.verdict is :suspect)
+  named.sort_by(slot => (-slot.own.passed_elsewhere, slot.name_order()))
+  named
+}
+
 fn Tally.usually_passes_elsewhere(self) -> Bool { @passed_elsewhere > @failed_elsewhere }
 
 // On a stage with a flaky test, every slot's rejects pass elsewhere, and no one slot is at fault.

@@ -1,5 +1,6 @@
 // Takes the drives through to a verdict on every slot and lot. The claims here join up those of the
 // steps, so that none of them can be given the wrong first attempts.
+import ./cautions
 import ./drives { Drive, Lot, Stage }
 import ./lot_counts
 import ./lots { LotReview }
@@ -13,6 +14,7 @@ pub data Reviews {
   slots: List<SlotReview>,
   trusted: List<Trial>,  // The first attempts, and the findings, that the lots were judged on.
   lots: List<LotReview>,
+  cautions: Map<(Stage, Lot), Lot>,   // The other suspect that may explain a suspect lot.
   needing_retests: List<SlotReview>,  // The slots that are left out, but aren't suspects.
   unjudged: Set<(Stage, Lot)>,        // The lots that only ran in slots that are left out.
 }
@@ -103,6 +105,7 @@ pub fn review(all: [Drive], stage_count: Size, minimums: Minimums, period: Perio
     ignored: left_out,
   )
   lot_reviews = lots.review(trusted, minimums, drives.multi_tester_stages(all))
+  rivals = cautions.find(lot_reviews, trusted)
   needing_retests = slot_reviews.filter(slot => {
     slot.verdict is not :suspect and left_out.has((slot.stage, slot.place))
   })
@@ -113,6 +116,7 @@ pub fn review(all: [Drive], stage_count: Size, minimums: Minimums, period: Perio
     slots: slot_reviews,
     trusted,
     lots: lot_reviews,
+    cautions: rivals,
     needing_retests,
     unjudged,
   }
