@@ -31,7 +31,7 @@ data Criteria {
   lot_count: Size,            // How many lots share the chance of a false alarm.
 }
 
-// Reviews each lot at each stage that tested it. Leave the trials of bad slots out of `all`.
+// Reviews each lot at each stage that tested it. `all` has no trials from left-out slots.
 pub fn review(
   all: [Trial],
   minimums: Minimums,

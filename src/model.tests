@@ -35,8 +35,8 @@ fn attempts_at(drive: Drive, stage: Stage, scope: Scope) -> List<Attempt> {
   })
 }
 
-// Failed retests in the `ignored` slots are taken out of the log.
-fn first_of(drive: Drive, stage: Stage, ignored: Slots, scope: Scope) -> First? {
+// Failed retests in the `left_out` slots are taken out of the log.
+fn first_of(drive: Drive, stage: Stage, left_out: Slots, scope: Scope) -> First? {
   in_order = attempts_at(drive, stage, scope).sorted_by(attempt => {
     (attempt.time, attempt.failure_code is none, attempt.place.station[..], attempt.place.slot[..])
   })
@@ -49,7 +49,7 @@ fn first_of(drive: Drive, stage: Stage, ignored: Slots, scope: Scope) -> First? 
     drive.reworks.map(rework => rework.time) + drive.parts.filter_map(part => part.swapped_in)
   var retest: Attempt? = none
   for later in in_order.filter(attempt => is_reject and attempt.time > first.time) {
-    if later.failure_code is not none and ignored.has((stage, later.place)) { continue }
+    if later.failure_code is not none and left_out.has((stage, later.place)) { continue }
     if repairs.any(time => first.time <= time < later.time) { break }
     if later.place != first.place { retest = later }
     if retest is not none or later.failure_code is none { break }
@@ -58,10 +58,10 @@ fn first_of(drive: Drive, stage: Stage, ignored: Slots, scope: Scope) -> First? 
   First { stage, place: first.place, is_reject, retest, lots: lots_in(drive, first.time) }
 }
 
-fn firsts_of(floor: [Drive], ignored: Slots, scope: Scope) -> List<First> {
+fn firsts_of(floor: [Drive], left_out: Slots, scope: Scope) -> List<First> {
   var all = List<First>()
   for stage in 0..stages.size {
-    all.append(floor.filter_map(drive => first_of(drive, stage, ignored, scope)))
+    all.append(floor.filter_map(drive => first_of(drive, stage, left_out, scope)))
   }
 
   all
@@ -206,7 +206,7 @@ fn is_suspect(all: [First], lot: Lot, testers: [Text], lot_count: Int) -> Bool {
     and holding_tester(all, lot, testers, lot_count) is none
 }
 
-fn needs_retests(all: [First], lot: Lot, testers: [Text], lot_count: Int) -> Bool {
+fn fails_both_recounts(all: [First], lot: Lot, testers: [Text], lot_count: Int) -> Bool {
   every_reject = all.map(first => First { ..first, recounted_as_failure: first.is_reject })
   only_confirmed = all.map(first => {
     if not first.lots.has(lot) { return copy first }
@@ -239,7 +239,7 @@ fn judge_lots(all: [First], stage: Str, testers: [Text], lot_count: Int) -> List
     if holding_tester(all, lot, testers, lot_count) is some(tester) {
       verdict = "not suspect"
       lines.push("Held back: at {stage}, {named(lot)} isn't a suspect without tester {tester}.")
-    } else if verdict == "suspect" and needs_retests(all, lot, testers, lot_count) {
+    } else if verdict == "suspect" and fails_both_recounts(all, lot, testers, lot_count) {
       verdict = "not suspect"
       lines.push(
         "Held back: at {stage}, {named(lot)} isn't a suspect while its rejects await retests."
@@ -269,7 +269,7 @@ fn judge_lots(all: [First], stage: Str, testers: [Text], lot_count: Int) -> List
 }
 
 // Every left-out slot that isn't a suspect gets a line, and so does every lot with no verdict.
-fn left_out_lines(all: [First], trusted: [First], slots: JudgedSlots) -> List<Text> {
+fn left_out_lines(all: [First], kept: [First], slots: JudgedSlots) -> List<Text> {
   var lines = List<Text>()
   for (stage, place) in slots.piles.sorted_by(
     ((stage, place)) => (stage, place.station[..], place.slot[..])
@@ -283,7 +283,7 @@ fn left_out_lines(all: [First], trusted: [First], slots: JudgedSlots) -> List<Te
 
   tested = Set.of(all.flat_map(first => first.lots.map(lot => (first.stage, lot))))
   for (stage, lot) in tested.keys().sorted_by(((stage, lot)) => (stage, named(lot))) {
-    if trusted.any(first => first.stage == stage and first.lots.has(lot)) { continue }
+    if kept.any(first => first.stage == stage and first.lots.has(lot)) { continue }
     lines.push("Not judged: at {stages[stage]}, {named(lot)} only ran in slots that are left out.")
   }
 
@@ -323,18 +323,18 @@ fn lines_under(title: Str, report: Str) -> List<Text> {
 }
 
 fn check_against_model(floor: [Drive], scope: Scope = Scope {}) {
-  all = firsts_of(floor, ignored: [], scope)
+  all = firsts_of(floor, left_out: [], scope)
   slots = judge_slots(all)
-  trusted = firsts_of(floor, ignored: slots.left_out, scope)
+  kept = firsts_of(floor, left_out: slots.left_out, scope)
     .filter(first => not slots.left_out.has((first.stage, first.place)))
 
-  lot_count = Set.of(trusted.flat_map(first => first.lots.map(lot => (first.stage, lot)))).size
+  lot_count = Set.of(kept.flat_map(first => first.lots.map(lot => (first.stage, lot)))).size
   var lot_lines = List<Text>()
   for stage, name in stages {
     stations = floor
       .flat_map(drive => attempts_at(drive, stage, scope))
       .map(attempt => attempt.place.station)
-    firsts = trusted.filter(first => first.stage == stage)
+    firsts = kept.filter(first => first.stage == stage)
     lot_lines.append(judge_lots(firsts, name, Set.of(stations).keys(), lot_count))
   }
 
@@ -344,7 +344,7 @@ fn check_against_model(floor: [Drive], scope: Scope = Scope {}) {
   expect section_of(report, "YIELD BY TESTER")[1..].map(without_percentages) == tester_rows(all)
 
   below_left_out = report.cut_text("many rejects need retests.").1 else ""
-  expect below_left_out.cut_text("\n\n").0.trim() == left_out_lines(all, trusted, slots).join("\n")
+  expect below_left_out.cut_text("\n\n").0.trim() == left_out_lines(all, kept, slots).join("\n")
 }
 
 test "a busy floor's testers, slots, lots, cautions and held-back lots are the model's" (

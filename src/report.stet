@@ -193,9 +193,9 @@ fn lot_section(found: Reviews, request: Request) -> Text {
     + verdict_counts(found.lots.map(review => review.verdict))
     + "Minimum: {counted(minimums.drives, "drive")} of the lot, and as many of other lots, in testers "
     + "that ran both.\n"
-    + left_out_note(found.first_attempts.size - found.trusted.size)
-    + retest_notes(stages, found.needing_retests)
-    + unjudged_notes(stages, found.unjudged.keys())
+    + left_out_note(found.first_attempts.size - found.lot_trials.size)
+    + retest_notes(stages, found.slots_needing_retests)
+    + unjudged_notes(stages, found.unjudged_lots.keys())
 }
 
 fn caution_notes(stages: [Text], listed: [LotReview], rivals: Map<(Stage, Lot), Lot>) -> Text {

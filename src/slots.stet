@@ -5,18 +5,29 @@ import ./trials { Finding, SlotSet, Trial }
 import ./verdicts { Minimums, Verdict }
 
 // Counts first attempts, by what the retests showed.
-pub data Tally { tested: Size, passed_elsewhere: Size, failed_elsewhere: Size, unconfirmed: Size }
+pub data FindingCounts {
+  tested: Size,
+  passed_elsewhere: Size,
+  failed_elsewhere: Size,
+  unconfirmed: Size,
+}
 
 // `others` is the comparison group: the first attempts in all the other slots of the same stage.
-pub data SlotReview { stage: Stage, place: Place, own: Tally, others: Tally, verdict: Verdict }
+pub data SlotReview {
+  stage: Stage,
+  place: Place,
+  own: FindingCounts,
+  others: FindingCounts,
+  verdict: Verdict,
+}
 
-pub fn Tally.retested(self) -> Int { @passed_elsewhere + @failed_elsewhere }
-pub fn Tally.rejected(self) -> Int { @retested() + @unconfirmed }
+pub fn FindingCounts.retested(self) -> Int { @passed_elsewhere + @failed_elsewhere }
+pub fn FindingCounts.rejected(self) -> Int { @retested() + @unconfirmed }
 
-// Operators retest the rejects of a slot that they distrust, and often no others. So in a
+// Operators retest the rejects of a slot that they doubt, and often no others. So in a
 // comparison group, rejects with no second opinion are taken to be good as often as the retested
 // ones were, and all to be good if too few were retested to tell.
-pub fn Tally.likely_good_rejects(self, minimums: Minimums) -> Int {
+pub fn FindingCounts.likely_good_rejects(self, minimums: Minimums) -> Int {
   if @retested() < minimums.retests { return @passed_elsewhere + @unconfirmed }
   @passed_elsewhere + (@unconfirmed * @passed_elsewhere).ceil_div(@retested())
 }
@@ -46,9 +57,9 @@ pub fn review(all: [Trial], minimums: Minimums) -> List<SlotReview> {
     }
   }
 
-  by_stage = tallies(all, trial => trial.attempt.stage)
-  by_tester = tallies(all, trial => (trial.attempt.stage, trial.attempt.place.station))
-  by_slot = tallies(all, trial => (trial.attempt.stage, trial.attempt.place))
+  by_stage = count_by(all, trial => trial.attempt.stage)
+  by_tester = count_by(all, trial => (trial.attempt.stage, trial.attempt.place.station))
+  by_slot = count_by(all, trial => (trial.attempt.stage, trial.attempt.place))
 
   var reviews = List<SlotReview>()
   for (stage, place), own in by_slot {
@@ -60,8 +71,8 @@ pub fn review(all: [Trial], minimums: Minimums) -> List<SlotReview> {
       _rest.has(done) or any slot in reviews { done == (slot.stage, slot.place) }
     }
 
-    whole = by_stage.get(stage) else panic("a slot's stage was tallied")
-    tester = by_tester.get((stage, place.station)) else panic("a slot's tester was tallied")
+    whole = by_stage.get(stage) else panic("a slot's stage was counted")
+    tester = by_tester.get((stage, place.station)) else panic("a slot's tester was counted")
     others = whole.minus(own)
     prove own.passed_elsewhere == found_in(all, stage, place, :passed_elsewhere)
     prove own.failed_elsewhere == found_in(all, stage, place, :failed_elsewhere)
@@ -95,12 +106,12 @@ pub fn ranked_suspects(reviews: [SlotReview]) -> List<SlotReview> {
   named
 }
 
-fn Tally.usually_passes_elsewhere(self) -> Bool { @passed_elsewhere > @failed_elsewhere }
+fn FindingCounts.usually_passes_elsewhere(self) -> Bool { @passed_elsewhere > @failed_elsewhere }
 
 // On a stage with a flaky test, every slot's rejects pass elsewhere, and no one slot is at fault.
 fn rejects_more_good_drives(
-  own: Tally,
-  others: Tally,
+  own: FindingCounts,
+  others: FindingCounts,
   minimums: Minimums,
   slot_count: Size,
 ) -> Bool {
@@ -115,9 +126,9 @@ fn rejects_more_good_drives(
 // On a tester that's a little harsh throughout, luck gives a few slots a run of good rejects.
 // That's no excuse if the rejects of the tester's other slots usually pass elsewhere too.
 fn is_like_its_harsh_tester(
-  own: Tally,
-  tester: Tally,
-  stage: Tally,
+  own: FindingCounts,
+  tester: FindingCounts,
+  stage: FindingCounts,
   minimums: Minimums,
   slot_count: Size,
 ) -> Bool {
@@ -125,26 +136,6 @@ fn is_like_its_harsh_tester(
   not neighbors.usually_passes_elsewhere()
     and rejects_more_good_drives(neighbors, stage.minus(tester), minimums, slot_count)
     and not rejects_more_good_drives(own, neighbors, minimums, slot_count)
-}
-
-// The trials that lots are judged on. A distrusted slot's passes are left out along with its
-// rejects, or the lots that ran there would look better than they are.
-pub fn trusted_trials(take all: List<Trial>, reviews: [SlotReview]) -> List<Trial> {
-  from all
-
-  // No lot is judged on what a suspect slot did.
-  claim every trial in result, slot in reviews {
-    if slot.verdict is :suspect {
-      trial.attempt.stage != slot.stage or trial.attempt.place != slot.place
-    }
-  }
-
-  claim result == (old all).filter(trial => {
-    not distrusted_slots(reviews).has((trial.attempt.stage, trial.attempt.place))
-  })
-
-  distrusted = distrusted_slots(reviews)
-  all.into_filtered(trial => not distrusted.has((trial.attempt.stage, trial.attempt.place)))
 }
 
 fn suspect_slots(reviews: [SlotReview]) -> SlotSet {
@@ -169,8 +160,8 @@ spec fn tester_of(slot: SlotReview, reviews: [SlotReview]) -> [SlotReview] {
 spec fn has_pile(slot: SlotReview, reviews: [SlotReview]) -> Bool {
   tester = tester_of(slot, reviews)
   rejects_in(tester) returns _
-    and awaits_retests(slot.own, rejects_in(tester), reviews.size) returns _
-    and awaits_retests(slot.own, rejects_in(tester), reviews.size)
+    and is_pile(slot.own, rejects_in(tester), reviews.size) returns _
+    and is_pile(slot.own, rejects_in(tester), reviews.size)
 }
 
 spec fn has_reason(key: (Stage, Place), reviews: [SlotReview]) -> Bool {
@@ -179,7 +170,8 @@ spec fn has_reason(key: (Stage, Place), reviews: [SlotReview]) -> Bool {
   }
 }
 
-pub fn distrusted_slots(reviews: [SlotReview]) -> SlotSet {
+// The slots that are left out of the lots' comparison: the suspects, and those that have a pile.
+pub fn left_out_slots(reviews: [SlotReview]) -> SlotSet {
   claim every slot in reviews {
     if slot.verdict is :suspect { result.has((slot.stage, slot.place)) }
   }
@@ -193,31 +185,31 @@ pub fn distrusted_slots(reviews: [SlotReview]) -> SlotSet {
   }
 
   testers = reviews.group_by(slot => (slot.stage, slot.place.station))
-  var distrusted = suspect_slots(reviews)
+  var left_out = suspect_slots(reviews)
   for name, tester in testers {
-    invariant every key in distrusted { has_reason(key, reviews) }
+    invariant every key in left_out { has_reason(key, reviews) }
     invariant every slot in reviews {
       if has_pile(slot, reviews) and not _rest.has((slot.stage, slot.place.station)) {
-        distrusted.has((slot.stage, slot.place))
+        left_out.has((slot.stage, slot.place))
       }
     }
 
     whole = rejects_in(tester)
-    spec before = distrusted
+    spec before = left_out
     for at, slot in tester {
-      invariant every key in distrusted { has_reason(key, reviews) }
-      invariant every key in before { distrusted.has(key) }
+      invariant every key in left_out { has_reason(key, reviews) }
+      invariant every key in before { left_out.has(key) }
       invariant every done in tester[..at] {
-        if has_pile(done, reviews) { distrusted.has((done.stage, done.place)) }
+        if has_pile(done, reviews) { left_out.has((done.stage, done.place)) }
       }
 
       prove name == (slot.stage, slot.place.station)
       prove identical(tester, tester_of(slot, reviews))
-      if awaits_retests(slot.own, whole, reviews.size) { distrusted.add((slot.stage, slot.place)) }
+      if is_pile(slot.own, whole, reviews.size) { left_out.add((slot.stage, slot.place)) }
     }
   }
 
-  distrusted
+  left_out
 }
 
 fn rejects_in(tester: [SlotReview]) -> Sample {
@@ -227,10 +219,11 @@ fn rejects_in(tester: [SlotReview]) -> Sample {
   }
 }
 
-// A slot that broke overnight has far more rejects than the rest of its tester, and too few retests
-// to be named. Whichever lot was being loaded mustn't take the blame meanwhile. Rejects that failed
-// elsewhere don't speak for the rest, since the slot may have caught them before it broke.
-fn awaits_retests(own: Tally, tester: Sample, slot_count: Size) -> Bool {
+// Whether a slot's rejects that are waiting or passed elsewhere are far more than the rest of its
+// tester's, as they are if it broke overnight. Whichever lot was being loaded mustn't take the
+// blame. Rejects that failed elsewhere don't speak for the rest, since the slot may have caught
+// them before it broke.
+fn is_pile(own: FindingCounts, tester: Sample, slot_count: Size) -> Bool {
   rates = Matched {
     subject: Sample { drives: own.tested, failed: own.passed_elsewhere + own.unconfirmed },
     others: tester.minus(Sample { drives: own.tested, failed: own.rejected() }),
@@ -239,7 +232,7 @@ fn awaits_retests(own: Tally, tester: Sample, slot_count: Size) -> Bool {
   verdicts.is_beyond_luck(chance.of_so_many_failures([rates]), slot_count)
 }
 
-fn tallies<K: Key + Copy>(all: [Trial], key: fn(Trial) -> K) -> Map<K, Tally> {
+fn count_by<K: Key + Copy>(all: [Trial], key: fn(Trial) -> K) -> Map<K, FindingCounts> {
   claim every shared_key, counts in result {
     counts.tested == all.count(trial => key(trial) == shared_key)
       and counts.passed_elsewhere
@@ -250,19 +243,19 @@ fn tallies<K: Key + Copy>(all: [Trial], key: fn(Trial) -> K) -> Map<K, Tally> {
 
   claim every trial in all { result.has(key(trial)) }
 
-  var by_key = Map<K, Tally>()
+  var by_key = Map<K, FindingCounts>()
   groups = all.group_by(key)
   for shared_key, group in groups {
     invariant every done, _ in groups { _rest.has(done) or by_key.has(done) }
 
-    by_key[shared_key] = tally(group)
+    by_key[shared_key] = count_findings(group)
   }
 
   by_key
 }
 
-fn tally(group: [Trial]) -> Tally {
-  Tally {
+fn count_findings(group: [Trial]) -> FindingCounts {
+  FindingCounts {
     tested: group.size,
     passed_elsewhere: group.count(trial => trial.finding is :passed_elsewhere),
     failed_elsewhere: group.count(trial => trial.finding is :failed_elsewhere),
@@ -270,8 +263,8 @@ fn tally(group: [Trial]) -> Tally {
   }
 }
 
-fn Tally.minus(self, other: Tally) -> Tally {
-  Tally {
+fn FindingCounts.minus(self, other: FindingCounts) -> FindingCounts {
+  FindingCounts {
     tested: @tested - other.tested,
     passed_elsewhere: @passed_elsewhere - other.passed_elsewhere,
     failed_elsewhere: @failed_elsewhere - other.failed_elsewhere,

@@ -118,24 +118,23 @@ test "and for those of the other testers, before a tester counts as harsh" {
   expect verdict_on_slot_1(all + batch(5, :failed_elsewhere, "T2", slot: "2")) == :not_suspect
 }
 
-fn trusted_count(all: [Drive], min_retests: Int = 5) -> Int {
+// How many of the first attempts the lots are judged on.
+fn kept_count(all: [Drive], min_retests: Int = 5) -> Int {
   minimums = Minimums { drives: 30, retests: min_retests }
   first_attempts = trials.at_stage(all, 0) + trials.at_stage(all, 1)
-  trusted_trials(first_attempts, review(first_attempts, minimums)).size
+  trials.without_slots(first_attempts, left_out_slots(review(first_attempts, minimums))).size
 }
 
 test "a pile of rejects in one slot counts against lots only once too little of it is waiting" {
   pile = batch(20, :unconfirmed) + good_slot(100)
-  expect trusted_count(pile + batch(each(0..=6), :failed_elsewhere), min_retests: each(3, 5)) == 100
-  expect trusted_count(batch(3, :unconfirmed) + batch(17, :failed_elsewhere) + good_slot(100))
-    == 100
-  expect trusted_count(batch(2, :unconfirmed) + batch(18, :failed_elsewhere) + good_slot(100))
-    == 120
+  expect kept_count(pile + batch(each(0..=6), :failed_elsewhere), min_retests: each(3, 5)) == 100
+  expect kept_count(batch(3, :unconfirmed) + batch(17, :failed_elsewhere) + good_slot(100)) == 100
+  expect kept_count(batch(2, :unconfirmed) + batch(18, :failed_elsewhere) + good_slot(100)) == 120
 }
 
 test "rejects that are spread over a tester's slots count against lots without retests" {
   spread = batch(20, :unconfirmed) + batch(100, :passed) + batch(20, :unconfirmed, slot: "2")
-  expect trusted_count(spread + good_slot(100) + batch(900, :passed, "T2")) == 1140
+  expect kept_count(spread + good_slot(100) + batch(900, :passed, "T2")) == 1140
 }
 
 test "a suspect slot is left out of the lots' comparison, even if it's no worse than its tester" {
@@ -143,33 +142,33 @@ test "a suspect slot is left out of the lots' comparison, even if it's no worse 
   neighbor = batch(10, :failed_elsewhere, slot: "2") + good_slot(10)
   all = own + neighbor + batch(100, :passed, "T2", slot: "2")
   expect verdict_on_slot_1(all) == :suspect
-  expect trusted_count(all) == 120
+  expect kept_count(all) == 120
 }
 
-test "a slot is only left out at the stage where it's distrusted, and only in its own tester" {
+test "a slot is only left out at the stage where it's a suspect or has a pile, and only in its own tester" {
   bad = batch(20, each(:passed_elsewhere, :unconfirmed)) + good_slot(100)
   good = batch(7, :passed) + good_slot(100)
-  expect trusted_count(bad + at_final(good)) == 207
-  expect trusted_count(at_final(bad) + good) == 207
-  expect trusted_count(bad + batch(7, :passed, "T2")) == 107
+  expect kept_count(bad + at_final(good)) == 207
+  expect kept_count(at_final(bad) + good) == 207
+  expect kept_count(bad + batch(7, :passed, "T2")) == 107
 }
 
 test "a pile of rejects is still left out whether half or most of its retests have failed" {
   pile = batch(20, :unconfirmed) + batch(2, :passed_elsewhere) + good_slot(100)
-  expect trusted_count(pile + batch(2, :failed_elsewhere), min_retests: each(4, 5)) == 100
-  expect trusted_count(pile + batch(3, :failed_elsewhere)) == 100
+  expect kept_count(pile + batch(2, :failed_elsewhere), min_retests: each(4, 5)) == 100
+  expect kept_count(pile + batch(3, :failed_elsewhere)) == 100
 }
 
 test "a pile is made of the rejects that passed elsewhere or are waiting, and not of bad drives" {
   rest = batch(2, :passed_elsewhere) + batch(40, :passed) + good_slot(40)
-  expect trusted_count(batch(5, :unconfirmed) + rest) == 40
-  expect trusted_count(batch(3, :unconfirmed) + batch(2, :failed_elsewhere) + rest) == 87
+  expect kept_count(batch(5, :unconfirmed) + rest) == 40
+  expect kept_count(batch(3, :unconfirmed) + batch(2, :failed_elsewhere) + rest) == 87
 }
 
 test "a pile that stands out between two slots can be luck among a hundred" {
   tester = batch(7, :unconfirmed) + batch(40, :passed) + good_slot(40)
-  expect trusted_count(tester) == 40
+  expect kept_count(tester) == 40
 
   many_slots = List.filled_by(100, at => batch(1, :passed, "T2", slot: "{at}")[0])
-  expect trusted_count(tester + many_slots) == 187
+  expect kept_count(tester + many_slots) == 187
 }

@@ -12,22 +12,22 @@ import ./verdicts { Minimums }
 pub data Reviews {
   first_attempts: List<Trial>,
   slots: List<SlotReview>,
-  trusted: List<Trial>,  // The first attempts, and the findings, that the lots were judged on.
+  lot_trials: List<Trial>,  // The first attempts, and the findings, that the lots were judged on.
   lots: List<LotReview>,
-  cautions: Map<(Stage, Lot), Lot>,   // The other suspect that may explain a suspect lot.
-  needing_retests: List<SlotReview>,  // The slots that are left out, but aren't suspects.
-  unjudged: Set<(Stage, Lot)>,        // The lots that only ran in slots that are left out.
+  cautions: Map<(Stage, Lot), Lot>,         // The other suspect that may explain a suspect lot.
+  slots_needing_retests: List<SlotReview>,  // The slots that are left out, but aren't suspects.
+  unjudged_lots: Set<(Stage, Lot)>,         // The lots that only ran in slots that are left out.
 }
 
 // The drive failed a later attempt at this stage, in another slot that isn't a suspect there, or
-// left out to await retests.
+// left out for a pile.
 spec fn failed_again_in_sound_slot(trial: Trial, reviews: [SlotReview]) -> Bool {
   any retest in trial.drive.attempts {
     retest.failure_code is not none
       and retest.stage == trial.attempt.stage
       and retest.time > trial.attempt.time
       and retest.place != trial.attempt.place
-      and not slots.distrusted_slots(reviews).has((retest.stage, retest.place))
+      and not slots.left_out_slots(reviews).has((retest.stage, retest.place))
       and every slot in reviews {
         if slot.verdict is :suspect { slot.stage != retest.stage or slot.place != retest.place }
       }
@@ -45,32 +45,33 @@ pub fn review(all: [Drive], stage_count: Size, minimums: Minimums, period: Perio
   }
 
   claim trials.are_refound(
-    result.trusted,
+    result.lot_trials,
     result.first_attempts.filter(trial => {
-      not slots.distrusted_slots(result.slots).has((trial.attempt.stage, trial.attempt.place))
+      not slots.left_out_slots(result.slots).has((trial.attempt.stage, trial.attempt.place))
     }),
-    ignored: slots.distrusted_slots(result.slots),
+    left_out: slots.left_out_slots(result.slots),
   )
 
-  claim every trial in result.trusted, slot in result.slots {
+  // No lot is judged on what a suspect slot did.
+  claim every trial in result.lot_trials, slot in result.slots {
     if slot.verdict is :suspect {
       trial.attempt.stage != slot.stage or trial.attempt.place != slot.place
     }
   }
 
   // A failed retest in a slot that's left out never confirms a lot's reject.
-  claim every trial in result.trusted {
+  claim every trial in result.lot_trials {
     if trial.finding is :failed_elsewhere { failed_again_in_sound_slot(trial, result.slots) }
   }
 
   claim every lot in result.lots {
-    lot.is_fair(result.trusted, minimums, drives.has_several_testers(all, lot.stage))
-      and lot.has_figures_of(result.trusted)
+    lot.is_fair(result.lot_trials, minimums, drives.has_several_testers(all, lot.stage))
+      and lot.has_figures_of(result.lot_trials)
   }
 
   claim every lot in result.lots {
     has_several_testers = drives.has_several_testers(all, lot.stage)
-    lot.has_due_verdict(result.trusted, minimums, has_several_testers, result.lots.size)
+    lot.has_due_verdict(result.lot_trials, minimums, has_several_testers, result.lots.size)
   }
 
   claim every trial in result.first_attempts {
@@ -81,44 +82,41 @@ pub fn review(all: [Drive], stage_count: Size, minimums: Minimums, period: Perio
 
   claim every stage: Stage, lot: Lot {
     result.lots.map(found => (found.stage, found.lot)).has((stage, lot))
-      == any trial in result.trusted { lot_counts.holds(trial, stage, lot) }
+      == any trial in result.lot_trials { lot_counts.holds(trial, stage, lot) }
   }
 
   // Every slot that's left out is shown, as a suspect or as needing retests, and no other is.
   claim every slot in result.slots {
-    Int(slot.verdict is :suspect) + Int(result.needing_retests.has(slot))
-      == Int(slots.distrusted_slots(result.slots).has((slot.stage, slot.place)))
+    Int(slot.verdict is :suspect) + Int(result.slots_needing_retests.has(slot))
+      == Int(slots.left_out_slots(result.slots).has((slot.stage, slot.place)))
   }
 
   // Every lot with a first attempt gets a verdict or is listed as not judged, and never both.
   claim every stage: Stage, lot: Lot {
     has_verdict = result.lots.map(found => (found.stage, found.lot)).has((stage, lot))
-    Int(has_verdict) + Int(result.unjudged.has((stage, lot)))
+    Int(has_verdict) + Int(result.unjudged_lots.has((stage, lot)))
       == Int(any trial in result.first_attempts { lot_counts.holds(trial, stage, lot) })
   }
 
   first_attempts = trials.of_line(all, stage_count, period)
   slot_reviews = slots.review(first_attempts, minimums)
-  left_out = slots.distrusted_slots(slot_reviews)
-  trusted = trials.ignoring_failed_retests(
-    slots.trusted_trials(first_attempts, slot_reviews),
-    ignored: left_out,
-  )
-  lot_reviews = lots.review(trusted, minimums, drives.multi_tester_stages(all))
-  rivals = cautions.find(lot_reviews, trusted)
-  needing_retests = slot_reviews.filter(slot => {
+  left_out = slots.left_out_slots(slot_reviews)
+  lot_trials = trials.without_slots(first_attempts, left_out)
+  lot_reviews = lots.review(lot_trials, minimums, drives.multi_tester_stages(all))
+  rivals = cautions.find(lot_reviews, lot_trials)
+  slots_needing_retests = slot_reviews.filter(slot => {
     slot.verdict is not :suspect and left_out.has((slot.stage, slot.place))
   })
 
-  unjudged = unjudged_lots(first_attempts, left_out, lot_reviews)
+  unjudged_lots = find_unjudged(first_attempts, left_out, lot_reviews)
   Reviews {
     first_attempts,
     slots: slot_reviews,
-    trusted,
+    lot_trials,
     lots: lot_reviews,
     cautions: rivals,
-    needing_retests,
-    unjudged,
+    slots_needing_retests,
+    unjudged_lots,
   }
 }
 
@@ -128,7 +126,7 @@ spec fn ran_in_any(all: [Trial], places: SlotSet, stage: Stage, lot: Lot) -> Boo
   }
 }
 
-fn unjudged_lots(all: [Trial], left_out: SlotSet, reviews: [LotReview]) -> Set<(Stage, Lot)> {
+fn find_unjudged(all: [Trial], left_out: SlotSet, reviews: [LotReview]) -> Set<(Stage, Lot)> {
   claim every stage: Stage, lot: Lot {
     result.has((stage, lot))
       == (ran_in_any(all, left_out, stage, lot)

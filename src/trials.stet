@@ -22,17 +22,17 @@ pub type SlotSet = Set<(Stage, Place)>
 const no_slots: SlotSet = Set()
 
 // A later attempt at the same stage that ends the wait: any pass, or a failure in another slot that
-// isn't ignored.
-spec fn is_telling(retest: Attempt, first: Attempt, ignored: SlotSet) -> Bool {
+// isn't left out.
+spec fn is_telling(retest: Attempt, first: Attempt, left_out: SlotSet) -> Bool {
   retest.stage == first.stage
     and retest.time > first.time
     and (retest.failure_code is none
-      or (retest.place != first.place and not ignored.has((retest.stage, retest.place))))
+      or (retest.place != first.place and not left_out.has((retest.stage, retest.place))))
 }
 
-spec fn is_first_telling(drive: Drive, retest: Attempt, first: Attempt, ignored: SlotSet) -> Bool {
-  is_telling(retest, first, ignored) and every other in drive.attempts {
-    if is_telling(other, first, ignored) { drives.may_precede(retest, other) }
+spec fn is_first_telling(drive: Drive, retest: Attempt, first: Attempt, left_out: SlotSet) -> Bool {
+  is_telling(retest, first, left_out) and every other in drive.attempts {
+    if is_telling(other, first, left_out) { drives.may_precede(retest, other) }
   }
 }
 
@@ -45,27 +45,27 @@ spec fn is_second_opinion(drive: Drive, retest: Attempt, first: Attempt) -> Bool
 }
 
 // The finding is the one that the drive's history gives for this attempt.
-spec fn Trial.has_right_finding(self, ignored: SlotSet) -> Bool {
+spec fn Trial.has_right_finding(self, left_out: SlotSet) -> Bool {
   (@finding is :passed) == (@attempt.failure_code is none) and match @finding {
     :passed => not @is_decided_in_other_tester
     :passed_elsewhere | :failed_elsewhere => any retest in @drive.attempts {
-      is_first_telling(@drive, retest, @attempt, ignored)
+      is_first_telling(@drive, retest, @attempt, left_out)
         and is_second_opinion(@drive, retest, @attempt)
         and (retest.failure_code is none) == (@finding is :passed_elsewhere)
         and (retest.place.station != @attempt.place.station) == @is_decided_in_other_tester
     }
     :unconfirmed => not @is_decided_in_other_tester
-      and ((every retest in @drive.attempts { not is_telling(retest, @attempt, ignored) })
+      and ((every retest in @drive.attempts { not is_telling(retest, @attempt, left_out) })
         or any retest in @drive.attempts {
-          is_first_telling(@drive, retest, @attempt, ignored)
+          is_first_telling(@drive, retest, @attempt, left_out)
             and not is_second_opinion(@drive, retest, @attempt)
         })
   }
 }
 
-pub spec fn Trial.is_true_to_drive(self, ignored: SlotSet) -> Bool {
+pub spec fn Trial.is_true_to_drive(self, left_out: SlotSet) -> Bool {
   opaque
-  @drive.began_stage_with(@attempt) and @has_right_finding(ignored)
+  @drive.began_stage_with(@attempt) and @has_right_finding(left_out)
 }
 
 // At each stage, the trials are those of the drives that it first tested in the period, once each.
@@ -112,36 +112,44 @@ pub fn at_stage(all: [Drive], stage: Stage, period: Period = Period {}) -> List<
       == all[..at].filter(done => done.was_first_tested_in(stage, period))
 
     attempt = drive.first_attempt(stage) else continue
-    if period.has(attempt.time) { trials.push(follow_up(drive, attempt, ignored: no_slots)) }
+    if period.has(attempt.time) { trials.push(follow_up(drive, attempt, left_out: no_slots)) }
   }
 
   trials
 }
 
-// The same first attempts, with the findings that they'd have if no failed retest in an ignored
+// The same first attempts, with the findings that they'd have if no failed retest in a left-out
 // slot had been logged.
-pub spec fn are_refound(trials: [Trial], all: [Trial], ignored: SlotSet) -> Bool {
+pub spec fn are_refound(trials: [Trial], all: [Trial], left_out: SlotSet) -> Bool {
   trials.size == all.size and every at in 0..all.size {
     trials[at].drive == all[at].drive
       and trials[at].attempt == all[at].attempt
-      and trials[at].has_right_finding(ignored)
+      and trials[at].has_right_finding(left_out)
   }
 }
 
-pub fn ignoring_failed_retests(take all: List<Trial>, ignored: SlotSet) -> List<Trial> {
+// The trials that lots are judged on. A left-out slot's first-attempt passes go along with its
+// rejects, or the lots that ran there would look better than they are.
+pub fn without_slots(take all: List<Trial>, left_out: SlotSet) -> List<Trial> {
   from all
 
-  claim are_refound(result, old all, ignored)
+  claim are_refound(
+    result,
+    (old all).filter(trial => not left_out.has((trial.attempt.stage, trial.attempt.place))),
+    left_out,
+  )
 
-  for edit trial in all { trial = follow_up(trial.drive, trial.attempt, ignored) }
-  all
+  var kept =
+    all.into_filtered(trial => not left_out.has((trial.attempt.stage, trial.attempt.place)))
+  for edit trial in kept { trial = follow_up(trial.drive, trial.attempt, left_out) }
+  kept
 }
 
-// A reject is followed until it first passes, or fails in another slot that isn't ignored.
-fn follow_up(drive: Drive, first: Attempt, ignored: SlotSet) -> Trial {
+// A reject is followed until it first passes, or fails in another slot that isn't left out.
+fn follow_up(drive: Drive, first: Attempt, left_out: SlotSet) -> Trial {
   from drive, first
 
-  claim result.drive == drive and result.attempt == first and result.has_right_finding(ignored)
+  claim result.drive == drive and result.attempt == first and result.has_right_finding(left_out)
 
   // A slot gets no blame for a drive that only passed after a repair.
   claim if result.finding is :passed_elsewhere {
@@ -173,18 +181,18 @@ fn follow_up(drive: Drive, first: Attempt, ignored: SlotSet) -> Trial {
   var telling: Attempt? = none
   for at, retest in drive.attempts {
     invariant if telling is some(earliest) {
-      drive.attempts.has(earliest) and is_telling(earliest, first, ignored)
+      drive.attempts.has(earliest) and is_telling(earliest, first, left_out)
     }
 
     invariant every other in drive.attempts[..at] {
-      if is_telling(other, first, ignored) {
+      if is_telling(other, first, left_out) {
         telling is some(earliest) and drives.may_precede(earliest, other)
       }
     }
 
     if retest.stage != first.stage or retest.time <= first.time { continue }
     if retest.place == first.place and not retest.is_pass() { continue }
-    if not retest.is_pass() and ignored.has((retest.stage, retest.place)) { continue }
+    if not retest.is_pass() and left_out.has((retest.stage, retest.place)) { continue }
     if telling is some(earliest) and not retest.is_before(earliest) { continue }
     telling = retest
   }

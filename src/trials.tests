@@ -52,20 +52,20 @@ test "a trial is decided in another tester only if its deciding retest ran there
   })
 }
 
-// Slot 9 of tester T1 is ignored at this stage.
-fn trial_ignoring(attempts: [Attempt], stage: Stage = 0) -> (Finding, Bool) {
+// Slot 9 of tester T1 is left out at this stage.
+fn without_slot_9(attempts: [Attempt], stage: Stage = 0) -> (Finding, Bool) {
   all = [tested(attempts)]
-  ignored = Set.of([(stage, Place { station: "T1", slot: "9" })])
-  trial = ignoring_failed_retests(at_stage(all, 0), ignored)[0]
+  left_out = Set.of([(stage, Place { station: "T1", slot: "9" })])
+  trial = without_slots(at_stage(all, 0), left_out)[0]
   (trial.finding, trial.is_decided_in_other_tester)
 }
 
-test "a failure in an ignored slot leaves the next retest to decide" {
+test "a failure in a left-out slot leaves the next retest to decide" {
   twice: List<Attempt> = [failing(1), failing(2, slot: "9")]
-  expect trial_ignoring(twice) == (:unconfirmed, false)
-  expect trial_ignoring(twice + [passing(3)]) == (:unconfirmed, false)
-  expect trial_ignoring(twice + [passing(3, slot: each("2", "9"))]) == (:passed_elsewhere, false)
-  expect trial_ignoring(twice + [in_tester("T2", failing(3, slot: "9"))])
+  expect without_slot_9(twice) == (:unconfirmed, false)
+  expect without_slot_9(twice + [passing(3)]) == (:unconfirmed, false)
+  expect without_slot_9(twice + [passing(3, slot: each("2", "9"))]) == (:passed_elsewhere, false)
+  expect without_slot_9(twice + [in_tester("T2", failing(3, slot: "9"))])
     == (:failed_elsewhere, true)
-  expect trial_ignoring(twice, stage: 1) == (:failed_elsewhere, false)
+  expect without_slot_9(twice, stage: 1) == (:failed_elsewhere, false)
 }
