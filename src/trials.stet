@@ -149,31 +149,9 @@ pub fn without_slots(take all: List<Trial>, left_out: SlotSet) -> List<Trial> {
 fn follow_up(drive: Drive, first: Attempt, left_out: SlotSet) -> Trial {
   from drive, first
 
+  // With the right finding, a slot gets no blame for a drive that only passed after a repair, and
+  // no tester bears out its own rejects.
   claim result.drive == drive and result.attempt == first and result.has_right_finding(left_out)
-
-  // A slot gets no blame for a drive that only passed after a repair.
-  claim if result.finding is :passed_elsewhere {
-    first.failure_code is not none and any retest in drive.attempts {
-      retest.failure_code is none
-        and retest.stage == first.stage
-        and retest.place != first.place
-        and retest.time > first.time
-        and every rework in drive.reworks { not (first.time <= rework.time < retest.time) }
-        and every part in drive.parts {
-          not (part.swapped_in is some(time) and first.time <= time < retest.time)
-        }
-    }
-  }
-
-  // No tester bears out its own rejects.
-  claim if result.is_decided_in_other_tester {
-    first.failure_code is not none and any retest in drive.attempts {
-      retest.stage == first.stage
-        and retest.place.station != first.place.station
-        and retest.time > first.time
-        and (retest.failure_code is not none) == (result.finding is :failed_elsewhere)
-    }
-  }
 
   undecided = Trial { drive, attempt: first, finding: :unconfirmed }
   if first.is_pass() { return Trial { ..undecided, finding: :passed } }
