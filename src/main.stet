@@ -19,7 +19,7 @@ data Options {
   start: Time?,  // count from this time on, keeping earlier history to tell which are retests
   end: Time?,  // the floor as it stood at this time, ignoring all that happened from then on
   // add a first-attempt trend, with a row for each shift or day of this many hours
-  hours: Minimum?,
+  hours: Hours?,
   since: Time?,  // only the drives that started at this time or later, as in "2027-01-06 06:00"
   min_drives: Minimum = 30,  // the fewest drives in a suspect lot, or in a comparison group
   min_retests: Minimum = 5,  // the fewest retests that can name a slot, or speak for other rejects
@@ -38,12 +38,9 @@ Options is cli.Cli {
 
 type Files = List<cli.File> where it.size > 0
 type StageList = Text where is_stage_list(it), "has a name that's empty or repeated"
+type Hours = Int where it >= 1, "has to be at least 1"
 
-type NotTooEarly = Text
-  where not times.is_too_early(times.with_time_of_day(it)),
-    "has to be in 2002 or later, Thai time (a clock may have been reset)"
-
-type Time = NotTooEarly
+type Time = times.NotTooEarly
   where GivenTime.parse(it) is not none, "has to be a time such as 2027-01-06T06:00"
 
 type Failure = unreadable(Text) | bad_data(Text)

@@ -1309,6 +1309,13 @@ test "a time from a clock that was reset stops the report" with scenarios {
   })
 }
 
+test "an option that's too early is refused in the same words as a row" with scenarios {
+  with_tool(() => {
+    expect run_command("--stages servo,final monday --from 1970-01-01").stderr
+      .contains("has to be {times.expected("1970-01-01 00:00")}")
+  })
+}
+
 type Minutes = Int where 0 <= it <= 100_000_000
 
 test "each time that's read is refused exactly if it's before 2002, Thai time" (

@@ -21,7 +21,13 @@ pub fn expected(text: Str) -> Text {
   "a time such as 2027-01-06 14:30:00 or 2027-01-06T14:30:00+07:00, with a Western year"
 }
 
-pub fn is_too_early(text: Str) -> Bool { parse_any_year(text) is some(moment) and is_reset(moment) }
+// For an option. A type's message can't be built from `first_year`, so a test checks that this one
+// agrees with `expected`.
+pub type NotTooEarly = Text
+  where not is_too_early(with_time_of_day(it)),
+    "has to be in 2002 or later, Thai time (a clock may have been reset)"
+
+fn is_too_early(text: Str) -> Bool { parse_any_year(text) is some(moment) and is_reset(moment) }
 
 fn is_reset(moment: Moment) -> Bool { time.date(moment + thai_offset).year < first_year }
 
