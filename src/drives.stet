@@ -191,6 +191,8 @@ pub fn Drive.started_before(self, time: Moment) -> Bool {
     or @scraps.any(scrap => scrap < time)
 }
 
+pub spec fn Drive.has_log_rows(self) -> Bool { @attempts.size + @reworks.size + @scraps.size > 0 }
+
 // A swap isn't a log row.
 pub fn Drive.has_log_row_in(self, period: Period) -> Bool {
   @attempts.any(attempt => period.has(attempt.time))
@@ -221,56 +223,6 @@ pub fn Drive.before(take self, time: Moment) -> Drive {
       part => not (part.swapped_in is some(swap) and swap >= time)
     ),
   }
-}
-
-pub spec fn Drive.has_log_rows(self) -> Bool { @attempts.size + @reworks.size + @scraps.size > 0 }
-
-pub spec fn floor_as_of(all: [Drive], time: Moment) -> [Drive] {
-  all.map(drive => drive.as_of(time)).filter(drive => drive.has_log_rows())
-}
-
-// The floor as it stood just before this time. The lots don't say when a drive was built, so it
-// only exists from its first log row.
-pub fn as_they_stood(take all: List<Drive>, time: Moment) -> List<Drive> {
-  claim result == floor_as_of(old all, time)
-
-  for edit drive in all { drive = replace(edit drive, Drive {}).before(time) }
-  prove all == (old all).map(drive => drive.as_of(time))
-  all.into_filtered(drive => drive.attempts.size + drive.reworks.size + drive.scraps.size > 0)
-}
-
-spec fn is_logged_from(drive: Drive, time: Moment) -> Bool {
-  (every attempt in drive.attempts { attempt.time >= time })
-    and (every rework in drive.reworks { rework.time >= time })
-    and every scrap in drive.scraps { scrap >= time }
-}
-
-// `now` is `was` with the records of `added`, which are all log rows or swaps from this time on.
-spec fn adds_later(was: Drive, now: Drive, added: Drive, time: Moment) -> Bool {
-  now.serial == was.serial
-    and now.attempts == was.attempts + added.attempts
-    and now.reworks == was.reworks + added.reworks
-    and now.scraps == was.scraps + added.scraps
-    and now.parts == was.parts + added.parts
-    and is_logged_from(added, time)
-    and every part in added.parts { part.swapped_in is some(swap) and swap >= time }
-}
-
-// The floor as it stood at a time doesn't change when records from then on are added, to its own
-// drives or to new ones.
-pub proof fn later_records_change_nothing(
-  was: [Drive],
-  now: [Drive],
-  added: [Drive],
-  time: Moment,
-) {
-  require was.size == added.size, was.size <= now.size
-  require every at in 0..was.size { adds_later(was[at], now[at], added[at], time) }
-  require every drive in now[was.size..] { is_logged_from(drive, time) }
-  claim floor_as_of(now, time) == floor_as_of(was, time)
-
-  prove every at in 0..was.size { now[at].as_of(time) == was[at].as_of(time) }
-  prove floor_as_of(now[was.size..], time) == []
 }
 
 // Whether the drive was worked on between attempts at these times. Work that's logged at the time
@@ -319,53 +271,4 @@ pub fn Drive.lots_at(self, time: Moment) -> List<read Lot> {
   }
 
   lots
-}
-
-spec fn ran_in(attempts: [Attempt], stage: Stage, station: Str) -> Bool {
-  any attempt in attempts { attempt.stage == stage and attempt.place.station == station }
-}
-
-spec fn is_noted(attempts: [Attempt], first_seen: Map<Stage, Str>, stages: Set<Stage>) -> Bool {
-  every attempt in attempts {
-    stages.has(attempt.stage) or first_seen.get(attempt.stage) == attempt.place.station
-  }
-}
-
-pub spec fn has_several_testers(all: [Drive], stage: Stage) -> Bool {
-  any drive in all {
-    any attempt in drive.attempts {
-      attempt.stage == stage and any other in all {
-        any second in other.attempts {
-          second.stage == stage and second.place.station != attempt.place.station
-        }
-      }
-    }
-  }
-}
-
-// The stages where more than one tester ran attempts, retests included.
-pub fn multi_tester_stages(all: [Drive]) -> Set<Stage> {
-  claim every stage: Stage { result.has(stage) == has_several_testers(all, stage) }
-
-  var first_seen = Map<Stage, Str>(), stages = Set<Stage>()
-  for at, drive in all {
-    invariant every stage, station in first_seen {
-      any seen in all { ran_in(seen.attempts, stage, station) }
-    }
-
-    for next, attempt in drive.attempts {
-      invariant every stage in stages { has_several_testers(all, stage) }
-      invariant every stage, station in first_seen {
-        any seen in all { ran_in(seen.attempts, stage, station) }
-      }
-
-      invariant every done in all[..at] { is_noted(done.attempts, first_seen, stages) }
-      invariant is_noted(drive.attempts[..next], first_seen, stages)
-
-      station = attempt.place.station
-      if first_seen.get_or_insert(attempt.stage, station) != station { stages.add(attempt.stage) }
-    }
-  }
-
-  stages
 }

@@ -2,10 +2,11 @@ import random
 import ./cautions
 import ./drives { Drive }
 import ./histories { batch, built_with, failing, in_tester, part_from, passing, tested }
+import ./testers { multi_tester_stages }
 
 fn reviews_of(all: [Drive]) -> List<LotReview> {
   minimums = Minimums { drives: 30, retests: 5 }
-  review(trials.at_stage(all, 0), minimums, drives.multi_tester_stages(all))
+  review(trials.at_stage(all, 0), minimums, multi_tester_stages(all))
 }
 
 fn review_of(lot: Str, all: [Drive]) -> LotReview {
@@ -203,7 +204,7 @@ test "a lot that's beyond luck goes on to the check of testers, even if it fails
     + run_of("H1", 4, 4, "T3")
     + run_of("H2", 3, 2, "T3")
   minimums = Minimums { drives: 1, retests: 5 }
-  found = review(trials.at_stage(all, 0), minimums, drives.multi_tester_stages(all))[0]
+  found = review(trials.at_stage(all, 0), minimums, multi_tester_stages(all))[0]
   expect found.lot.name == "H1" and verdicts.is_beyond_luck(found.comparison.chance, 2)
   expect F64(found.comparison.own.failed) < found.expected()
   expect found.verdict == :not_suspect and found.held_back_by == :tester("T1")

@@ -6,6 +6,7 @@ import ./lot_counts
 import ./lots { LotReview }
 import ./periods { Period }
 import ./slots { SlotReview }
+import ./testers
 import ./trials { SlotSet, Trial }
 import ./verdicts { Minimums }
 
@@ -65,12 +66,12 @@ pub fn review(all: [Drive], stage_count: Size, minimums: Minimums, period: Perio
   }
 
   claim every lot in result.lots {
-    lot.is_fair(result.lot_trials, minimums, drives.has_several_testers(all, lot.stage))
+    lot.is_fair(result.lot_trials, minimums, testers.has_several_testers(all, lot.stage))
       and lot.has_figures_of(result.lot_trials)
   }
 
   claim every lot in result.lots {
-    has_several_testers = drives.has_several_testers(all, lot.stage)
+    has_several_testers = testers.has_several_testers(all, lot.stage)
     lot.has_due_verdict(result.lot_trials, minimums, has_several_testers, result.lots.size)
   }
 
@@ -102,7 +103,7 @@ pub fn review(all: [Drive], stage_count: Size, minimums: Minimums, period: Perio
   slot_reviews = slots.review(first_attempts, minimums)
   left_out = slots.left_out_slots(slot_reviews)
   lot_trials = trials.without_slots(first_attempts, left_out)
-  lot_reviews = lots.review(lot_trials, minimums, drives.multi_tester_stages(all))
+  lot_reviews = lots.review(lot_trials, minimums, testers.multi_tester_stages(all))
   rivals = cautions.find(lot_reviews, lot_trials)
   slots_needing_retests = slot_reviews.filter(slot => {
     slot.verdict is not :suspect and left_out.has((slot.stage, slot.place))

@@ -1,5 +1,5 @@
-// Splits a stage's first-attempt yield among its testers.
-import ./drives { Drive, Stage }
+// A stage's testers: how its first-attempt yield splits among them, and whether there are several.
+import ./drives { Attempt, Drive, Stage }
 import ./periods { Period }
 import ./yields { FirstAttempts }
 
@@ -132,4 +132,53 @@ pub fn at_stage(all: [Drive], stage: Stage, period: Period = Period {}) -> List<
 fn TesterYield.is_before(self, other: TesterYield) -> Bool {
   (@own.passed * other.own.total(), @station[..])
     < (other.own.passed * @own.total(), other.station[..])
+}
+
+spec fn ran_in(attempts: [Attempt], stage: Stage, station: Str) -> Bool {
+  any attempt in attempts { attempt.stage == stage and attempt.place.station == station }
+}
+
+spec fn is_noted(attempts: [Attempt], first_seen: Map<Stage, Str>, stages: Set<Stage>) -> Bool {
+  every attempt in attempts {
+    stages.has(attempt.stage) or first_seen.get(attempt.stage) == attempt.place.station
+  }
+}
+
+pub spec fn has_several_testers(all: [Drive], stage: Stage) -> Bool {
+  any drive in all {
+    any attempt in drive.attempts {
+      attempt.stage == stage and any other in all {
+        any second in other.attempts {
+          second.stage == stage and second.place.station != attempt.place.station
+        }
+      }
+    }
+  }
+}
+
+// The stages where more than one tester ran attempts, retests included.
+pub fn multi_tester_stages(all: [Drive]) -> Set<Stage> {
+  claim every stage: Stage { result.has(stage) == has_several_testers(all, stage) }
+
+  var first_seen = Map<Stage, Str>(), stages = Set<Stage>()
+  for at, drive in all {
+    invariant every stage, station in first_seen {
+      any seen in all { ran_in(seen.attempts, stage, station) }
+    }
+
+    for next, attempt in drive.attempts {
+      invariant every stage in stages { has_several_testers(all, stage) }
+      invariant every stage, station in first_seen {
+        any seen in all { ran_in(seen.attempts, stage, station) }
+      }
+
+      invariant every done in all[..at] { is_noted(done.attempts, first_seen, stages) }
+      invariant is_noted(drive.attempts[..next], first_seen, stages)
+
+      station = attempt.place.station
+      if first_seen.get_or_insert(attempt.stage, station) != station { stages.add(attempt.stage) }
+    }
+  }
+
+  stages
 }

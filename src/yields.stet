@@ -1,6 +1,7 @@
 // Counts drives for first-attempt and final yield, at one stage or over the whole line.
 import ./drives { Attempt, Drive, Outcome, Stage }
 import ./periods { Period, Shifts }
+import ./scopes
 
 part proofs/yields
 
@@ -358,7 +359,7 @@ pub proof fn periods_add_up(
   stage_count: Size,
 ) {
   require span.holds(middle)
-  require earlier == drives.floor_as_of(all, middle)
+  require earlier == scopes.floor_as_of(all, middle)
 
   spec first = Period { ..span, end: middle }
   spec second = Period { ..span, start: middle }

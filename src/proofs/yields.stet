@@ -51,7 +51,7 @@ proof fn same_count(all: [Drive], end: Moment, counts: fn(Drive) -> Bool) {
     (drive.as_of(end).has_log_rows() and counts(drive.as_of(end))) == counts(drive)
   }
 
-  claim drives.floor_as_of(all, end).count(counts) == all.count(counts)
+  claim scopes.floor_as_of(all, end).count(counts) == all.count(counts)
 }
 
 spec fn is_split(span: Period, first: Period, second: Period, middle: Moment) -> Bool {
