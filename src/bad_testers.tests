@@ -1,9 +1,8 @@
 // Generated floors of three lots and three testers, from CSV text to the lots that are named.
 import random
 import ./chance { Matched, Sample }
-import ./floor { Floor }
-import ./report
-import ./scopes { Scope }
+import ./report { Request }
+import ./tests/helpers/reports { Export }
 import ./verdicts { Minimums }
 
 type Tester = t1 | t2 | t3
@@ -25,7 +24,7 @@ fn Day.load(self, lot: Heads, tester: Tester) -> edit Load {
 
 // Every drive gets a slot to itself, so that no slot stands out and all first attempts are used.
 fn Day.report(self) -> Text {
-  var log = "time,serial,stage,station,slot,result,failure_code\n", lots = "serial,component,lot\n"
+  var rows = Export {}
   for lot in Heads.all {
     for tester in Tester.all {
       load = @load(lot, tester)
@@ -35,28 +34,22 @@ fn Day.report(self) -> Text {
 
       for at, retest in retests {
         serial = "{lot.name}-{tester.name}-{at}"
-        lots.add("{serial},heads,{lot.name}\n")
-        log.add(row("08:00", serial, tester, has_failed: at >= load.passed))
+        rows.lots.push("{serial},heads,{lot.name},")
+        rows.log.push(row("08:00", serial, tester, has_failed: at >= load.passed))
         if retest is some(second) {
-          log.add(row("09:00", serial, second.tester, second.has_failed))
+          rows.log.push(row("09:00", serial, second.tester, second.has_failed))
         }
       }
     }
   }
 
-  var records = Floor.new(["final"])
-  records.read_log(log)
-  records.read_lots(lots)
   minimums = Minimums { drives: @minimum, retests: @min_retests }
-  report.morning_report(Scope {}.select(records.into_drives()), report.Request {
-    stages: ["final"],
-    minimums,
-  })
+  rows.report(Request { stages: ["final"], minimums })
 }
 
 fn row(time: Str, serial: Str, tester: Tester, has_failed: Bool) -> Text {
   result = if has_failed { "fail" } else { "pass" }
-  "2027-01-06 {time},{serial},final,{tester.name},{serial} at {time},{result},\n"
+  "2027-01-06 {time},{serial},final,{tester.name},{serial} at {time},{result},"
 }
 
 fn named_in(text: Str) -> List<Heads> {

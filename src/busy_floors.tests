@@ -2,15 +2,16 @@
 // reworks, swaps, scrap, gaps in the records and times that tie.
 import random
 import ./drives { Attempt, Drive, Lot, Part, Place, Rework, Stage }
-import ./floor { Floor }
-import ./histories { minute, part_from, rework }
-import ./report
+import ./tests/helpers/histories { minute, part_from, rework }
+import ./report { Request }
 import ./scopes { GivenTime, Scope }
+import ./tests/helpers/reports { Export, section_of, stages }
 import ./times
 import ./verdicts { Minimums }
 
-pub const stages: List<Text> = ["servo", "final"]
+// These floors are small, and so are the minimums.
 pub const minimums = Minimums { drives: 8, retests: 2 }
+pub const in_full = Request { stages, minimums, lists_all_lots: true, lists_testers: true }
 
 const components: List<Text> = ["heads", "media", "motor"]
 
@@ -103,9 +104,6 @@ pub fn draw_staggered_floor(seed: u32) -> List<Drive> {
   all
 }
 
-// The rows of the two files, without their headers.
-pub data Export { log: List<Text> = [], lots: List<Text> = [] }
-
 pub fn export(all: [Drive]) -> Export {
   var rows = Export {}
   for drive in all {
@@ -129,15 +127,6 @@ pub fn export(all: [Drive]) -> Export {
   rows
 }
 
-// The report with every lot listed, and usually every tester.
-pub fn Export.report(self, scope: Scope = Scope {}, lists_testers: Bool = true) -> Text {
-  var records = Floor.new(stages)
-  records.read_log("time,serial,stage,station,slot,result,failure_code\n{@log.join("\n")}")
-  records.read_lots("serial,component,lot,swapped_in\n{@lots.join("\n")}")
-  request = report.Request { stages, minimums, lists_all_lots: true, lists_testers }
-  report.morning_report(scope.select(records.into_drives()), request)
-}
-
 pub fn at_minute(number: Int) -> GivenTime {
   GivenTime { text: "minute {number}", moment: minute(number) }
 }
@@ -157,8 +146,8 @@ fn check_order_is_ignored(seed: u32) -> Text {
     lots: shuffled_with_repeats(edit rng, rows.lots),
   }
 
-  text = rows.report()
-  expect mixed.report() == text
+  text = rows.report(in_full)
+  expect mixed.report(in_full) == text
   text
 }
 
@@ -189,14 +178,14 @@ fn add_tied_repairs(edit rng: random.Rng, edit drive: Drive) {
 test "a rework or a swap at the time of an attempt reads as one a second later" (seed: u32) {
   var rng = random.new(seed), all = draw_floor(seed)
   for edit drive in all { add_tied_repairs(edit rng, edit drive) }
-  tied = export(all).report()
+  tied = export(all).report(in_full)
 
   for edit drive in all {
     for edit repair in drive.reworks { repair.time += 1s }
     for edit part in drive.parts { part.swapped_in = part.swapped_in.map(time => time + 1s) }
   }
 
-  expect export(all).report() == tied
+  expect export(all).report(in_full) == tied
 }
 
 // Each row of the log begins with its time, and each of the lots ends with its swap's, if any.
@@ -231,8 +220,8 @@ test "a report with --to is the same whatever is logged or swapped from then on"
     lots: shuffled_with_repeats(edit rng, rows.lots + later.lots),
   }
 
-  expect added.report(scope)
-    == Export { log: earlier.log, lots: built + earlier.lots }.report(scope)
+  expect added.report(in_full, scope)
+    == Export { log: earlier.log, lots: built + earlier.lots }.report(in_full, scope)
 }
 
 // Each fraction in these lines, as how many passed and how many failed.
@@ -241,13 +230,6 @@ fn fractions_in(lines: [Str]) -> List<Int> {
     numbers = fraction.split('/').map(number => number.to_int() else panic("it's a number"))
     List<Int>() + [numbers[0], numbers[1] - numbers[0]]
   })
-}
-
-pub fn section_of(text: Str, title: Str) -> List<Str> {
-  from text
-
-  section = text.cut_text("\n\n{title}\n").1 else panic("the section is there")
-  section.cut_text("\n\n").0.lines()
 }
 
 test "each shift's row is its own report's first attempts, and they add up to the period's" (
@@ -259,7 +241,7 @@ test "each shift's row is its own report's first attempts, and they add up to th
   length = 4 + rng.below(8)
   since: GivenTime? = if happens(edit rng, 30) { at_minute(rng.below(30)) } else { none }
   rows = export(draw_staggered_floor(seed))
-  whole = rows.report(Scope {
+  whole = rows.report(in_full, Scope {
     start: at_minute(start),
     end: at_minute(end),
     since,
@@ -269,7 +251,12 @@ test "each shift's row is its own report's first attempts, and they add up to th
   var totals = List.filled(6, 0), shift_start = start
   for row in section_of(whole, "FIRST-ATTEMPT TREND")[1..] {
     shift_end = min(shift_start + length, end)
-    alone = rows.report(Scope { start: at_minute(shift_start), end: at_minute(shift_end), since })
+    alone = rows.report(in_full, Scope {
+      start: at_minute(shift_start),
+      end: at_minute(shift_end),
+      since,
+    })
+
     counts = fractions_in(section_of(alone, "YIELD"))
     expect fractions_in([row]) == counts
     for at, count in counts { totals[at] += count }
@@ -294,9 +281,9 @@ test "--by-tester only adds its section" (seed: u32) {
   var rng = random.new(seed)
   scope = draw_scope(edit rng)
   rows = export(draw_staggered_floor(seed))
-  text = rows.report(scope)
+  text = rows.report(in_full, scope)
   added = "\nYIELD BY TESTER\n{section_of(text, "YIELD BY TESTER").join("\n")}\n"
-  expect text == rows.report(scope, lists_testers: false)
+  expect text == rows.report(Request { ..in_full, lists_testers: false }, scope)
     .replace("\nFAILURE CAUSES", "{added}\nFAILURE CAUSES")
 }
 
@@ -304,7 +291,7 @@ test "a stage's testers add up to its first attempts, and so does each with the 
   seed: u32,
 ) {
   var rng = random.new(seed)
-  text = export(draw_staggered_floor(seed)).report(draw_scope(edit rng))
+  text = export(draw_staggered_floor(seed)).report(in_full, draw_scope(edit rng))
   for name in stages {
     whole = fractions_in(section_of(text, "YIELD").filter(row => row.starts_with(name)))
     rows = section_of(text, "YIELD BY TESTER").filter(row => row.starts_with(name))
@@ -321,7 +308,7 @@ test "no retest changes a tester's yield, wherever it ran and wherever the perio
 ) {
   var rng = random.new(seed), all = draw_staggered_floor(seed)
   scope = draw_scope(edit rng)
-  before = export(all).report(scope)
+  before = export(all).report(in_full, scope)
 
   // The floor has up to three testers, so the fourth only runs retests.
   for edit drive in all {
@@ -335,6 +322,6 @@ test "no retest changes a tester's yield, wherever it ran and wherever the perio
     }
   }
 
-  after = export(all).report(scope)
+  after = export(all).report(in_full, scope)
   expect section_of(after, "YIELD BY TESTER") == section_of(before, "YIELD BY TESTER")
 }

@@ -1,5 +1,5 @@
 import ./drives { Drive }
-import ./histories { failing, minute, passing, tested }
+import ./tests/helpers/histories { failing, minute, passing, tested }
 import ./trials
 
 test "causes are ranked by drives, and not by how often a drive was retested" {

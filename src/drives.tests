@@ -1,4 +1,4 @@
-import ./histories { failing, minute, part_from, passing, rework, tested }
+import ./tests/helpers/histories { failing, minute, part_from, passing, rework, tested }
 
 test "the first attempt is the earliest at that stage, wherever its row is" {
   drive = tested([passing(9, 1), passing(1, 0), failing(5, 1)])

@@ -1,7 +1,6 @@
 import random
-import ./histories { failing, minute, part_from, passing, rework }
-
-const header = "time,serial,stage,station,slot,result,failure_code\n"
+import ./tests/helpers/histories { failing, minute, part_from, passing, rework }
+import ./tests/helpers/reports { header }
 
 fn read_drives(log: Str) -> List<Drive> {
   var floor = Floor.new(["servo", "final"])

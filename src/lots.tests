@@ -1,7 +1,9 @@
 import random
 import ./cautions
 import ./drives { Drive }
-import ./histories { batch, built_with, failing, in_tester, part_from, passing, tested }
+import ./tests/helpers/histories {
+  batch, built_with, failing, in_tester, part_from, passing, tested,
+}
 import ./testers { multi_tester_stages }
 
 fn reviews_of(all: [Drive]) -> List<LotReview> {

@@ -1,8 +1,7 @@
 // These tests run the real main on a simulated machine.
 import time
 import server/scenarios { CommandResult, run_command, start_command, write_file }
-
-const header = "time,serial,stage,station,slot,result,failure_code\n"
+import ./tests/helpers/reports { header, section_of }
 
 const monday = header + """
   2027-01-04 08:00:00,A,servo,S1,1,pass,
@@ -245,9 +244,8 @@ test "a good lot isn't blamed when a whole tester goes bad" with scenarios {
 // The lot section, from below its title as far as its verdict counts.
 fn lots_found(runs: [Run], options: Str = "") -> Text {
   write_runs(runs)
-  report = run_command("--stages final --lots lots log {options}").stdout
-  section = report.cut_text("in the same testers\n").1 else panic("there's a lot section")
-  section.cut_text(", 0 below the minimum sample, 0 without a comparison group.\n").0
+  lot_section("--stages final {options}")
+    .cut_text(", 0 below the minimum sample, 0 without a comparison group.\n").0
 }
 
 fn h2_held_back_by(tester: Str) -> Text {
@@ -463,9 +461,8 @@ fn write_numbered(count: Size, describe: fn(Int) -> Numbered) {
 
 // All of the lot section that's below its title.
 fn lot_section(options: Str = "--stages final") -> Text {
-  report = run_command("--lots lots log {options}").stdout
-  section = report.cut_text("in the same testers\n").1 else panic("there's a lot section")
-  section.cut_text("\n\n").0
+  title = if options.contains("--all-lots") { "ALL LOTS" } else { "SUSPECT LOTS" }
+  section_of(run_command("--lots lots log {options}").stdout, title).join("\n")
 }
 
 fn heads(is_second: Bool) -> Text { "heads,H{1 + Int(is_second)}" }
@@ -1084,20 +1081,16 @@ test "--every adds a row for each shift, and the last may be shorter" with scena
   })
 }
 
-fn trend_rows(options: Str) -> List<Text> {
-  report = run_on_three_days(options).stdout
-  section = report.cut_text("FIRST-ATTEMPT TREND\n").1 else panic("there's a trend")
-  section.cut_text("\n\n").0.lines()[1..].map(row => "{row}")
-}
-
 test "a trend has from one row to a thousand, even if they're empty" with scenarios {
   with_tool(() => {
     for hours in [24, 25, Int.max_value()] {
-      expect trend_rows("--from 2027-01-05 --to 2027-01-06 --every {hours}")
+      day = run_on_three_days("--from 2027-01-05 --to 2027-01-06 --every {hours}").stdout
+      expect section_of(day, "FIRST-ATTEMPT TREND")[1..]
         == ["2027-01-05 00:00:00  5/7  71.4%  3/3 100.0%  3/5  60.0%"]
     }
 
-    rows = trend_rows("--from 2027-01-01 --to 2027-02-11T16:00 --every 1")
+    longest = run_on_three_days("--from 2027-01-01 --to 2027-02-11T16:00 --every 1").stdout
+    rows = section_of(longest, "FIRST-ATTEMPT TREND")[1..]
     expect rows.size == 1000
       and rows[999] == "2027-02-11 15:00:00  0/0      -  0/0      -  0/0      -"
   })

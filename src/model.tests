@@ -1,13 +1,12 @@
 // A slow, plain version of the rules for testers, slots and lots, written from README.md and
 // NOTES.md. Of the program's logic it shares only Fisher's test, which chance.tests checks by brute
 // force.
-import ./busy_floors {
-  at_minute, draw_floor, draw_staggered_floor, export, minimums, section_of, stages,
-}
+import ./busy_floors { at_minute, draw_floor, draw_staggered_floor, export, in_full, minimums }
 import ./chance { Matched, Sample }
 import ./drives { Attempt, Drive, Lot, Place, Stage }
-import ./histories { part_from }
+import ./tests/helpers/histories { part_from }
 import ./scopes { Scope }
+import ./tests/helpers/reports { findings_in, section_of, stages }
 
 // A drive's first attempt at a stage. `retest` is the deciding retest of a reject.
 data First {
@@ -316,12 +315,6 @@ fn without_percentages(line: Str) -> Text {
   line.words().filter(word => word != "-" and not word.ends_with("%")).join(" ")
 }
 
-// A section's lines from below its column titles as far as its verdict counts, with no percentages.
-fn lines_under(title: Str, report: Str) -> List<Text> {
-  section = report.cut_text(title).1 else panic("the section is there")
-  section.cut_text("\nVerdicts").0.lines()[2..].map(without_percentages).sorted()
-}
-
 fn check_against_model(floor: [Drive], scope: Scope = Scope {}) {
   all = firsts_of(floor, left_out: [], scope)
   slots = judge_slots(all)
@@ -338,13 +331,15 @@ fn check_against_model(floor: [Drive], scope: Scope = Scope {}) {
     lot_lines.append(judge_lots(firsts, name, Set.of(stations).keys(), lot_count))
   }
 
-  report = export(floor).report(scope)
-  expect lines_under("SUSPECT SLOTS", report) == slots.rows.sorted()
-  expect lines_under("ALL LOTS", report) == lot_lines.sorted()
+  report = export(floor).report(in_full, scope)
+  expect findings_in(report, "SUSPECT SLOTS").map(without_percentages).sorted()
+    == slots.rows.sorted()
+  expect findings_in(report, "ALL LOTS").map(without_percentages).sorted() == lot_lines.sorted()
   expect section_of(report, "YIELD BY TESTER")[1..].map(without_percentages) == tester_rows(all)
 
-  below_left_out = report.cut_text("many rejects need retests.").1 else ""
-  expect below_left_out.cut_text("\n\n").0.trim() == left_out_lines(all, kept, slots).join("\n")
+  lot_section = section_of(report, "ALL LOTS").join("\n")
+  below_left_out = lot_section.cut_text("many rejects need retests.").1 else ""
+  expect below_left_out.trim() == left_out_lines(all, kept, slots).join("\n")
 }
 
 test "a busy floor's testers, slots, lots, cautions and held-back lots are the model's" (

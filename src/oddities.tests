@@ -1,4 +1,4 @@
-import ./histories { failing, minute, part_from, passing, rework, tested }
+import ./tests/helpers/histories { failing, minute, part_from, passing, rework, tested }
 
 fn oddities_of(drive: Drive) -> List<Oddity> {
   Oddity.all.filter(oddity => oddity.is_in(Drive { ..drive, parts: [part_from("H1")] }))

@@ -1,9 +1,10 @@
 // Generated floors, from CSV text to the finished report.
 import random
-import ./busy_floors { Export }
-import ./floor { Floor }
-import ./histories { at_final, batch, built_with, failing, in_tester, passing, rework, tested }
+import ./tests/helpers/histories {
+  at_final, batch, built_with, failing, in_tester, passing, rework, tested,
+}
 import ./scopes { GivenTime }
+import ./tests/helpers/reports { Export, findings_in, names_in, report_on, stages, usual }
 import ./trials { Finding }
 
 type Serial = a | b | c
@@ -19,7 +20,11 @@ type Step =
 data Row { serial: Serial, step: Step }
 type Rows = List<Row> where it.size <= 40
 
-const stages: List<Text> = ["servo", "final"]
+const any_sample = Request {
+  stages,
+  minimums: Minimums { drives: 1, retests: 1 },
+  lists_all_lots: true,
+}
 
 // A swap goes in the lots file, and any other step in the log.
 fn add_row(edit files: Export, row: Row, minute: Int) {
@@ -36,20 +41,6 @@ fn add_row(edit files: Export, row: Row, minute: Int) {
   }
 
   files.log.push("{time},{row.serial.name},{cells}")
-}
-
-fn report_of(log: [Text], lot_rows: [Text], scope: Scope = Scope {}) -> Text {
-  var records = Floor.new(stages)
-  records.read_log("time,serial,stage,station,slot,result,failure_code\n{log.join("\n")}")
-  records.read_lots("serial,component,lot,swapped_in\n{lot_rows.join("\n")}")
-  request = Request { stages, minimums: Minimums { drives: 1, retests: 1 }, lists_all_lots: true }
-  report_on(records.into_drives(), request, scope)
-}
-
-const usual = Request { stages, minimums: Minimums { drives: 30, retests: 5 } }
-
-fn report_on(take all: List<Drive>, request: Request = usual, scope: Scope = Scope {}) -> Text {
-  morning_report(scope.select(all), request)
 }
 
 // The model walks each drive down the line, a step at a time.
@@ -90,7 +81,7 @@ test "the yield table agrees with walking each drive down the line" (rows: Rows)
   walks = by_serial.values()
   var files = Export {}
   for at, row in rows { add_row(edit files, row, minute: at) }
-  report = report_of(files.log, files.lots)
+  report = files.report(any_sample)
 
   for stage, name in stages {
     entered = walks.filter(walk => walk.first[stage] is not none)
@@ -144,7 +135,7 @@ test "a period's yield table is what changes between its start and its end" (
   for at, row in rows { add_row(edit files, row, minute: at) }
   start = rng.below(rows.size + 1)
   end = start + 1 + rng.below(rows.size + 1 - start)
-  report = report_of(files.log, files.lots, Scope {
+  report = files.report(any_sample, Scope {
     start: GivenTime.parse("2027-01-06 08:{start.zero_pad(2)}"),
     end: GivenTime.parse("2027-01-06 08:{end.zero_pad(2)}"),
   })
@@ -181,12 +172,15 @@ test "shuffled and repeated rows give the same report, even if times tie" (rows:
   }
 
   for row in rows { add_row(edit files, row, minute: rng.below(4)) }
-  Export { log, lots: lot_rows } = files
 
-  var mixed_log = log + log.filter(_ => rng.below(2) == 0), mixed_lots = lot_rows + lot_rows
-  rng.shuffle(edit mixed_log)
-  rng.shuffle(edit mixed_lots)
-  expect report_of(mixed_log, mixed_lots) == report_of(log, lot_rows)
+  var mixed = Export {
+    log: files.log + files.log.filter(_ => rng.below(2) == 0),
+    lots: files.lots + files.lots,
+  }
+
+  rng.shuffle(edit mixed.log)
+  rng.shuffle(edit mixed.lots)
+  expect mixed.report(any_sample) == files.report(any_sample)
 }
 
 fn lot_notes(all: [Drive]) -> List<Text> {
@@ -330,15 +324,8 @@ test "what's left out gets a line each, whatever its name, with commas in its co
 }
 
 test "a failure with no code is ranked under a name" {
-  expect report_of(["2027-01-06 08:00,a,servo,T1,1,fail,"], []).contains("\n(no code)  servo  ")
-}
-
-// The first three cells of each row in this section's table.
-fn listed_under(title: Str, all: [Drive], min_drives: Int = 30) -> List<Text> {
-  minimums = Minimums { drives: min_drives, retests: 5 }
-  report = report_on(all, Request { stages, minimums, lists_all_lots: true })
-  section = report.cut_text(title).1 else panic("the section is there")
-  section.cut_text("\nVerdicts").0.lines()[2..].map(row => row.words().list()[..3].join(" "))
+  files = Export { log: ["2027-01-06 08:00,a,servo,T1,1,fail,"] }
+  expect files.report(any_sample).contains("\n(no code)  servo  ")
 }
 
 test "suspect slots are ranked by false rejects, and then by stage, station and slot" {
@@ -349,7 +336,7 @@ test "suspect slots are ranked by false rejects, and then by stage, station and 
     + batch(6, :passed_elsewhere, "T1", "2")
     + at_final(batch(7, :passed_elsewhere, "T2", "9"))
     + healthy
-  expect listed_under("SUSPECT SLOTS", each(all, all.reversed()))
+  expect findings_in(report_on(each(all, all.reversed())), "SUSPECT SLOTS").map(names_in)
     == ["T2 9 final", "T1 2 servo", "T1 3 servo", "T2 1 servo", "T1 1 final"]
 }
 
@@ -372,7 +359,8 @@ test "lots are ranked by verdict and by excess failures, and then by stage, comp
     + built_with("H5", batch(29, :passed) + batch(1, :unconfirmed), "board")
     + built_with("H2", batch(30, :passed))
     + built_with("H1", batch(30, :passed))
-  expect listed_under("ALL LOTS", each(all, all.reversed())) == [
+  report = report_on(each(all, all.reversed()), Request { ..usual, lists_all_lots: true })
+  expect findings_in(report, "ALL LOTS").map(names_in) == [
     "board H5 servo", "heads H1 servo", "heads H2 servo", "media A3 servo", "media A4 servo",
     "heads A1 final", "heads A2 final", "board H4 servo", "motor H0 servo",
   ]
@@ -419,7 +407,9 @@ test "lots go by their exact distance from Expected, in any number of testers" {
   }
 
   // No lot has the minimum sample, so they all get the same verdict.
-  expect listed_under("ALL LOTS", all, min_drives: 99) == ranked.keys().sorted().map(row => row.1)
+  minimums = Minimums { drives: 99, retests: 5 }
+  report = report_on(all, Request { stages, minimums, lists_all_lots: true })
+  expect findings_in(report, "ALL LOTS").map(names_in) == ranked.keys().sorted().map(row => row.1)
 }
 
 test "a failed retest doesn't bear out a tester if it ran in a suspect slot" {

@@ -1,6 +1,6 @@
 import random
 import ./drives { Drive }
-import ./histories { batch, passing, tested, at_final }
+import ./tests/helpers/histories { batch, passing, tested, at_final }
 
 fn verdict_on_slot_1(all: [Drive]) -> Verdict {
   first_attempts = trials.at_stage(all, 0) + trials.at_stage(all, 1)

@@ -1,4 +1,4 @@
-import ./histories { batch, failing, in_tester, minute, passing, rework, tested }
+import ./tests/helpers/histories { batch, failing, in_tester, minute, passing, rework, tested }
 
 // Each row as its station, its own fraction and the other testers'.
 fn rows_of(all: [Drive], stage: Stage = 0, period: Period = Period {}) -> List<Text> {

@@ -1,5 +1,5 @@
 import ./drives { Place }
-import ./histories { failing, in_tester, part_from, passing, rework, tested }
+import ./tests/helpers/histories { failing, in_tester, part_from, passing, rework, tested }
 
 fn finding_of(drive: Drive) -> Finding { at_stage([drive], 0)[0].finding }
 

@@ -1,4 +1,4 @@
-import ./histories { failing, minute, passing, rework, tested }
+import ./tests/helpers/histories { failing, minute, passing, rework, tested }
 
 fn five_drives() -> List<Drive> {
   [

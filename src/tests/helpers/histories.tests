@@ -1,7 +1,7 @@
 // Short ways to write a drive's history in a test. Times are in minutes.
 import time
-import ./drives { Attempt, Drive, Lot, Part, Place, Rework, Stage }
-import ./trials { Finding }
+import /src/drives { Attempt, Drive, Lot, Part, Place, Rework, Stage }
+import /src/trials { Finding }
 
 const new_year = time.parse("2027-01-01T00:00:00Z") else panic("it's a valid time")
 

@@ -1,0 +1,50 @@
+// Makes a report from drives or from rows of CSV, and cuts out its sections.
+import /src/drives { Drive }
+import /src/floor { Floor }
+import /src/report { Request, morning_report }
+import /src/scopes { Scope }
+import /src/verdicts { Minimums }
+
+pub const header = "time,serial,stage,station,slot,result,failure_code\n"
+pub const stages: List<Text> = ["servo", "final"]
+
+// What the command asks for if it's given no options.
+pub const usual = Request { stages, minimums: Minimums { drives: 30, retests: 5 } }
+
+pub fn report_on(take all: List<Drive>, request: Request = usual, scope: Scope = Scope {}) -> Text {
+  morning_report(scope.select(all), request)
+}
+
+// The rows of the two files, without their headers.
+pub data Export { log: List<Text> = [], lots: List<Text> = [] }
+
+pub fn Export.report(self, request: Request, scope: Scope = Scope {}) -> Text {
+  var records = Floor.new(request.stages)
+  records.read_log(header + @log.join("\n"))
+  records.read_lots("serial,component,lot,swapped_in\n{@lots.join("\n")}")
+  report_on(records.into_drives(), request, scope)
+}
+
+// The lines below this title, which is given only as far as any colon.
+pub fn section_of(report: Str, title: Str) -> List<Str> {
+  from report
+
+  for section in report.split_text("\n\n") {
+    lines = section.lines()
+    if lines[0].cut(':').0 == title { return copy lines[1..] }
+  }
+
+  panic("the section is there")
+}
+
+// The lines of the slots' or the lots' section between its column titles and its verdict counts.
+pub fn findings_in(report: Str, title: Str) -> List<Str> {
+  from report
+
+  lines = section_of(report, title)
+  end = lines.find_where(line => line.starts_with("Verdicts")) else panic("it counts its verdicts")
+  copy lines[1..end]
+}
+
+// The three names that begin a slot's or a lot's row.
+pub fn names_in(row: Str) -> Text { row.words().list()[..3].join(" ") }
