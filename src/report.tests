@@ -1,9 +1,9 @@
 // Generated floors, from CSV text to the finished report.
 import random
+import ./scopes { GivenTime }
 import ./tests/helpers/histories {
   at_final, batch, built_with, failing, in_tester, passing, rework, tested,
 }
-import ./scopes { GivenTime }
 import ./tests/helpers/reports { Export, findings_in, names_in, report_on, stages, usual }
 import ./trials { Finding }
 

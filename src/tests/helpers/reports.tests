@@ -48,3 +48,11 @@ pub fn findings_in(report: Str, title: Str) -> List<Str> {
 
 // The three names that begin a slot's or a lot's row.
 pub fn names_in(row: Str) -> Text { row.words().list()[..3].join(" ") }
+
+// Each fraction in these lines, as how many passed and how many failed.
+pub fn fractions_in(lines: [Str]) -> List<Int> {
+  lines.flat_map(line => line.words().filter(word => word.has('/'))).flat_map(fraction => {
+    numbers = fraction.split('/').map(number => number.to_int() else panic("it's a number"))
+    List<Int>() + [numbers[0], numbers[1] - numbers[0]]
+  })
+}

@@ -1,9 +1,9 @@
 // Generated floors of three lots and three testers, from CSV text to the lots that are named.
 import random
-import ./chance { Matched, Sample }
-import ./report { Request }
-import ./tests/helpers/reports { Export }
-import ./verdicts { Minimums }
+import /src/chance { Matched, Sample }
+import /src/report { Request }
+import /src/verdicts { Minimums }
+import ./helpers/reports { Export }
 
 type Tester = t1 | t2 | t3
 type Heads = h1 | h2 | h3

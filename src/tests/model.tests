@@ -1,12 +1,14 @@
 // A slow, plain version of the rules for testers, slots and lots, written from README.md and
 // NOTES.md. Of the program's logic it shares only Fisher's test, which chance.tests checks by brute
 // force.
-import ./busy_floors { at_minute, draw_floor, draw_staggered_floor, export, in_full, minimums }
-import ./chance { Matched, Sample }
-import ./drives { Attempt, Drive, Lot, Place, Stage }
-import ./tests/helpers/histories { part_from }
-import ./scopes { Scope }
-import ./tests/helpers/reports { findings_in, section_of, stages }
+import /src/chance { Matched, Sample }
+import /src/drives { Attempt, Drive, Lot, Place, Stage }
+import /src/scopes { Scope }
+import ./helpers/busy_floors {
+  at_minute, draw_floor, draw_staggered_floor, export, in_full, minimums,
+}
+import ./helpers/histories { part_from }
+import ./helpers/reports { findings_in, section_of, stages }
 
 // A drive's first attempt at a stage. `retest` is the deciding retest of a reject.
 data First {
