@@ -2,10 +2,12 @@
 import random
 import ./scopes { GivenTime }
 import ./tests/helpers/histories {
-  at_final, batch, built_with, failing, in_tester, passing, rework, tested,
+  at_final, batch, built_with, failing, in_tester, in_two_testers, passing, rework, tested,
+  with_parts,
 }
-import ./tests/helpers/reports { Export, findings_in, names_in, report_on, stages, usual }
-import ./trials { Finding }
+import ./tests/helpers/reports {
+  Export, findings_in, lot_notes, names_in, report_on, stages, usual,
+}
 
 type Serial = a | b | c
 type StageName = servo | final
@@ -183,17 +185,6 @@ test "shuffled and repeated rows give the same report, even if times tie" (rows:
   expect mixed.report(any_sample) == files.report(any_sample)
 }
 
-fn lot_notes(all: [Drive]) -> List<Text> {
-  report = report_on(all)
-  notes =
-    report.lines().filter(line => line.starts_with("Caution") or line.starts_with("Held back"))
-  notes.map(line => "{line}")
-}
-
-fn with_parts(heads: Str, media: Str, all: [Drive]) -> List<Drive> {
-  built_with(heads, built_with(media, all, "media"))
-}
-
 test "a held-back lot neither gets nor causes a caution, and comes after those of others" {
   // Heads H1 and media M1 fail in both testers. Motor X1 is in their drives, but only in T1.
   bad = with_parts("H1", "M1", built_with("X1", batch(40, :unconfirmed), "motor"))
@@ -225,11 +216,6 @@ test "held-back lots come in the line's order of stages, and then by component a
     "Held back: at servo, media A2 isn't a suspect without tester T1.",
     "Held back: at final, heads A1 isn't a suspect without tester T1.",
   ]
-}
-
-// The same drives in T1 and in T2.
-fn in_two_testers(count: Size, finding: Finding) -> List<Drive> {
-  batch(count, finding) + batch(count, finding, "T2")
 }
 
 test "a lot that awaits retests is ordered among the held-back lots, and has no part in a caution" {

@@ -49,3 +49,12 @@ pub fn at_final(all: [Drive]) -> List<Drive> {
     Drive { ..drive, attempts: drive.attempts.map(attempt => Attempt { ..attempt, stage: 1 }) }
   })
 }
+
+pub fn with_parts(heads: Str, media: Str, all: [Drive]) -> List<Drive> {
+  built_with(heads, built_with(media, all, "media"))
+}
+
+// The same drives in T1 and in T2.
+pub fn in_two_testers(count: Size, finding: Finding) -> List<Drive> {
+  batch(count, finding) + batch(count, finding, "T2")
+}

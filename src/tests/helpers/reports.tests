@@ -56,3 +56,11 @@ pub fn fractions_in(lines: [Str]) -> List<Int> {
     List<Int>() + [numbers[0], numbers[1] - numbers[0]]
   })
 }
+
+// The cautions and the held-back lines.
+pub fn lot_notes(all: [Drive]) -> List<Text> {
+  report = report_on(all)
+  notes =
+    report.lines().filter(line => line.starts_with("Caution") or line.starts_with("Held back"))
+  notes.map(line => "{line}")
+}
