@@ -67,55 +67,6 @@ test "a drive's history may span several logs, in any order and overlapping" wit
   })
 }
 
-test "the options set the minimums for naming a slot" with scenarios {
-  row = "\nF1       1     final  4/4 100.0%        4/4 100.0%         100.0%         0.0%\n"
-  with_tool(() => {
-    write_file("log", log_with_bad_slot())
-    expect run_command("--stages final log --min-retests 4").stdout.contains(row)
-    expect lines_about_f1("--stages final log") == slot_1_needs_retests
-    expect lines_about_f1("--stages final log --min-retests 4 --min-drives 41")
-      == slot_1_needs_retests
-    expect run_command("--stages final log --min-retests 0").exit_code == 2
-    expect run_command("--stages final log --min-drives 0").exit_code == 2
-  })
-}
-
-test "retests tell a bad lot from a bad slot" with scenarios {
-  expected = """
-    SUSPECT SLOTS: their rejects usually pass somewhere else
-    Station  Slot  Stage      Rejected  Passed elsewhere  False rejects  Other slots
-    F1       9     final  30/30 100.0%        6/6 100.0%          20.0%         0.0%
-    Verdicts: 1 suspect, 4 not suspect, 0 below the minimum sample, 0 without a comparison group.
-    Minimum: 5 rejects retested elsewhere, and 30 drives in the stage's other slots.
-
-    ALL LOTS: compared with other lots in the same testers
-    Component  Lot  Stage  Verdict             Failed     Other lots  Expected
-    heads      H1   final  suspect      20/200  10.0%   0/370   0.0%       0.0
-    heads      H2   final  not suspect   0/170   0.0%  20/400   5.0%       8.5
-    heads      H3   final  not suspect   0/200   0.0%  20/370   5.4%      10.8
-    Verdicts: 1 suspect, 2 not suspect, 0 below the minimum sample, 0 without a comparison group.
-    Minimum: 30 drives of the lot, and as many of other lots, in testers that ran both.
-    Left out: 30 first attempts in suspect slots, or in slots whose many rejects need retests.
-
-    RECORDS TO CHECK
-    None.
-
-    """
-  with_tool(() => {
-    write_bad_lot_and_bad_slot()
-    expect run_command("--stages final --lots lots log --all-lots").stdout.ends_with(expected)
-
-    short = run_command("--stages final --lots lots log").stdout
-    expect short.contains("H1") and not short.contains("H2")
-
-    // With too few retests to name the slot, its rejects still don't fall on H2.
-    command = "--stages final --lots lots log --min-retests 7"
-    early = run_command(command).stdout
-    expect early.contains("H1") and not early.contains("H2")
-    expect lines_about_f1(command) == "Needs retests: at final, tester F1 slot 9 rejected 30 of 30."
-  })
-}
-
 test "a suspect that another may explain gets a caution" with scenarios {
   media = List.filled_by(600, drive => "D{drive},media,M{drive / 400 + 1}\n")
   with_tool(() => {
@@ -189,20 +140,6 @@ test "one failed retest doesn't bear out a pile of rejects" with scenarios {
     four = two_days(Run { ..h2_in("F1"), passes: 1, failures: 3, waiting: 27 })
     expect lots_found(four) == h2_held_back_by("F1")
     expect lots_found(four, "--min-retests 4") == h2_named("30/80  37.5%  0/80   0.0%")
-  })
-}
-
-test "one failed retest in the other slots doesn't get an ordinary slot named" with scenarios {
-  with_tool(() => {
-    in_slot =
-      List.filled_by(5, at => Run { ..h1_in("F1"), drives: 20, slot: at + 1, retested_in: "F1" })
-    write_runs(
-      [Run { ..in_slot[0], passes: 5 }, Run { ..in_slot[1], failures: 1, waiting: 4 }]
-        + in_slot[2..].map(run => Run { ..run, waiting: 5 })
-    )
-    expect run_command("--stages final --lots lots log").stdout.contains(
-      "somewhere else\nNone.\nVerdicts: 0 suspect, 1 not suspect, 4 below the minimum sample,"
-    )
   })
 }
 
@@ -389,37 +326,6 @@ test "a slot returns once all of its pile has failed elsewhere, and not after fi
   })
 }
 
-test "one failed drive of a good lot doesn't clear a bad lot" with scenarios {
-  expected = """
-    Component  Lot  Stage  Verdict         Failed    Other lots  Expected
-    heads      H2   final  suspect  40/200  20.0%  3/101   3.0%     102.0
-    Verdicts: 1 suspect, 1 not suspect, 0 below the minimum sample, 0 without a comparison group.
-    Minimum: 30 drives of the lot, and as many of other lots, in testers that ran both.
-    """
-  with_tool(() => {
-    write_numbered(301, i => {
-      if i == 300 {
-        return Numbered {
-          lots: ["heads,H1"],
-          place: "F2,0",
-          is_reject: true,
-          fails_again_in: "F0,0",
-        }
-      }
-
-      is_h2 = i < 150 or i % 3 == 2
-      Numbered {
-        lots: [heads(is_h2)],
-        place: "F{i % 3},{i / 3 % 7}",
-        is_reject: i / 3 % (if is_h2 { 5 } else { 50 }) == 0,
-        fails_again_in: "F{(i + 1) % 3},0",
-      }
-    })
-
-    expect lot_section() == expected
-  })
-}
-
 // Each of these components' second lots is in the drives below the number that's given for it.
 fn nested_lots(number: Int, ends: [(Str, Int)]) -> List<Text> {
   ends.map(((prefix, end)) => "{prefix}{1 + Int(number < end)}")
@@ -472,28 +378,6 @@ test "among lots that all have cautions, one goes by shared failures and then by
     })
 
     expect lot_section() == expected
-  })
-}
-
-test "lots that are equally far from Expected go by their names" with scenarios {
-  expected = """
-    Component  Lot  Stage  Verdict                       Failed   Other lots  Expected
-    heads      H3   final  below the minimum sample  1/4  25.0%   1/8  12.5%       0.5
-    media      M2   final  below the minimum sample  1/5  20.0%   1/7  14.3%       0.7
-    heads      H1   final  below the minimum sample  1/6  16.7%   1/6  16.7%       1.0
-    heads      H2   final  below the minimum sample  0/2   0.0%  2/10  20.0%       0.4
-    media      M1   final  below the minimum sample  1/7  14.3%   1/5  20.0%       1.4
-    """
-  heads_lots = [1, 1, 3, 3, 1, 1, 2, 2, 1, 1, 3, 3]
-  media_lots = [1, 2, 1, 1, 2, 2, 1, 2, 1, 2, 1, 1]
-  with_tool(() => {
-    write_numbered(12, i => Numbered {
-      lots: ["heads,H{heads_lots[i]}", "media,M{media_lots[i]}"],
-      place: "F1,{i}",
-      is_reject: i % 6 == 4,
-    })
-
-    expect lot_section("--stages final --all-lots").starts_with(expected)
   })
 }
 

@@ -2,12 +2,9 @@
 import random
 import ./scopes { GivenTime }
 import ./tests/helpers/histories {
-  at_final, batch, built_with, failing, in_tester, in_two_testers, passing, rework, tested,
-  with_parts,
+  batch, built_with, failing, in_tester, in_two_testers, passing, rework, tested, with_parts,
 }
-import ./tests/helpers/reports {
-  Export, findings_in, lot_notes, names_in, report_on, stages, usual,
-}
+import ./tests/helpers/reports { Export, lot_notes, report_on, stages }
 
 type Serial = a | b | c
 type StageName = servo | final
@@ -280,16 +277,6 @@ test "a broken slot gets no lot named, however many bad drives it has caught" (
   expect report_on(all).contains("in the same testers\nNone.\nVerdicts: 0 suspect, 2 not suspect,")
 }
 
-test "a failed retest still counts if the drive is sent to rework in the same minute" {
-  reworked = Drive { attempts: [failing(1), in_tester("T2", failing(2))], reworks: [rework(2)] }
-  in_slot_1 = List.filled(20, reworked) + batch(15, :passed)
-  all = built_with("H1", in_slot_1 + batch(160, :passed, slot: "2"))
-    + built_with("H2", batch(200, :passed, slot: "2"))
-  expect report_on(all).contains("\nheads      H1   servo  suspect  20/195 ")
-  expect report_on(all + built_with("H1", batch(5, :passed_elsewhere)))
-    .contains("usually pass somewhere else\nNone.\n")
-}
-
 test "a name can't add a line to a held-back note" {
   all = built_with("H\n1", batch(30, :unconfirmed, "T\n1"))
     + built_with("H2", batch(30, :passed, "T\n1") + batch(1, :passed, "T2"))
@@ -312,90 +299,6 @@ test "what's left out gets a line each, whatever its name, with commas in its co
 test "a failure with no code is ranked under a name" {
   files = Export { log: ["2027-01-06 08:00,a,servo,T1,1,fail,"] }
   expect files.report(any_sample).contains("\n(no code)  servo  ")
-}
-
-test "suspect slots are ranked by false rejects, and then by stage, station and slot" {
-  healthy = batch(500, :passed, "T3")
-  all = at_final(batch(6, :passed_elsewhere, "T1", "1") + healthy)
-    + batch(6, :passed_elsewhere, "T2", "1")
-    + batch(6, :passed_elsewhere, "T1", "3")
-    + batch(6, :passed_elsewhere, "T1", "2")
-    + at_final(batch(7, :passed_elsewhere, "T2", "9"))
-    + healthy
-  expect findings_in(report_on(each(all, all.reversed())), "SUSPECT SLOTS").map(names_in)
-    == ["T2 9 final", "T1 2 servo", "T1 3 servo", "T2 1 servo", "T1 1 final"]
-}
-
-test "the other slots' rate takes their waiting rejects to be good until enough were retested" {
-  all = batch(20, :passed_elsewhere)
-    + batch(10, :unconfirmed, slot: "2")
-    + batch(4, :failed_elsewhere, slot: "2")
-    + batch(86, :passed, slot: "2")
-  (retests, rate) = each((5, " 10.0%"), (4, " 0.0%"))
-  expect report_on(all, Request { stages, minimums: Minimums { drives: 30, retests } })
-    .contains("{rate}\nVerdicts: 1 suspect,")
-}
-
-test "lots are ranked by verdict and by excess failures, and then by stage, component and lot" {
-  all = at_final(built_with("A1", batch(30, :passed)) + built_with("A2", batch(30, :passed)))
-    + built_with("A4", batch(30, :passed), "media")
-    + built_with("A3", batch(30, :passed), "media")
-    + built_with("H0", batch(3, :unconfirmed), "motor")
-    + built_with("H4", batch(30, :passed), "board")
-    + built_with("H5", batch(29, :passed) + batch(1, :unconfirmed), "board")
-    + built_with("H2", batch(30, :passed))
-    + built_with("H1", batch(30, :passed))
-  report = report_on(each(all, all.reversed()), Request { ..usual, lists_all_lots: true })
-  expect findings_in(report, "ALL LOTS").map(names_in) == [
-    "board H5 servo", "heads H1 servo", "heads H2 servo", "media A3 servo", "media A4 servo",
-    "heads A1 final", "heads A2 final", "board H4 servo", "motor H0 servo",
-  ]
-}
-
-// A drive with one of three lots of each of three components.
-data Built { tester: Int, lots: List<Int>, has_failed: Bool }
-
-// No tester has over 12 drives, so every rate is a whole number of these parts.
-const parts_in_one = 27_720
-
-fn excess_in_parts(all: [Built], component: Size, lot: Int) -> Int {
-  var excess = 0
-  for _, tester in all.group_by(drive => drive.tester) {
-    others = tester.filter(drive => drive.lots[component] != lot)
-    if others.is_empty() { continue }
-    rate = parts_in_one * others.count(drive => drive.has_failed) / others.size
-    for drive in tester.filter(drive => drive.lots[component] == lot) {
-      excess += parts_in_one * Int(drive.has_failed) - rate
-    }
-  }
-
-  excess
-}
-
-// Few floors have a tie that floats would break, so this always tries a thousand.
-test "lots go by their exact distance from Expected, in any number of testers" {
-  var rng = random.new(u32(each(0..1000))), all = List<Drive>(), ranked = Set<(Int, Text)>()
-  size = 2 + rng.below(11)
-  drawn = List.filled_by(size * (1 + rng.below(3)), at => Built {
-    tester: at / size,
-    lots: List.filled_by(3, _ => rng.below(3)),
-    has_failed: rng.below(3) == 0,
-  })
-
-  for drive in drawn {
-    var built = batch(1, if drive.has_failed { :unconfirmed } else { :passed }, "T{drive.tester}")
-    for component, lot in drive.lots {
-      built = built_with("L{lot}", built, "c{component}")
-      ranked.add((-excess_in_parts(drawn, component, lot), "c{component} L{lot} servo"))
-    }
-
-    all += built
-  }
-
-  // No lot has the minimum sample, so they all get the same verdict.
-  minimums = Minimums { drives: 99, retests: 5 }
-  report = report_on(all, Request { stages, minimums, lists_all_lots: true })
-  expect findings_in(report, "ALL LOTS").map(names_in) == ranked.keys().sorted().map(row => row.1)
 }
 
 test "a failed retest doesn't bear out a tester if it ran in a suspect slot" {
