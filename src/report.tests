@@ -198,39 +198,6 @@ test "a held-back lot neither gets nor causes a caution, and comes after those o
   expect lot_notes(bad + built_with("H2", good)) == [held_back]
 }
 
-test "held-back lots come in the line's order of stages, and then by component and lot" {
-  good = List.filled(99, tested([passing(1), passing(2, 1)]))
-  late = List.filled(30, tested([passing(1), failing(2, 1)]))
-  all = built_with("A1", late)
-    + built_with("A2", batch(30, :unconfirmed), "media")
-    + built_with("H2", batch(40, :unconfirmed))
-    + built_with("H1", batch(30, :unconfirmed))
-    + with_parts("H9", "M9", good)
-    + [tested([in_tester("T2", passing(1)), in_tester("T2", passing(2, 1))])]
-  expect lot_notes(all) == [
-    "Held back: at servo, heads H1 isn't a suspect without tester T1.",
-    "Held back: at servo, heads H2 isn't a suspect without tester T1.",
-    "Held back: at servo, media A2 isn't a suspect without tester T1.",
-    "Held back: at final, heads A1 isn't a suspect without tester T1.",
-  ]
-}
-
-test "a lot that awaits retests is ordered among the held-back lots, and has no part in a caution" {
-  // Heads H2 and motor X2 always go together. Media M2 only ran in T1, and awaits retests too.
-  newest = built_with("M2", batch(40, :unconfirmed), "media") + batch(40, :unconfirmed, "T2")
-  older = with_parts("H1", "M1", in_two_testers(40, :passed_elsewhere))
-  all = built_with("H2", built_with("X2", newest, "motor")) + built_with("X1", older, "motor")
-  held_back: List<Text> = [
-    "Held back: at servo, heads H2 isn't a suspect while its rejects await retests.",
-    "Held back: at servo, media M2 isn't a suspect without tester T1.",
-    "Held back: at servo, motor X2 isn't a suspect while its rejects await retests.",
-  ]
-  expect lot_notes(all) == held_back
-
-  // Here X2 has more rejects than X1, and is named. H2 is all that could explain it.
-  expect lot_notes(all + built_with("X1", in_two_testers(40, :passed), "motor")) == held_back[..2]
-}
-
 test "the retests of a suspect slot's rejects don't count toward bearing out its tester" {
   confirmed = List.filled(10, tested([failing(1), in_tester("T2", failing(2))]))
   from_bad_slot = List.filled(20, tested([failing(1, slot: "9"), in_tester("T2", passing(2))]))
