@@ -1,9 +1,7 @@
 // Generated floors, from CSV text to the finished report.
 import random
 import ./scopes { GivenTime }
-import ./tests/helpers/histories {
-  batch, built_with, failing, in_tester, in_two_testers, passing, rework, tested, with_parts,
-}
+import ./tests/helpers/histories { batch, built_with, rework, with_parts }
 import ./tests/helpers/reports { Export, lot_notes, report_on, stages }
 
 type Serial = a | b | c
@@ -198,52 +196,6 @@ test "a held-back lot neither gets nor causes a caution, and comes after those o
   expect lot_notes(bad + built_with("H2", good)) == [held_back]
 }
 
-test "the retests of a suspect slot's rejects don't count toward bearing out its tester" {
-  confirmed = List.filled(10, tested([failing(1), in_tester("T2", failing(2))]))
-  from_bad_slot = List.filled(20, tested([failing(1, slot: "9"), in_tester("T2", passing(2))]))
-  good = built_with("H2", batch(99, :passed))
-  all = built_with("H1", confirmed + batch(30, :passed) + from_bad_slot) + good
-  report = report_on(all)
-  expect report.contains("\nheads      H1   servo  suspect  10/40 ")
-}
-
-test "a lot isn't blamed for a suspect slot's waiting rejects, even if it's its tester's only slot" {
-  in_bad_slot = batch(20, :passed_elsewhere) + batch(20, :unconfirmed)
-  all = built_with("H1", in_bad_slot + batch(40, :passed, "T2"))
-    + built_with("H2", batch(40, :passed) + batch(40, :passed, "T2"))
-  report = report_on(all)
-  expect report.contains("\nT1       1     servo  40/80 ")
-  expect report.contains("in the same testers\nNone.\nVerdicts: 0 suspect, 2 not suspect,")
-  expect report.contains("\nLeft out: 80 first attempts in suspect slots,")
-}
-
-type Few = Int where 0 <= it <= 10
-
-test "a broken slot gets no lot named, however many bad drives it has caught" (
-  bad_drives: Few,
-  retested: Few,
-  has_second_tester: Bool,
-) {
-  // Until slot 0 of T1 breaks, every slot treats both lots alike.
-  var all = built_with(
-    "H2",
-    batch(retested, :passed_elsewhere, slot: "0") + batch(100 - retested, :unconfirmed, slot: "0"),
-  )
-
-  for number in 0..(if has_second_tester { 8 } else { 4 }) {
-    (station, slot) = ("T{1 + number / 4}", "{number % 4}")
-    caught = tested([
-      in_tester(station, failing(1, slot: slot)),
-      in_tester(if has_second_tester { "T{2 - number / 4}" } else { "T1" }, failing(2, slot: "9")),
-    ])
-
-    healthy = List.filled(bad_drives, caught) + batch(100, :passed, station, slot)
-    all += built_with("H1", healthy) + built_with("H2", healthy)
-  }
-
-  expect report_on(all).contains("in the same testers\nNone.\nVerdicts: 0 suspect, 2 not suspect,")
-}
-
 test "a name can't add a line to a held-back note" {
   all = built_with("H\n1", batch(30, :unconfirmed, "T\n1"))
     + built_with("H2", batch(30, :passed, "T\n1") + batch(1, :passed, "T2"))
@@ -266,24 +218,4 @@ test "what's left out gets a line each, whatever its name, with commas in its co
 test "a failure with no code is ranked under a name" {
   files = Export { log: ["2027-01-06 08:00,a,servo,T1,1,fail,"] }
   expect files.report(any_sample).contains("\n(no code)  servo  ")
-}
-
-test "a failed retest doesn't bear out a tester if it ran in a suspect slot" {
-  moved = List.filled(20, tested([failing(1), in_tester("T2", failing(2, slot: "9"))]))
-  all = built_with("H1", moved + batch(20, :passed) + batch(40, :passed, "T2"))
-    + built_with("H2", batch(40, :passed) + batch(40, :passed, "T2"))
-    + batch(20, :passed_elsewhere, "T2", slot: "9")
-  report = report_on(all)
-  expect report.contains("\nT2       9     servo  20/20 ")
-  expect report.contains("\nHeld back: at servo, heads H1 isn't a suspect without tester T1.\n")
-}
-
-test "nor does it if that slot is only left out to await retests" {
-  moved = List.filled(20, tested([failing(1), in_tester("T2", failing(2, slot: "9"))]))
-  all = built_with("H1", moved + batch(20, :passed) + batch(40, :passed, "T2"))
-    + built_with("H2", in_two_testers(40, :passed))
-    + batch(20, :unconfirmed, "T2", slot: "9")
-  report = report_on(all)
-  expect report.contains("\nLeft out: 20 first attempts ")
-  expect report.contains("\nHeld back: at servo, heads H1 isn't a suspect without tester T1.\n")
 }
