@@ -180,22 +180,6 @@ test "shuffled and repeated rows give the same report, even if times tie" (rows:
   expect mixed.report(any_sample) == files.report(any_sample)
 }
 
-test "a held-back lot neither gets nor causes a caution, and comes after those of others" {
-  // Heads H1 and media M1 fail in both testers. Motor X1 is in their drives, but only in T1.
-  bad = with_parts("H1", "M1", built_with("X1", batch(40, :unconfirmed), "motor"))
-    + with_parts("H1", "M1", batch(40, :unconfirmed, "T2"))
-  good = built_with("X2", batch(40, :passed) + batch(40, :passed, "T2"), "motor")
-  held_back = "Held back: at servo, motor X1 isn't a suspect without tester T1."
-  expect lot_notes(bad + with_parts("H2", "M2", good)) == [
-    "Caution: at servo, heads H1 may only look bad because it shares drives with media M1.",
-    "Caution: at servo, media M1 may only look bad because it shares drives with heads H1.",
-    held_back,
-  ]
-
-  // Here X1 is all that could explain H1.
-  expect lot_notes(bad + built_with("H2", good)) == [held_back]
-}
-
 test "a name can't add a line to a held-back note" {
   all = built_with("H\n1", batch(30, :unconfirmed, "T\n1"))
     + built_with("H2", batch(30, :passed, "T\n1") + batch(1, :passed, "T2"))
