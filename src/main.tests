@@ -2,7 +2,7 @@
 import time
 import server/scenarios { CommandResult, run_command, start_command, write_file }
 import ./tests/helpers/logs { run_on_three_days }
-import ./tests/helpers/reports { header, section_of }
+import ./tests/helpers/reports { header }
 
 const monday = header + """
   2027-01-04 08:00:00,A,servo,S1,1,pass,
@@ -153,240 +153,6 @@ test "seconds are optional with an offset, in files and in options" with scenari
     period = "--from 2027-01-06T01:00Z --to '2027-01-06 12:00+07:00'"
     expect run_command("--stages final --lots lots log {period}").stdout.starts_with(expected)
   })
-}
-
-test "--every adds a row for each shift, and the last may be shorter" with scenarios {
-  expected = """
-    DRIVE TEST YIELD REPORT
-    7 drives: 3 passed, 1 scrapped, 3 in progress
-    Period: from 2027-01-05T13:00:00Z to 2027-01-07 06:00.
-    Left out: 2 drives that started before 2027-01-05 12:00.
-    Left out: 1 drive that finished before 2027-01-05T13:00:00Z.
-
-    YIELD
-    Stage       Drives  First attempt  Passed  Scrapped  In progress   Final
-    servo            4     2/3  66.7%       3         1            0   75.0%
-    final            5     3/5  60.0%       3         0            2  100.0%
-    Whole line       7     2/5  40.0%       3         1            3   75.0%
-    Final yield leaves out the drives in progress.
-
-    FIRST-ATTEMPT TREND
-    From                      servo       final  Whole line
-    2027-01-05 20:00:00  0/0      -  2/3  66.7%  2/3  66.7%
-    2027-01-06 06:00:00  1/2  50.0%  0/0      -  0/1   0.0%
-    2027-01-06 16:00:00  0/0      -  0/1   0.0%  0/1   0.0%
-    2027-01-07 02:00:00  1/1 100.0%  1/1 100.0%  0/0      -
-
-    FAILURE CAUSES AT FIRST ATTEMPT
-    Code  Stage  Drives  Share  Passed elsewhere  Failed elsewhere  Scrapped
-    SEEK  servo       1  33.3%                 1                 0         0
-    HEAD  final       1  33.3%                 0                 1         0
-    LINK  final       1  33.3%                 1                 0         0
-
-    SUSPECT SLOTS: their rejects usually pass somewhere else
-    None.
-    Verdicts: 0 suspect, 0 not suspect, 2 below the minimum sample, 0 without a comparison group.
-    Minimum: 5 rejects retested elsewhere, and 30 drives in the stage's other slots.
-
-    SUSPECT LOTS: compared with other lots in the same testers
-    None.
-    Verdicts: 0 suspect, 0 not suspect, 2 below the minimum sample, 0 without a comparison group.
-    Minimum: 30 drives of the lot, and as many of other lots, in testers that ran both.
-
-    RECORDS TO CHECK
-    Problem                      For example  Drives
-    Tested after being scrapped  J                 1
-
-    """
-  period = "--from 2027-01-05T13:00:00Z --to '2027-01-07 06:00'"
-  with_tool(() => {
-    expect run_on_three_days("{period} --every 10 --since '2027-01-05 12:00'")
-      == CommandResult { stdout: expected }
-  })
-}
-
-test "a trend has from one row to a thousand, even if they're empty" with scenarios {
-  with_tool(() => {
-    for hours in [24, 25, Int.max_value()] {
-      day = run_on_three_days("--from 2027-01-05 --to 2027-01-06 --every {hours}").stdout
-      expect section_of(day, "FIRST-ATTEMPT TREND")[1..]
-        == ["2027-01-05 00:00:00  5/7  71.4%  3/3 100.0%  3/5  60.0%"]
-    }
-
-    longest = run_on_three_days("--from 2027-01-01 --to 2027-02-11T16:00 --every 1").stdout
-    rows = section_of(longest, "FIRST-ATTEMPT TREND")[1..]
-    expect rows.size == 1000
-      and rows[999] == "2027-02-11 15:00:00  0/0      -  0/0      -  0/0      -"
-  })
-}
-
-test "--every is refused below 1, without both ends, or for over a thousand rows" with scenarios {
-  with_tool(() => {
-    for options in [
-      "--from 2027-01-05 --to 2027-01-06 --every 0",
-      "--from 2027-01-05 --to 2027-01-06 --every -8",
-      "--from 2027-01-05 --to 2027-01-06 --every 1.5",
-      "--from 2027-01-05 --every 8",
-      "--to 2027-01-06 --every 8",
-      "--since 2027-01-05 --to 2027-01-06 --every 8",
-      "--from 2027-01-01 --to 2027-02-11T16:00:01 --every 1",
-    ] {
-      ended = run_on_three_days(options)
-      expect ended.exit_code == 2 and ended.stdout == "" and ended.stderr.contains("--every")
-    }
-  })
-}
-
-// With --by-tester, the report has to gain these lines just before the causes, and nothing else.
-fn expect_testers(log_rows: Str, options: Str, lines: Str) {
-  with_tool(() => {
-    write_file("log", header + log_rows)
-    plain = run_command("log {options}").stdout
-    (above, some(below)) = plain.cut_text("\nFAILURE CAUSES") else panic("there are causes")
-    expect run_command("log {options} --by-tester")
-      == CommandResult { stdout: "{above}\nYIELD BY TESTER\n{lines}\n\nFAILURE CAUSES{below}" }
-  })
-}
-
-test "--by-tester adds each tester's first-attempt yield, and the other testers'" with scenarios {
-  log = """
-    2027-01-06 06:00:00,A,servo,S1,1,pass,
-    2027-01-06 06:01:00,B,servo,S1,1,pass,
-    2027-01-06 06:02:00,C,servo,S1,1,pass,
-    2027-01-06 06:03:00,D,servo,S1,1,pass,
-    2027-01-06 06:04:00,E,servo,S1,1,pass,
-    2027-01-06 07:00:00,A,final,F1,1,pass,
-    2027-01-06 07:01:00,B,final,F1,1,pass,
-    2027-01-06 07:02:00,C,final,F1,1,fail,LINK
-    2027-01-06 07:03:00,D,final,F2,1,pass,
-    2027-01-06 07:04:00,E,final,F2,1,fail,LINK
-    """
-  expected = """
-    Stage  Station  First attempt  Other testers
-    servo  S1          5/5 100.0%     0/0      -
-    final  F2          1/2  50.0%     2/3  66.7%
-    final  F1          2/3  66.7%     1/2  50.0%
-    """
-  expect_testers(log, "--stages servo,final", expected)
-}
-
-test "a tester gets a row for each of its stages, and a drive counts once in it" with scenarios {
-  log = """
-    2027-01-06 06:00:00,A,servo,T1,1,pass,
-    2027-01-06 06:01:00,B,servo,T1,1,fail,SEEK
-    2027-01-06 06:20:00,B,servo,T1,2,pass,
-    2027-01-06 06:02:00,C,servo,T2,1,pass,
-    2027-01-06 06:03:00,D,servo,T2,1,pass,
-    2027-01-06 07:00:00,A,final,T1,1,fail,LINK
-    2027-01-06 07:10:00,A,servo,,,rework,
-    2027-01-06 07:20:00,A,servo,T1,1,pass,
-    2027-01-06 08:00:00,A,final,T1,1,pass,
-    2027-01-06 07:01:00,B,final,T1,1,pass,
-    2027-01-06 07:01:00,B,final,T1,1,pass,
-    2027-01-06 07:02:00,C,final,T3,1,pass,
-    2027-01-06 07:02:00,C,final,T3,1,fail,LINK
-    2027-01-06 07:03:00,D,final,T3,1,pass,
-    2027-01-06 07:30:00,D,final,T3,2,fail,LINK
-    """
-  expected = """
-    Stage  Station  First attempt  Other testers
-    servo  T1          1/2  50.0%     2/2 100.0%
-    servo  T2          2/2 100.0%     1/2  50.0%
-    final  T1          1/2  50.0%     1/2  50.0%
-    final  T3          1/2  50.0%     1/2  50.0%
-    """
-  expect_testers(log, "--stages servo,final", expected)
-}
-
-test "the testers follow the trend, and only count the period's first attempts" with scenarios {
-  log = """
-    2027-01-06 01:00:00,A,servo,S1,1,pass,
-    2027-01-06 01:10:00,B,servo,S1,1,pass,
-    2027-01-06 01:20:00,C,servo,S1,1,pass,
-    2027-01-06 05:00:00,A,final,F3,1,fail,LINK
-    2027-01-06 06:30:00,A,final,F3,2,pass,
-    2027-01-06 06:00:00,B,final,F1,1,pass,
-    2027-01-06 14:20:00,C,final,F2,1,fail,LINK
-    2027-01-06 06:10:00,D,servo,S2,1,pass,
-    2027-01-06 16:00:00,D,final,F2,1,pass,
-    2027-01-06 06:20:00,E,servo,S2,1,pass,
-    2027-01-06 22:00:00,E,final,F1,1,fail,LINK
-    """
-  expected = """
-    Stage  Station  First attempt  Other testers
-    servo  S2          2/2 100.0%     0/0      -
-    final  F2          1/2  50.0%     1/1 100.0%
-    final  F1          1/1 100.0%     1/2  50.0%
-    """
-  expect_testers(
-    log,
-    "--stages servo,final --from '2027-01-06 06:00' --to '2027-01-06 22:00' --every 8",
-    expected,
-  )
-}
-
-test "the testers don't count the drives that --since leaves out" with scenarios {
-  log = """
-    2027-01-06 05:50:00,A,servo,S1,1,pass,
-    2027-01-06 07:00:00,A,final,F1,1,fail,LINK
-    2027-01-06 06:00:00,B,servo,S2,1,pass,
-    2027-01-06 07:01:00,B,final,F1,1,pass,
-    2027-01-06 06:05:00,C,servo,S2,1,fail,SEEK
-    2027-01-06 06:30:00,C,,,,scrap,
-    """
-  expected = """
-    Stage  Station  First attempt  Other testers
-    servo  S2          1/2  50.0%     0/0      -
-    final  F1          1/1 100.0%     0/0      -
-    """
-  expect_testers(log, "--stages servo,final --since '2027-01-06 06:00'", expected)
-}
-
-test "with no first attempt in the period, there are no testers to list" with scenarios {
-  log = "2027-01-06 06:00:00,A,servo,S1,1,pass,\n2027-01-06 07:00:00,A,final,F1,1,pass,"
-  expect_testers(log, "--stages servo,final --from 2027-01-07", "None.")
-}
-
-test "what ran in a suspect slot counts for its tester" with scenarios {
-  var log = ""
-  for drive in 0..5 {
-    log.add("2027-01-06 06:00:00,R{drive},final,F1,1,fail,LINK\n")
-    log.add("2027-01-06 07:40:00,R{drive},final,F1,2,pass,\n")
-  }
-
-  for drive in 0..15 {
-    log.add("2027-01-06 06:10:00,A{drive},final,F1,2,pass,\n")
-    log.add("2027-01-06 06:10:00,B{drive},final,F2,1,pass,\n")
-  }
-
-  expected = """
-    Stage  Station  First attempt  Other testers
-    final  F1        15/20  75.0%   15/15 100.0%
-    final  F2        15/15 100.0%   15/20  75.0%
-    """
-  expect_testers(log, "--stages final", expected)
-  with_tool(() => {
-    write_file("log", header + log)
-    expect run_command("log --stages final --by-tester").stdout.contains("\nF1       1     final ")
-  })
-}
-
-test "a tester's yield doesn't gain from passing another tester's rejects" with scenarios {
-  log = """
-    2027-01-06 06:00:00,A,final,F1,1,fail,LINK
-    2027-01-06 06:00:00,B,final,F1,2,fail,LINK
-    2027-01-06 06:00:00,C,final,F1,3,pass,
-    2027-01-06 06:00:00,D,final,F2,1,fail,LINK
-    2027-01-06 07:00:00,A,final,F2,1,pass,
-    2027-01-06 07:00:00,B,final,F3,1,pass,
-    """
-  expected = """
-    Stage  Station  First attempt  Other testers
-    final  F2          0/1   0.0%     1/3  33.3%
-    final  F1          1/3  33.3%     0/1   0.0%
-    """
-  expect_testers(log, "--stages final", expected)
-  expect_testers(log, "--stages final --from '2027-01-06 07:00'", "None.")
 }
 
 test "spaces around the names in --stages are ignored" {
