@@ -4,6 +4,25 @@ import /src/drives { Drive, Part, Rework }
 import ./helpers/busy_floors { draw_floor, export, happens, in_full, shuffled_with_repeats }
 import ./helpers/histories { part_from }
 import ./helpers/reports { Export }
+import ./helpers/steps { Rows, add_row, any_sample }
+
+test "shuffled and repeated rows give the same report, even if times tie" (rows: Rows, seed: u32) {
+  var rng = random.new(seed)
+  var files = Export {
+    lots: ["a,heads,H1,", "b,heads,H2,", "c,heads,H1,", "c,heads,H3,", "a,media,M1,"],
+  }
+
+  for row in rows { add_row(edit files, row, minute: rng.below(4)) }
+
+  var mixed = Export {
+    log: files.log + files.log.filter(_ => rng.below(2) == 0),
+    lots: files.lots + files.lots,
+  }
+
+  rng.shuffle(edit mixed.log)
+  rng.shuffle(edit mixed.lots)
+  expect mixed.report(any_sample) == files.report(any_sample)
+}
 
 // Returns the report.
 fn check_order_is_ignored(seed: u32) -> Text {
