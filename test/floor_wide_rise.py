@@ -6,7 +6,8 @@ minute, and cost no more than a few reports that name nothing.
 """
 import os
 import random
-import subprocess
+
+from program import LOG_HEADER, run_report
 
 MAX_SLOWDOWN = 10
 
@@ -14,7 +15,7 @@ MAX_SLOWDOWN = 10
 def write_floor(drives, rise, testers, lot_sizes, parts):
     rng = random.Random(1)
     with open("rise.csv", "w") as log, open("rise_lots.csv", "w") as lots:
-        log.write("time,serial,stage,station,slot,result,failure_code\n")
+        log.write(LOG_HEADER)
         lots.write("serial,component,lot\n")
         for drive in range(drives):
             result = "fail" if rng.random() < (0.02 if drive < rise else 0.15) else "pass"
@@ -25,11 +26,10 @@ def write_floor(drives, rise, testers, lot_sizes, parts):
                 lots.writelines(f"{row}-{part}\n" for part in range(parts))
 
 
-def run(*options):
+def timed_report(*options):
     """Returns the words of each line of the report, and the processor's time in seconds."""
-    command = [os.environ["PROGRAM"], "--stages", "final", "--lots", "rise_lots.csv", "rise.csv", *options]
     start = os.times().children_user
-    report = subprocess.run(command, check=True, stdout=subprocess.PIPE, text=True, timeout=60).stdout
+    report = run_report("--stages", "final", "--lots", "rise_lots.csv", "rise.csv", *options)
     return [line.split() for line in report.splitlines()], os.times().children_user - start
 
 
@@ -37,8 +37,8 @@ for drives, testers, components, parts in [(40_000, 1, 20, 2), (100_000, 5, 2, 8
     rise = drives * 9 // 10
     lot_sizes = {f"c{number}": 300 + 150 * number for number in range(components)}
     write_floor(drives, rise, testers, lot_sizes, parts)
-    _, usual_seconds = run("--min-drives", str(drives))
-    rows, seconds = run()
+    _, usual_seconds = timed_report("--min-drives", str(drives))
+    rows, seconds = timed_report()
     assert seconds <= MAX_SLOWDOWN * usual_seconds, f"{seconds:.1f} seconds, against {usual_seconds:.1f}"
 
     suspects = [row[:2] for row in rows if row[2:4] == ["final", "suspect"]]

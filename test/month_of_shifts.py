@@ -2,8 +2,8 @@
 """Runs the built program on a million drives, with a month of shifts and with the most rows."""
 import collections
 import datetime
-import os
-import subprocess
+
+from program import LOG_HEADER, rows_under, run_report
 
 DRIVES = 1_000_000
 times = [str(datetime.datetime(2027, 1, 1) + datetime.timedelta(hours=hour)) for hour in range(1200)]
@@ -11,7 +11,7 @@ times = [str(datetime.datetime(2027, 1, 1) + datetime.timedelta(hours=hour)) for
 # For each column of the trend, how many drives count at each hour, and which way.
 servo, final, line = (collections.Counter() for _ in range(3))
 with open("month.csv", "w") as log:
-    log.write("time,serial,stage,station,slot,result,failure_code\n")
+    log.write(LOG_HEADER)
     for drive in range(DRIVES):
         hour, slot, is_good = drive * 1100 // DRIVES, drive % 97, drive % 23 != 0
         log.write(f"{times[hour]},D{drive},servo,S1,{slot},{'pass' if is_good else 'fail'},\n")
@@ -30,10 +30,9 @@ def fraction(column, hours):
 
 for start, end, length in [(48, 48 + 31 * 24, 8), (100, 1100, 1)]:
     period = ["--from", times[start], "--to", times[end], "--every", str(length)]
-    command = [os.environ["PROGRAM"], "--stages", "servo,final", "month.csv", *period]
-    report = subprocess.run(command, check=True, stdout=subprocess.PIPE, text=True, timeout=60).stdout
+    report = run_report("--stages", "servo,final", "month.csv", *period)
 
-    rows = report.split("FIRST-ATTEMPT TREND\n")[1].split("\n\n")[0].splitlines()[1:]
+    rows = rows_under(report, "FIRST-ATTEMPT TREND")
     found = [[row[:19]] + [word for word in row.split() if "/" in word] for row in rows]
     assert found == [
         [times[hour]] + [fraction(column, range(hour, hour + length)) for column in (servo, final, line)]

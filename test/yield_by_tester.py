@@ -2,14 +2,14 @@
 """Runs the built program with --by-tester on a million drives, where F0 rejects a third of its own."""
 import collections
 import fractions
-import os
-import subprocess
+
+from program import LOG_HEADER, rows_under, run_report
 
 DRIVES, TESTERS = 1_000_000, 100
 
 passed, tested = collections.Counter(), collections.Counter()
 with open("testers.csv", "w") as log:
-    log.write("time,serial,stage,station,slot,result,failure_code\n")
+    log.write(LOG_HEADER)
     for drive in range(DRIVES):
         tester, turn = drive % TESTERS, drive // TESTERS
         station, slot = f"F{tester}", turn % 149
@@ -20,11 +20,8 @@ with open("testers.csv", "w") as log:
         passed[station] += is_good
         tested[station] += 1
 
-command = [os.environ["PROGRAM"], "--stages", "final", "testers.csv", "--by-tester"]
-report = subprocess.run(command, check=True, stdout=subprocess.PIPE, text=True, timeout=60).stdout
-
-section = report.split("YIELD BY TESTER\n")[1].split("\n\n")[0]
-found = [[word for word in row.split() if not word.endswith("%")] for row in section.splitlines()[1:]]
+rows = rows_under(run_report("--stages", "final", "testers.csv", "--by-tester"), "YIELD BY TESTER")
+found = [[word for word in row.split() if not word.endswith("%")] for row in rows]
 ranked = sorted(tested, key=lambda station: (fractions.Fraction(passed[station], tested[station]), station))
 all_passed = sum(passed.values())
 assert ranked[0] == "F0" and found == [
@@ -35,4 +32,4 @@ assert ranked[0] == "F0" and found == [
         f"{all_passed - passed[station]:,}/{DRIVES - tested[station]:,}",
     ]
     for station in ranked
-], section
+], rows
