@@ -62,6 +62,69 @@ test "a drive's history may span several logs, in any order and overlapping" wit
   })
 }
 
+test "each file may have its own columns, spelling and line endings" with scenarios {
+  night = "\u{feff}Serial,Operator,Time,Stage,Station,Slot,Result,Failure_Code\r\n"
+    + " A ,\"night, line 2\",2027-01-06 06:00,final,F1,7,FAIL,LINK\r\n"
+    + "B,,2027-01-06 06:00,final,F1,8,Fail,HEAD\r\n"
+    + "B,,2027-01-06 07:00,final,F1,8,PASS,\r\n"
+    + ",,,,,,,\r\n"
+  day = header + """
+    2027-01-06 08:00:00,C,final,F1,7,pass,
+    2027-01-06T00:00:00Z,B,final,F1,8,pass,
+    2027-01-06 07:00:00,A,final,F1,07,pass,
+    """
+  expected = """
+    DRIVE TEST YIELD REPORT
+    3 drives: 3 passed, 0 scrapped, 0 in progress
+
+    YIELD
+    Stage       Drives  First attempt  Passed  Scrapped  In progress   Final
+    final            3     1/3  33.3%       3         0            0  100.0%
+    Whole line       3     1/3  33.3%       3         0            0  100.0%
+    Final yield leaves out the drives in progress.
+
+    FAILURE CAUSES AT FIRST ATTEMPT
+    Code  Stage  Drives  Share  Passed elsewhere  Failed elsewhere  Scrapped
+    HEAD  final       1  50.0%                 0                 0         0
+    LINK  final       1  50.0%                 1                 0         0
+
+    SUSPECT SLOTS: their rejects usually pass somewhere else
+    None.
+    Verdicts: 0 suspect, 0 not suspect, 2 below the minimum sample, 0 without a comparison group.
+    Minimum: 5 rejects retested elsewhere, and 30 drives in the stage's other slots.
+
+    SUSPECT LOTS: compared with other lots in the same testers
+    None.
+    Verdicts: 0 suspect, 0 not suspect, 2 below the minimum sample, 0 without a comparison group.
+    Minimum: 30 drives of the lot, and as many of other lots, in testers that ran both.
+
+    RECORDS TO CHECK
+    None.
+
+    """
+  with_tool(() => {
+    write_file("night", night)
+    write_file("day", day)
+    write_file("heads", "serial,component,lot\nA,heads,H1\nB,heads,H1\nC,heads,H1\n")
+    write_file("media", "lot,serial,component\nM1,A,media\nM1,B,media\nM1,C,media\nM1,C,media\n")
+    expect run_command("--stages final --lots heads --lots media day night")
+      == CommandResult { stdout: expected }
+  })
+}
+
+test "two logs that were joined into one file are refused" with scenarios {
+  with_tool(() => {
+    write_file(
+      "joined",
+      "{header}2027-01-05 08:00,A,final,F1,1,fail,X\n{header}2027-01-06 08:00,A,final,F1,2,pass,\n",
+    )
+    expect run_command("--stages final joined") == CommandResult {
+      exit_code: 1,
+      stderr: "drive-yield: joined, line 3: the header is repeated, so give each export as its own file\n",
+    }
+  })
+}
+
 test "spaces around the names in --stages are ignored" {
   expect stage_names(" servo ,\u{a0}final") == ["servo", "final"]
 }

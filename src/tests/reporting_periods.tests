@@ -203,6 +203,16 @@ test "--from has to be before --to, however they're written" with scenarios {
   })
 }
 
+test "a period that ends as it starts is refused, even with an offset and no seconds"
+    with scenarios {
+  with_tool(() => {
+    write_file("log", "{header}2027-01-06 08:00,A,final,F1,1,pass,\n")
+    ended = run_command("--stages final log --from 2027-01-06 --to 2027-01-05T17:00Z")
+    expect ended.exit_code == 2 and ended.stdout == ""
+    expect ended.stderr.contains("--from has to be before --to")
+  })
+}
+
 test "causes, slots and lots go by the period's first attempts, with their retests" with scenarios {
   with_tool(() => {
     mended = Run { ..h1_in("F1"), drives: 12, slot: 1, passes: 12 }
