@@ -1,6 +1,6 @@
 // When the report names a lot, and how it ranks the lots.
 import random
-import server/scenarios { run_command }
+import server/scenarios { CommandResult, run_command, write_file }
 import /src/drives { Drive }
 import /src/main { with_tool }
 import /src/report { Request }
@@ -9,7 +9,7 @@ import ./helpers/histories { at_final, batch, built_with, failing, in_tester, re
 import ./helpers/logs {
   Numbered, heads, lines_about_f1, lot_section, write_bad_lot_and_bad_slot, write_numbered,
 }
-import ./helpers/reports { findings_in, names_in, report_on, stages, usual }
+import ./helpers/reports { findings_in, header, names_in, report_on, stages, usual }
 
 test "retests tell a bad lot from a bad slot" with scenarios {
   expected = """
@@ -44,6 +44,109 @@ test "retests tell a bad lot from a bad slot" with scenarios {
     early = run_command(command).stdout
     expect early.contains("H1") and not early.contains("H2")
     expect lines_about_f1(command) == "Needs retests: at final, tester F1 slot 9 rejected 30 of 30."
+  })
+}
+
+test "a lot that fails more only because it ran on a harsh tester isn't named" with scenarios {
+  expected = """
+    DRIVE TEST YIELD REPORT
+    200 drives: 175 passed, 0 scrapped, 25 in progress
+
+    YIELD
+    Stage       Drives   First attempt  Passed  Scrapped  In progress   Final
+    final          200  175/200  87.5%     175         0           25  100.0%
+    Whole line     200  175/200  87.5%     175         0           25  100.0%
+    Final yield leaves out the drives in progress.
+
+    FAILURE CAUSES AT FIRST ATTEMPT
+    Code  Stage  Drives   Share  Passed elsewhere  Failed elsewhere  Scrapped
+    X     final      25  100.0%                 0                25         0
+
+    SUSPECT SLOTS: their rejects usually pass somewhere else
+    None.
+    Verdicts: 0 suspect, 5 not suspect, 5 below the minimum sample, 0 without a comparison group.
+    Minimum: 5 rejects retested elsewhere, and 30 drives in the stage's other slots.
+
+    ALL LOTS: compared with other lots in the same testers
+    Component  Lot  Stage  Verdict             Failed     Other lots  Expected
+    heads      H1   final  not suspect   5/100   5.0%  20/100  20.0%       5.0
+    heads      H2   final  not suspect  20/100  20.0%   5/100   5.0%      20.0
+    Verdicts: 0 suspect, 2 not suspect, 0 below the minimum sample, 0 without a comparison group.
+    Minimum: 30 drives of the lot, and as many of other lots, in testers that ran both.
+
+    RECORDS TO CHECK
+    None.
+
+    """
+  with_tool(() => {
+    // F1 rejects a quarter of either lot, and gets most of H2.
+    write_numbered(200, i => Numbered {
+      lots: [heads(i < 80 or 100 <= i < 120)],
+      place: "F{1 + i / 100},{i % 5}",
+      is_reject: i < 100 and i % 4 == 0,
+      fails_again_in: "F1,{(i + 1) % 5}",
+    })
+
+    expect run_command("--stages final --lots lots log --all-lots")
+      == CommandResult { stdout: expected }
+  })
+}
+
+test "the heads that failed are named, and not their replacements or the media" with scenarios {
+  expected = """
+    DRIVE TEST YIELD REPORT
+    90 drives: 90 passed, 0 scrapped, 0 in progress
+
+    YIELD
+    Stage       Drives  First attempt  Passed  Scrapped  In progress   Final
+    final           90   78/90  86.7%      90         0            0  100.0%
+    Whole line      90   78/90  86.7%      90         0            0  100.0%
+    Final yield leaves out the drives in progress.
+
+    FAILURE CAUSES AT FIRST ATTEMPT
+    Code  Stage  Drives   Share  Passed elsewhere  Failed elsewhere  Scrapped
+    HEAD  final      12  100.0%                 0                12         0
+
+    SUSPECT SLOTS: their rejects usually pass somewhere else
+    None.
+    Verdicts: 0 suspect, 0 not suspect, 6 below the minimum sample, 0 without a comparison group.
+    Minimum: 5 rejects retested elsewhere, and 30 drives in the stage's other slots.
+
+    ALL LOTS: compared with other lots in the same testers
+    Component  Lot  Stage  Verdict            Failed    Other lots  Expected
+    heads      H1   final  suspect      12/30  40.0%   0/60   0.0%       0.0
+    media      M1   final  not suspect   8/60  13.3%   4/30  13.3%       8.0
+    media      M2   final  not suspect   8/60  13.3%   4/30  13.3%       8.0
+    heads      H2   final  not suspect   0/60   0.0%  12/30  40.0%      24.0
+    Verdicts: 1 suspect, 3 not suspect, 0 below the minimum sample, 0 without a comparison group.
+    Minimum: 30 drives of the lot, and as many of other lots, in testers that ran both.
+
+    RECORDS TO CHECK
+    None.
+
+    """
+  var log = "{header}", lots = "serial,component,lot,swapped_in\n"
+  for i in 0..90 {
+    lots.add("D{i},{heads(i >= 30)},\n")
+    if i % 3 != 0 { lots.add("D{i},media,M1,\n") }
+    if i % 3 != 2 { lots.add("D{i},media,M2,\n") }
+    if i >= 12 {
+      log.add("2027-01-06 08:00:00,D{i},final,F1,{i % 6},pass,\n")
+      continue
+    }
+
+    log.add("2027-01-06 08:00:00,D{i},final,F1,{i % 6},fail,HEAD\n")
+    log.add("2027-01-06 09:00:00,D{i},final,F1,{(i + 1) % 6},fail,HEAD\n")
+    log.add("2027-01-06 10:00:00,D{i},final,,,rework,\n")
+    lots.add("D{i},heads,H2,2027-01-06 10:00:00\n")
+    log.add("2027-01-06 11:00:00,D{i},final,F1,{i % 6},pass,\n")
+  }
+
+  with_tool(() => {
+    write_file("log", log)
+    write_file("lots", lots)
+    expect run_command("--stages final --lots lots log --all-lots")
+      == CommandResult { stdout: expected }
   })
 }
 
