@@ -1,6 +1,8 @@
 # Notes
 
 ## Rules that must always hold
+README.md explains the terms, and its limits say when the evidence can still point at the wrong culprit.
+
 1. Every drive counts once, as passed, scrapped or still in progress, unless an option leaves it out.
 2. A drive isn't called passed if it was scrapped, or still has a stage to pass, or hasn't passed the last
    stage since its latest swap.
@@ -49,12 +51,7 @@ These are the ones that neither SPEC.md nor README.md gives.
 - A trend row's start drops any fraction of a second, but its counts go by the exact time.
 
 ### Slots
-- A slot gets a verdict for each stage, and is only left out at the stages where it's a suspect or has a
-  pile. One that only runs retests in the period is never named or left out, and its failed retests count
-  against lots.
-- A reject that passes in its own slot is no evidence against the slot, and still counts against its lots.
-- A reject that can no longer get a deciding retest still counts as awaiting one. So a slot can get a
-  "Needs retests" line with none left to run, as it can if they all passed but it can't be named.
+- A slot whose pile all passed elsewhere, but that can't be named, still gets a "Needs retests" line.
 - In any comparison group for slots, rejects that weren't retested elsewhere are taken to be good as
   often as the retested ones were, or all to be good if fewer than `--min-retests` were retested.
 - A slot that's no worse than the rest of a harsh tester isn't named, unless the rejects of the rest

@@ -168,6 +168,7 @@ test "a reader that goes away ends the tool with 141" with scenarios {
 const sample_log: [u8] = embed "../sample/log.csv"
 const sample_lots: [u8] = embed "../sample/lots.csv"
 const sample_report: [u8] = embed "../sample/report.txt"
+const readme: [u8] = embed "../README.md"
 
 test "the README's sample gives the report that's kept beside it" with scenarios {
   with_tool(() => {
@@ -175,4 +176,8 @@ test "the README's sample gives the report that's kept beside it" with scenarios
     write_file("lots", sample_lots)
     expect run_command("--stages servo,final --lots lots log").stdout.bytes == sample_report
   })
+}
+
+test "the README shows that report as it's printed" {
+  expect readme.replace("\n    ", "\n").contains(sample_report)
 }
