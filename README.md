@@ -72,9 +72,9 @@ of those passed. So it wrongly rejects a third of its drives, where the stage's 
 0.6%. Stop loading that slot and have it checked. Retest its remaining rejects in another slot before you
 rework or scrap them, since they're probably good.
 
-**The lot.** Of the 116 drives with heads from lot H2, 22 failed at final. At the rate of the other lots in
-the same testers, 3.6 would have. The bad slot doesn't explain that, since the 33 drives that began the
-stage there are left out. Put the rest of H2 on hold, and have the heads of its failed drives examined.
+**The lot.** Outside that slot, 116 drives had heads from lot H2, and 22 failed at final. At the rate of
+the other lots in the same testers, 3.6 would have. Put the rest of H2 on hold, and have the heads of its
+failed drives examined.
 
 A suspect is a reason to look, and not proof of a fault, so read [the limits](#limits) before you scrap
 parts or blame a supplier. "Records to check" lists drives whose records may have a gap or a mistake. They're
